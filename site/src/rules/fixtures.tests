@@ -1,4 +1,5 @@
 // Short ways to write down viewings in a test.
+import ./family { Family, PersonId }
 import ./viewing { Episode, Viewing, day, hour, minute }
 
 // Monday, 1 January 2024.
@@ -12,4 +13,14 @@ pub fn film(screen: Str, from: Int, minutes: Int) -> Viewing {
     start: first_day * day + from * minute,
     seconds: minutes * minute,
   }
+}
+
+pub const ana = PersonId(0)
+pub const ben = PersonId(1)
+pub const cy = PersonId(2)
+
+pub fn family_of_three() -> Family {
+  var family = Family()
+  for name in ["Ana", "Ben", "Cy"] { family.add_person(name) }
+  family
 }

@@ -1,0 +1,94 @@
+// The people in the family, and what they've said about who watched each viewing.
+import json { Json }
+
+pub type PersonId = distinct Int
+pub data Person { key id: PersonId, name: Text, color: Size }
+
+// The people who watched together, or the one who watched alone.
+pub type Audience = List<PersonId> where not it.is_empty()
+
+// `unassigned` is an answer too: it means that nobody remembers, so the page stops asking.
+pub type Answer = people(Audience) | guest | unassigned
+
+pub fn Answer.watchers(self) -> List<PersonId> {
+  if self is :people(audience) { audience } else { [] }
+}
+
+pub type Family {
+  pub readonly people: List<Person> = [],
+  // Each answer is kept under its viewing's id.
+  pub readonly answers: Map<Int, Answer> = Map(),
+  next_id: Int = 0,
+}
+  // No answer names someone who isn't in the family.
+  // allow(slow-guard): the inner loops are over one family's people.
+  claim every _, answer in @answers {
+    every id in answer.watchers() { is_among(id, @people) }
+  }
+
+pub Family is Json
+
+pub fn is_among(id: PersonId, people: [Person]) -> Bool { people.any(person => person.id == id) }
+
+pub fn Family.new() -> Family { Family {} }
+
+pub fn Family.person(self, id: PersonId) -> Person? { @people.first_where(it => it.id == id) }
+
+pub fn Family.add_person(edit self, name: Str) {
+  claim identical(@answers, old @answers)
+
+  var color = 0
+  while @people.any(person => person.color == color) { color += 1 }
+  @people.push(Person { id: PersonId(@next_id), name, color })
+  @next_id += 1
+}
+
+pub fn Family.rename_person(edit self, id: PersonId, name: Str) {
+  claim identical(@answers, old @answers)
+
+  at = @people.find_where(person => person.id == id) else return
+  @people[at].name = name
+}
+
+// What they watched alone is open again, and what they shared stays with the others.
+pub fn Family.remove_person(edit self, id: PersonId) {
+  claim not is_among(id, @people)
+  claim every viewing_id, answer in old @answers { @answers.get(viewing_id) == answer.without(id) }
+
+  var kept = Map<Int, Answer>()
+  for viewing_id, answer in @answers {
+    if answer.without(id) is some(rest) { kept[viewing_id] = rest }
+  }
+
+  @answers = kept
+  @people.retain(person => person.id != id)
+}
+
+fn Answer.without(self, id: PersonId) -> Answer? {
+  claim every other in @watchers() { other == id or (result?.watchers() else []).has(other) }
+  claim if self is not :people(_) { result == self }
+
+  :people(audience) = self else return self
+  :people(try Audience.of(audience.filter(other => other != id)))
+}
+
+// Returns false, and changes nothing, if the answer names someone who isn't in the family.
+pub fn Family.answer(edit self, viewing_ids: [Int], answer: Answer) -> Bool {
+  claim result == answer.watchers().all(id => is_among(id, old @people))
+  claim every id: Int {
+    @answers.get(id) == if result and viewing_ids.has(id) { answer } else { (old @answers).get(id) }
+  }
+
+  if not answer.watchers().all(id => is_among(id, @people)) { return false }
+  for id in viewing_ids { @answers[id] = answer }
+  true
+}
+
+// Takes back these answers, so that the viewings are asked about again.
+pub fn Family.forget(edit self, viewing_ids: [Int]) {
+  claim every id: Int {
+    @answers.get(id) == if viewing_ids.has(id) { none } else { (old @answers).get(id) }
+  }
+
+  for id in viewing_ids { @answers.swap_remove(id) }
+}
