@@ -1,5 +1,6 @@
 // Short ways to write down viewings in a test.
 import ./family { Family, PersonId }
+import ./timeline { Timeline }
 import ./viewing { Episode, Viewing, day, hour, minute }
 
 // Monday, 1 January 2024.
@@ -23,4 +24,9 @@ pub fn family_of_three() -> Family {
   var family = Family()
   for name in ["Ana", "Ben", "Cy"] { family.add_person(name) }
   family
+}
+
+// Numbers the viewings from 0, in the order given.
+pub fn timeline_of(viewings: [Viewing]) -> Timeline {
+  Timeline(List.filled_by(viewings.size, id => Viewing { ..viewings[id], id }))
 }

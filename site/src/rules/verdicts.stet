@@ -1,0 +1,87 @@
+// Decides what the page says about each viewing. The guesser only proposes, and this file has the
+// last word, so the page's promises hold however wrong a proposal is.
+import ./family { Answer, Audience, Family, PersonId, is_among }
+import ./timeline { Timeline }
+import ./viewing { Viewing, clash }
+
+pub type Verdict = answered(Answer) | guessed(Audience) | open
+
+// A suggestion for the viewing at this position in the timeline.
+pub data Proposal { at: Size, audience: Audience }
+
+pub fn Verdict.watchers(self) -> List<PersonId> {
+  match self {
+    :answered(answer) => answer.watchers()
+    :guessed(audience) => audience
+    :open => []
+  }
+}
+
+pub fn Verdict.answer(self) -> Answer? {
+  if self is :answered(answer) { answer } else { none }
+}
+
+// Whether this person is down for another viewing that played at the same time as this one.
+spec fn is_elsewhere(id: PersonId, at: Int, viewings: [Viewing], verdicts: [Verdict]) -> Bool {
+  any other in 0..viewings.size {
+    other != at and clash(viewings[at], viewings[other]) and verdicts[other].watchers().has(id)
+  }
+}
+
+// Gives each viewing its answer, and then fills in guesses. Earlier proposals win a clash.
+pub fn settle(timeline: Timeline, family: Family, proposals: [Proposal]) -> List<Verdict> {
+  spec viewings = timeline.viewings
+  claim result.size == viewings.size
+
+  // Every answer stands, and nothing else is passed off as one.
+  claim every at in 0..result.size { result[at].answer() == family.answers.get(viewings[at].id) }
+
+  // Nobody is guessed to have watched two screens at once.
+  claim every at in 0..result.size {
+    if result[at] is :guessed(audience) {
+      every id in audience { not is_elsewhere(id, at, viewings, result) }
+    }
+  }
+
+  // Everyone who's named is in the family.
+  claim every verdict in result {
+    every id in verdict.watchers() { is_among(id, family.people) }
+  }
+
+  // A proposal goes unused only if everyone that it names was watching something else.
+  claim every proposal in proposals {
+    if result.get(proposal.at) == Verdict.open {
+      every id in proposal.audience {
+        not is_among(id, family.people) or is_elsewhere(id, proposal.at, viewings, result)
+      }
+    }
+  }
+
+  var verdicts = answered_only(timeline, family)
+  for proposal in proposals {
+    at = proposal.at
+    if verdicts.get(at) != Verdict.open { continue }
+    free = proposal.audience.filter(
+      id => is_among(id, family.people) and not is_busy(id, at, timeline, verdicts)
+    )
+    if Audience.of(free) is some(audience) { verdicts[at] = :guessed(audience) }
+  }
+
+  verdicts
+}
+
+// What the answers say, before any guess is made.
+pub fn answered_only(timeline: Timeline, family: Family) -> List<Verdict> {
+  timeline.viewings.map(viewing => if family.answers.get(viewing.id) is some(answer) {
+    Verdict.answered(answer)
+  } else {
+    :open
+  })
+}
+
+pub fn is_busy(id: PersonId, at: Size, timeline: Timeline, verdicts: [Verdict]) -> Bool {
+  require at < verdicts.size and verdicts.size == timeline.viewings.size
+  claim result == is_elsewhere(id, at, timeline.viewings, verdicts)
+
+  timeline.clashes[at].any(other => verdicts[other].watchers().has(id))
+}
