@@ -1,0 +1,91 @@
+// Reads the dates, times of day and lengths that histories are written with.
+import time { Date }
+import unicode
+import zone
+import ../rules/viewing { Length, hour, minute }
+import ./pattern { match_at, match_whole }
+
+// What 3/4/2025 means.
+pub type DateOrder = month_first | day_first
+
+// A time as it was written. `offset` is none unless the text gave its distance from UTC.
+pub data Written { date: Date, second_of_day: Int? = none, offset: Int? = none }
+
+const named_months: [Str] = [
+  "%d %b %Y", "%b %d, %Y", "%b %d %Y", "%d %B %Y", "%B %d, %Y", "%B %d %Y",
+]
+
+pub fn read_when(text: Str, order: DateOrder) -> Written? {
+  colon = text.find(':') else return Written { date: try read_date(text, order) }
+  if zone.parse_iso8601(text) is some(parsed) {
+    local = parsed.local_time()
+    seconds = local.time.ms_since_midnight() / 1000
+    return Written { date: local.date, second_of_day: seconds, offset: parsed.offset }
+  }
+
+  space = try text[..colon].find_last(' ')
+  date = text[..space].trim()
+  Written {
+    date: try read_date(date.strip_suffix(",") else date, order),
+    second_of_day: try read_clock(text[space + 1..]),
+  }
+}
+
+fn read_date(text: Str, order: DateOrder) -> Date? {
+  if match_whole(text.replace("/", "-"), "# # #") is some([a, b, c]) {
+    if a > 31 { return Date.of(a, b, c) }
+    year = if c < 100 { 2000 + c } else { c }
+    return if order == :day_first { Date.of(year, b, a) } else { Date.of(year, a, b) }
+  }
+
+  for form in named_months {
+    if zone.parse(form, text) is some(parsed) { return parsed.local_time().date }
+  }
+
+  none
+}
+
+// Seconds since midnight, from "20:15", "20:15:30" or "8:15 PM".
+fn read_clock(text: Str) -> Int? {
+  clock = try (match_at(text, 0, "#:#:#") else match_at(text, 0, "#:#"))
+  written_hour = clock.numbers[0]
+  hours = match unicode.trim(text[clock.end..]).lower_ascii() {
+    "" => written_hour
+    "am" if 1 <= written_hour <= 12 => written_hour % 12
+    "pm" if 1 <= written_hour <= 12 => written_hour % 12 + 12
+    else => return none
+  }
+
+  of_day = try time.TimeOfDay.of(hours, clock.numbers[1], clock.numbers.get(2) else 0)
+  of_day.ms_since_midnight() / 1000
+}
+
+// Each way to write a length, with the seconds that each of its numbers stands for.
+const length_forms: List<(Text, List<Int>)> = [
+  ("#:#:#", [hour, minute, 1]),
+  ("#:#", [minute, 1]),
+  ("# h # m", [hour, minute]),
+  ("# h # min", [hour, minute]),
+  ("# h", [hour]),
+  ("# m", [minute]),
+  ("# min", [minute]),
+  ("# mins", [minute]),
+  ("# minutes", [minute]),
+]
+
+// A bare number counts in `unit` seconds. Something that was stopped at once counts as one second.
+pub fn read_length(text: Str, unit: Int) -> Length? {
+  if text.to_float() is some(amount) {
+    if amount < 0.0 { return none }
+    return Length.of(max(1, try (amount * F64(unit)).round().to_int()))
+  }
+
+  lower = text.lower_ascii()
+  for (form, units) in length_forms {
+    numbers = match_whole(lower, form) else continue
+    if numbers.any(number => number > 24 * hour) { return none }
+    return Length.of(max(1, List.filled_by(units.size, i => numbers[i] * units[i]).sum()))
+  }
+
+  none
+}

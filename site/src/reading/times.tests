@@ -1,0 +1,46 @@
+fn when(text: Str, order: DateOrder = :month_first) -> Text {
+  written = read_when(text, order) else return "unreadable"
+  seconds = written.second_of_day else return "{written.date}"
+  "{written.date} {time.TimeOfDay.from_ms_since_midnight(seconds * 1000)}"
+}
+
+test "a date and a time are read in their usual spellings" {
+  text = each(
+    "2025-03-04 20:15",
+    "2025-03-04T20:15:00",
+    "2025/3/4 20:15",
+    "3/4/25 8:15 PM",
+    "3/4/2025, 8:15pm",
+    "4 Mar 2025 20:15",
+    "March 4, 2025 8:15:00\u{202f}PM",
+  )
+  expect when(text) == "2025-03-04 20:15:00"
+}
+
+test "the order of day and month is the caller's choice" {
+  expect when("3/4/25") == "2025-03-04"
+  expect when("3.4.2025", order: :day_first) == "2025-04-03"
+  expect when("13/4/25") == "unreadable"
+}
+
+test "twelve o'clock is midnight in the morning and noon after it" {
+  expect when("3/4/25 12:05 am") == "2025-03-04 00:05:00"
+  expect when("3/4/25 12:05 pm") == "2025-03-04 12:05:00"
+  expect when(each("3/4/25 24:05", "3/4/25 13:05 pm", "2025-02-30", "20:15", "")) == "unreadable"
+}
+
+test "an offset from UTC is kept" {
+  expect read_when("2025-03-04T20:15:00-05:00", :day_first)?.offset == -5 * hour
+}
+
+test "a length is read in its usual spellings" {
+  expect read_length(each("01:30:00", "90:00", "1h 30m", "90 min", "90", "90.0"), minute) == 5400
+  expect read_length("90", 1) == 90
+  expect read_length("00:00:00", minute) == 1
+  expect read_length(each("long", "-5", "25h", "9999999999999999:00"), minute) is none
+}
+
+test "no text makes the readers panic" (text: Text, order: DateOrder) {
+  _ = read_when(text, order)
+  _ = read_length(text, minute)
+}
