@@ -1,0 +1,53 @@
+// Finds which column of a pasted history holds what.
+import ../rules/viewing { minute }
+
+pub type Field = date | time | title | screen | length | season | episode | profile | extra_kind
+
+pub data Columns {
+  positions: Map<Field, Size>,
+  has_header: Bool,
+  // Whether a time that doesn't say otherwise is in UTC, and not by the family's clocks.
+  is_utc: Bool = false,
+  // How many seconds a bare number in the length's column stands for.
+  length_unit: Int = minute,
+}
+
+table field_named(name: Str) -> Field? {
+  "date" or "day" or "when" or "watched at" or "date watched" or "timestamp" => :date
+  "time" or "start" or "start time" or "started" => :time
+  "title" or "show" or "series" or "name" or "program" or "programme" => :title
+  "screen" or "device" or "device type" or "player" => :screen
+  "length" or "duration" or "minutes" or "mins" or "seconds" => :length
+  "season"                    => :season
+  "episode"                   => :episode
+  "profile" or "profile name" => :profile
+  "supplemental video type"   => :extra_kind
+  else                        => none
+}
+
+// If the first row isn't a header, the columns are taken to be when, title, screen and length.
+pub fn find_columns(first_row: [Text]) -> Columns {
+  var columns = Columns { positions: Map(), has_header: true }
+  for at, cell in first_row {
+    heading = cell.lower_ascii().replace("_", " ")
+    field = field_named(heading.cut('(').0.trim()) else continue
+    if columns.positions.has(field) { continue }
+    columns.positions[field] = at
+    if field == :length and heading.contains("sec") { columns.length_unit = 1 }
+
+    // Netflix's full export is in UTC without saying so, and only it has a column for extras.
+    if field == :extra_kind or heading.contains("utc") { columns.is_utc = true }
+  }
+
+  if columns.positions.has(:title) and columns.positions.size > 1 { return columns }
+  usual: [Field] = [:date, :title, :screen, :length]
+  var positions = Map<Field, Size>()
+  for at, field in usual { positions[field] = at }
+  Columns { positions, has_header: false }
+}
+
+// This is empty if the history has no such column, or the row is too short.
+pub fn Columns.cell(self, row: [Text], field: Field) -> Text {
+  at = @positions.get(field) else return ""
+  (row.get(at) else "").trim()
+}

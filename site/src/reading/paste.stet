@@ -1,0 +1,177 @@
+// Turns pasted text into viewings, and accounts for every line that didn't become one.
+import csv
+import ../rules/viewing { Episode, Instant, Length, Ordinal, UtcOffset, Viewing, day, hour }
+import ./columns { Columns, find_columns }
+import ./times { DateOrder, Written, read_length, read_when }
+import ./titles { Title, read_title }
+
+pub const unknown_screen = "Unknown screen"
+
+pub table Fault | reason: Str {
+  quotes        | "has a quote that isn't closed"
+  date          | "has no date that can be read"
+  title         | "has no title"
+  length        | "has a length that can't be read"
+}
+
+pub data BadLine { key number: Int, text: Text, fault: Fault }
+
+pub data Reading {
+  viewings: List<Viewing> = [],
+  bad_lines: List<BadLine> = [],
+  // Trailers and previews, which play by themselves.
+  extras: Int = 0,
+  // The profiles in the history, the busiest first. Only one of them is read.
+  profiles: List<Text> = [],
+  on_other_profiles: Int = 0,
+  // Whether the dates would make as much sense with the day and the month swapped.
+  is_order_unclear: Bool = false,
+  is_utc: Bool = false,
+}
+
+data Line { number: Int, text: Text, cells: List<Text>? }
+
+// `order` is used if the dates don't show theirs. `offset_at` gives the family's offset from UTC.
+pub fn read_history(
+  text: Str,
+  order: DateOrder,
+  profile: Str?,
+  offset_at: fn(Int) -> Int,
+) -> Reading {
+  var lines = split_lines(text)
+  columns = find_columns(lines.first()?.cells else [])
+  if columns.has_header { _ = lines.remove(0) }
+  rows = lines.filter_map(line => line.cells)
+  (best_order, is_order_unclear) = choose_order(rows.map(row => when_text(row, columns)), order)
+  profiles = by_frequency(rows.map(row => columns.cell(row, :profile)))
+  wanted: Text = profile else profiles.first() else ""
+
+  var reading = Reading { profiles, is_order_unclear, is_utc: columns.is_utc }
+  for line in lines {
+    reading.add(line, columns, best_order, wanted, offset_at) catch fault {
+      reading.bad_lines.push(BadLine { number: line.number, text: line.text, fault })
+    }
+  }
+
+  // Most histories begin with the latest. If they give only days, their order is all there is.
+  if reading.viewings is [first, .., last] and first.start > last.start {
+    reading.viewings.reverse()
+  }
+
+  reading
+}
+
+fn Reading.add(
+  edit self,
+  line: Line,
+  columns: Columns,
+  order: DateOrder,
+  profile: Str,
+  offset_at: fn(Int) -> Int,
+) {
+  row = line.cells else fail Fault.quotes
+  viewing = read_viewing(row, columns, order, offset_at)
+  owner = columns.cell(row, :profile)
+  if not owner.is_empty() and owner != profile {
+    @on_other_profiles += 1
+  } else if not columns.cell(row, :extra_kind).is_empty() {
+    @extras += 1
+  } else {
+    @viewings.push(viewing)
+  }
+}
+
+// Each line is split by itself, so that a stray quote spoils only its own.
+fn split_lines(text: Str) -> List<Line> {
+  unmarked = text.strip_prefix("\u{feff}") else text
+  separator = csv.guess_separator(unmarked)
+  leniency = csv.Leniency { quotes: :allow_stray, trim_around_quotes: true }
+  var lines = List<Line>()
+  for index, line in unmarked.lines() {
+    if line.is_blank() { continue }
+    rows = csv.rows(csv.repair(line, separator, leniency), separator) catch _ { [] }
+    lines.push(Line { number: index + 1, text: line, cells: rows.first() })
+  }
+
+  lines
+}
+
+fn when_text(row: [Text], columns: Columns) -> Text {
+  "{columns.cell(row, :date)} {columns.cell(row, :time)}".trim()
+}
+
+// Returns the order that reads more of the dates, and whether that was a toss-up that matters.
+fn choose_order(dates: [Text], preferred: DateOrder) -> (DateOrder, Bool) {
+  month_first = dates.filter_map(text => read_when(text, :month_first))
+  day_first = dates.filter_map(text => read_when(text, :day_first))
+  if month_first.size == day_first.size { return (preferred, month_first != day_first) }
+  (if month_first.size > day_first.size { :month_first } else { :day_first }, false)
+}
+
+fn by_frequency(names: [Text]) -> List<Text> {
+  var counts = Map<Text, Int>()
+  for name in names {
+    if not name.is_empty() { counts.get_or_insert(name, 0) += 1 }
+  }
+
+  counts.keys().sorted_by(name => -(counts.get(name) else 0))
+}
+
+fn read_viewing(
+  row: [Text],
+  columns: Columns,
+  order: DateOrder,
+  offset_at: fn(Int) -> Int,
+) -> Viewing {
+  written = read_when(when_text(row, columns), order) else fail Fault.date
+  (start, offset) = place_in_time(written, columns.is_utc, offset_at) else fail Fault.date
+  title = title_of(row, columns) else fail Fault.title
+  length = columns.cell(row, :length)
+  seconds = read_length(length, columns.length_unit)
+  if seconds is none and not length.is_empty() { fail Fault.length }
+  screen = columns.cell(row, :screen)
+
+  Viewing {
+    show: title.show,
+    episode: title.episode,
+    screen: if screen.is_empty() { unknown_screen } else { screen },
+    start,
+    offset,
+    seconds,
+    has_time: written.second_of_day is not none,
+  }
+}
+
+// Overlaps need true instants, and habits need the family's clocks, so a viewing keeps both.
+fn place_in_time(
+  written: Written,
+  is_utc: Bool,
+  offset_at: fn(Int) -> Int,
+) -> (Instant, UtcOffset)? {
+  midnight = written.date.day_number() * day
+  seconds = written.second_of_day else return (try Instant.of(midnight + 12 * hour), 0)
+  as_written = try Instant.of(midnight + seconds)
+  (start, offset) = match written.offset {
+    some(ahead) if ahead != 0 => (as_written - ahead, ahead)
+    none if not is_utc => {
+      // The first offset may be from the wrong side of a change of the clocks.
+      ahead = offset_at(as_written - offset_at(as_written))
+      (as_written - ahead, ahead)
+    }
+    else => (as_written, offset_at(as_written))
+  }
+
+  (try Instant.of(start), try UtcOffset.of(offset))
+}
+
+// Some histories give the season and the episode in columns of their own.
+fn title_of(row: [Text], columns: Columns) -> Title? {
+  (title, episode) = (columns.cell(row, :title), columns.cell(row, :episode))
+  if title.is_empty() { return none }
+  if episode.is_empty() { return read_title(title) }
+  coded = read_title("{title} {episode}")
+  if coded.episode is not none and not columns.positions.has(:season) { return coded }
+  season = columns.cell(row, :season).words().list().last()?.to_int() else 1
+  name = if episode.to_int() is none { episode } else { "Episode {episode}" }
+  read_title("{title}: Season {season}: {name}")
+}

@@ -1,0 +1,81 @@
+import time
+
+fn read(text: Str, order: DateOrder = :month_first, profile: Str? = none) -> Reading {
+  read_history(text, order, profile, _ => -5 * hour)
+}
+
+fn describe(viewing: Viewing) -> Text {
+  clock = time.TimeOfDay.from_ms_since_midnight(viewing.second_of_day() * 1000)
+  label = viewing.episode?.label() else "film"
+  "{viewing.date()} {clock} {viewing.show} {label} on {viewing.screen} for {viewing.seconds else 0}"
+}
+
+const netflix = """
+  Profile Name,Start Time,Duration,Attributes,Title,Supplemental Video Type,Device Type,Bookmark
+  Home,2025-03-05 01:15:00,00:42:10,,"Docks: Season 2: Rain, Again (Episode 3)",,Sony TV,00:42:10
+  Home,2025-03-05 01:14:00,00:00:20,,Docks_hook_1,HOOK,Sony TV,00:00:20
+  Gran,2025-03-04 15:00:00,01:30:00,,Roses,,iPad,01:30:00
+  """
+
+test "Netflix's full export is in UTC, and has trailers and other profiles" {
+  reading = read(netflix)
+  expect reading.viewings.map(describe) == ["2025-03-04 20:15:00 Docks S2 E3 on Sony TV for 2530"]
+  expect (reading.extras, reading.on_other_profiles, reading.profiles) == (1, 1, ["Home", "Gran"])
+  expect read(netflix, profile: "Gran").viewings.map(viewing => viewing.show) == ["Roses"]
+}
+
+test "Netflix's short export has only days, and the latest comes first" {
+  reading = read(
+    "\u{feff}Title,Date\r\n\"D: Season 1: C\",1/14/25\r\nD: Season 1: B,1/2/25\r\nD: Season 1: A,1/2/25"
+  )
+  expect reading.viewings.map(it => "{it.date()} {it.episode?.name else ""}")
+    == ["2025-01-02 A", "2025-01-02 B", "2025-01-14 C"]
+  expect reading.viewings.all(it => not it.has_time and it.screen == unknown_screen)
+  expect not reading.is_order_unclear
+}
+
+test "lines with no header are when, title, screen and minutes" {
+  separator = each(", ", "\t", " | ", ";")
+  reading = read(["2025-03-04 20:15", "Docks S2E3", "TV", "42"].join(separator))
+  expect reading.viewings.map(describe) == ["2025-03-04 20:15:00 Docks S2 E3 on TV for 2520"]
+}
+
+test "a spreadsheet may have columns for the time, the season and the episode" {
+  reading = read(
+    "Show\tSeason\tEpisode\tDate\tTime\tDuration (seconds)\nDocks\t2\t3\t3/4/25\t8:15 PM\t90",
+    order: :day_first,
+  )
+  expect reading.viewings.map(describe)
+    == ["2025-04-03 20:15:00 Docks S2 E3 on Unknown screen for 90"]
+  expect reading.is_order_unclear
+  expect read("show,episode,date\nDocks,S2E3,2025-03-04").viewings[0].episode?.label() == "S2 E3"
+}
+
+test "one date that can only be read one way decides the order for all" {
+  expect read("3/4/25,A\n13/4/25,B").viewings.map(it => "{it.date()}")
+    == ["2025-04-03", "2025-04-13"]
+}
+
+test "a bad line is reported by its number, and doesn't spoil the next" {
+  reading =
+    read("2025-03-04,\"A\n\nsoon,B\n2025-03-04,\n2025-03-04,C,TV,ages\n1900-01-01,D\n2025-03-04,E")
+  expect reading.bad_lines.map(line => (line.number, line.fault))
+    == [(1, :quotes), (3, :date), (4, :title), (5, :length), (6, :date)]
+  expect reading.viewings.map(viewing => viewing.show) == ["E"]
+}
+
+test "times on each side of a change of the clocks are the right distance apart" {
+  // Clocks in Paris went from 2:00 to 3:00 at this instant.
+  change = 1_743_296_400
+  text = "2025-03-30 01:50,A\n2025-03-30 03:05,B"
+  viewings =
+    read_history(text, :day_first, none, at => if at < change { hour } else { 2 * hour }).viewings
+  expect viewings[1].start - viewings[0].start == 15 * 60
+}
+
+test "every line is accounted for" (cells: List<List<Text>>) {
+  text = "date,title\n{cells.map(row => row.join(",")).join("\n")}"
+  reading = read(text)
+  lines = text.lines().count(line => not line.is_blank())
+  expect reading.viewings.size + reading.bad_lines.size == lines - 1
+}
