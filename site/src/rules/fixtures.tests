@@ -30,3 +30,20 @@ pub fn family_of_three() -> Family {
 pub fn timeline_of(viewings: [Viewing]) -> Timeline {
   Timeline(List.filled_by(viewings.size, id => Viewing { ..viewings[id], id }))
 }
+
+// Half an hour of the first season of a series.
+pub fn episode(
+  number: Int,
+  on_day: Int,
+  screen: Str = "TV",
+  at_hour: Int = 20,
+  show: Str = "Docks",
+) -> Viewing {
+  Viewing {
+    show,
+    episode: Episode { season: 1, number },
+    screen,
+    start: (first_day + on_day) * day + at_hour * hour,
+    seconds: 30 * minute,
+  }
+}

@@ -1,0 +1,93 @@
+// Sorts the viewings by series or film, and puts each series' episodes in order.
+import unicode
+import ../rules/viewing { Episode, Viewing, hour, minute }
+import ./groups { group_positions }
+
+pub table DayPart | phrase: Str {
+  morning         | "in the morning"
+  afternoon       | "in the afternoon"
+  evening         | "in the evening"
+  night           | "late at night"
+  unknown         | "at an unknown time"
+}
+
+table part_at(hour_of_day: Int) -> DayPart {
+  5..=11  => :morning
+  12..=16 => :afternoon
+  17..=21 => :evening
+  else    => :night
+}
+
+// Where and when something is watched, which says a lot about who's watching.
+pub data Habit { screen: Text, part: DayPart }
+
+// A viewing as its show sees it. `at` is its position in the timeline, and `step` is its episode's
+// position in the show.
+pub data Play { at: Size, step: Size, habit: Habit }
+
+// A film has no episodes. A series has those that someone in the family has played.
+pub data Show { name: Text, episodes: List<Episode>, plays: List<Play>, usual_seconds: Int? }
+
+pub fn Show.is_film(self) -> Bool { @episodes.is_empty() }
+
+// Whether this much watching falls short of half an episode.
+pub fn Show.is_unfinished(self, seconds: Int) -> Bool {
+  @usual_seconds is some(usual) and seconds * 2 < usual
+}
+
+pub fn find_shows(viewings: [Viewing]) -> List<Show> {
+  keys = viewings.map(viewing => (unicode.name_key(viewing.show), viewing.episode is none))
+  group_positions(keys).map(positions => build_show(positions, viewings))
+}
+
+fn build_show(positions: [Size], viewings: [Viewing]) -> Show {
+  episodes = in_order(positions.filter_map(at => viewings[at].episode))
+  var steps = Map<Episode, Size>()
+  for step, episode in episodes { steps[identity(episode)] = step }
+
+  var plays = List<Play>()
+  for at in positions {
+    viewing = viewings[at]
+    step = steps.get(identity(viewing.episode else Episode { season: 0 })) else 0
+    var habit = Habit { screen: viewing.screen, part: day_part(viewing) }
+
+    // A sitting that runs past ten o'clock is still the evening's.
+    if plays.last() is some(last)
+        and step == last.step + 1
+        and plays_on(viewings[last.at], viewing) {
+      habit.part = last.habit.part
+    }
+
+    plays.push(Play { at, step, habit })
+  }
+
+  lengths = positions.filter_map(at => viewings[at].seconds).sorted()
+  Show {
+    name: viewings[positions[0]].show,
+    episodes,
+    plays,
+    usual_seconds: lengths.get(lengths.size / 2),
+  }
+}
+
+// An episode is known by its number, or by its name if it has no number.
+fn identity(episode: Episode) -> Episode {
+  if episode.number is none { episode } else { Episode { ..episode, name: "" } }
+}
+
+// Episodes that have no number stay in the order in which they were first played.
+fn in_order(played: [Episode]) -> List<Episode> {
+  distinct = group_positions(played.map(identity)).map(group => played[group[0]])
+  distinct.sorted_by(episode => (episode.season, episode.number else Int.max_value()))
+}
+
+fn day_part(viewing: Viewing) -> DayPart {
+  if viewing.has_time { part_at(viewing.second_of_day() / hour) } else { :unknown }
+}
+
+fn plays_on(earlier: Viewing, later: Viewing) -> Bool {
+  earlier.has_time
+    and later.has_time
+    and earlier.screen == later.screen
+    and later.start <= earlier.end() + 20 * minute
+}

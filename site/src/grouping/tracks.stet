@@ -1,0 +1,80 @@
+// Follows each viewer's way through a series. A track is a chain of plays in episode order, on any
+// screens, so two people who are at different points make two tracks.
+import ../rules/viewing { Viewing, clash, day }
+import ./shows { Habit, Play, Show }
+
+pub data Track { plays: List<Play>, habits: Set<Habit> }
+
+// A few people may be partway through a series when the history begins. More fresh starts than this
+// on one screen mean that someone picks episodes at random there, as small children do.
+const most_midway_starts = 4
+
+// A film has no tracks, and nor do the plays on a screen where episodes are picked at random.
+pub fn find_tracks(show: Show, viewings: [Viewing]) -> List<Track> {
+  if show.is_film() { return [] }
+  tracks = follow(show.plays, show, viewings)
+  var midway_starts = Map<Text, Int>()
+  for track in tracks {
+    first = track.plays[0]
+    if first.step > 0 { midway_starts.get_or_insert(first.habit.screen, 0) += 1 }
+  }
+
+  orderly =
+    show.plays.filter(play => (midway_starts.get(play.habit.screen) else 0) <= most_midway_starts)
+  if orderly.size == show.plays.size { tracks } else { follow(orderly, show, viewings) }
+}
+
+fn follow(plays: [Play], show: Show, viewings: [Viewing]) -> List<Track> {
+  var tracks = List<Track>()
+  for play in plays {
+    var fits = List<(Int, Int, Size)>()
+    for index, track in tracks {
+      // Of two tracks that fit equally well, the one that was watched last goes on.
+      if misfit(track, play, show, viewings) is some(cost) {
+        fits.push((cost, -track.last().at, index))
+      }
+    }
+
+    if fits.min() is some((_, _, best)) {
+      tracks[best].plays.push(play)
+      _ = tracks[best].habits.add(play.habit)
+    } else {
+      tracks.push(Track { plays: [play], habits: Set.of([play.habit]) })
+    }
+  }
+
+  tracks
+}
+
+// How odd it would be for this play to continue the track. It's none if it can't.
+fn misfit(track: Track, play: Play, show: Show, viewings: [Viewing]) -> Int? {
+  last = track.last()
+  (before, now) = (viewings[last.at], viewings[play.at])
+  pause = now.start - before.start
+  order = match play.step - last.step {
+    1 => 0
+    0 if before.seconds is some(seconds) and show.is_unfinished(seconds) => 1
+    0 if last.habit == play.habit and pause < 2 * day => 1
+    2 | 3 => 3
+    else => return none
+  }
+
+  if clash(before, now) { return none }
+  order + strangeness(track, play.habit) + (if pause > 30 * day { 4 } else { 0 })
+}
+
+fn strangeness(track: Track, habit: Habit) -> Int {
+  if track.habits.has(habit) { return 0 }
+  if track.habits.any(known => known.screen == habit.screen) { 2 } else { 4 }
+}
+
+fn Track.last(self) -> read Play { @plays[@plays.size - 1] }
+
+// Whether both were under way at the same time, which takes two viewers. A single play is more
+// likely a look back at a favorite.
+pub fn are_rivals(a: Track, b: Track) -> Bool {
+  a.plays.size > 1
+    and b.plays.size > 1
+    and a.plays[0].at < b.last().at
+    and b.plays[0].at < a.last().at
+}
