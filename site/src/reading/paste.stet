@@ -1,11 +1,11 @@
 // Turns pasted text into viewings, and accounts for every line that didn't become one.
 import csv
-import ../rules/viewing { Episode, Instant, Length, Ordinal, UtcOffset, Viewing, day, hour }
+import ../rules/viewing {
+  Episode, Instant, Length, Ordinal, UtcOffset, Viewing, day, hour, unknown_screen,
+}
 import ./columns { Columns, find_columns }
 import ./times { DateOrder, Written, read_length, read_when }
 import ./titles { Title, read_title }
-
-pub const unknown_screen = "Unknown screen"
 
 pub table Fault | reason: Str {
   quotes        | "has a quote that isn't closed"

@@ -11,6 +11,8 @@ pub type UtcOffset = Int where -day <= it <= day
 pub type Length = Int where 1 <= it <= day
 pub type Ordinal = Int where 0 <= it <= 9999
 
+pub const unknown_screen = "Unknown screen"
+
 // Some histories name an episode without giving its number.
 pub data Episode { season: Ordinal, number: Ordinal? = none, name: Text = "" }
 

@@ -1,0 +1,103 @@
+// Weighs the clues to make a guess for each run. These are only proposals, which `settle` checks.
+import ../grouping/runs { Grouping, Run }
+import ../rules/family { Audience, Family, PersonId }
+import ../rules/timeline { Timeline }
+import ../rules/verdicts { Proposal, Verdict, answered_only, settle }
+import ./clues { Clue, Evidence, alibis }
+
+pub type Doubt = other_screen(times: Size) | other_point
+
+// A reason to think that it wasn't this person.
+pub data Objection { person: PersonId, doubt: Doubt }
+
+// `confidence` is from 0 to 1. It ranks the guesses, and isn't a probability.
+pub data Guess { audience: Audience, confidence: F64, clues: List<Clue> }
+
+pub data Opinion { guess: Guess? = none, objections: List<Objection> = [] }
+
+// A verdict for each viewing, and an opinion on each run.
+pub data Findings { verdicts: List<Verdict>, opinions: List<Opinion> }
+
+const least_confidence = 0.45
+
+// Every person starts with this much, so that the last one left after the objections is guessed.
+const benefit_of_doubt = 0.15
+
+pub fn investigate(timeline: Timeline, grouping: Grouping, family: Family) -> Findings {
+  answers = answered_only(timeline, family)
+  people = family.people.map(person => person.id)
+  evidence = Evidence(grouping, answers, people)
+  opinions = grouping.runs.map(run => {
+    unanswered = run.positions().filter(at => answers[at] is :open)
+    if unanswered.is_empty() { return Opinion {} }
+    objections = people.flat_map(
+      id => objections_to(id, run, alibis(id, unanswered, timeline, answers).size, evidence)
+    )
+    Opinion { guess: best_guess(run, unanswered.size, evidence, objections), objections }
+  })
+
+  Findings { verdicts: settle(timeline, family, propose(grouping.runs, opinions)), opinions }
+}
+
+// The surest come first, since the earlier of two proposals wins a clash.
+fn propose(runs: [Run], opinions: [Opinion]) -> List<Proposal> {
+  var guessed = runs.filter_map(run => (run.id, try opinions[run.id].guess))
+  guessed.sort_with((a, b) => a.1.confidence > b.1.confidence)
+  guessed.flat_map(((id, guess)) => runs[id].plays.map(play => Proposal {
+    at: play.at,
+    audience: guess.audience,
+  }))
+}
+
+fn objections_to(
+  person: PersonId,
+  run: Run,
+  times_elsewhere: Size,
+  evidence: Evidence,
+) -> List<Objection> {
+  var found = List<Objection>()
+  if times_elsewhere > 0 {
+    found.push(Objection { person, doubt: :other_screen(times_elsewhere) })
+  }
+
+  if evidence.is_at_another_point(run, person) {
+    found.push(Objection { person, doubt: :other_point })
+  }
+
+  found
+}
+
+fn best_guess(run: Run, size: Size, evidence: Evidence, objections: [Objection]) -> Guess? {
+  var best: Guess? = none, best_score = 0.0, total = benefit_of_doubt / 2.0
+  for audience in evidence.audiences {
+    clues = evidence.clues(run, audience)
+    var score = clues.sum(support) + (if audience.size == 1 { benefit_of_doubt } else { 0.0 })
+    for objection in objections {
+      if audience.has(objection.person) { score *= room_left(objection.doubt, size) }
+    }
+
+    total += score
+    if score > best_score {
+      (best, best_score) = (Guess { audience, confidence: 0.0, clues }, score)
+    }
+  }
+
+  confidence = best_score / total
+  if confidence < least_confidence { return none }
+  Guess { ..try best, confidence }
+}
+
+// A few viewings say less than many, and a habit that's shared says less than one person's own.
+fn support(clue: Clue) -> F64 {
+  share = F64(clue.count) / F64(clue.total)
+  clue.link.weight * share * F64(clue.count) / F64(clue.total + 3)
+}
+
+// What's left of a score after an objection. One overlap in a long run may be a TV left on, but
+// one in every five viewings all but rules a person out.
+fn room_left(doubt: Doubt, size: Size) -> F64 {
+  match doubt {
+    :other_screen(times) => max(0.0, 1.0 - 5.0 * F64(times) / F64(size))
+    :other_point => 0.05
+  }
+}
