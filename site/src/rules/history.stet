@@ -1,0 +1,32 @@
+// All that has been pasted in. It only grows, so an answer stays with its viewing.
+import json { Json }
+import ./viewing { Viewing }
+
+pub type History { pub readonly viewings: List<Viewing> = [], pub is_sample: Bool = false }
+  claim every at in 0..@viewings.size { @viewings[at].id == at }
+
+pub History is Json
+
+pub fn History.new() -> History { History {} }
+
+// Returns how many were new, since a later export repeats all that an earlier one had.
+pub fn History.add(edit self, viewings: [Viewing]) -> Int {
+  claim @viewings.size == old @viewings.size + result
+  claim result >= 0 and @viewings[..old @viewings.size] == old @viewings
+
+  fresh = @unseen(viewings)
+  for viewing in fresh { @viewings.push(Viewing { ..viewing, id: @viewings.size }) }
+  fresh.size
+}
+
+pub fn History.unseen(self, viewings: [Viewing]) -> List<Viewing> {
+  var seen = Set.of(@viewings.map(identity)), fresh = List<Viewing>()
+  for viewing in viewings {
+    if seen.add(identity(viewing)) { fresh.push(viewing) }
+  }
+
+  fresh
+}
+
+// An export that's made during a viewing gives it a shorter length than the next export does.
+fn identity(viewing: Viewing) -> Viewing { Viewing { ..viewing, id: 0, offset: 0, seconds: none } }
