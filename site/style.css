@@ -25,3 +25,15 @@ body {
   border-radius: 16px;
   background: var(--panel);
 }
+
+/* An element with a shade gives `--who` to itself and to all that's in it. */
+.shade-0 { --who: #ff8f70 }
+.shade-1 { --who: #5cbcff }
+.shade-2 { --who: #d29bff }
+.shade-3 { --who: #93df6b }
+.shade-4 { --who: #ffd24f }
+.shade-5 { --who: #45e0cd }
+.shade-6 { --who: #ff7eb9 }
+.shade-7 { --who: #8f9bff }
+
+.face { flex: none; background: var(--who); color: var(--room); font-weight: 700; box-shadow: none }

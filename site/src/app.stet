@@ -1,14 +1,16 @@
 // Divides a family's shared viewing history into personal profiles.
+import widgets/dialog
+import widgets/toasts
+import widgets/tooltips
 import ./household
 import ./views/welcome { Welcome }
-import ./views/words { viewings_counted }
+import ./views/workspace { Workspace }
 
 view Page() {
   <div class="app">
-    if household.history.viewings.is_empty() {
-      <Welcome/>
-    } else {
-      <h1>"{viewings_counted(household.tally.open)} in {household.grouping.runs.size} runs"</h1>
-    }
+    if household.history.viewings.is_empty() { <Welcome/> } else { <Workspace/> }
+    <dialog.ConfirmDialog/>
+    <toasts.ToastList/>
+    <tooltips.Tooltips/>
   </div>
 }

@@ -1,9 +1,10 @@
 // What's saved in the browser, and all that follows from it. Other files change it only by calling
 // the functions here.
 import storage
+import extra/undo
 import ./grouping/runs { find_runs }
 import ./guessing/guesses { investigate }
-import ./rules/family { Family }
+import ./rules/family { Family, PersonId }
 import ./rules/history { History }
 import ./rules/piles
 import ./rules/timeline { Timeline }
@@ -11,9 +12,15 @@ import ./rules/viewing { Viewing }
 import ./sample/cast { Member }
 import ./sample/sample
 
+const undo_steps = 100
+
+// Undo covers the people and their answers. It's cleared when another tab saves, or it would erase
+// that tab's work.
+var changes = undo.History<Family>.new(max_steps: undo_steps)
+
 // The history is large and seldom changes, so it's saved apart from the answers.
 live saved_history = storage.slot("history", History())
-live saved_family = storage.slot("family", Family())
+live saved_family = storage.slot("family", Family(), on.outside_change: @changes.clear())
 
 pub live history = @saved_history.value
 pub live family = @saved_family.value
@@ -22,9 +29,39 @@ pub live grouping = find_runs(@timeline.viewings)
 pub live findings = investigate(@timeline, @grouping, @family)
 pub live tally = piles.tally(@findings.verdicts)
 
+pub live can_undo = @changes.can_undo()
+pub live can_redo = @changes.can_redo()
+
+fn change_family(make_change: pure fn(edit Family)) {
+  before = @saved_family.change(it => {
+    unchanged = copy it
+    make_change(edit it)
+    unchanged
+  })
+
+  if before != @saved_family.value { @changes.record(before) }
+}
+
+pub fn undo_change() {
+  var restored = copy @saved_family.value
+  if @changes.undo(edit restored) { @saved_family.set(restored) }
+}
+
+pub fn redo_change() {
+  var restored = copy @saved_family.value
+  if @changes.redo(edit restored) { @saved_family.set(restored) }
+}
+
+pub fn add_person(name: Str) { change_family(it => it.add_person(name)) }
+
+pub fn rename_person(id: PersonId, name: Str) { change_family(it => it.rename_person(id, name)) }
+
+pub fn remove_person(id: PersonId) { change_family(it => it.remove_person(id)) }
+
 // Returns how many of the viewings were new.
 pub fn add_viewings(viewings: [Viewing]) -> Int {
   // If an earlier history couldn't be saved, its answers mustn't land on these viewings.
+  @changes.clear()
   @saved_history.read_again()
   known = @saved_history.value.viewings.size
   @saved_family.change(it => it.forget(it.answers.keys().filter(id => id >= known)))
@@ -36,6 +73,13 @@ pub fn load_sample() {
   made_up.is_sample = true
   _ = made_up.add(sample.live_three_years().map(watched => watched.viewing))
   for member in Member.all { members.add_person(member.label) }
-  @saved_family.set(members)
-  @saved_history.set(made_up)
+  replace_all(made_up, members)
+}
+
+pub fn erase() { replace_all(History(), Family()) }
+
+fn replace_all(new_history: History, new_family: Family) {
+  @changes.clear()
+  @saved_family.set(new_family)
+  @saved_history.set(new_history)
 }

@@ -1,0 +1,56 @@
+// The screen for the family's people and its history.
+import widgets/dialog
+import widgets/toasts
+import ../household
+import ./paste_form { PasteForm }
+import ./people { People }
+import ./words { counted, date_span, viewings_counted }
+
+// `on.done` means that they're ready to go on to the questions.
+pub view Setup(on.done) {
+  <div class="setup">
+    <section class="panel stack">
+      <h2>"Who's in the family?"</h2>
+      <p class="muted">"Add everyone who wants a profile. Visitors can be answered as guests."</p>
+      <People/>
+      <button class="primary" disabled={household.family.people.is_empty()} on.click={on.done()}>
+        "Go to the questions"
+      </button>
+    </section>
+    <section class="panel stack">
+      <h2>"The history"</h2>
+      if household.timeline.viewings is [first, ..]
+          and household.timeline.viewings.last() is some(last) {
+        <p class="muted summary">
+          "{viewings_counted(household.timeline.viewings.size)} in "
+          "{counted(household.grouping.runs.size, "run", "runs")}, {date_span(first, last)}."
+        </p>
+      }
+      if household.history.is_sample {
+        <p>"This family is made up. Erase it to paste a history of your own."</p>
+      } else {
+        <details>
+          <summary>"Add a newer history"</summary>
+          <p class="muted note">
+            "Your answers are kept, and viewings that are already here are skipped."
+          </p>
+          <PasteForm on.added={toasts.show("Added {viewings_counted(value)}.", kind: :success)}/>
+        </details>
+      }
+      <button class="danger" on.click={await erase()}>"Erase everything"</button>
+    </section>
+  </div>
+}
+
+fn erase() {
+  detail =
+    "The history, the people and every answer will be gone from this browser. This can't be undone."
+  if await dialog.confirm(
+    "Erase everything?",
+    detail: detail,
+    accept: "Erase",
+    is_destructive: true,
+  ) {
+    household.erase()
+  }
+}

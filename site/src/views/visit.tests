@@ -1,0 +1,42 @@
+// A small history whose every figure can be worked out by hand, and steps that page tests share.
+import test_tabs { BrowserTab, css, open_tab }
+
+// There are five runs. Docks has two tracks, which are both on the TV in the evening. Roses E2 is
+// on while Docks E7 is, and Roses E5 follows on from the others on another screen.
+pub const small_history = """
+  Date, Title, Screen, Minutes
+  2025-03-01 20:00, Docks S1E5, TV, 60
+  2025-03-02 20:00, Docks S1E6, TV, 60
+  2025-03-03 20:00, Docks S1E1, TV, 60
+  2025-03-03 19:00, Roses S1E1, Tablet, 30
+  2025-03-04 20:00, Docks S1E7, TV, 60
+  2025-03-04 20:10, Roses S1E2, Tablet, 30
+  2025-03-05 20:00, Docks S1E2, TV, 60
+  2025-03-06 19:00, Roses S1E3, Tablet, 30
+  2025-03-07 19:00, Roses S1E4, Tablet, 30
+  2025-03-07 20:00, Docks S1E8, TV, 60
+  2025-03-08 08:00, Roses S1E5, Phone, 30
+  2025-03-08 20:00, Docks S2E1, TV, 60
+  2025-03-09 20:00, Docks S1E3, TV, 60
+  2025-03-10 14:00, Big Film, Laptop, 120
+  """
+
+pub fn paste(tab: BrowserTab, history: Str) {
+  tab.type("Paste your viewing history", history)
+  tab.click(css("form button.primary"))
+}
+
+// Opens the page with a history and these people, on the Family screen.
+pub fn with_family(
+  names: [Str] = ["Ana", "Ben", "Cy"],
+  history: Str = small_history,
+) -> BrowserTab {
+  tab = open_tab("/")
+  paste(tab, history)
+  for name in names {
+    tab.type("Name", name)
+    tab.click("Add person")
+  }
+
+  tab
+}
