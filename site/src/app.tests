@@ -4,5 +4,6 @@ test "the made-up family's history is there after a reload" with test_tabs {
   tab = open_tab("/")
   tab.click("Try it with a made-up family")
   tab.reload()
-  expect tab.has_text(css("body"), "1,505 viewings")
+  tab.click("Family")
+  expect tab.has_text(css(".summary"), "1,505 viewings")
 }

@@ -4,7 +4,7 @@ import storage
 import extra/undo
 import ./grouping/runs { find_runs }
 import ./guessing/guesses { investigate }
-import ./rules/family { Family, PersonId }
+import ./rules/family { Answer, Family, PersonId }
 import ./rules/history { History }
 import ./rules/piles
 import ./rules/timeline { Timeline }
@@ -57,6 +57,12 @@ pub fn add_person(name: Str) { change_family(it => it.add_person(name)) }
 pub fn rename_person(id: PersonId, name: Str) { change_family(it => it.rename_person(id, name)) }
 
 pub fn remove_person(id: PersonId) { change_family(it => it.remove_person(id)) }
+
+// `positions` are in the timeline.
+pub fn answer(positions: [Size], given: Answer) {
+  ids = positions.map(at => @timeline.viewings[at].id)
+  change_family(it => { _ = it.answer(ids, given) })
+}
 
 // Returns how many of the viewings were new.
 pub fn add_viewings(viewings: [Viewing]) -> Int {

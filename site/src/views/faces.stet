@@ -1,6 +1,7 @@
 // How a person is shown, in the same color everywhere.
 import avatar
-import ../rules/family { Person }
+import ../household
+import ../rules/family { Person, PersonId }
 
 // The style sheet has this many colors for people, and a larger family reuses them.
 const colors = 8
@@ -9,4 +10,23 @@ pub fn shade(person: Person) -> Int { person.color % colors }
 
 pub view Face(person: Person) {
   <avatar.Avatar name={person.name} class="face shade-{shade(person)}" aria-hidden="true"/>
+}
+
+// A toggle for each person. Those who are only `guessed` are outlined, and aren't ticked.
+pub view PeoplePicker(chosen: List<PersonId>, guessed: List<PersonId>, on.toggle: PersonId) {
+  <fieldset class="picker">
+    <legend>"Who watched? " <span class="muted">"Tick everyone who was there."</span></legend>
+    for person in household.family.people {
+      <label class="seat shade-{shade(person)}" class.guessed={guessed.has(person.id)}>
+        <input
+          type="checkbox"
+          aria-label={person.name}
+          checked={chosen.has(person.id)}
+          on.change={on.toggle(person.id)}
+        />
+        <Face person={person}/>
+        <span class="name">{person.name}</span>
+      </label>
+    }
+  </fieldset>
 }

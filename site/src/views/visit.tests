@@ -1,5 +1,5 @@
 // A small history whose every figure can be worked out by hand, and steps that page tests share.
-import test_tabs { BrowserTab, css, open_tab }
+import test_tabs { BrowserTab, css, open_tab, role }
 
 // There are five runs. Docks has two tracks, which are both on the TV in the evening. Roses E2 is
 // on while Docks E7 is, and Roses E5 follows on from the others on another screen.
@@ -39,4 +39,21 @@ pub fn with_family(
   }
 
   tab
+}
+
+// Opens the page at its first question.
+pub fn at_the_queue(history: Str = small_history) -> BrowserTab {
+  tab = with_family(history: history)
+  tab.click("Go to the questions")
+  tab
+}
+
+// The title, the facts and the size on the question's card.
+pub fn card(tab: BrowserTab) -> Text {
+  tab.texts(css(".question h2, .facts li, .size")).join(" | ")
+}
+
+pub fn answer(tab: BrowserTab, names: [Str]) {
+  for name in names { tab.click(role(:checkbox, name)) }
+  tab.click(css(".confirm"))
 }

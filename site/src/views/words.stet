@@ -1,5 +1,7 @@
 // Phrases that several screens share.
 import locale
+import ../grouping/shows { Habit, Show }
+import ../rules/family { Answer, Family, PersonId }
 import ../rules/viewing { Viewing }
 
 pub fn counted(count: Int, one: Str, many: Str) -> Text {
@@ -12,3 +14,24 @@ pub fn date_span(first: Viewing, last: Viewing) -> Text {
   if first.date() == last.date() { return locale.date(first.date()) }
   "{locale.date(first.date())} to {locale.date(last.date())}"
 }
+
+pub fn names(ids: [PersonId], family: Family) -> Text {
+  locale.list(family.people.filter(person => ids.has(person.id)).map(person => person.name))
+}
+
+pub fn answer_label(answer: Answer, family: Family) -> Text {
+  match answer {
+    :people(audience) => names(audience, family)
+    :guest => "A guest"
+    :unassigned => "Unassigned"
+  }
+}
+
+// As in "S1 E4 to S3 E2". It's empty for a film.
+pub fn episode_span(show: Show, steps: [Size]) -> Text {
+  first = show.episodes.get(steps.min() else 0) else return ""
+  last = show.episodes[steps.max() else 0]
+  if first == last { first.label() } else { "{first.label()} to {last.label()}" }
+}
+
+pub fn habit_label(habit: Habit) -> Text { "{habit.screen}, {habit.part.phrase}" }

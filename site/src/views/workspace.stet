@@ -1,15 +1,18 @@
 // The frame around the screens, once there's a history.
 import icons { Icon }
 import widgets/tabs
+import ../asking
 import ../household
+import ./queue_screen { QueueScreen }
 import ./setup { Setup }
 
 table Screen | label: Str {
+  queue      | "Queue"
   setup      | "Family"
 }
 
 pub view Workspace() {
-  var screen = Screen.setup
+  var screen = if household.family.people.is_empty() { Screen.setup } else { :queue }
 
   <div class="workspace">
     <header>
@@ -29,7 +32,7 @@ pub view Workspace() {
           aria-label="Undo"
           data-tip="Undo"
           disabled={not household.can_undo}
-          on.click={household.undo_change()}
+          on.click={asking.undo()}
         >
           <Icon name={icons.undo_2}/>
         </button>
@@ -38,7 +41,7 @@ pub view Workspace() {
           aria-label="Redo"
           data-tip="Redo"
           disabled={not household.can_redo}
-          on.click={household.redo_change()}
+          on.click={asking.redo()}
         >
           <Icon name={icons.redo_2}/>
         </button>
@@ -47,7 +50,8 @@ pub view Workspace() {
     <main>
       <tabs.Panel id="screens">
         match @screen {
-          :setup => <Setup/>
+          :queue => <QueueScreen/>
+          :setup => <Setup on.done={@screen = :queue}/>
         }
       </tabs.Panel>
     </main>

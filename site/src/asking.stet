@@ -1,0 +1,104 @@
+// The question that's on the screen, and the answer that's being put together for it.
+import ./grouping/runs { Run }
+import ./guessing/queue
+import ./guessing/suggestion { suggest }
+import ./household
+import ./rules/family { Answer, Audience, PersonId }
+
+// A draft belongs to one run, so it can't leak into the next if another tab moves the queue on.
+data Draft { run: Size?, chosen: List<PersonId> = [], left_out: Set<Size> = Set() }
+
+// What the latest answer did. `new_guesses` counts the viewings that it gave their first guess.
+pub data Receipt { answer: Answer, settled: Size, new_guesses: Size }
+
+// A run that was picked by hand comes before the queue's own choice.
+var picked: Size? = none
+var postponed: List<Size> = []
+var latest_draft = Draft { run: none }
+pub var receipt: Receipt? = none
+
+pub live questions = queue.questions(household.grouping.runs, household.findings, @postponed)
+pub live run: Run? = household.grouping.runs.get((@picked else @questions.first()?.run) else -1)
+
+live positions: List<Size> = @run?.positions() else []
+live unanswered = @positions.filter(at => household.findings.verdicts[at] is not :answered(_))
+live draft = if @latest_draft.run == @run?.id { @latest_draft } else { Draft { run: @run?.id } }
+
+// A run that's fully answered is asked about afresh, as a whole.
+pub live is_review = @unanswered.is_empty()
+pub live asked = if @is_review { @positions } else { @unanswered }
+pub live included = @asked.filter(at => not @draft.left_out.has(at))
+pub live chosen = household.family.people.map(it => it.id).filter(id => @draft.chosen.has(id))
+pub live opinion = household.findings.opinions.get(@run?.id else -1)
+pub live offer = suggest(@included, household.findings.verdicts, @opinion?.guess)
+
+// A new history numbers its runs afresh.
+task follow_history {
+  restart on household.timeline.viewings.size
+
+  @postponed = []
+  open(none)
+}
+
+// With none, it goes back to the head of the queue.
+pub fn open(id: Size?) {
+  (@picked, @latest_draft, @receipt) = (id, Draft { run: none }, none)
+}
+
+pub fn toggle_person(id: PersonId) {
+  others = @chosen.filter(other => other != id)
+  @latest_draft = Draft { ..@draft, chosen: if @chosen.has(id) { others } else { others + [id] } }
+}
+
+pub fn set_included(viewings: [Size], is_included: Bool) {
+  var next = @draft
+  for at in viewings {
+    if is_included { _ = next.left_out.swap_remove(at) } else { _ = next.left_out.add(at) }
+  }
+
+  @latest_draft = next
+}
+
+// Answers with whoever is ticked, or says yes to the guess if nobody is.
+pub fn confirm() {
+  if Audience.of(@chosen) is some(audience) {
+    answer(:people(audience))
+  } else if copy @offer is some(offer) {
+    record(offer.positions, :people(offer.audience))
+  }
+}
+
+pub fn answer(given: Answer) { record(copy @included, given) }
+
+fn record(viewings: [Size], given: Answer) {
+  if viewings.is_empty() { return }
+
+  // If only a part of the run was answered, the rest of it is asked about next.
+  rest = if viewings.size < @unanswered.size { @run?.id } else { none }
+  before = copy household.findings.verdicts
+  household.answer(viewings, given)
+  open(rest)
+  var new_guesses = 0
+  for at, verdict in household.findings.verdicts {
+    if before[at] is :open and verdict is :guessed(_) { new_guesses += 1 }
+  }
+
+  @receipt = Receipt { answer: given, settled: viewings.size, new_guesses }
+}
+
+pub fn postpone() {
+  id = @run?.id else return
+  @postponed.retain(other => other != id)
+  @postponed.push(id)
+  open(none)
+}
+
+pub fn undo() {
+  household.undo_change()
+  open(none)
+}
+
+pub fn redo() {
+  household.redo_change()
+  open(none)
+}

@@ -1,0 +1,70 @@
+// The queue: one question, and beside it those that come next.
+import ../asking { Receipt }
+import ../household
+import ../sample/cast { Member }
+import ./question { Question }
+import ./words { answer_label, counted, habit_label, viewings_counted }
+
+const most_upcoming_shown = 5
+
+pub view QueueScreen(on.finish) {
+  <div class="queue">
+    if asking.run is some(run) {
+      <Question run={run}/>
+    } else {
+      <section class="panel finished">
+        <h2>"That's a wrap."</h2>
+        <p class="muted">"Every run has an answer, so nothing is left to guess."</p>
+        <button class="primary" on.click={on.finish()}>"See the profiles"</button>
+      </section>
+    }
+    <aside>
+      <p class="receipt" role="status">
+        if asking.receipt is some(receipt) { {describe(receipt)} }
+      </p>
+      if household.history.is_sample { <Cast/> }
+      <Upcoming/>
+    </aside>
+  </div>
+}
+
+fn describe(receipt: Receipt) -> Text {
+  settled =
+    "{answer_label(receipt.answer, household.family)}: {viewings_counted(receipt.settled)} settled."
+  if receipt.new_guesses == 0 { return settled }
+  "{settled} That let us guess {receipt.new_guesses.with_commas()} more."
+}
+
+view Upcoming() {
+  live waiting = asking.questions.filter(question => question.run != asking.run?.id)
+
+  if not @waiting.is_empty() {
+    <section class="panel">
+      <h3>"{counted(@waiting.size, "more run", "more runs")} to ask about"</h3>
+      <ul class="upcoming">
+        for question in @waiting[..min(@waiting.size, most_upcoming_shown)] {
+          run = household.grouping.runs[question.run]
+          <li>
+            <button class="plain" on.click={asking.open(run.id)}>
+              <span>
+                <strong>{household.grouping.shows[run.show].name}</strong> " "
+                <small>{habit_label(run.habit)}</small>
+              </span>
+              " " <span class="number">{question.size}</span>
+            </button>
+          </li>
+        }
+      </ul>
+    </section>
+  }
+}
+
+// Nobody knows the made-up family, so this tells them enough to answer for it.
+view Cast() {
+  <section class="panel cast">
+    <h3>"Meet the made-up family"</h3>
+    for member in Member.all {
+      <p class="shade-{Int(member)}"><strong>{member.label}</strong> " {member.habits}."</p>
+    }
+  </section>
+}

@@ -1,0 +1,76 @@
+import test_tabs { css, open_tab, role }
+import ./visit { answer, at_the_queue, card }
+
+with test_tabs
+
+const first_card =
+  "Docks | TV, in the evening | S1 E5 to S2 E1 | Mar 1, 2025 to Mar 8, 2025 | 5 viewings"
+
+test "the longest run is asked about first, and the rest wait in order of size" {
+  tab = at_the_queue()
+  expect card(tab) == first_card
+  expect tab.is_disabled("Pick who watched")
+  expect tab.texts(css(".upcoming strong")) == ["Roses", "Docks", "Roses", "Big Film"]
+  expect tab.texts(css(".upcoming .number")) == ["4", "3", "1", "1"]
+}
+
+test "an answer settles its run, and a guess for the next can be confirmed" {
+  tab = at_the_queue()
+  tab.click(css(".upcoming button", text: "Roses Tablet, in the evening 4"))
+  answer(tab, ["Cy", "Ben"])
+  expect tab.texts(css(".receipt")) == ["Ben and Cy: 4 viewings settled. That let us guess 6 more."]
+
+  // A run with no guess comes before a slightly longer one that has one.
+  expect card(tab).contains("S1 E1 to S1 E3")
+  tab.click("Ask me later")
+  expect card(tab) == first_card
+  expect not tab.is_checked(role(:checkbox, "Ben"))
+  tab.click("Yes, it was Ana")
+  expect tab.has_text(css(".receipt"), "Ana: 5 viewings settled.")
+}
+
+test "a double click answers only one question" {
+  tab = at_the_queue()
+  tab.double_click("A guest")
+  expect tab.is_visible("3 more runs to ask about")
+}
+
+test "a question that's put off goes to the back, and its ticks are dropped" {
+  tab = at_the_queue()
+  tab.click(role(:checkbox, "Ana"))
+  tab.click("Ask me later")
+  expect tab.texts(css(".upcoming .number")) == ["3", "1", "1", "5"]
+  expect tab.is_disabled("Pick who watched")
+}
+
+test "Undo brings the question back" {
+  tab = at_the_queue()
+  answer(tab, ["Ana"])
+  tab.click("Undo")
+  expect card(tab) == first_card and not tab.has_text(css("aside"), "settled")
+}
+
+test "the queue ends when every run has an answer, and stays so after a reload" {
+  tab = at_the_queue()
+  for _ in 0..4 { tab.click("Nobody remembers") }
+  expect tab.is_disabled("Ask me later")
+  tab.click("A guest")
+  tab.reload()
+  expect tab.is_visible("That's a wrap.")
+}
+
+test "a half-made answer doesn't carry over when another tab answers that question" {
+  tab = at_the_queue()
+  tab.click(role(:checkbox, "Ana"))
+  open_tab("/").click("A guest")
+  expect card(tab).starts_with("Roses") and tab.is_disabled("Pick who watched")
+}
+
+test "someone who's removed while they're ticked isn't in the answer" {
+  tab = at_the_queue()
+  for name in ["Ana", "Ben"] { tab.click(role(:checkbox, name)) }
+  tab.click("Family")
+  tab.click("Remove Ana")
+  tab.click("Queue")
+  expect tab.is_visible("Ben watched this")
+}
