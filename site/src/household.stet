@@ -8,6 +8,7 @@ import ./rules/family { Answer, Family, PersonId }
 import ./rules/history { History }
 import ./rules/piles
 import ./rules/timeline { Timeline }
+import ./rules/verdicts { answered_only }
 import ./rules/viewing { Viewing }
 import ./sample/cast { Member }
 import ./sample/sample
@@ -26,6 +27,7 @@ pub live history = @saved_history.value
 pub live family = @saved_family.value
 pub live timeline = Timeline(@history.viewings)
 pub live grouping = find_runs(@timeline.viewings)
+pub live answers = answered_only(@timeline, @family)
 pub live findings = investigate(@timeline, @grouping, @family)
 pub live tally = piles.tally(@findings.verdicts)
 

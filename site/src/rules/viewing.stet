@@ -58,6 +58,10 @@ pub fn Viewing.local_start(self) -> Int { @start + @offset }
 
 pub fn Viewing.second_of_day(self) -> Int { @local_start().floor_mod(day) }
 
+pub fn Viewing.time_of_day(self) -> time.TimeOfDay {
+  time.TimeOfDay.from_ms_since_midnight(@second_of_day() * 1000)
+}
+
 pub fn Viewing.date(self) -> time.Date { time.Date.from_day_number(@local_start().floor_div(day)) }
 
 pub fn Episode.label(self) -> Text {

@@ -24,3 +24,8 @@ legend span { font-size: 0.875rem; font-weight: 400 }
 .seat:hover { background: color-mix(in srgb, var(--who) 10%, var(--well)) }
 .seat.guessed { border-style: dashed; border-color: var(--who) }
 .seat:has(:checked) { border: 2px solid var(--who); background: color-mix(in srgb, var(--who) 24%, var(--well)) }
+
+.verdict { display: inline-flex; gap: 0.25rem; align-items: center }
+.dot { flex: none; width: 0.65rem; height: 0.65rem; border: 2px solid var(--who); border-radius: 50%; background: var(--who) }
+.guess { font-style: italic }
+.guess .dot { background: none }

@@ -2,6 +2,8 @@
 import avatar
 import ../household
 import ../rules/family { Person, PersonId }
+import ../rules/verdicts { Verdict }
+import ./words { verdict_label }
 
 // The style sheet has this many colors for people, and a larger family reuses them.
 const colors = 8
@@ -29,4 +31,18 @@ pub view PeoplePicker(chosen: List<PersonId>, guessed: List<PersonId>, on.toggle
       </label>
     }
   </fieldset>
+}
+
+// Who a viewing is down for. A guess always says that it is one.
+pub view VerdictTag(verdict: Verdict) {
+  <span
+    class="verdict"
+    class.guess={verdict is :guessed(_)}
+    class.muted={verdict.watchers().is_empty()}
+  >
+    for person in household.family.people if verdict.watchers().has(person.id) {
+      <span class="dot shade-{shade(person)}"></span>
+    }
+    {verdict_label(verdict, household.family)}
+  </span>
 }

@@ -4,6 +4,8 @@ import ../asking
 import ../grouping/runs { Run }
 import ../household
 import ./answer_pad { AnswerPad }
+import ./reasons { Reasons }
+import ./run_list { RunList }
 import ./words { date_span, episode_span, habit_label, viewings_counted }
 
 pub view Question(run: Run) {
@@ -27,6 +29,8 @@ pub view Question(run: Run) {
       </div>
       <p class="size">{viewings_counted(asking.included.size)}</p>
     </header>
+    <Reasons run={run}/>
     <AnswerPad/>
+    <RunList key={run.id}/>
   </article>
 }

@@ -57,3 +57,10 @@ pub fn answer(tab: BrowserTab, names: [Str]) {
   for name in names { tab.click(role(:checkbox, name)) }
   tab.click(css(".confirm"))
 }
+
+// Picks a run from those that are waiting, by how its button's text begins.
+pub fn open_run(tab: BrowserTab, start: Str) {
+  label = tab.texts(css(".upcoming button")).first_where(it => it.starts_with(start))
+    else panic("no such run")
+  tab.click(css(".upcoming button", text: label))
+}

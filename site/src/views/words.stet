@@ -2,6 +2,7 @@
 import locale
 import ../grouping/shows { Habit, Show }
 import ../rules/family { Answer, Family, PersonId }
+import ../rules/verdicts { Verdict }
 import ../rules/viewing { Viewing }
 
 pub fn counted(count: Int, one: Str, many: Str) -> Text {
@@ -35,3 +36,22 @@ pub fn episode_span(show: Show, steps: [Size]) -> Text {
 }
 
 pub fn habit_label(habit: Habit) -> Text { "{habit.screen}, {habit.part.phrase}" }
+
+pub fn verdict_label(verdict: Verdict, family: Family) -> Text {
+  match verdict {
+    :answered(answer) => answer_label(answer, family)
+    :guessed(audience) => "{names(audience, family)} (guess)"
+    :open => "No answer yet"
+  }
+}
+
+// The day, and the time if the history gave one.
+pub fn when_label(viewing: Viewing) -> Text {
+  date = locale.date(viewing.date())
+  if viewing.has_time { "{date}, {locale.time(viewing.time_of_day())}" } else { date }
+}
+
+pub fn episode_label(viewing: Viewing) -> Text {
+  episode = viewing.episode else return "Film"
+  if episode.number is none { episode.label() } else { "{episode.label()} {episode.name}".trim() }
+}

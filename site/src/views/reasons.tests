@@ -1,0 +1,88 @@
+import test_tabs { BrowserTab, css, role }
+import ./visit { answer, at_the_queue, card, open_run }
+
+with test_tabs
+
+test "the card says when two people were at different points" {
+  tab = at_the_queue()
+  expect tab.texts(css(".reasons li")) == [
+    "Two people were at different points. Around Mar 4, 2025 this run was at S1 E7, and someone else was at S1 E1.",
+  ]
+}
+
+test "an answer rules its people out of what was on elsewhere, and of the rival run" {
+  tab = at_the_queue()
+  answer(tab, ["Ana"])
+  expect card(tab).starts_with("Roses | Tablet")
+  expect tab.texts(css(".reasons li")) == ["Ana was at another screen during 1 of these."]
+  open_run(tab, "Docks TV")
+  expect tab.is_visible("Ana was at another point in this series.")
+    and tab.count(css(".offer")) == 0
+}
+
+test "a guess gives its reasons" {
+  tab = at_the_queue()
+  open_run(tab, "Roses Tablet")
+  answer(tab, ["Ben"])
+  open_run(tab, "Roses Phone")
+  expect tab.texts(css(".offer h3, .offer p")) == [
+    "Strong guess: Ben",
+    "Ben watched 4 of the 4 answered viewings that are in one chain of episodes with these.",
+    "Ben watched 4 of the 4 answered viewings of Roses.",
+  ]
+}
+
+test "an answer for only some viewings is followed by a question about the rest" {
+  tab = at_the_queue()
+  tab.click("See each viewing, or answer for only some")
+  tab.click("Untick all")
+  tab.click(role(:checkbox, "Ana"))
+  expect tab.is_disabled("Ana watched this") and tab.is_disabled("A guest")
+  tab.click(role(:checkbox, "S1 E6, Mar 2, 2025, 8:00 PM"))
+  tab.click("Ana watched this")
+  expect card(tab).starts_with("Docks") and card(tab).ends_with("4 viewings")
+  expect tab.texts(css(".viewings .episode")) == ["S1 E5", "S1 E7", "S1 E8", "S2 E1"]
+  expect tab.texts(css(".viewings .verdict")) == List.filled(4, "Ana (guess)")
+}
+
+// Ana is answered for Roses, and for a film that's on during Docks E3. Docks is on her usual
+// screen.
+fn with_one_overlap() -> BrowserTab {
+  var lines: List<Text> = ["2025-04-03 20:10,Film,Phone,90"]
+  for number in 1..=12 {
+    lines.push("2025-04-{number.zero_pad(2)} 20:00,Docks S1E{number},TV,30")
+  }
+
+  for number in 1..=15 {
+    lines.push("2025-03-{number.zero_pad(2)} 20:00,Roses S1E{number},TV,30")
+  }
+
+  tab = at_the_queue(history: lines.join("\n"))
+  answer(tab, ["Ana"])
+  open_run(tab, "Film")
+  answer(tab, ["Ana"])
+  tab
+}
+
+test "saying yes to a guess skips the viewing that it was held back for" {
+  tab = with_one_overlap()
+  expect tab.is_visible("Held back for 1 viewing, since nobody is guessed at two screens at once.")
+  tab.click("Yes, it was Ana")
+  expect card(tab) == "Docks | TV, in the evening | S1 E3 | Apr 3, 2025 | 1 viewing"
+  expect not tab.is_visible("Yes, it was Ana")
+}
+
+test "an answer that needs two screens gets a warning, and is taken if they insist" {
+  tab = with_one_overlap()
+  tab.click(role(:checkbox, "Ana"))
+  expect tab.has_text(role(:alert), "That puts Ana at two screens at once for 1 viewing.")
+  tab.click("Ana watched this")
+  expect tab.is_visible("That's a wrap.")
+}
+
+test "the viewings that need two screens can be left out" {
+  tab = with_one_overlap()
+  tab.click(role(:checkbox, "Ana"))
+  tab.click("Leave those out")
+  expect card(tab).ends_with("11 viewings") and not tab.is_visible("Leave those out")
+}
