@@ -10,11 +10,17 @@
   --panel: #1a1927;
   --well: #13121e;
   --lamp: #ffd98e;
+  --open: #56546f;
+  --set-aside: #37364b;
+  --guest: #c9b79c;
 }
 
 body {
   background: radial-gradient(70rem 32rem at 50% -10rem, #2b2550, transparent) no-repeat var(--room);
 }
+
+h1, h2 { margin: 0; font-family: var(--font-heading) }
+h2 { font-size: 1.5rem }
 
 .app { min-height: 100dvh; outline: none }
 

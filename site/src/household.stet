@@ -10,7 +10,6 @@ import ./rules/piles
 import ./rules/timeline { Timeline }
 import ./rules/verdicts { answered_only }
 import ./rules/viewing { Viewing }
-import ./sample/cast { Member }
 import ./sample/sample
 
 const undo_steps = 100
@@ -77,11 +76,10 @@ pub fn add_viewings(viewings: [Viewing]) -> Int {
 }
 
 pub fn load_sample() {
-  var made_up = History(), members = Family()
+  var made_up = History()
   made_up.is_sample = true
   _ = made_up.add(sample.live_three_years().map(watched => watched.viewing))
-  for member in Member.all { members.add_person(member.label) }
-  replace_all(made_up, members)
+  replace_all(made_up, sample.members())
 }
 
 pub fn erase() { replace_all(History(), Family()) }

@@ -1,8 +1,6 @@
 import ../grouping/runs { find_runs }
-import ../rules/family { Answer, Audience, Family, PersonId }
 import ../rules/fixtures { ana, episode, family_of_three, timeline_of }
-import ../sample/cast { Member }
-import ../sample/sample { Watched, live_three_years }
+import ../sample/sample { live_three_years, members }
 import ./guesses { investigate }
 
 test "the longest run comes first, unless it's put off or already well guessed" {
@@ -21,20 +19,14 @@ test "the longest run comes first, unless it's put off or already well guessed" 
     == [2, 3]
 }
 
-fn truth(watched: Watched) -> Answer {
-  audience = Audience.of(watched.who.map(member => PersonId(Int(member)))) else return :guest
-  :people(audience)
-}
-
 // Answers the sample's queue truthfully, and returns the percentage of viewings that are right, by
 // answer or by guess, after each answer.
 fn play_sample() -> List<Int> {
   diary = live_three_years()
   timeline = timeline_of(diary.map(watched => watched.viewing))
   grouping = find_runs(timeline.viewings)
-  truths = timeline.viewings.map(viewing => truth(diary[viewing.id]))
-  var family = Family(), scores = List<Int>()
-  for member in Member.all { family.add_person(member.label) }
+  truths = timeline.viewings.map(viewing => diary[viewing.id].answer())
+  var family = members(), scores = List<Int>()
   loop {
     findings = investigate(timeline, grouping, family)
     var right = 0

@@ -5,6 +5,9 @@ pub const minute = 60
 pub const hour = 60 * minute
 pub const day = 24 * hour
 
+// A day of television starts at five in the morning, so that a late night stays in one piece.
+pub const dawn = 5 * hour
+
 // Seconds since 1970, in UTC. The range is what a calendar date can show in any time zone.
 pub type Instant = Int where 0 <= it <= 250_000_000_000
 pub type UtcOffset = Int where -day <= it <= day
@@ -63,6 +66,13 @@ pub fn Viewing.time_of_day(self) -> time.TimeOfDay {
 }
 
 pub fn Viewing.date(self) -> time.Date { time.Date.from_day_number(@local_start().floor_div(day)) }
+
+// The middle one of their starting times.
+pub fn usual_start(viewings: [Viewing]) -> time.TimeOfDay? {
+  timed =
+    viewings.filter(it => it.has_time).sorted_by(it => (it.local_start() - dawn).floor_mod(day))
+  timed.get(timed.size / 2)?.time_of_day()
+}
 
 pub fn Episode.label(self) -> Text {
   if @number is some(number) { "S{@season} E{number}" } else { "S{@season} “{@name}”" }

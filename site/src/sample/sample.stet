@@ -1,6 +1,7 @@
 // Plays the made-up family's routines out over three years.
 import random
 import time { Date }
+import ../rules/family { Answer, Audience, Family, PersonId }
 import ../rules/viewing { Episode, Viewing, day, minute }
 import ./cast { Member, Routine, Spot }
 
@@ -10,6 +11,18 @@ const per_season = 10
 
 // A viewing, and who really watched it.
 pub data Watched { viewing: Viewing, who: List<Member> }
+
+pub fn Watched.answer(self) -> Answer {
+  audience = Audience.of(@who.map(member => PersonId(Int(member)))) else return :guest
+  :people(audience)
+}
+
+// Their ids and their colors follow the order of `Member`.
+pub fn members() -> Family {
+  var family = Family()
+  for member in Member.all { family.add_person(member.label) }
+  family
+}
 
 // It's the same every time.
 pub fn live_three_years() -> List<Watched> {

@@ -1,4 +1,4 @@
-.question { display: grid; grid-template-columns: minmax(0, 1fr); gap: 1rem }
+.question { display: grid; grid-template-columns: minmax(0, 1fr); gap: 0.9rem; padding-block: 1.1rem 0.6rem }
 header { display: flex; gap: 1rem; align-items: start; justify-content: space-between; margin: 0; animation: arrive 260ms ease-out }
 header > div { min-width: 0 }
 h2 { font-size: clamp(1.5rem, 3.4vw, 2.1rem); line-height: 1.1; overflow-wrap: anywhere }
@@ -6,6 +6,9 @@ h2 { font-size: clamp(1.5rem, 3.4vw, 2.1rem); line-height: 1.1; overflow-wrap: a
 .facts li { display: flex; gap: 0.4rem; align-items: center; margin: 0 }
 .facts li:first-child { color: var(--foreground) }
 .size { flex: none; padding: 0.25rem 0.75rem; border-radius: 1rem; background: var(--lamp); color: var(--room); font-weight: 700 }
+
+.evidence { display: flex; flex-wrap: wrap; gap: 0.75rem 1.25rem }
+.staircase { flex: 3 1 16rem; min-height: clamp(6rem, 19vh, 13rem); --mark-width: 4px; --label-width: 2rem }
 
 @keyframes arrive { from { opacity: 0; translate: 0.75rem 0 } }
 @media (prefers-reduced-motion) { header { animation: none } }

@@ -1,15 +1,20 @@
 // The card that asks who watched one run.
 import icons { Icon }
+import locale
 import ../asking
+import ../drawing/charts
 import ../grouping/runs { Run }
 import ../household
+import ../rules/viewing { usual_start }
 import ./answer_pad { AnswerPad }
+import ./plot { Plot }
 import ./reasons { Reasons }
 import ./run_list { RunList }
 import ./words { date_span, episode_span, habit_label, viewings_counted }
 
 pub view Question(run: Run) {
   live show = household.grouping.shows[run.show]
+  live staircase = charts.staircase(@show, household.timeline.viewings)
   live viewings = asking.asked.map(at => household.timeline.viewings[at])
   live steps = run.plays.filter(play => asking.asked.has(play.at)).map(play => play.step)
 
@@ -19,6 +24,9 @@ pub view Question(run: Run) {
         <h2>{@show.name}</h2>
         <ul class="facts">
           <li><Icon name={icons.tv}/>{habit_label(run.habit)}</li>
+          if usual_start(@viewings) is some(start) {
+            <li class="usual"><Icon name={icons.clock}/>"About {locale.time(start)}"</li>
+          }
           if not @show.is_film() {
             <li><Icon name={icons.list_video}/>{episode_span(@show, @steps)}</li>
           }
@@ -29,7 +37,19 @@ pub view Question(run: Run) {
       </div>
       <p class="size">{viewings_counted(asking.included.size)}</p>
     </header>
-    <Reasons run={run}/>
+    <div class="evidence">
+      if @show.episodes.size > 1 {
+        <Plot
+          class="staircase"
+          chart={@staircase}
+          verdicts={household.findings.verdicts}
+          family={household.family}
+          asked={asking.included}
+          label="Every viewing of {@show.name} by date and episode, with this run lit up"
+        />
+      }
+      <Reasons run={run}/>
+    </div>
     <AnswerPad/>
     <RunList key={run.id}/>
   </article>

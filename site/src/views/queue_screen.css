@@ -1,4 +1,5 @@
 .queue { display: grid; grid-template-columns: minmax(0, 1fr) 19rem; gap: 1rem; align-items: start }
+.queue > :global(.overview) { grid-column: 1 / -1 }
 aside { display: flex; flex-direction: column; gap: 1rem; min-width: 0 }
 aside .panel { padding: 1rem }
 h3 { margin: 0 0 0.5rem; font: 600 0.75rem var(--font-sans); letter-spacing: 0.06em; text-transform: uppercase; color: var(--muted-foreground) }

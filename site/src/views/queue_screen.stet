@@ -2,6 +2,7 @@
 import ../asking { Receipt }
 import ../household
 import ../sample/cast { Member }
+import ./overview { Overview }
 import ./question { Question }
 import ./words { answer_label, counted, habit_label, viewings_counted }
 
@@ -9,6 +10,7 @@ const most_upcoming_shown = 5
 
 pub view QueueScreen(on.finish) {
   <div class="queue">
+    <Overview/>
     if asking.run is some(run) {
       <Question run={run}/>
     } else {

@@ -74,3 +74,10 @@ test "someone who's removed while they're ticked isn't in the answer" {
   tab.click("Queue")
   expect tab.is_visible("Ben watched this")
 }
+
+test "a run's usual time is its middle one, even across midnight" {
+  tab = at_the_queue(
+    history: "2025-03-01 23:00,A S1E1,TV\n2025-03-03 00:30,A S1E2,TV\n2025-03-03 23:40,A S1E3,TV"
+  )
+  expect tab.has_text(css(".usual"), "11:40")
+}

@@ -13,18 +13,18 @@ const strong_confidence = 0.75
 const most_clues_shown = 2
 
 pub view Reasons(run: Run) {
-  <ul class="reasons">
+  <div class="reasons">
+    if asking.offer is some(offer) { <Offer run={run} offer={offer}/> }
     if fork_sentence(run) is some(sentence) {
-      <li>
+      <p class="noticed">
         <Icon name={icons.split}/>
         <span><strong>"Two people were at different points."</strong> " {sentence}"</span>
-      </li>
+      </p>
     }
     for i, objection in asking.opinion?.objections else [] key i {
-      <li><Icon name={icons.user_x}/><span>{objection_sentence(objection)}</span></li>
+      <p class="noticed"><Icon name={icons.user_x}/><span>{objection_sentence(objection)}</span></p>
     }
-  </ul>
-  if asking.offer is some(offer) { <Offer run={run} offer={offer}/> }
+  </div>
 }
 
 view Offer(run: Run, offer: Suggestion) {

@@ -5,7 +5,7 @@ with test_tabs
 
 test "the card says when two people were at different points" {
   tab = at_the_queue()
-  expect tab.texts(css(".reasons li")) == [
+  expect tab.texts(css(".noticed")) == [
     "Two people were at different points. Around Mar 4, 2025 this run was at S1 E7, and someone else was at S1 E1.",
   ]
 }
@@ -14,7 +14,7 @@ test "an answer rules its people out of what was on elsewhere, and of the rival 
   tab = at_the_queue()
   answer(tab, ["Ana"])
   expect card(tab).starts_with("Roses | Tablet")
-  expect tab.texts(css(".reasons li")) == ["Ana was at another screen during 1 of these."]
+  expect tab.texts(css(".noticed")) == ["Ana was at another screen during 1 of these."]
   open_run(tab, "Docks TV")
   expect tab.is_visible("Ana was at another point in this series.")
     and tab.count(css(".offer")) == 0

@@ -50,7 +50,7 @@ pub fn at_the_queue(history: Str = small_history) -> BrowserTab {
 
 // The title, the facts and the size on the question's card.
 pub fn card(tab: BrowserTab) -> Text {
-  tab.texts(css(".question h2, .facts li, .size")).join(" | ")
+  tab.texts(css(".question h2, .facts li:not(.usual), .size")).join(" | ")
 }
 
 pub fn answer(tab: BrowserTab, names: [Str]) {

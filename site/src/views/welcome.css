@@ -9,10 +9,15 @@
 }
 
 .pitch { display: grid; gap: 1.4rem; justify-items: start }
-h1 { font-size: clamp(2.6rem, 6vw, 4.2rem); line-height: 1; letter-spacing: -0.02em }
+.pitch > * { margin: 0 }
+h1 { font-size: clamp(2.3rem, 4.6vw, 3.7rem); line-height: 1; letter-spacing: -0.02em }
 h1 em { color: var(--lamp) }
 .lead { font-size: 1.15rem; line-height: 1.5 }
 .steps { display: grid; gap: 0.6rem; margin: 0; padding-inline-start: 1.3rem; color: var(--muted-foreground) }
 .steps strong { color: var(--foreground) }
 details p { margin-block-start: 0.5rem; color: var(--muted-foreground) }
 .privacy { display: flex; gap: 0.5rem; align-items: center }
+
+figure { grid-column: 1 / -1; margin: 0 }
+figcaption { padding-block-start: 0.4rem; color: var(--muted-foreground); text-align: center }
+.teaser { height: 13rem }

@@ -1,7 +1,11 @@
 // The first screen, before there's a history.
 import icons { Icon }
+import ../drawing/charts
 import ../household
+import ../rules/verdicts { Verdict }
+import ../sample/sample
 import ./paste_form { PasteForm }
+import ./plot { Plot }
 
 pub view Welcome() {
   <main class="welcome">
@@ -45,5 +49,26 @@ pub view Welcome() {
         <Icon name={icons.lock}/>"Your history never leaves this browser."
       </p>
     </section>
+    <Teaser/>
   </main>
+}
+
+// The made-up family's calendar, as it looks once every run has its answer.
+view Teaser() {
+  live diary = sample.live_three_years()
+  live chart = charts.calendar(@diary.map(watched => watched.viewing))
+  live verdicts = @diary.map(watched => Verdict.answered(watched.answer()))
+
+  <figure>
+    <Plot
+      class="teaser"
+      chart={@chart}
+      verdicts={@verdicts}
+      family={sample.members()}
+      label="A sorted history, with a color for each person"
+    />
+    <figcaption>
+      "Three years of the made-up family, sorted. Each mark is a viewing, and each color a person."
+    </figcaption>
+  </figure>
 }
