@@ -56,7 +56,8 @@ test "the queue ends when every run has an answer, and stays so after a reload" 
   expect tab.is_disabled("Ask me later")
   tab.click("A guest")
   tab.reload()
-  expect tab.is_visible("That's a wrap.")
+  tab.click("See the profiles")
+  expect tab.texts(css(".piles .count")) == ["0", "0", "0", "1", "13"]
 }
 
 test "a half-made answer doesn't carry over when another tab answers that question" {

@@ -64,3 +64,16 @@ pub fn open_run(tab: BrowserTab, start: Str) {
     else panic("no such run")
   tab.click(css(".upcoming button", text: label))
 }
+
+// Ana has watched the later Docks, and with Ben the earlier. Cy has Roses on the tablet, so she's
+// guessed for the phone. The film has no answer.
+pub fn at_the_profiles() -> BrowserTab {
+  tab = at_the_queue()
+  answer(tab, ["Ana"])
+  answer(tab, ["Cy"])
+  answer(tab, ["Ana", "Ben"])
+  tab.click("Profiles")
+  tab
+}
+
+pub fn open_profile(tab: BrowserTab, name: Str) { tab.click(css(".piles .name", text: name)) }

@@ -2,6 +2,7 @@
 import locale
 import ../grouping/shows { Habit, Show }
 import ../rules/family { Answer, Family, PersonId }
+import ../rules/piles { Pile }
 import ../rules/verdicts { Verdict }
 import ../rules/viewing { Viewing }
 
@@ -54,4 +55,12 @@ pub fn when_label(viewing: Viewing) -> Text {
 pub fn episode_label(viewing: Viewing) -> Text {
   episode = viewing.episode else return "Film"
   if episode.number is none { episode.label() } else { "{episode.label()} {episode.name}".trim() }
+}
+
+pub fn pile_name(pile: Pile, family: Family) -> Text {
+  match pile {
+    :person(id) => names([id], family)
+    :guests => "Guests"
+    :unassigned => "Unassigned"
+  }
 }

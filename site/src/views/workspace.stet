@@ -3,11 +3,13 @@ import icons { Icon }
 import widgets/tabs
 import ../asking
 import ../household
+import ./profiles { Profiles }
 import ./queue_screen { QueueScreen }
 import ./setup { Setup }
 
 table Screen | label: Str {
   queue      | "Queue"
+  profiles   | "Profiles"
   setup      | "Family"
 }
 
@@ -50,7 +52,8 @@ pub view Workspace() {
     <main>
       <tabs.Panel id="screens">
         match @screen {
-          :queue => <QueueScreen/>
+          :queue => <QueueScreen on.finish={@screen = :profiles}/>
+          :profiles => <Profiles/>
           :setup => <Setup on.done={@screen = :queue}/>
         }
       </tabs.Panel>

@@ -1,0 +1,48 @@
+import test_tabs { css }
+import ./visit { at_the_profiles, at_the_queue, open_profile }
+
+with test_tabs
+
+test "each pile has its count, and a shared viewing counts for both people" {
+  tab = at_the_profiles()
+  expect tab.texts(css(".piles .name")) == ["Ana", "Ben", "Cy", "Guests", "Unassigned"]
+  expect tab.texts(css(".piles .count")) == ["8", "3", "5", "0", "1"]
+  expect tab.texts(css(".figures dt")) == ["Answered", "Guessed", "With others", "Hours"]
+  expect tab.texts(css(".figures dd")) == ["8", "0", "3", "8"]
+  open_profile(tab, "Cy")
+  expect tab.texts(css(".figures dd")) == ["4", "1", "0", "3"]
+  expect tab.attribute(css(".calendar .ink-guessed"), "d") == "M1500 250V291"
+  open_profile(tab, "Unassigned")
+  expect tab.texts(css(".figures dd")) == ["1", "0", "2"]
+}
+
+test "two people have their own next episodes of one series" {
+  tab = at_the_profiles()
+  expect tab.texts(css(".bookmark h4, .next, .bookmark small")) == [
+    "Docks",
+    "S2 E2",
+    "If there is one. Nobody's got further.",
+    "Seen 8 of the family's 8 episodes",
+  ]
+  open_profile(tab, "Ben")
+  expect tab.texts(css(".bookmark h4, .next, .bookmark small"))
+    == ["Docks", "S1 E4", "Seen 3 of the family's 8 episodes"]
+}
+
+test "a next episode that rests on a guess says so" {
+  tab = at_the_profiles()
+  open_profile(tab, "Cy")
+  expect tab.texts(css(".next, .bookmark small")) == [
+    "S1 E6 Guess",
+    "If there is one. Nobody's got further.",
+    "By answers alone: S1 E5.",
+    "Seen 5 of the family's 5 episodes, 1 guessed",
+  ]
+}
+
+test "before any answer, everything is unassigned" {
+  tab = at_the_queue()
+  tab.click("Profiles")
+  expect tab.texts(css(".piles .count")) == ["0", "0", "0", "0", "14"]
+  expect tab.is_visible("No series yet. They'll appear as the queue is answered.")
+}
