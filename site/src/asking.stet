@@ -1,6 +1,5 @@
 // The question that's on the screen, and the answer that's being put together for it.
 import ./grouping/runs { Run }
-import ./guessing/clues { alibis }
 import ./guessing/queue
 import ./guessing/suggestion { suggest }
 import ./household
@@ -32,11 +31,6 @@ pub live included = @asked.filter(at => not @draft.left_out.has(at))
 pub live chosen = household.family.people.map(it => it.id).filter(id => @draft.chosen.has(id))
 pub live opinion = household.findings.opinions.get(@run?.id else -1)
 pub live offer = suggest(@included, household.findings.verdicts, @opinion?.guess)
-
-// For each person who's ticked, the viewings during which another answer has them elsewhere.
-pub live conflicts = @chosen
-  .map(id => (id, alibis(id, @included, household.timeline, household.answers)))
-  .filter(it => not it.1.is_empty())
 
 // A new history numbers its runs afresh.
 task follow_history {

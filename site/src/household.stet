@@ -65,6 +65,11 @@ pub fn answer(positions: [Size], given: Answer) {
   change_family(it => { _ = it.answer(ids, given) })
 }
 
+pub fn forget(positions: [Size]) {
+  ids = positions.map(at => @timeline.viewings[at].id)
+  change_family(it => it.forget(ids))
+}
+
 // Returns how many of the viewings were new.
 pub fn add_viewings(viewings: [Viewing]) -> Int {
   // If an earlier history couldn't be saved, its answers mustn't land on these viewings.

@@ -1,6 +1,5 @@
 .pad { display: grid; gap: 0.8rem }
 .row button { min-height: 2.5rem }
-.conflict { display: flex; flex-wrap: wrap; gap: 0.5rem; align-items: center; justify-content: space-between }
 .confirm { min-width: 13rem; max-width: 100%; height: auto; white-space: normal; font-weight: 600 }
 
 @media (width < 44rem) {

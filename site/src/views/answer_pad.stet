@@ -2,14 +2,16 @@
 import icons { Icon }
 import ../asking
 import ../household
+import ./conflict { Conflict, doubled }
 import ./faces { PeoplePicker }
-import ./words { names, viewings_counted }
+import ./words { names }
 
 // The second click of a double click would land on the next question, which nobody has read.
 fn is_deliberate(click: PointerEvent) -> Bool { click.click_count <= 1 }
 
 pub view AnswerPad() {
   live is_empty = asking.included.is_empty()
+  live clashing = doubled(asking.chosen, asking.included)
   live label = if not asking.chosen.is_empty() {
     "{names(asking.chosen, household.family)} watched this"
   } else if asking.offer is some(offer) {
@@ -24,7 +26,13 @@ pub view AnswerPad() {
       guessed={asking.offer?.audience else []}
       on.toggle={asking.toggle_person(value)}
     />
-    if not asking.conflicts.is_empty() { <Conflict/> }
+    <Conflict people={asking.chosen} positions={asking.included}>
+      if @clashing.size < asking.included.size {
+        <button class="small" on.click={asking.set_included(copy @clashing, false)}>
+          "Leave those out"
+        </button>
+      }
+    </Conflict>
     <div class="row">
       <button
         class="primary confirm"
@@ -52,20 +60,5 @@ pub view AnswerPad() {
         if asking.is_review { "Keep as it is" } else { "Ask me later" }
       </button>
     </div>
-  </div>
-}
-
-// Unlike a guess, an answer may put someone at two screens, since a TV can be left on.
-view Conflict() {
-  live who = names(asking.conflicts.map(it => it.0), household.family)
-  live viewings = asking.included.filter(at => asking.conflicts.any(it => it.1.has(at)))
-
-  <div class="alert warning conflict" role="alert">
-    <span>"That puts {@who} at two screens at once for {viewings_counted(@viewings.size)}."</span>
-    if @viewings.size < asking.included.size {
-      <button class="small" on.click={asking.set_included(copy @viewings, false)}>
-        "Leave those out"
-      </button>
-    }
   </div>
 }

@@ -6,6 +6,7 @@ import ../rules/piles { Pile, is_in, viewings_in }
 import ../rules/verdicts { Verdict }
 import ../rules/viewing { hour }
 import ./faces { Face, shade }
+import ./history_table { HistoryTable }
 import ./overview
 import ./plot { Plot }
 import ./up_next { UpNext }
@@ -74,6 +75,11 @@ view Profile(pile: Pile) {
         />
       </section>
     }
+    <section class="panel">
+      <h3>"History"</h3>
+      // New viewings move the old ones along the timeline, so a selection can't outlast them.
+      <HistoryTable key={@verdicts.size} name={@name} positions={@positions}/>
+    </section>
   </div>
 }
 
