@@ -3,12 +3,12 @@ import unicode
 import ../rules/viewing { Episode, Viewing, hour, minute }
 import ./groups { group_positions }
 
-pub table DayPart | phrase: Str {
-  morning         | "in the morning"
-  afternoon       | "in the afternoon"
-  evening         | "in the evening"
-  night           | "late at night"
-  unknown         | "at an unknown time"
+pub table DayPart | label: Str   | phrase: Str {
+  morning         | "Morning"    | "in the morning"
+  afternoon       | "Afternoon"  | "in the afternoon"
+  evening         | "Evening"    | "in the evening"
+  night           | "Late night" | "late at night"
+  unknown         | "Unknown"    | "at an unknown time"
 }
 
 table part_at(hour_of_day: Int) -> DayPart {

@@ -1,4 +1,4 @@
-.question { display: grid; grid-template-columns: minmax(0, 1fr); gap: 0.9rem; padding-block: 1.1rem 0.6rem }
+.question { display: grid; grid-template-columns: minmax(0, 1fr); gap: 0.9rem; padding-block: 1.1rem 0.6rem; outline: none }
 header { display: flex; gap: 1rem; align-items: start; justify-content: space-between; margin: 0; animation: arrive 260ms ease-out }
 header > div { min-width: 0 }
 h2 { font-size: clamp(1.5rem, 3.4vw, 2.1rem); line-height: 1.1; overflow-wrap: anywhere }

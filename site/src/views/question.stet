@@ -10,6 +10,7 @@ import ./answer_pad { AnswerPad }
 import ./plot { Plot }
 import ./reasons { Reasons }
 import ./run_list { RunList }
+import ./runs_table { Shares }
 import ./words { date_span, episode_span, habit_label, viewings_counted }
 
 pub view Question(run: Run) {
@@ -18,7 +19,7 @@ pub view Question(run: Run) {
   live viewings = asking.asked.map(at => household.timeline.viewings[at])
   live steps = run.plays.filter(play => asking.asked.has(play.at)).map(play => play.step)
 
-  <article class="panel question" aria-label="Question">
+  <article class="panel question" id="question" tabindex="-1" aria-label="Question">
     <header key={run.id}>
       <div>
         <h2>{@show.name}</h2>
@@ -50,6 +51,7 @@ pub view Question(run: Run) {
       }
       <Reasons run={run}/>
     </div>
+    if asking.is_review { <p class="said">"You said: " <Shares run={run}/></p> }
     <AnswerPad/>
     <RunList key={run.id}/>
   </article>

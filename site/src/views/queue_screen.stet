@@ -47,7 +47,13 @@ view Upcoming() {
         for question in @waiting[..min(@waiting.size, most_upcoming_shown)] {
           run = household.grouping.runs[question.run]
           <li>
-            <button class="plain" on.click={asking.open(run.id)}>
+            <button
+              class="plain"
+              on.click={
+                asking.open(run.id)
+                Window.focus("question")
+              }
+            >
               <span>
                 <strong>{household.grouping.shows[run.show].name}</strong> " "
                 <small>{habit_label(run.habit)}</small>

@@ -5,16 +5,24 @@ import ../asking
 import ../household
 import ./profiles { Profiles }
 import ./queue_screen { QueueScreen }
+import ./runs_table { RunsTable }
 import ./setup { Setup }
 
 table Screen | label: Str {
   queue      | "Queue"
+  runs       | "Runs"
   profiles   | "Profiles"
   setup      | "Family"
 }
 
 pub view Workspace() {
   var screen = if household.family.people.is_empty() { Screen.setup } else { :queue }
+
+  fn ask_about(run: Size) {
+    asking.open(run)
+    @screen = :queue
+    Window.focus("question")
+  }
 
   <div class="workspace">
     <header>
@@ -53,6 +61,7 @@ pub view Workspace() {
       <tabs.Panel id="screens">
         match @screen {
           :queue => <QueueScreen on.finish={@screen = :profiles}/>
+          :runs => <RunsTable on.open={ask_about(value)}/>
           :profiles => <Profiles/>
           :setup => <Setup on.done={@screen = :queue}/>
         }

@@ -1,0 +1,2 @@
+.shares { display: inline-flex; flex-wrap: wrap; gap: 0 0.75rem }
+.row-link { font-weight: 600 }

@@ -1,0 +1,82 @@
+// Every run, so that any of them can be answered out of turn or changed.
+import fields
+import extra/data_table { DataTable, column }
+import ../grouping/groups { group_positions }
+import ../grouping/runs { Run }
+import ../household
+import ../rules/verdicts { Verdict }
+import ./faces { VerdictTag }
+import ./words { episode_span, verdict_label }
+
+data Summary { id: Int, show: Text, episodes: Text, screen: Text, part: Text, size: Int, who: Text }
+Summary is fields.Fields
+
+fn summarize(run: Run) -> Summary {
+  show = household.grouping.shows[run.show]
+  Summary {
+    id: run.id,
+    show: show.name,
+    episodes: if show.is_film() {
+      "Film"
+    } else {
+      episode_span(show, run.plays.map(play => play.step))
+    },
+    screen: run.habit.screen,
+    part: run.habit.part.label,
+    size: run.plays.size,
+    who: shares(run).map(((verdict, _)) => verdict_label(verdict, household.family)).join(", "),
+  }
+}
+
+// Each different verdict in the run, with its number of viewings, the most common first.
+fn shares(run: Run) -> List<(Verdict, Int)> {
+  verdicts = run.plays.map(play => household.findings.verdicts[play.at])
+  group_positions(verdicts)
+    .map(group => (verdicts[group[0]], group.size))
+    .sorted_by(share => -share.1)
+}
+
+pub view Shares(run: Run) {
+  live parts = shares(run)
+
+  <span class="shares">
+    for (verdict, count) in @parts key verdict {
+      <span>
+        <VerdictTag verdict={verdict}/> if @parts.size > 1 { " × {count} " }
+      </span>
+    }
+  </span>
+}
+
+// `on.open` gives the id of the run that was picked.
+pub view RunsTable(on.open: Size) {
+  live columns = [
+    column("show", "Title", cell_class: "card-top"),
+    column("episodes", "Episodes", sortable: false),
+    column("screen", "Screen", filter: true),
+    column("part", "Time of day", filter: true),
+    column("size", "Viewings"),
+    column("who", "Watched by", cell_class: "wrap"),
+  ]
+  live table = data_table.table(
+    household.grouping.runs.map(summarize),
+    it => "{it.id}",
+    @columns,
+    default_sort: "-size",
+  )
+
+  <section class="panel stack">
+    <h2>"Every run"</h2>
+    <p class="muted">"Pick one to answer it now, or to change what you said."</p>
+    <DataTable table={@table} label="Runs">
+      view cell(row, field) {
+        run = household.grouping.runs.get(row.id) else return
+        match field {
+          "show" => <button class="plain row-link" on.click={on.open(run.id)}>{row.show}</button>
+          "who" => <Shares run={run}/>
+          else => "{@table.cell_text(row, field)}"
+        }
+      }
+    </DataTable>
+  </section>
+}
