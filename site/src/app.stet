@@ -7,8 +7,10 @@ import ./views/welcome { Welcome }
 import ./views/workspace { Workspace }
 
 view Page() {
-  <div class="app">
-    if household.history.viewings.is_empty() { <Welcome/> } else { <Workspace/> }
+  live has_history = not household.history.viewings.is_empty()
+
+  <div class="app" on.keydown={if @has_history { workspace.press(event) }}>
+    if @has_history { <Workspace/> } else { <Welcome/> }
     <dialog.ConfirmDialog/>
     <toasts.ToastList/>
     <tooltips.Tooltips/>

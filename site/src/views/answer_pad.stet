@@ -20,7 +20,7 @@ pub view AnswerPad() {
     "Pick who watched"
   }
 
-  <div class="pad">
+  <div class="pad" on.keydown.enter={if event.repeat { event.prevent_default() }}>
     <PeoplePicker
       chosen={asking.chosen}
       guessed={asking.offer?.audience else []}

@@ -3,6 +3,7 @@ import icons { Icon }
 import widgets/tabs
 import ../asking
 import ../household
+import ./keys
 import ./profiles { Profiles }
 import ./queue_screen { QueueScreen }
 import ./runs_table { RunsTable }
@@ -15,9 +16,24 @@ table Screen | label: Str {
   setup      | "Family"
 }
 
-pub view Workspace() {
-  var screen = if household.family.people.is_empty() { Screen.setup } else { :queue }
+var screen = first_screen()
 
+fn first_screen() -> Screen {
+  if household.family.people.is_empty() { :setup } else { :queue }
+}
+
+pub fn press(key: KeyEvent) {
+  keys.press(key, @screen == :queue and asking.run is not none)
+}
+
+// A history that follows an erased one begins as the first did.
+task start_over {
+  restart on household.history.viewings.is_empty()
+
+  @screen = first_screen()
+}
+
+pub view Workspace() {
   fn ask_about(run: Size) {
     asking.open(run)
     @screen = :queue
@@ -37,6 +53,14 @@ pub view Workspace() {
         view label(item) { {item.label} }
       </tabs.Tabs>
       <div class="tools">
+        <button
+          class="ghost icon wide-only"
+          aria-label="Keys"
+          data-tip="Keys"
+          on.click={keys.show_help()}
+        >
+          <Icon name={icons.keyboard}/>
+        </button>
         <button
           class="ghost icon"
           aria-label="Undo"
@@ -67,5 +91,6 @@ pub view Workspace() {
         }
       </tabs.Panel>
     </main>
+    <keys.Help/>
   </div>
 }
