@@ -13,6 +13,15 @@
   --open: #56546f;
   --set-aside: #37364b;
   --guest: #c9b79c;
+
+  /* Stet's tables, dialogs and fields take the room's colors. */
+  --background: var(--panel);
+  --card: var(--well);
+  --popover: #201f30;
+  --muted: #232235;
+  --secondary: #2b2a40;
+  --accent: #35334e;
+  --border: #2e2d42;
 }
 
 body {

@@ -29,3 +29,8 @@ legend span { font-size: 0.875rem; font-weight: 400 }
 .dot { flex: none; width: 0.65rem; height: 0.65rem; border: 2px solid var(--who); border-radius: 50%; background: var(--who) }
 .guess { font-style: italic }
 .guess .dot { background: none }
+
+@media (width < 44rem) {
+  legend { margin-block-end: 0 }
+  .seat { padding-block: 0.25rem }
+}

@@ -18,6 +18,9 @@ pub view Face(person: Person) {
 pub view PeoplePicker(chosen: List<PersonId>, guessed: List<PersonId>, on.toggle: PersonId) {
   <fieldset class="picker">
     <legend>"Who watched? " <span class="muted">"Tick everyone who was there."</span></legend>
+    if household.family.people.is_empty() {
+      <p class="muted">"Add some people under Family first."</p>
+    }
     for person in household.family.people {
       <label class="seat shade-{shade(person)}" class.guessed={guessed.has(person.id)}>
         <input

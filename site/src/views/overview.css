@@ -12,4 +12,5 @@ li { margin: 0; color: var(--muted-foreground) }
 
 @media (width < 44rem) {
   .calendar { height: 5rem; --mark-width: 1px }
+  .legend li:not(.faint, .asked) { display: none }
 }

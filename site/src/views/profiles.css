@@ -25,7 +25,7 @@ h3 { margin: 0; font-size: 1.1rem }
 .figures div { display: block }
 dt { color: var(--muted-foreground); font-size: 0.8rem }
 dd { margin: 0; font-size: 1.4rem; font-weight: 600 }
-.calendar { height: 8rem }
+.calendar { height: 10rem }
 
 @media (width < 44rem) {
   .calendar { height: 6rem; --mark-width: 1px }

@@ -11,6 +11,7 @@ h3 { margin: 0 0 0.5rem; font: 600 0.75rem var(--font-sans); letter-spacing: 0.0
 
 .cast p { margin-block-start: 0.3rem; color: var(--muted-foreground) }
 .cast strong { color: var(--who) }
+.cast button { margin-block-start: 0.6rem }
 
 .upcoming { margin: 0 -0.5rem; padding: 0; list-style: none }
 .upcoming li { margin: 0 }

@@ -21,3 +21,7 @@ details p { margin-block-start: 0.5rem; color: var(--muted-foreground) }
 figure { grid-column: 1 / -1; margin: 0 }
 figcaption { padding-block-start: 0.4rem; color: var(--muted-foreground); text-align: center }
 .teaser { height: 13rem }
+
+@media (width < 44rem) {
+  .teaser { height: 9rem; --mark-width: 1px }
+}
