@@ -9,7 +9,6 @@ import ../guessing/suggestion { Suggestion }
 import ../household
 import ./words { counted, names, viewings_counted }
 
-const strong_confidence = 0.75
 const most_clues_shown = 2
 
 pub view Reasons(run: Run) {
@@ -29,16 +28,17 @@ pub view Reasons(run: Run) {
 
 view Offer(run: Run, offer: Suggestion) {
   live who = names(offer.audience, household.family)
+  live party = if offer.audience.size == 1 { "{@who} alone" } else { "{@who} together" }
   live held_back = asking.included.size - offer.positions.size
   live clues: List<Clue> = offer.basis?.clues.filter(clue => clue.count > 0) else []
-  live is_strong = (offer.basis?.confidence else 0.0) >= strong_confidence
+  live is_strong = offer.basis?.is_strong() else false
 
   <section class="offer" aria-label="Guess">
     <h3>
       <Icon name={icons.sparkles}/>if @is_strong { "Strong guess: {@who}" } else { "Guess: {@who}" }
     </h3>
     for clue in @clues[..min(@clues.size, most_clues_shown)] key clue.link {
-      <p>{clue_sentence(clue, @who, run)}</p>
+      <p>{clue_sentence(clue, @party, run)}</p>
     }
     if @clues.is_empty() { <p>"Nobody else fits as well."</p> }
     if @held_back > 0 {
@@ -67,7 +67,7 @@ fn objection_sentence(objection: Objection) -> Text {
 
 fn clue_sentence(clue: Clue, who: Str, run: Run) -> Text {
   topic = match clue.link {
-    :track => "that are in one chain of episodes with these"
+    :track => "in this chain of episodes"
     :habit => "on {run.habit.screen} {run.habit.part.phrase}"
     :screen => "on {run.habit.screen} at any time"
     :show => "of {household.grouping.shows[run.show].name}"

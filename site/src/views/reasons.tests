@@ -27,8 +27,8 @@ test "a guess gives its reasons" {
   open_run(tab, "Roses Phone")
   expect tab.texts(css(".offer h3, .offer p")) == [
     "Strong guess: Ben",
-    "Ben watched 4 of the 4 answered viewings that are in one chain of episodes with these.",
-    "Ben watched 4 of the 4 answered viewings of Roses.",
+    "Ben alone watched 4 of the 4 answered viewings in this chain of episodes.",
+    "Ben alone watched 4 of the 4 answered viewings of Roses.",
   ]
 }
 
@@ -62,6 +62,11 @@ fn with_one_overlap() -> BrowserTab {
   open_run(tab, "Film")
   answer(tab, ["Ana"])
   tab
+}
+
+test "a guess from a habit alone isn't called strong" {
+  expect with_one_overlap().texts(css(".offer h3, .offer p"))[..2]
+    == ["Guess: Ana", "Ana alone watched 15 of the 15 answered viewings on TV in the evening."]
 }
 
 test "saying yes to a guess skips the viewing that it was held back for" {
