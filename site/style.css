@@ -6,10 +6,12 @@
 :root {
   --radius: 10px;
   --font-heading: "Iowan Old Style", "Palatino Linotype", Palatino, Georgia, "Liberation Serif", serif;
-  --room: #100f1a;
-  --panel: #1a1927;
-  --well: #13121e;
-  --lamp: #ffd98e;
+
+  /* The light colors are for printing. */
+  --room: light-dark(white, #100f1a);
+  --panel: light-dark(white, #1a1927);
+  --well: light-dark(#f4f3f9, #13121e);
+  --lamp: light-dark(#8a5a00, #ffd98e);
   --open: #56546f;
   --set-aside: #37364b;
   --guest: #c9b79c;
@@ -17,11 +19,11 @@
   /* Stet's tables, dialogs and fields take the room's colors. */
   --background: var(--panel);
   --card: var(--well);
-  --popover: #201f30;
-  --muted: #232235;
-  --secondary: #2b2a40;
-  --accent: #35334e;
-  --border: #2e2d42;
+  --popover: light-dark(white, #201f30);
+  --muted: light-dark(#f4f3f9, #232235);
+  --secondary: light-dark(#ecebf4, #2b2a40);
+  --accent: light-dark(#e2e0ee, #35334e);
+  --border: light-dark(#dddbe8, #2e2d42);
 }
 
 body {

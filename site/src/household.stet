@@ -24,6 +24,7 @@ live saved_family = storage.slot("family", Family(), on.outside_change: @changes
 
 pub live history = @saved_history.value
 pub live family = @saved_family.value
+pub live is_damaged = @saved_history.is_unreadable or @saved_family.is_unreadable
 pub live timeline = Timeline(@history.viewings)
 pub live grouping = find_runs(@timeline.viewings)
 pub live answers = answered_only(@timeline, @family)

@@ -21,16 +21,16 @@ fn Days.x(self, day_number: Int) -> Int { (2 * (day_number - @first) + 1) * exte
 
 // Marks the first of some months, or for less than two months, some days.
 fn Days.ticks(self) -> List<Tick> {
-  dates = List.filled_by(@count, i => Date.from_day_number(@first + i))
+  (from, to) = (Date.from_day_number(@first), Date.from_day_number(@first + @count - 1))
   if @count < 62 {
-    return thinned(dates.map(it => Tick {
-      label: "{month_name(it)} {it.day}",
-      place: @x(it.day_number()),
-    }))
+    return thinned(from.through(to)
+      .map(it => Tick { label: "{month_name(it)} {it.day}", place: @x(it.day_number()) }))
   }
 
-  months_apart = [1, 2, 3, 6].first_where(months => @count <= most_ticks * 30 * months) else 12
-  firsts = dates.filter(it => it.day == 1 and (it.month - 1) % months_apart == 0)
+  months_apart = [1, 2, 3, 6].first_where(gap => @count <= most_ticks * 30 * gap) else 12
+  months =
+    from.year_month().through(to.year_month()).filter(it => (it.month - 1) % months_apart == 0)
+  firsts = months.map(it => it.first_day()).filter(it => it >= from)
   thinned(firsts.map(it => Tick {
     label: "{month_name(it)} {it.year}",
     place: @x(it.day_number()),

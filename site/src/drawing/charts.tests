@@ -27,3 +27,7 @@ test "the staircase has later episodes higher up" {
     == [(250, 1800), (750, 200), (1750, 1000)]
   expect chart.down == [Tick { label: "S1", place: 1800 }]
 }
+
+test "a year that's mistyped doesn't flood the axis" {
+  expect calendar([episode(1, 0), episode(2, 2_800_000)]).across.size == 7
+}

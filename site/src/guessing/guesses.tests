@@ -63,3 +63,41 @@ test "guests and forgotten viewings are never guessed from" {
   answer = each(Answer.guest, Answer.unassigned)
   expect verdicts_after([(three("Docks", 1, 0), answer)], three("Docks", 4, 3)) == no_guess
 }
+
+type Few = Int where 0 <= it <= 3
+type Reply = silence | by_ana | by_ben | by_both | by_guest
+data Line { number: Few, on_day: Few, quarter: Few, screen: Few, is_docks: Bool, reply: Reply }
+
+table answer_for(reply: Reply) -> Answer? {
+  :silence  => none
+  :by_ana   => Answer.people([ana])
+  :by_ben   => Answer.people([ben])
+  :by_both  => Answer.people([ana, ben])
+  :by_guest => Answer.guest
+}
+
+// This checks the page's two promises from the raw times, without `clash` or the timeline's index.
+test "whatever the history, answers stand and no guess needs two screens" (lines: List<Line>) {
+  timeline = timeline_of(lines.map(line => {
+    viewing =
+      episode(line.number, line.on_day, screen: "Screen {line.screen}", show: "{line.is_docks}")
+    Viewing { ..viewing, start: viewing.start + line.quarter * 15 * 60 }
+  }))
+
+  var family = family_of_three()
+  for id, line in lines {
+    if answer_for(line.reply) is some(answer) { expect family.answer([id], answer) }
+  }
+
+  verdicts = investigate(timeline, find_runs(timeline.viewings), family).verdicts
+  for i, a in timeline.viewings {
+    expect verdicts[i].answer() == answer_for(lines[a.id].reply)
+    for j, b in timeline.viewings {
+      if verdicts[i] is :guessed(audience)
+          and a.screen != b.screen
+          and (a.start - b.start).abs() < 30 * 60 {
+        expect not audience.any(id => verdicts[j].watchers().has(id))
+      }
+    }
+  }
+}

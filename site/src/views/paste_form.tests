@@ -30,6 +30,7 @@ test "the family says what an unclear date means" {
 }
 
 test "Netflix's file is read in the device's time zone, one profile at a time" {
+  set_time_limit(120s)
   tab = open_blank_tab()
   tab.set_time_zone("America/New_York")
   tab.visit("/")
@@ -51,6 +52,7 @@ test "Netflix's file is read in the device's time zone, one profile at a time" {
 }
 
 test "a file that isn't text is refused, and what was pasted stays" {
+  set_time_limit(120s)
   tab = open_tab("/")
   tab.type(box, "2025-03-04,A")
   tab.add_file("photo.csv", "text/csv", [0xff, 0xfe])

@@ -4,6 +4,7 @@
 
 .piles :global([role="tab"]) {
   gap: 0.5rem;
+  max-width: 100%;
   height: 3.1rem;
   margin: 0;
   padding: 0 0.9rem;
@@ -16,6 +17,7 @@
 
 .piles :global([role="tab"]:has(.face)) { padding-inline-start: 0.4rem }
 .piles :global([role="tab"][aria-selected="true"]) { border-color: var(--foreground); background: #2a2840 }
+.name { min-width: 0; overflow: hidden; text-overflow: ellipsis }
 .count { color: var(--muted-foreground); font-size: 0.8rem }
 
 header { display: flex; flex-wrap: wrap; gap: 0.5rem 2rem; align-items: center; justify-content: space-between; margin: 0 }

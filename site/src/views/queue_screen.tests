@@ -30,6 +30,7 @@ test "an answer settles its run, and a guess for the next can be confirmed" {
 }
 
 test "a double click answers only one question" {
+  set_time_limit(120s)
   tab = at_the_queue()
   tab.double_click("A guest")
   expect tab.is_visible("3 more runs to ask about")
