@@ -22,7 +22,7 @@
   --popover: light-dark(white, #201f30);
   --muted: light-dark(#f4f3f9, #232235);
   --secondary: light-dark(#ecebf4, #2b2a40);
-  --accent: light-dark(#e2e0ee, #35334e);
+  --accent: light-dark(#e8e6f2, #2f2d46);
   --border: light-dark(#dddbe8, #2e2d42);
 }
 

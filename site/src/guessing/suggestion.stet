@@ -19,7 +19,7 @@ pub fn suggest(asked: [Size], verdicts: [Verdict], guess: Guess?) -> Suggestion?
   audience = try guessed.max_by(it => it.size)
   Suggestion {
     audience,
-    positions: asked.filter(at => verdicts[at] == :guessed(audience)),
+    positions: asked.filter(at => verdicts[at] is :guessed(theirs) and theirs == audience),
     basis: if guess?.audience == audience { guess } else { none },
   }
 }

@@ -20,6 +20,12 @@ pub fn History.add(edit self, viewings: [Viewing]) -> Int {
 }
 
 pub fn History.unseen(self, viewings: [Viewing]) -> List<Viewing> {
+  // Only a repeat is dropped.
+  claim every viewing in viewings {
+    @viewings.any(it => identity(it) == identity(viewing))
+      or result.any(it => identity(it) == identity(viewing))
+  }
+
   var seen = Set.of(@viewings.map(identity)), fresh = List<Viewing>()
   for viewing in viewings {
     if seen.add(identity(viewing)) { fresh.push(viewing) }

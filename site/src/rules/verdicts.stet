@@ -10,6 +10,8 @@ pub type Verdict = answered(Answer) | guessed(Audience) | open
 pub data Proposal { at: Size, audience: Audience }
 
 pub fn Verdict.watchers(self) -> List<PersonId> {
+  claim if self is :answered(:people(named)) | :guessed(named) { result == named }
+
   match self {
     :answered(answer) => answer.watchers()
     :guessed(audience) => audience

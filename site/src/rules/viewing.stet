@@ -35,6 +35,9 @@ pub data Viewing {
 
 // Without a length we assume a long one, since that errs on the side of guessing less.
 pub fn Viewing.end(self) -> Int {
+  claim if @seconds is some(seconds) { result == @start + seconds }
+  claim result > @start
+
   usual = if @episode is none { 2 * hour } else { hour }
   @start + (@seconds else usual)
 }
