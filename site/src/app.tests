@@ -26,6 +26,16 @@ test "answers stay with their viewings when older ones are added" {
   expect tab.texts(css(".shares"))[..3] == ["Ana", "Cy", "Ana and Ben"]
 }
 
+test "a newer history renumbers the runs, so the queue forgets what was put off" {
+  tab = at_the_queue()
+  tab.click("Ask me later")
+  tab.click("Family")
+  tab.click("Add a newer history")
+  paste(tab, "2020-01-01 09:00, Old Film, Projector, 90")
+  tab.click("Queue")
+  expect tab.texts(css(".upcoming strong")) == ["Roses", "Docks", "Old Film", "Roses", "Big Film"]
+}
+
 test "removing someone who has answers asks first, and reopens only what was theirs alone" {
   tab = at_the_profiles()
   tab.click("Family")

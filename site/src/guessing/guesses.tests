@@ -59,6 +59,15 @@ test "the only person who wasn't at another screen is guessed" {
   expect verdicts_after([(others, :people([ana, ben]))], three("Docks", 1, 0)) == all_guessed([cy])
 }
 
+test "of two guesses that would need two screens, the surer one is kept" {
+  answered = [
+    (three("Roses", 1, 0, screen: "Phone"), Answer.people([ana])),
+    (three("Docks", 1, 5), Answer.people([ana])),
+  ]
+  at_once = [episode(1, 9, screen: "Phone", show: "Weeds"), episode(4, 9)]
+  expect verdicts_after(answered, at_once) == [:open, :guessed([ana])]
+}
+
 test "guests and forgotten viewings are never guessed from" {
   answer = each(Answer.guest, Answer.unassigned)
   expect verdicts_after([(three("Docks", 1, 0), answer)], three("Docks", 4, 3)) == no_guess

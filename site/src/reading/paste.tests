@@ -79,3 +79,9 @@ test "every line is accounted for" (cells: List<List<Text>>) {
   lines = text.lines().count(line => not line.is_blank())
   expect reading.viewings.size + reading.bad_lines.size == lines - 1
 }
+
+test "a time with its own offset keeps its clock, and gets its true instant" {
+  viewings = read("2025-03-04T20:00:00+01:00,A\n2025-03-04T19:00:00Z,B").viewings
+  expect viewings[0].start == viewings[1].start
+  expect viewings.map(viewing => viewing.second_of_day() / hour) == [20, 14]
+}

@@ -1,5 +1,5 @@
 import test_tabs { BrowserTab, css, open_tab, role }
-import ./visit { at_the_profiles, open_profile, paste, small_history }
+import ./visit { at_the_profiles, at_the_queue, open_profile, paste, small_history }
 
 with test_tabs
 
@@ -60,4 +60,14 @@ test "a correction is dropped if another tab adds viewings, since its rows have 
   other.click("Add a newer history")
   paste(other, "2020-01-01 20:00, Old Film, TV, 90")
   expect not tab.is_visible("Save") and not tab.is_visible("Answer for 1 viewing")
+}
+
+test "one answer for two viewings that were on at once gets the warning too" {
+  tab = at_the_queue()
+  tab.click("Profiles")
+  open_profile(tab, "Unassigned")
+  tab.click(css("thead input"))
+  tab.click("Answer for 14 viewings")
+  tab.click(role(:checkbox, "Ben"))
+  expect tab.texts(role(:alert)) == ["That puts Ben at two screens at once for 2 viewings."]
 }

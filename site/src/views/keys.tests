@@ -32,3 +32,11 @@ test "yes does nothing while there's neither a tick nor a guess" {
   tab.press("y")
   expect tab.texts(css(".tally li"))[0] == "0 answered"
 }
+
+test "a key that's held down answers only one question" {
+  tab = at_the_queue()
+  tab.key_down("g")
+  tab.key_repeat("g")
+  tab.key_up("g")
+  expect tab.texts(css(".tally li"))[0] == "5 answered"
+}

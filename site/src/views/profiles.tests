@@ -12,6 +12,8 @@ test "each pile has its count, and a shared viewing counts for both people" {
   open_profile(tab, "Cy")
   expect tab.texts(css(".figures dd")) == ["4", "1", "0", "3"]
   expect tab.attribute(css(".calendar .ink-guessed"), "d") == "M1500 250V291"
+  expect tab.attribute(css(".calendar .ink-answered"), "d")
+    == "M500 1166V1208M700 1263V1305M1100 1166V1208M1300 1166V1208"
   open_profile(tab, "Unassigned")
   expect tab.texts(css(".figures dd")) == ["1", "0", "2"]
 }
@@ -38,6 +40,8 @@ test "a next episode that rests on a guess says so" {
     "By answers alone: S1 E5.",
     "Seen 5 of the family's 5 episodes, 1 guessed",
   ]
+  expect (tab.attribute(css(".bar :not(.faint)"), "style") else "").contains("80%")
+  expect (tab.attribute(css(".bar .faint"), "style") else "").contains("20%")
 }
 
 test "before any answer, everything is unassigned" {
