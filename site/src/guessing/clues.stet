@@ -65,7 +65,12 @@ fn topic(link: Link, run: Run) -> Topic? {
 pub fn Evidence.clues(self, run: Run, audience: Audience) -> List<Clue> {
   Link.all.filter_map(link => {
     votes = try @votes.get(try topic(link, run))
-    Clue { link, count: try votes.by_audience.get(audience), total: votes.total }
+    count = try votes.by_audience.get(audience)
+
+    // A screen says something only if it's nearly all one party's. The family's TV changes hands
+    // through the day, which is the habit's business.
+    if link == :screen and count * 5 < votes.total * 4 { return none }
+    Clue { link, count, total: votes.total }
   })
 }
 

@@ -41,6 +41,15 @@ test "a habit carries over to another series, for people who watch together too"
     == all_guessed([ana, ben])
 }
 
+test "a screen is a clue at a new time of day only if it isn't shared" {
+  hers = (three("Roses", 1, 0, at_hour: 15), Answer.people([ana]))
+  also_hers = (three("Weeds", 1, 3, at_hour: 15), Answer.people([ana]))
+  his = (three("Boats", 1, 6, at_hour: 8), Answer.people([ben]))
+  late = three("Docks", 1, 9, at_hour: 23)
+  expect verdicts_after([hers, also_hers], late) == all_guessed([ana])
+  expect verdicts_after([hers, also_hers, his], late) == no_guess
+}
+
 test "episode order counts for more than whose screen it usually is" {
   answered = [
     (three("Docks", 1, 0), Answer.people([ana])),
