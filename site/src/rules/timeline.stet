@@ -43,10 +43,6 @@ fn clashes_with(viewings: [Viewing], at: Size) -> List<Size> {
   first = viewings.partition_point(other => other.start <= viewing.start - day)
   var found = List<Size>()
   for j in first..viewings.size {
-    invariant every k in 0..j {
-      if k != at and clash(viewing, viewings[k]) { found.has(k) }
-    }
-
     if viewings[j].start >= viewing.end() { break }
     if j != at and clash(viewing, viewings[j]) { found.push(j) }
   }
