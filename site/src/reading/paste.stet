@@ -84,16 +84,28 @@ fn Reading.add(
 // Each line is split by itself, so that a stray quote spoils only its own.
 fn split_lines(text: Str) -> List<Line> {
   unmarked = text.strip_prefix("\u{feff}") else text
-  separator = csv.guess_separator(unmarked)
-  leniency = csv.Leniency { quotes: :allow_stray, trim_around_quotes: true }
+  separator = separator_of(unmarked)
   var lines = List<Line>()
   for index, line in unmarked.lines() {
     if line.is_blank() { continue }
-    rows = csv.rows(csv.repair(line, separator, leniency), separator) catch _ { [] }
-    lines.push(Line { number: index + 1, text: line, cells: rows.first() })
+    lines.push(Line { number: index + 1, text: line, cells: split_cells(line, separator) })
   }
 
   lines
+}
+
+// A header that's recognized settles it, whatever punctuation the titles have.
+fn separator_of(text: Str) -> csv.Separator {
+  first = text.trim().cut('\n').0.trim()
+  separators: [csv.Separator] = [',', '\t', ';', '|']
+  by_header = separators.first_where(it => find_columns(split_cells(first, it) else []).has_header)
+  by_header else csv.guess_separator(text)
+}
+
+fn split_cells(line: Str, separator: csv.Separator) -> List<Text>? {
+  leniency = csv.Leniency { quotes: :allow_stray, trim_around_quotes: true }
+  rows = csv.rows(csv.repair(line, separator, leniency), separator) catch _ { return none }
+  rows.first()
 }
 
 fn when_text(row: [Text], columns: Columns) -> Text {

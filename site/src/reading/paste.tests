@@ -85,3 +85,7 @@ test "a time with its own offset keeps its clock, and gets its true instant" {
   expect viewings[0].start == viewings[1].start
   expect viewings.map(viewing => viewing.second_of_day() / hour) == [20, 14]
 }
+
+test "the header's separator wins over one that the other lines have more of" {
+  expect read("date,title\n;\n;").bad_lines.map(line => line.number) == [2, 3]
+}
