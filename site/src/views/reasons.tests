@@ -1,5 +1,5 @@
 import test_tabs { BrowserTab, css, role }
-import ./visit { answer, at_the_queue, card, open_run }
+import ./visit { answer, at_the_queue, at_the_runs, card, open_row, open_run, runs }
 
 with test_tabs
 
@@ -90,4 +90,73 @@ test "the viewings that need two screens can be left out" {
   tab.click(role(:checkbox, "Ana"))
   tab.click("Leave those out")
   expect card(tab).ends_with("11 viewings") and not tab.is_visible("Leave those out")
+}
+
+// Whether the question for each run says that two people were at different points.
+fn says_two_people(tab: BrowserTab) -> List<Bool> {
+  var said = List<Bool>()
+  for row in 1..=runs(tab).size {
+    open_row(tab, row)
+    said.push(tab.is_visible("Two people were at different points."))
+  }
+
+  said
+}
+
+// E3 is stopped after 30 of its 40 minutes, and played on the phone the next morning.
+fn resumed_for(minutes: Int) -> BrowserTab {
+  history = """
+    2025-03-01 20:00, Docks S1E1, TV, 40
+    2025-03-02 20:00, Docks S1E2, TV, 40
+    2025-03-03 20:00, Docks S1E3, TV, 30
+    2025-03-04 08:00, Docks S1E3, Phone, {minutes}
+    2025-03-04 20:00, Docks S1E4, TV, 40
+    2025-03-05 08:00, Docks S1E5, Phone, 40
+    2025-03-05 20:00, Docks S1E6, TV, 40
+    """
+  at_the_runs(history)
+}
+
+test "finishing an episode on another screen is the same viewer carrying on" {
+  tab = resumed_for(each(10, 29))
+  expect says_two_people(tab) == [false, false]
+  open_row(tab, 1)
+  answer(tab, ["Ana"])
+  expect tab.count(css(".noticed")) == 0
+  expect runs(tab) == [
+    "Docks | S1 E1 to S1 E6 | TV | Evening | 5 | Ana",
+    "Docks | S1 E3 to S1 E5 | Phone | Morning | 2 | Ana (guess)",
+  ]
+}
+
+test "plays that add up to one and a half episodes are two people's" {
+  expect says_two_people(resumed_for(30)) == [true, true]
+}
+
+test "two people who take turns to play whole episodes are noticed" {
+  lines = List.filled_by(
+    6,
+    i => "2025-03-0{i + 1} 20:00, Docks S1E{i / 2 + 1}, {if i % 2 == 0 { "TV" } else { "Phone" }}, 40",
+  )
+  tab = at_the_runs(lines.join("\n"))
+  expect runs(tab) == [
+    "Docks | S1 E1 to S1 E3 | TV | Evening | 3 | No answer yet",
+    "Docks | S1 E1 to S1 E3 | Phone | Evening | 3 | No answer yet",
+  ]
+  expect says_two_people(tab) == [true, true]
+}
+
+test "with no lengths or screens, an episode that's played again days later is the same viewer's" {
+  history = """
+    Title,Date
+    Docks: Season 1: D,3/24/25
+    Docks: Season 1: C,3/23/25
+    Docks: Season 1: C,3/19/25
+    Docks: Season 1: B,3/18/25
+    Docks: Season 1: B,3/14/25
+    Docks: Season 1: A,3/13/25
+    """
+  tab = at_the_runs(history)
+  expect runs(tab) == ["Docks | S1 “A” to S1 “D” | Unknown screen | Unknown | 6 | No answer yet"]
+  expect says_two_people(tab) == [false]
 }

@@ -77,3 +77,22 @@ pub fn at_the_profiles() -> BrowserTab {
 }
 
 pub fn open_profile(tab: BrowserTab, name: Str) { tab.click(css(".piles .name", text: name)) }
+
+// Ana and Ben, with this history, on the Runs screen.
+pub fn at_the_runs(history: Str) -> BrowserTab {
+  tab = with_family(names: ["Ana", "Ben"], history: history)
+  tab.click("Runs")
+  tab
+}
+
+// Goes to the Runs screen, and reads its rows.
+pub fn runs(tab: BrowserTab) -> List<Text> {
+  tab.click("Runs")
+  tab.texts(css("tbody td")).chunks(6).map(cells => cells.join(" | "))
+}
+
+// Opens the question for a row of the Runs screen, counting from 1.
+pub fn open_row(tab: BrowserTab, number: Int) {
+  tab.click("Runs")
+  tab.click(css("tbody tr:nth-child({number}) button"))
+}
