@@ -1,4 +1,5 @@
 import ../rules/fixtures { episode, film, timeline_of }
+import ../rules/viewing { Episode, hour, minute, unknown_screen }
 
 fn positions(viewings: [Viewing]) -> List<List<Size>> {
   find_runs(viewings).runs.map(run => run.positions())
@@ -53,6 +54,82 @@ test "every viewing is in exactly one run" (picks: List<(Small, Small, Small, Bo
       expect grouping.run_of[at] == run.id
       expect (viewings[at].show, viewings[at].screen)
         == (grouping.shows[run.show].name, run.habit.screen)
+    }
+  }
+}
+
+type Minutes = Int where 1 <= it <= 90
+
+table Screen | label: Str {
+  tv         | "TV"
+  phone      | "Phone"
+  unknown    | unknown_screen
+}
+
+table Pause | hours: Int {
+  short     | 3
+  overnight | 12
+  days      | 4 * 24
+  months    | 100 * 24
+}
+
+data Sitting { after: Pause, screen: Screen, minutes: Minutes?, would_repeat: Bool }
+
+// Each sitting is of the next episode, or of the same one again where README.md allows that.
+fn lone_viewer(sittings: [Sitting]) -> List<Viewing> {
+  lengths = sittings.filter_map(it => it.minutes).sorted()
+  var viewings = List<Viewing>(), of_episode = List<Sitting>()
+  var number = 1, start = episode(1, 0).start
+  for sitting in sittings {
+    if of_episode.last() is some(last) {
+      together = of_episode + [sitting]
+      may_repeat = if together.all(it => it.minutes is not none) {
+        F64(together.sum(it => it.minutes else 0)) < 1.5 * F64(lengths[lengths.size / 2])
+      } else {
+        last.screen == sitting.screen
+      }
+
+      if not (sitting.would_repeat and may_repeat) { (number, of_episode) = (number + 1, []) }
+    }
+
+    of_episode.push(sitting)
+    start += sitting.after.hours * hour
+    viewings.push(Viewing {
+      show: "Docks",
+      episode: Episode { season: 1, number },
+      screen: sitting.screen.label,
+      start,
+      seconds: sitting.minutes.map(it => it * minute),
+    })
+  }
+
+  viewings
+}
+
+test "someone who watches alone and in order is never taken for two" (sittings: List<Sitting>) {
+  viewings = lone_viewer(sittings)
+  grouping = find_runs(viewings)
+  for run in grouping.runs {
+    expect run.track == 0
+    expect grouping.fork(run, viewings) is none
+  }
+}
+
+test "two people who play whole episodes on their own screens are never taken for one" (
+  turns: List<(Bool, Pause)>,
+) {
+  var viewings = List<Viewing>(), start = episode(1, 0).start
+  for (is_phone, pause) in turns {
+    screen = if is_phone { "Phone" } else { "TV" }
+    number = viewings.count(it => it.screen == screen) + 1
+    start += pause.hours * hour
+    viewings.push(Viewing { ..episode(number, 0, screen: screen), start })
+  }
+
+  for track in find_runs(viewings).tracks {
+    for i in 1..track.plays.size {
+      (before, now) = (track.plays[i - 1], track.plays[i])
+      expect before.step < now.step
     }
   }
 }
