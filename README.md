@@ -45,6 +45,25 @@ Undo; and all that's drawn, including the marks on guesses. On the made-up famil
 than a real one, ten true answers get at least 90% of 1,505 viewings right. The readers are tested
 on samples written by hand, and not on a real export.
 
+## One viewer or two
+
+A history can't prove who resumed an episode, so there's one rule. Playing again the episode that a
+viewer has reached, with no overlap, is that viewer carrying on, however much later:
+
+- if the lengths are known, when their plays of it, with this one, add up to less than one and a half
+  times the series' usual length, which is the middle one of all its plays' lengths;
+- if any of those lengths is missing, when it's under the same screen's name as their last play of
+  it, or neither has a screen.
+
+It's also the same viewer if their last play was shorter than half the usual length, or was less than
+two days earlier on the same screen at the same time of day. If the play could also be someone else's
+next episode, it goes to whoever it fits better, by order, screen, time of day and pause.
+
+So a series that never goes back, never overlaps itself and only repeats in these ways is never said
+to have two people at different points. The rule has its limits. Without lengths, two people who keep
+level on one screen, or in Netflix's short export, are taken for one. With them, someone who plays
+most of an episode twice can be taken for two.
+
 ## What the brief left open
 
 - An *answer* may put someone at two screens, since a TV can be left on. The page warns first.

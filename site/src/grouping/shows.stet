@@ -35,6 +35,13 @@ pub fn Show.is_unfinished(self, seconds: Int) -> Bool {
   @usual_seconds is some(usual) and seconds * 2 < usual
 }
 
+// It's none unless all of their lengths are known.
+pub fn seconds_played(plays: [Play], viewings: [Viewing]) -> Int? {
+  var total = 0
+  for play in plays { total += try viewings[play.at].seconds }
+  total
+}
+
 pub fn find_shows(viewings: [Viewing]) -> List<Show> {
   keys = viewings.map(viewing => (unicode.name_key(viewing.show), viewing.episode is none))
   group_positions(keys).map(positions => build_show(positions, viewings))

@@ -1,7 +1,7 @@
 // Follows each viewer's way through a series. A track is a chain of plays in episode order, on any
 // screens, so two people who are at different points make two tracks.
 import ../rules/viewing { Viewing, clash, day }
-import ./shows { Habit, Play, Show }
+import ./shows { Habit, Play, Show, seconds_played }
 
 pub data Track { plays: List<Play>, habits: Set<Habit> }
 
@@ -55,12 +55,27 @@ fn misfit(track: Track, play: Play, show: Show, viewings: [Viewing]) -> Int? {
     1 => 0
     0 if before.seconds is some(seconds) and show.is_unfinished(seconds) => 1
     0 if last.habit == play.habit and pause < 2 * day => 1
+    0 if carries_on(track, now, show, viewings) => 1
     2 | 3 => 3
     else => return none
   }
 
   if clash(before, now) { return none }
   order + strangeness(track, play.habit) + (if pause > 30 * day { 4 } else { 0 })
+}
+
+// Whether playing the track's latest episode again is the same viewer going on with it. A history
+// can't prove that, so it goes by the time spent on the episode, or failing that by the screen.
+fn carries_on(track: Track, now: Viewing, show: Show, viewings: [Viewing]) -> Bool {
+  last = track.last()
+  so_far = track.plays[track.plays.partition_point(play => play.step < last.step)..]
+  if seconds_played(so_far, viewings) is some(earlier)
+      and now.seconds is some(seconds)
+      and show.usual_seconds is some(usual) {
+    return (earlier + seconds) * 2 < usual * 3
+  }
+
+  viewings[last.at].screen == now.screen
 }
 
 fn strangeness(track: Track, habit: Habit) -> Int {

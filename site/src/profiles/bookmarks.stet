@@ -1,5 +1,5 @@
 // Where a person has got to in each series, and what they should put on next.
-import ../grouping/shows { Play, Show }
+import ../grouping/shows { Play, Show, seconds_played }
 import ../rules/family { PersonId }
 import ../rules/verdicts { Verdict }
 import ../rules/viewing { Episode, Viewing }
@@ -58,9 +58,8 @@ fn count_episodes(plays: [Play]) -> Size { Set.of(plays.map(play => play.step)).
 // It goes by their furthest episode, so that looking back at an old one doesn't lose their place.
 fn next_episode(show: Show, theirs: [Play], viewings: [Viewing]) -> Next? {
   furthest = try theirs.map(play => play.step).max()
-  lengths = theirs.filter(play => play.step == furthest).map(play => viewings[play.at].seconds)
-  is_timed = lengths.all(length => length is not none)
-  if is_timed and show.is_unfinished(lengths.sum(length => length else 0)) {
+  sittings = theirs.filter(play => play.step == furthest)
+  if seconds_played(sittings, viewings) is some(seconds) and show.is_unfinished(seconds) {
     return :finish(show.episodes[furthest])
   }
 
