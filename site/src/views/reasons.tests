@@ -160,3 +160,14 @@ test "with no lengths or screens, an episode that's played again days later is t
   expect runs(tab) == ["Docks | S1 “A” to S1 “D” | Unknown screen | Unknown | 6 | No answer yet"]
   expect says_two_people(tab) == [false]
 }
+
+test "one viewer isn't taken for two because only some episodes have numbers" {
+  history = """
+    Title,Date
+    Docks: Season 1: Finale,3/16/25
+    Docks: Season 1: Episode 3,3/15/25
+    Docks: Season 1: Episode 2,3/14/25
+    Docks: Season 1: Pilot,3/13/25
+    """
+  expect says_two_people(at_the_runs(history)) == [false]
+}
