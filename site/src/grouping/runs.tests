@@ -73,30 +73,35 @@ table Pause | hours: Int {
   months    | 100 * 24
 }
 
-data Sitting { after: Pause, screen: Screen, minutes: Minutes?, would_repeat: Bool }
+type Onward = numbered | named | new_season
+data Sitting { after: Pause, screen: Screen, minutes: Minutes?, would_repeat: Bool, onward: Onward }
 
 // Each sitting is of the next episode, or of the same one again where README.md allows that.
 fn lone_viewer(sittings: [Sitting]) -> List<Viewing> {
   lengths = sittings.filter_map(it => it.minutes).sorted()
   var viewings = List<Viewing>(), of_episode = List<Sitting>()
-  var number = 1, start = episode(1, 0).start
-  for sitting in sittings {
-    if of_episode.last() is some(last) {
-      together = of_episode + [sitting]
-      may_repeat = if together.all(it => it.minutes is not none) {
-        F64(together.sum(it => it.minutes else 0)) < 1.5 * F64(lengths[lengths.size / 2])
-      } else {
-        last.screen == sitting.screen
-      }
-
-      if not (sitting.would_repeat and may_repeat) { (number, of_episode) = (number + 1, []) }
+  var reached = Episode { season: 1, number: 0 }, start = episode(1, 0).start
+  for index, sitting in sittings {
+    of_episode.push(sitting)
+    may_repeat = if of_episode.all(it => it.minutes is not none) {
+      F64(of_episode.sum(it => it.minutes else 0)) < 1.5 * F64(lengths[lengths.size / 2])
+    } else {
+      viewings.last()?.screen == sitting.screen.label
     }
 
-    of_episode.push(sitting)
+    if not (sitting.would_repeat and may_repeat) {
+      of_episode = [sitting]
+      reached = match sitting.onward {
+        :numbered => Episode { season: reached.season, number: index + 1 }
+        :named => Episode { season: reached.season, name: "Tale {index}" }
+        :new_season => Episode { season: reached.season + 1, number: 1 }
+      }
+    }
+
     start += sitting.after.hours * hour
     viewings.push(Viewing {
       show: "Docks",
-      episode: Episode { season: 1, number },
+      episode: reached,
       screen: sitting.screen.label,
       start,
       seconds: sitting.minutes.map(it => it * minute),
