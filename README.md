@@ -76,7 +76,7 @@ most of an episode twice can be taken for two.
 - Only answers count as evidence, so one wrong guess can't lead to another.
 - The next episode follows a person's furthest one, unless they stopped before halfway through that.
   A history doesn't say how long a season is, so the page says when it has had to assume.
-- Episodes that have no numbers are put in the order in which they were first played.
+- An episode that has no number is put after those of its season that had been played before it.
 - Netflix's full export is in UTC, and is shown in the device's time zone.
 - A browser has room for roughly 25,000 viewings. Past that the page works, but says it can't save.
 

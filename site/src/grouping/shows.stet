@@ -1,6 +1,6 @@
 // Sorts the viewings by series or film, and puts each series' episodes in order.
 import unicode
-import ../rules/viewing { Episode, Viewing, hour, minute }
+import ../rules/viewing { Episode, Ordinal, Viewing, hour, minute }
 import ./groups { group_positions }
 
 pub table DayPart | label: Str   | phrase: Str {
@@ -82,10 +82,17 @@ fn identity(episode: Episode) -> Episode {
   if episode.number is none { episode } else { Episode { ..episode, name: "" } }
 }
 
-// Episodes that have no number stay in the order in which they were first played.
+// An episode that has no number goes after all those of its season that were played before it.
 fn in_order(played: [Episode]) -> List<Episode> {
-  distinct = group_positions(played.map(identity)).map(group => played[group[0]])
-  distinct.sorted_by(episode => (episode.season, episode.number else Int.max_value()))
+  var furthest = Map<Ordinal, Int>(), placed = List<(Episode, Int)>()
+  for group in group_positions(played.map(identity)) {
+    episode = played[group[0]]
+    reached = max(furthest.get(episode.season) else -1, episode.number else -1)
+    furthest[episode.season] = reached
+    placed.push((episode, episode.number else reached))
+  }
+
+  placed.sorted_by(((episode, place)) => (episode.season, place)).map(it => it.0)
 }
 
 fn day_part(viewing: Viewing) -> DayPart {

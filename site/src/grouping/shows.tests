@@ -17,6 +17,17 @@ test "episodes without numbers are in the order of their first plays" {
   expect find_shows(viewings)[0].plays.map(play => play.step) == [0, 1, 0]
 }
 
+test "an episode without a number follows the furthest that had been played" {
+  named = ["Pilot", "Special"].map(name => Viewing {
+    ..episode(1, 0),
+    episode: Episode { season: 1, name },
+  })
+
+  viewings = [named[0], episode(3, 1), episode(2, 2), named[1], episode(4, 3)]
+  expect find_shows(viewings)[0].episodes.map(it => it.label())
+    == ["S1 “Pilot”", "S1 E2", "S1 E3", "S1 “Special”", "S1 E4"]
+}
+
 test "a film is kept apart from a series of the same name" {
   shows = find_shows([film("TV", 0, 90), episode(1, 1, show: "Film")])
   expect shows.map(show => show.is_film()) == [true, false]
