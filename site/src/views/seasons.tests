@@ -1,0 +1,109 @@
+// What the page makes of titles that don't say "Season 2".
+import test_tabs { BrowserTab, css, open_tab }
+import ./visit { answer, at_the_runs, open_row, paste, runs }
+
+with test_tabs
+
+// As in "Docks: Tale 1 (Episode 1)".
+fn tales(beginning: Str, count: Size) -> List<Text> {
+  List.filled_by(count, i => "{beginning} {i + 1} (Episode {i + 1})")
+}
+
+fn stranger_things() -> List<Text> {
+  tales("Stranger Things: Season 1: Tale", 8) + tales("Stranger Things: Stranger Things 2: Yarn", 3)
+}
+
+fn arcs() -> List<Text> {
+  tales("Docks: Harbor Arc: Tale", 4) + tales("Docks: Storm Arc: Yarn", 3)
+}
+
+const beef_and_dune: List<Text> = [
+  "Beef: Birds", "Beef: Rapture", "Beef: Cry", "Dune: Part One", "Dune: Part Two",
+]
+
+// Both exports have a title a day from March 13, with the latest first.
+fn full_export(titles: [Text]) -> Text {
+  rows = List.filled_by(titles.size, i => "2025-03-{13 + i} 20:00:00,00:50:00,{titles[i]},,TV")
+  "Start Time,Duration,Title,Supplemental Video Type,Device Type\n{rows.reversed().join("\n")}"
+}
+
+fn short_export(titles: [Text]) -> Text {
+  rows = List.filled_by(titles.size, i => "{titles[i]},3/{13 + i}/25")
+  "Title,Date\n{rows.reversed().join("\n")}"
+}
+
+fn answer_row(tab: BrowserTab, number: Int, name: Str) {
+  open_row(tab, number)
+  answer(tab, [name])
+}
+
+fn up_next_for_ana(tab: BrowserTab) -> List<Text> {
+  tab.click("Profiles")
+  tab.texts(css(".bookmark h4, .next, .seen"))
+}
+
+fn open_paste_form(tab: BrowserTab) {
+  tab.click("Family")
+  tab.click("Add a newer history")
+}
+
+fn adds_nothing(tab: BrowserTab, history: Str) -> Bool {
+  open_paste_form(tab)
+  tab.type("Paste your viewing history", history)
+  tab.is_visible("There's nothing new to add.") and tab.is_disabled("Add viewings")
+}
+
+test "a season that's named after its series follows the one before" {
+  tab = at_the_runs(full_export(stranger_things()))
+  answer_row(tab, 1, "Ana")
+  expect runs(tab) == ["Stranger Things | S1 E1 to S2 E3 | TV | Evening | 11 | Ana"]
+  expect up_next_for_ana(tab) == ["Stranger Things", "S2 E4", "Seen 11 of the family's 11 episodes"]
+}
+
+test "a season that's named after its series is read in the short export too" {
+  expect runs(at_the_runs(short_export(["Stranger Things: Stranger Things 2: Rain"])))
+    == ["Stranger Things | S2 “Rain” | Unknown screen | Unknown | 1 | No answer yet"]
+}
+
+test "two arcs that each count from 1 are two series" {
+  tab = at_the_runs(full_export(arcs()))
+  for row in 1..=2 { answer_row(tab, row, "Ana") }
+  expect up_next_for_ana(tab) == [
+    "Docks: Storm Arc", "S1 E4", "Seen 3 of the family's 3 episodes",
+    "Docks: Harbor Arc", "S1 E5", "Seen 4 of the family's 4 episodes",
+  ]
+}
+
+test "three titles with one beginning are a series in the short export, and two are films" {
+  tab = at_the_runs(short_export(beef_and_dune))
+  expect runs(tab) == [
+    "Beef | S1 “Birds” to S1 “Cry” | Unknown screen | Unknown | 3 | No answer yet",
+    "Dune: Part One | Film | Unknown screen | Unknown | 1 | No answer yet",
+    "Dune: Part Two | Film | Unknown screen | Unknown | 1 | No answer yet",
+  ]
+  answer_row(tab, 1, "Ana")
+  expect up_next_for_ana(tab) == ["Beef", "After S1 “Cry”", "Seen 3 of the family's 3 episodes"]
+}
+
+test "the same titles with times of day are five films" {
+  expect runs(at_the_runs(full_export(beef_and_dune)))
+    == beef_and_dune.map(title => "{title} | Film | TV | Evening | 1 | No answer yet")
+}
+
+test "a third title makes a series of two films, and their answers stand" {
+  tab = at_the_runs(short_export(beef_and_dune[..2]))
+  answer_row(tab, 1, "Ana")
+  answer_row(tab, 2, "Ben")
+  expect runs(tab) == [
+    "Beef: Birds | Film | Unknown screen | Unknown | 1 | Ana",
+    "Beef: Rapture | Film | Unknown screen | Unknown | 1 | Ben",
+  ]
+  open_paste_form(tab)
+  paste(tab, short_export(beef_and_dune[..3]))
+  expect tab.is_visible("Added 1 viewing.")
+  expect runs(tab) == [
+    "Beef | S1 “Birds” to S1 “Cry” | Unknown screen | Unknown | 3 | Ana × 1 Ben × 1 No answer yet × 1",
+  ]
+  expect up_next_for_ana(tab) == ["Beef", "S1 “Rapture”", "Seen 1 of the family's 3 episodes"]
+  expect adds_nothing(tab, short_export(beef_and_dune[..3]))
+}
