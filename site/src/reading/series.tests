@@ -1,0 +1,100 @@
+import ../rules/history { History }
+import ../rules/viewing { Viewing }
+import ./paste { read_history }
+
+fn add(edit history: History, rows: [Text]) -> Int {
+  history.add(read_history(rows.join("\n"), :day_first, none, _ => 0).viewings)
+}
+
+fn describe(viewing: Viewing) -> Text {
+  episode = viewing.episode else return "film: {viewing.show}"
+  "{viewing.show} | {episode.season} | {episode.number else 0} | {episode.name}"
+}
+
+fn as_shown(history: History) -> List<Text> { history.viewings.map(describe) }
+
+table Name | parts: [Str] {
+  docks    | ["Docks"]
+  origins  | ["Star", "Origins"]
+}
+
+table Middle | parts: [Str] {
+  nothing    | []
+  harbor     | ["Harbor Arc"]
+  storm      | ["Storm Arc"]
+  inner      | ["Harbor Arc", "Tides"]
+}
+
+type Few = Int where 1 <= it <= 4
+type Season = by_word | by_name
+
+data Line {
+  name: Name,
+  middle: Middle,
+  tale: Few,
+  is_numbered: Bool,
+  has_time: Bool,
+  season: Season?,
+}
+
+// What's between the title's colons.
+fn Line.parts(self) -> List<Text> {
+  season: List<Text> = match @season {
+    some(:by_word) => ["Season 2"]
+    some(:by_name) => ["{@name.parts.join(": ")} 2"]
+    none => []
+  }
+
+  @name.parts.map(it => "{it}") + season + @middle.parts.map(it => "{it}") + ["Tale {@tale}"]
+}
+
+fn Line.title(self) -> Text {
+  @parts().join(": ") + (if @is_numbered { " (Episode {@tale})" } else { "" })
+}
+
+fn Line.gives_season(self) -> Bool { @season is not none }
+
+fn Line.may_be_shared(self) -> Bool { not @gives_season() and (@is_numbered or not @has_time) }
+
+// README.md's rules, worked from the parts that a title was made of.
+fn expected(line: Line, lines: [Line]) -> Text {
+  (parts, number) = (line.parts(), if line.is_numbered { line.tale } else { 0 })
+  if line.gives_season() {
+    name = parts[line.name.parts.size + 1..].join(": ")
+    return "{line.name.parts.join(": ")} | 2 | {number} | {name}"
+  }
+
+  for size in reverse 1..parts.size {
+    sharers = lines.filter(
+      it => it.may_be_shared() and it.parts().size > size and it.parts()[..size] == parts[..size]
+    )
+    is_shared = line.may_be_shared() and Set.of(sharers.map(it => it.title())).size >= 3
+    if is_shared or (size == 1 and line.is_numbered) {
+      return "{parts[..size].join(": ")} | 1 | {number} | {parts[size..].join(": ")}"
+    }
+  }
+
+  "film: {line.title()}"
+}
+
+// Each is in a year of its own.
+fn rows_of(lines: [Line]) -> List<Text> {
+  List.filled_by(
+    lines.size,
+    i => "{2000 + i}-03-01{if lines[i].has_time { " 20:00" } else { "" }},{lines[i].title()}",
+  )
+}
+
+test "titles are read by the rules, however they're pasted" (drawn: List<(Line, Bool)>) {
+  lines = drawn.map(it => it.0)
+  rows = rows_of(lines)
+  var history = History(), pasted = 0
+  for at, (_, ends_paste) in drawn {
+    if not ends_paste and at + 1 < rows.size { continue }
+    expect add(edit history, rows[pasted..at + 1]) == at + 1 - pasted
+    pasted = at + 1
+    expect as_shown(history) == lines[..pasted].map(line => expected(line, lines[..pasted]))
+  }
+
+  expect add(edit history, rows) == 0
+}
