@@ -4,6 +4,7 @@ import storage
 import extra/undo
 import ./grouping/runs { find_runs }
 import ./guessing/guesses { investigate }
+import ./reading/series { reread }
 import ./rules/family { Answer, Family, PersonId }
 import ./rules/history { History }
 import ./rules/piles
@@ -25,7 +26,7 @@ live saved_family = storage.slot("family", Family(), on.outside_change: @changes
 pub live history = @saved_history.value
 pub live family = @saved_family.value
 pub live is_damaged = @saved_history.is_unreadable or @saved_family.is_unreadable
-pub live timeline = Timeline(@history.viewings)
+pub live timeline = Timeline(reread(@history))
 pub live grouping = find_runs(@timeline.viewings)
 pub live answers = answered_only(@timeline, @family)
 pub live findings = investigate(@timeline, @grouping, @family)

@@ -146,6 +146,7 @@ fn read_viewing(
   Viewing {
     show: title.show,
     episode: title.episode,
+    title: title.whole,
     screen: if screen.is_empty() { unknown_screen } else { screen },
     start,
     offset,

@@ -1,5 +1,3 @@
-import ../rules/history { History }
-import ../rules/viewing { Viewing }
 import ./paste { read_history }
 
 fn add(edit history: History, rows: [Text]) -> Int {
@@ -11,7 +9,7 @@ fn describe(viewing: Viewing) -> Text {
   "{viewing.show} | {episode.season} | {episode.number else 0} | {episode.name}"
 }
 
-fn as_shown(history: History) -> List<Text> { history.viewings.map(describe) }
+fn as_shown(history: History) -> List<Text> { reread(history).map(describe) }
 
 table Name | parts: [Str] {
   docks    | ["Docks"]
@@ -97,4 +95,33 @@ test "titles are read by the rules, however they're pasted" (drawn: List<(Line, 
   }
 
   expect add(edit history, rows) == 0
+}
+
+// In a history that gives only days.
+fn read_all(titles: [Str]) -> List<Text> {
+  var history = History()
+  _ = add(edit history, List.filled_by(titles.size, i => "{2000 + i}-03-01,{titles[i]}"))
+  as_shown(history)
+}
+
+test "a series' own name and a number is that season, whatever the episode is called" {
+  expect read_all(["Docks: DOCKS 12: Episode 3"]) == ["Docks | 12 | 3 | "]
+  expect read_all(["Docks: Docks 2: Part 1: Rain"]) == ["Docks | 2 | 0 | Part 1: Rain"]
+  expect read_all(["Docks: Docks 2: 4x4 (Episode 1)"]) == ["Docks | 2 | 1 | 4x4"]
+  expect read_all(["Apollo 1: Apollo 1 3: Rain"]) == ["Apollo 1 | 3 | 0 | Rain"]
+}
+
+test "it has to be the whole name and only a number, between colons" {
+  title = each(
+    "Cars: Cars 2",
+    "Cars: Cars 2:",
+    "Cars: Cars -2: Rain",
+    "Cars: Cars 2 Go: Rain",
+    "Cars: Vans 2: Rain",
+    "Apollo 1: Apollo 13: Rain",
+    "Cars: Cars 10000: Rain",
+    ": 2: Rain",
+  )
+  expect read_all([title]) == ["film: {title}"]
+  expect read_all(["Docks: Docks 2 (Episode 5)"]) == ["Docks | 1 | 5 | Docks 2"]
 }

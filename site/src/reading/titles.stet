@@ -1,8 +1,10 @@
 // Works out the series and the episode from a title, in the ways that histories write them.
+import unicode
 import ../rules/viewing { Episode, Ordinal }
 import ./pattern { Found, find_after_space }
 
-pub data Title { show: Text, episode: Episode? = none }
+// `whole` is an episode's title as it was written, if there may be more to make of it.
+pub data Title { show: Text, episode: Episode? = none, whole: Text? = none }
 
 const full_codes: [Str] = ["s# e#", "season # episode #", "series # episode #", "#x#"]
 
@@ -13,11 +15,35 @@ const season_words: [Str] = [
 const episode_words: [Str] = ["(episode #)", "episode #"]
 
 // A title with no sign of an episode is taken to be a film's.
+//
+// This first reading is saved, and a repeat is known by it, so a change here would add a saved
+// history over again. Better readings belong in series.stet.
 pub fn read_title(title: Str) -> Title {
-  with_season_word(title)
-    else with_code(title)
-    else with_episode_only(title)
-    else Title { show: title }
+  seasoned = with_season_word(title) else with_code(title)
+  first = seasoned else with_episode_only(title) else return Title { show: title }
+  is_final = seasoned is not none and with_own_name(title) is none
+  if is_final { first } else { Title { ..first, whole: title } }
+}
+
+// As in "Harbor Lights: Harbor Lights 2: The Storm". The name may have colons of its own.
+pub fn with_own_name(title: Str) -> Title? {
+  parts = title.split(':').list()
+  for size in 1..=(parts.size - 1) / 2 {
+    (name, some(digits)) = parts[size..2 * size].join(":").trim().cut_last(' ') else continue
+    season = Ordinal.of(digits.parse_digits(10) else continue) else continue
+    show = parts[..size].join(":")
+    if unicode.name_key(name) == unicode.name_key(show) {
+      return episode_of(show, season, parts[2 * size..].join(":"))
+    }
+  }
+
+  none
+}
+
+// `rest` names the episode, and may number it.
+fn episode_of(show: Str, season: Ordinal, rest: Str) -> Title? {
+  if tidy(rest).is_empty() { return none }
+  titled(show, read_episode(season, rest) else Episode { season, name: tidy(rest) })
 }
 
 // As in "Harbor Lights S02E03 The Storm".
@@ -38,16 +64,17 @@ fn with_season_word(title: Str) -> Title? {
   season = try Ordinal.of(word.numbers.first() else 1)
   rest = title[word.end..]
   if rest.is_blank() { return none }
-  episode = match find_any(rest, episode_words) {
-    some(found) => Episode {
-      season,
-      number: try Ordinal.of(found.numbers[0]),
-      name: tidy("{rest[..found.start]}{rest[found.end..]}"),
-    }
-    none => Episode { season, name: tidy(rest) }
-  }
+  titled(title[..word.start], try read_episode(season, rest))
+}
 
-  titled(title[..word.start], episode)
+// It's none if the number is too large to be an episode's.
+fn read_episode(season: Ordinal, rest: Str) -> Episode? {
+  found = find_any(rest, episode_words) else return Episode { season, name: tidy(rest) }
+  Episode {
+    season,
+    number: try Ordinal.of(found.numbers[0]),
+    name: tidy("{rest[..found.start]}{rest[found.end..]}"),
+  }
 }
 
 // As in "Harbor Lights: The Storm (Episode 3)".

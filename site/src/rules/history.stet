@@ -35,4 +35,7 @@ pub fn History.unseen(self, viewings: [Viewing]) -> List<Viewing> {
 }
 
 // An export that's made during a viewing gives it a shorter length than the next export does.
-fn identity(viewing: Viewing) -> Viewing { Viewing { ..viewing, id: 0, offset: 0, seconds: none } }
+// Titles weren't always saved.
+fn identity(viewing: Viewing) -> Viewing {
+  Viewing { ..viewing, id: 0, title: none, offset: 0, seconds: none }
+}

@@ -24,6 +24,8 @@ pub data Viewing {
   // The name of a series, or of a film if there's no episode.
   show: Text,
   episode: Episode? = none,
+  // An episode's title as it was pasted, if reading/series.stet may make more of it.
+  title: Text? = none,
   screen: Text,
   start: Instant,
   // How far the family's clocks were ahead of UTC.
