@@ -64,6 +64,26 @@ to have two people at different points. The rule has its limits. Without lengths
 level on one screen, or in Netflix's short export, are taken for one. With them, someone who plays
 most of an episode twice can be taken for two.
 
+## Series and seasons
+
+A title may give its season by a word, as in "Docks: Season 2: Rain", or by a code such as S2E3.
+
+- The series' own name and a number, between colons, is that season too, as in "Stranger Things:
+  Stranger Things 2: Rain".
+- Any other title belongs to the series named by its longest beginning, up to a colon, that three or
+  more different such titles in the whole history share. That series has one season. The rest of the
+  title names the episode, which keeps its number if it has one. Capitals don't matter.
+- With no such beginning, a title that has an episode's number is in season 1 of what's before its
+  first colon, and any other is a film.
+- A viewing that has a time of day and no sign of an episode is always a film, and doesn't count
+  toward the three.
+
+It makes no difference how many pastes the history came in, so a later one can turn films into a
+series. Their answers stand. The second rule is a guess. In a short export, three films of one
+franchise are taken for a series, and a series of which only two episodes were watched is two films.
+Arcs such as "Docks: Harbor Arc" and "Docks: Storm Arc" are separate series, so neither leads on to
+the other, and one with fewer than three titles stays under "Docks".
+
 ## What the brief left open
 
 - An *answer* may put someone at two screens, since a TV can be left on. The page warns first.

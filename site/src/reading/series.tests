@@ -125,3 +125,29 @@ test "it has to be the whole name and only a number, between colons" {
   expect read_all([title]) == ["film: {title}"]
   expect read_all(["Docks: Docks 2 (Episode 5)"]) == ["Docks | 1 | 5 | Docks 2"]
 }
+
+test "a title goes to the longest beginning that three share" {
+  expect read_all([
+    "D: Arc: A", "D: Arc: B", "d: ARC: Episode 3", "D: Other: A", "D: Other: B", "D",
+  ])
+    == [
+      "D: Arc | 1 | 0 | A", "D: Arc | 1 | 0 | B", "d: ARC | 1 | 3 | ", "D | 1 | 0 | Other: A",
+      "D | 1 | 0 | Other: B", "film: D",
+    ]
+}
+
+test "a repeat, a title with a season and one that names no episode don't make up the three" {
+  third = each("D: A", "d: a", "D: Season 1: C", "D: C S1E3", "D: D 2: C", "D", "D:", "Dx: C")
+  expect read_all(["D: A", "D: B", third])[..2] == ["film: D: A", "film: D: B"]
+}
+
+test "a story in three parts stays in the season that its titles give" {
+  titles = List.filled_by(3, i => "D: Season 1: Storm: Part {i + 1} (Episode {i + 1})")
+  expect read_all(titles.map(it => it[..])).all(it => it.starts_with("D | 1 |"))
+}
+
+test "whatever the titles, each still has a name" (pieces: List<List<Text>>) {
+  var history = History()
+  _ = add(edit history, pieces.map(it => "2025-03-01,{it.join(":")}"))
+  expect reread(history).all(viewing => not viewing.show.is_empty())
+}

@@ -40,6 +40,19 @@ pub fn with_own_name(title: Str) -> Title? {
   none
 }
 
+// Each way to read it as a series with one season, a colon and an episode. The shortest name is
+// first.
+pub fn at_each_colon(title: Str) -> List<Title> {
+  var readings = List<Title>()
+  for at, byte in title.bytes {
+    if byte == ':' and episode_of(title[..at], 1, title[at + 1..]) is some(reading) {
+      readings.push(reading)
+    }
+  }
+
+  readings
+}
+
 // `rest` names the episode, and may number it.
 fn episode_of(show: Str, season: Ordinal, rest: Str) -> Title? {
   if tidy(rest).is_empty() { return none }
@@ -105,8 +118,8 @@ fn find_any(text: Str, patterns: [Str]) -> Found? {
 }
 
 // Drops the punctuation that joined this part of a title to the others.
-fn tidy(part: Str) -> Text {
-  var rest: Text = part.trim()
+fn tidy(part: Str) -> Str {
+  var rest = part.trim()
   for mark in [":", ",", "-", "–", "—", "·"] {
     rest = (rest.strip_prefix(mark) else rest).trim()
     rest = (rest.strip_suffix(mark) else rest).trim()

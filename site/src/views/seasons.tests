@@ -102,8 +102,10 @@ test "a third title makes a series of two films, and their answers stand" {
   paste(tab, short_export(beef_and_dune[..3]))
   expect tab.is_visible("Added 1 viewing.")
   expect runs(tab) == [
-    "Beef | S1 “Birds” to S1 “Cry” | Unknown screen | Unknown | 3 | Ana × 1 Ben × 1 No answer yet × 1",
+    "Beef | S1 “Birds” to S1 “Cry” | Unknown screen | Unknown | 3 | Ana × 1 Ben × 1 Ana (guess) × 1",
   ]
-  expect up_next_for_ana(tab) == ["Beef", "S1 “Rapture”", "Seen 1 of the family's 3 episodes"]
+  tab.click("Profiles")
+  expect tab.texts(css("tbody td")).chunks(7).map(cells => "{cells[2]} {cells[6]}")
+    == ["S1 “Cry” Guess", "S1 “Birds” Answered"]
   expect adds_nothing(tab, short_export(beef_and_dune[..3]))
 }
