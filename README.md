@@ -84,6 +84,11 @@ franchise are taken for a series, and a series of which only two episodes were w
 Arcs such as "Docks: Harbor Arc" and "Docks: Storm Arc" are separate series, so neither leads on to
 the other, and one with fewer than three titles stays under "Docks".
 
+A history that was saved before titles were gets the same reading, from titles that are worked out
+again. It doesn't show whether a numbered episode's title said "Season 1". So such a season is kept
+in one piece if it uses no number twice and some episode's name has no colon, and is otherwise read
+as if its titles gave no season. Either way, its episodes can count toward the three.
+
 ## What the brief left open
 
 - An *answer* may put someone at two screens, since a TV can be left on. The page warns first.

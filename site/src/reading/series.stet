@@ -1,9 +1,11 @@
 // Takes a second look at the titles that don't call their season "Season 2" or the like. It's
 // worked out afresh from the whole history, so it doesn't matter how or when that was pasted.
 import unicode
+import ../grouping/groups { group_positions }
 import ../rules/history { History }
-import ../rules/viewing { Viewing }
-import ./titles { Title, at_each_colon, with_own_name }
+import ../rules/viewing { Ordinal, Viewing }
+import ./lost_titles { recover_titles }
+import ./titles { Title, from_parts, parts_of, with_own_name }
 
 // Two titles that begin alike are more likely a film and its sequel.
 const least_episodes = 3
@@ -15,39 +17,63 @@ pub fn reread(history: History) -> List<Viewing> {
     result[at] == Viewing { ..saved, show: result[at].show, episode: result[at].episode }
   }
 
-  series = find_series(history.viewings.filter_map(without_season))
+  lost = recover_titles(history.untitled())
+  titles = Set.of(history.viewings.filter_map(viewing => without_season(viewing, lost)))
+  in_series = find_series(titles.keys())
   history.viewings.map(viewing => {
-    better = better_title(viewing, series) else return viewing
+    better = better_title(viewing, lost, in_series) else return viewing
     Viewing { ..viewing, show: better.show, episode: better.episode }
   })
 }
 
-fn better_title(viewing: Viewing, series: Set<Text>) -> Title? {
-  title = without_season(viewing) else return with_own_name(try whole_title(viewing))
-  at_each_colon(title).last_where(reading => series.has(unicode.name_key(reading.show)))
+fn better_title(viewing: Viewing, lost: Map<Int, Text>, in_series: Map<Text, Title>) -> Title? {
+  title = without_season(viewing, lost) else return with_own_name(try whole_title(viewing, lost))
+  in_series.get(title)
 }
 
-// The keys of the beginnings that enough different titles share.
-fn find_series(titles: [Text]) -> Set<Text> {
-  var seen = Set<Text>(), sharers = Map<Text, Int>()
-  for title in titles {
-    if not seen.add(unicode.name_key(title)) { continue }
-    for name in Set.of(at_each_colon(title).map(reading => unicode.name_key(reading.show))) {
-      sharers.get_or_insert(name, 0) += 1
+// Reads each title that has a shared beginning. It narrows down those that begin alike a part at a
+// time, until too few are left.
+fn find_series(titles: [Text]) -> Map<Text, Title> {
+  parts = titles.map(title => parts_of(title))
+  episodes = episode_ids(parts)
+  var shared = List.filled(titles.size, 0)
+  var waiting: List<(Size, List<Size>)> = [(0, List.filled_by(titles.size, at => at))]
+  while waiting.pop() is some((size, alike)) {
+    longer = alike.filter(at => parts[at].size > size + 1)
+    for group in group_positions(longer.map(at => unicode.name_key(parts[at][size]))) {
+      sharers = group.map(i => longer[i])
+      if Set.of(sharers.map(at => episodes[at])).size < least_episodes { continue }
+      for at in sharers { shared[at] = size + 1 }
+      waiting.push((size + 1, sharers))
     }
   }
 
-  Set.of(sharers.filter((_, count) => count >= least_episodes).keys())
+  var found = Map<Text, Title>()
+  for at, size in shared {
+    found[titles[at]] = from_parts(parts[at][..size], 1, parts[at][size..]) else continue
+  }
+
+  found
+}
+
+// Two titles with the same first part have one id if the rest is the same name and number, however
+// it's written, since a recovered title may not be written as it was.
+fn episode_ids(parts: [List<Str>]) -> List<Size> {
+  var ids = Map<(Ordinal?, Text), Size>()
+  parts.map(title => {
+    episode = from_parts(title[..1], 1, title[1..])?.episode
+    ids.get_or_insert((episode?.number, unicode.name_key(episode?.name else "")), ids.size)
+  })
 }
 
 // Its title, if that gives no season and may be an episode's. Netflix's export with times numbers
 // its episodes, so there a title with no sign of one is a film's.
-fn without_season(viewing: Viewing) -> Text? {
+fn without_season(viewing: Viewing, lost: Map<Int, Text>) -> Text? {
   if viewing.episode is none and viewing.has_time { return none }
-  title = try whole_title(viewing)
+  title = try whole_title(viewing, lost)
   if with_own_name(title) is none { title } else { none }
 }
 
-fn whole_title(viewing: Viewing) -> Text? {
-  if viewing.episode is none { viewing.show } else { viewing.title }
+fn whole_title(viewing: Viewing, lost: Map<Int, Text>) -> Text? {
+  if viewing.episode is none { viewing.show } else { viewing.title else lost.get(viewing.id) }
 }

@@ -1,3 +1,4 @@
+import json
 import ./paste { read_history }
 
 fn add(edit history: History, rows: [Text]) -> Int {
@@ -34,6 +35,10 @@ data Line {
   has_time: Bool,
   season: Season?,
 }
+
+// The model is slow, and a few dozen lines are enough to share every beginning.
+type Lines = List<Line> where it.size <= 40
+type Pastes = List<(Line, Bool)> where it.size <= 40
 
 // What's between the title's colons.
 fn Line.parts(self) -> List<Text> {
@@ -83,7 +88,7 @@ fn rows_of(lines: [Line]) -> List<Text> {
   )
 }
 
-test "titles are read by the rules, however they're pasted" (drawn: List<(Line, Bool)>) {
+test "titles are read by the rules, however they're pasted" (drawn: Pastes) {
   lines = drawn.map(it => it.0)
   rows = rows_of(lines)
   var history = History(), pasted = 0
@@ -97,10 +102,13 @@ test "titles are read by the rules, however they're pasted" (drawn: List<(Line, 
   expect add(edit history, rows) == 0
 }
 
-// In a history that gives only days.
+fn by_day(titles: [Str]) -> List<Text> {
+  List.filled_by(titles.size, i => "{2000 + i}-03-01,{titles[i]}")
+}
+
 fn read_all(titles: [Str]) -> List<Text> {
   var history = History()
-  _ = add(edit history, List.filled_by(titles.size, i => "{2000 + i}-03-01,{titles[i]}"))
+  _ = add(edit history, by_day(titles))
   as_shown(history)
 }
 
@@ -146,8 +154,67 @@ test "a story in three parts stays in the season that its titles give" {
   expect read_all(titles.map(it => it[..])).all(it => it.starts_with("D | 1 |"))
 }
 
+test "titles with thousands of colons are read without a long wait" {
+  beginning = "a:".repeat(20_000)
+  expect read_all(["{beginning}x", "{beginning}y", "{beginning}z"]).map(it => it.cut('|').1 else "")
+    == [" 1 | 0 | x", " 1 | 0 | y", " 1 | 0 | z"]
+}
+
 test "whatever the titles, each still has a name" (pieces: List<List<Text>>) {
   var history = History()
   _ = add(edit history, pieces.map(it => "2025-03-01,{it.join(":")}"))
   expect reread(history).all(viewing => not viewing.show.is_empty())
+}
+
+// The history as it was saved before titles were. The two fields for them are renamed, and so
+// skipped.
+fn saved_earlier(rows: [Text]) -> History {
+  var history = History()
+  _ = add(edit history, rows)
+  json.decode<History>(json.encode(history).replace(`"title`, `"unknown`))
+}
+
+test "a history that was saved earlier is read by the same rules" (drawn: Lines, cut: Size) {
+  // With this, two titles have one number, which shows that they weren't in a "Season 1".
+  rival = Line {
+    name: :docks,
+    middle: :nothing,
+    tale: 1,
+    is_numbered: true,
+    has_time: true,
+    season: none,
+  }
+
+  lines = [rival, Line { ..rival, middle: :storm }] + drawn
+  (rows, saved) = (rows_of(lines), 2 + cut % (drawn.size + 1))
+  var history = saved_earlier(rows[..saved])
+  expect as_shown(history) == lines[..saved].map(line => expected(line, lines[..saved]))
+  expect add(edit history, rows) == rows.size - saved
+  expect as_shown(history) == lines.map(line => expected(line, lines))
+}
+
+test "a saved title is read as it would be if it were pasted now" {
+  titles: List<Str> = each(
+    ["D: Arc: Episode 1", "D: Arc: Episode 2", "D: Arc: Episode 3"],
+    ["D: Arc: Episode 1: A", "D: Arc: Episode 2: B", "D: Arc: Episode 3: C"],
+    ["D: Season 1: Episode 1", "D: D 2: Episode 1", "D: D 2: Episode 2"],
+    ["D: Season 1: Episode 1", "D: D 2: Episode 1"],
+    ["D: D 2: Part 1: Rain", "D: D 2: Part 2: Fog (Episode 2)", "D: D 2 (Episode 5)"],
+    ["D: Episode 1", "D: B (Episode 2)", "D: Finale"],
+    ["D: Season 1: A: x", "D: Season 1: A: y", "D: Season 1: A: z", "D: The Film"],
+    ["D: Season 1: Pilot (Episode 1)", "D: Season 1: Part 2: Fog (Episode 2)"],
+    [
+      "D: Season 1: Pilot (Episode 1)", "D: Season 1: Storm: I (Episode 2)",
+      "D: Season 1: Storm: II (Episode 3)", "D: Season 1: Storm: III (Episode 4)",
+      "D: D 2: Rain (Episode 1)",
+    ],
+  )
+  expect as_shown(saved_earlier(by_day(titles))) == read_all(titles)
+}
+
+test "a saved episode that's watched again is still one title" {
+  titles: List<Str> = ["D: Arc: A (Episode 1)", "D: Arc: A (Episode 2)", "D: Arc: A (Episode 1)"]
+  var history = saved_earlier(by_day(titles[..2]))
+  expect add(edit history, by_day(titles)) == 1
+  expect as_shown(history) == ["D | 1 | 1 | Arc: A", "D | 1 | 2 | Arc: A", "D | 1 | 1 | Arc: A"]
 }

@@ -27,37 +27,33 @@ pub fn read_title(title: Str) -> Title {
 
 // As in "Harbor Lights: Harbor Lights 2: The Storm". The name may have colons of its own.
 pub fn with_own_name(title: Str) -> Title? {
-  parts = title.split(':').list()
+  parts = parts_of(title)
   for size in 1..=(parts.size - 1) / 2 {
-    (name, some(digits)) = parts[size..2 * size].join(":").trim().cut_last(' ') else continue
+    (ending, some(digits)) = parts[2 * size - 1].trim().cut_last(' ') else continue
     season = Ordinal.of(digits.parse_digits(10) else continue) else continue
-    show = parts[..size].join(":")
-    if unicode.name_key(name) == unicode.name_key(show) {
-      return episode_of(show, season, parts[2 * size..].join(":"))
+    if is_same_name(ending, parts[size - 1])
+        and is_same_name(parts[size..2 * size - 1].join(":"), parts[..size - 1].join(":")) {
+      return from_parts(parts[..size], season, parts[2 * size..])
     }
   }
 
   none
 }
 
-// Each way to read it as a series with one season, a colon and an episode. The shortest name is
-// first.
-pub fn at_each_colon(title: Str) -> List<Title> {
-  var readings = List<Title>()
-  for at, byte in title.bytes {
-    if byte == ':' and episode_of(title[..at], 1, title[at + 1..]) is some(reading) {
-      readings.push(reading)
-    }
-  }
-
-  readings
+// What's between the colons, up to the last part that says anything. There's always a first.
+pub fn parts_of(title: Str) -> List<Str> {
+  parts = title.split(':').list()
+  last = parts.find_last_where(part => not tidy(part).is_empty()) else 0
+  parts[..last + 1]
 }
 
 // `rest` names the episode, and may number it.
-fn episode_of(show: Str, season: Ordinal, rest: Str) -> Title? {
-  if tidy(rest).is_empty() { return none }
-  titled(show, read_episode(season, rest) else Episode { season, name: tidy(rest) })
+pub fn from_parts(show: [Str], season: Ordinal, rest: [Str]) -> Title? {
+  name = rest.join(":")
+  titled(show.join(":"), read_episode(season, name) else Episode { season, name: tidy(name) })
 }
+
+fn is_same_name(a: Str, b: Str) -> Bool { unicode.name_key(a) == unicode.name_key(b) }
 
 // As in "Harbor Lights S02E03 The Storm".
 fn with_code(title: Str) -> Title? {

@@ -2,18 +2,29 @@
 import json { Json }
 import ./viewing { Viewing }
 
-pub type History { pub readonly viewings: List<Viewing> = [], pub is_sample: Bool = false }
+pub type History {
+  pub readonly viewings: List<Viewing> = [],
+  pub is_sample: Bool = false,
+  // The id of the first viewing that was added by a page that saves titles.
+  titled_from: Int? = none,
+}
   claim every at in 0..@viewings.size { @viewings[at].id == at }
 
 pub History is Json
 
 pub fn History.new() -> History { History {} }
 
+// Those that were saved without their titles.
+pub fn History.untitled(self) -> List<Viewing> {
+  @viewings.filter(viewing => viewing.id < (@titled_from else @viewings.size))
+}
+
 // Returns how many were new, since a later export repeats all that an earlier one had.
 pub fn History.add(edit self, viewings: [Viewing]) -> Int {
   claim @viewings.size == old @viewings.size + result
   claim result >= 0 and @viewings[..old @viewings.size] == old @viewings
 
+  if @titled_from is none { @titled_from = @viewings.size }
   fresh = @unseen(viewings)
   for viewing in fresh { @viewings.push(Viewing { ..viewing, id: @viewings.size }) }
   fresh.size

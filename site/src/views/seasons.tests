@@ -109,3 +109,48 @@ test "a third title makes a series of two films, and their answers stand" {
     == ["S1 “Cry” Guess", "S1 “Birds” Answered"]
   expect adds_nothing(tab, short_export(beef_and_dune[..3]))
 }
+
+// Opens what the page saved, before it saved titles, for a full export of these numbers and names.
+// Ana is answered for all of them.
+fn saved_earlier(show: Str, episodes: [(Int, Text)]) -> BrowserTab {
+  var viewings = List<Text>(), answers = List<Text>()
+  for id, (number, name) in episodes {
+    viewing = """
+      \{"id":{id},"show":"{show}","episode":\{"season":1,"number":{number},"name":"{name}"},
+      "screen":"TV","start":{1_741_896_000 + id * 86_400},"offset":0,"seconds":3000,"has_time":true}
+      """
+    viewings.push(viewing)
+    answers.push("[{id},\{\"people\":[0]}]")
+  }
+
+  people = `"people":[{"id":0,"name":"Ana","color":0},{"id":1,"name":"Ben","color":1}]`
+  tab = open_tab("/")
+  tab.store(:local, "history", "\{\"viewings\":[{viewings.join(",")}],\"is_sample\":false}")
+  tab.store(:local, "family", "\{{people},\"answers\":[{answers.join(",")}],\"next_id\":2}")
+  tab.reload()
+  tab
+}
+
+fn numbered(beginning: Str, count: Size) -> List<(Int, Text)> {
+  List.filled_by(count, i => (i + 1, "{beginning} {i + 1}"))
+}
+
+test "a saved season is put right without a paste, and keeps its answers" {
+  tab = saved_earlier(
+    "Stranger Things",
+    numbered("Tale", 8) + numbered("Stranger Things 2: Yarn", 3),
+  )
+  expect up_next_for_ana(tab) == ["Stranger Things", "S2 E4", "Seen 11 of the family's 11 episodes"]
+  expect adds_nothing(tab, full_export(stranger_things()))
+}
+
+test "saved arcs are put right, and a newer export carries one on" {
+  tab = saved_earlier("Docks", numbered("Harbor Arc: Tale", 4) + numbered("Storm Arc: Yarn", 3))
+  open_paste_form(tab)
+  paste(tab, full_export(arcs() + ["Docks: Storm Arc: Yarn 4 (Episode 4)"]))
+  tab.reload()
+  expect runs(tab) == [
+    "Docks: Harbor Arc | S1 E1 to S1 E4 | TV | Evening | 4 | Ana",
+    "Docks: Storm Arc | S1 E1 to S1 E4 | TV | Evening | 4 | Ana × 3 Ana (guess) × 1",
+  ]
+}
