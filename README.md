@@ -36,14 +36,17 @@ The guesser only proposes, and `settle` in site/src/rules/verdicts.stet decides.
   exactly when an answer is saved for it, and with that answer. Answering changes no other answer.
 - **Every viewing is with one or more people of the family, or with the guests, or unassigned,** and
   only one of those. A pile lists each of its viewings once, and no others.
-- Adding a history keeps every earlier viewing and its id. Removing a person leaves their shared
-  viewings with the others.
+- Adding a history keeps every earlier viewing and its id, and adding the same viewings again adds
+  nothing. Reading a title afresh changes only the name of what was watched, so a viewing keeps its
+  id, under which its answer is saved.
+- Removing a person leaves their shared viewings with the others.
 
 The rest is only tested: reading what's pasted, and so the times and screens that the first rule
-relies on; finding the runs; how good the guesses are; the queue's order; next episodes; saving and
-Undo; and all that's drawn, including the marks on guesses. On the made-up family, which is tidier
-than a real one, ten true answers get at least 90% of 1,505 viewings right. The readers are tested
-on samples written by hand, and not on a real export.
+relies on, and that a second paste reads as the same viewings; which series and season a title gets;
+finding the runs, and whether they're one viewer's; how good the guesses are; the queue's order;
+next episodes; saving and Undo; and all that's drawn, including the marks on guesses. On the made-up
+family, which is tidier than a real one, ten true answers get at least 90% of 1,505 viewings right.
+The readers are tested on samples written by hand, and not on a real export.
 
 ## One viewer or two
 
@@ -112,7 +115,7 @@ It's all in site/src.
 | Where | What |
 |-|-|
 | rules/ | Viewings, the family, verdicts and piles, with the claims above |
-| reading/ | From pasted text to viewings |
+| reading/ | From pasted text to viewings, and a second look at their titles in the whole history |
 | grouping/ | Series, each viewer's track through one, and runs |
 | guessing/ | Clues, guesses and the queue's order |
 | profiles/ | Next episodes, and the download |

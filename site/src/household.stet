@@ -32,6 +32,10 @@ pub live answers = answered_only(@timeline, @family)
 pub live findings = investigate(@timeline, @grouping, @family)
 pub live tally = piles.tally(@findings.verdicts)
 
+// What a paste can repeat. A download has the second reading of a title, so that counts too.
+pub live repeatable =
+  @history.viewings + @timeline.viewings.filter(it => it != @history.viewings[it.id])
+
 pub live can_undo = @changes.can_undo()
 pub live can_redo = @changes.can_redo()
 

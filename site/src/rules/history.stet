@@ -24,25 +24,41 @@ pub fn History.add(edit self, viewings: [Viewing]) -> Int {
   claim @viewings.size == old @viewings.size + result
   claim result >= 0 and @viewings[..old @viewings.size] == old @viewings
 
+  // They're all here afterward, so adding them again adds nothing.
+  claim every viewing in viewings { is_among(viewing, @viewings) }
+  claim if viewings.all(viewing => is_among(viewing, old @viewings)) { result == 0 }
+
   if @titled_from is none { @titled_from = @viewings.size }
-  fresh = @unseen(viewings)
-  for viewing in fresh { @viewings.push(Viewing { ..viewing, id: @viewings.size }) }
+  fresh = unseen(viewings, @viewings)
+  for at, viewing in fresh {
+    invariant every done in 0..at {
+      identity(@viewings[old @viewings.size + done]) == identity(fresh[done])
+    }
+
+    @viewings.push(Viewing { ..viewing, id: @viewings.size })
+  }
+
   fresh.size
 }
 
-pub fn History.unseen(self, viewings: [Viewing]) -> List<Viewing> {
-  // Only a repeat is dropped.
-  claim every viewing in viewings {
-    @viewings.any(it => identity(it) == identity(viewing))
-      or result.any(it => identity(it) == identity(viewing))
-  }
+pub fn unseen(viewings: [Viewing], known: [Viewing]) -> List<Viewing> {
+  // Only a repeat is dropped, and every repeat is.
+  claim every viewing in viewings { is_among(viewing, known) or is_among(viewing, result) }
+  claim every viewing in result { viewings.has(viewing) and not is_among(viewing, known) }
 
-  var seen = Set.of(@viewings.map(identity)), fresh = List<Viewing>()
+  var seen = Set.of(known.map(identity)), fresh = List<Viewing>()
   for viewing in viewings {
+    invariant every earlier in known { seen.has(identity(earlier)) }
+    invariant every kept in fresh { viewings.has(kept) and not is_among(kept, known) }
+
     if seen.add(identity(viewing)) { fresh.push(viewing) }
   }
 
   fresh
+}
+
+spec fn is_among(viewing: Viewing, others: [Viewing]) -> Bool {
+  others.any(it => identity(it) == identity(viewing))
 }
 
 // An export that's made during a viewing gives it a shorter length than the next export does.

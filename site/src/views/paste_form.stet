@@ -5,6 +5,7 @@ import uploads
 import ../household
 import ../reading/paste { Reading, read_history }
 import ../reading/times { DateOrder }
+import ../rules/history { unseen }
 import ../rules/viewing { Viewing, unknown_screen }
 import ./words { counted, date_span, viewings_counted }
 
@@ -29,7 +30,7 @@ pub view PasteForm(on.added: Int) {
   var is_file_unreadable = false
 
   live reading = read_history(@text, @order, @profile, offset_at)
-  live fresh = household.history.unseen(@reading.viewings)
+  live fresh = unseen(@reading.viewings, household.repeatable)
 
   fn start_afresh() { (@profile, @is_file_unreadable) = (none, false) }
 

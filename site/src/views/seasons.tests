@@ -154,3 +154,11 @@ test "saved arcs are put right, and a newer export carries one on" {
     "Docks: Storm Arc | S1 E1 to S1 E4 | TV | Evening | 4 | Ana × 3 Ana (guess) × 1",
   ]
 }
+
+test "a download that's pasted back adds nothing, though it has the better reading" {
+  tab = at_the_runs(short_export(beef_and_dune))
+  answer_row(tab, 1, "Ana")
+  tab.click("Profiles")
+  tab.click("Download")
+  expect adds_nothing(tab, tab.downloads()[0].body.utf8_lossy().replace("\r", ""))
+}
