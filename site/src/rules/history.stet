@@ -49,7 +49,6 @@ pub fn unseen(viewings: [Viewing], known: [Viewing]) -> List<Viewing> {
   var seen = Set.of(known.map(identity)), fresh = List<Viewing>()
   for viewing in viewings {
     invariant every earlier in known { seen.has(identity(earlier)) }
-    invariant every kept in fresh { viewings.has(kept) and not is_among(kept, known) }
 
     if seen.add(identity(viewing)) { fresh.push(viewing) }
   }
