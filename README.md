@@ -53,19 +53,19 @@ The readers are tested on samples written by hand, and not on a real export.
 A history can't prove who resumed an episode, so there's one rule. Playing again the episode that a
 viewer has reached, with no overlap, is that viewer carrying on, however much later:
 
-- if the lengths are known, when their plays of it, with this one, add up to less than one and a half
-  times the series' usual length, which is the middle one of all its plays' lengths;
+- if the lengths are known, when their plays of it, with this one, add up to less than one and a
+  half times the series' usual length, which is the middle one of all its plays' lengths;
 - if any of those lengths is missing, when it's under the same screen's name as their last play of
   it, or neither has a screen.
 
-It's also the same viewer if their last play was shorter than half the usual length, or was less than
-two days earlier on the same screen at the same time of day. If the play could also be someone else's
-next episode, it goes to whoever it fits better, by order, screen, time of day and pause.
+It's also the same viewer if their last play was shorter than half the usual length, or was less
+than two days earlier on the same screen at the same time of day. If the play could also be someone
+else's next episode, it goes to whoever it fits better, by order, screen, time of day and pause.
 
 So a series that never goes back, never overlaps itself and only repeats in these ways is never said
-to have two people at different points. The rule has its limits. Without lengths, two people who keep
-level on one screen, or in Netflix's short export, are taken for one. With them, someone who plays
-most of an episode twice can be taken for two.
+to have two people at different points. The rule has its limits. Without lengths, two people who
+keep level on one screen, or in Netflix's short export, are taken for one. With them, someone who
+plays most of an episode twice can be taken for two.
 
 ## Series and seasons
 
@@ -87,10 +87,11 @@ franchise are taken for a series, and a series of which only two episodes were w
 Arcs such as "Docks: Harbor Arc" and "Docks: Storm Arc" are separate series, so neither leads on to
 the other, and one with fewer than three titles stays under "Docks".
 
-A history that was saved before titles were gets the same reading, from titles that are worked out
-again. It doesn't show whether a numbered episode's title said "Season 1". So such a season is kept
-in one piece if it uses no number twice and some episode's name has no colon, and is otherwise read
-as if its titles gave no season. Either way, its episodes can count toward the three.
+A history that an earlier version saved, without its titles, gets the same reading, from titles that
+are worked out again. It doesn't show whether a numbered episode's title said "Season 1". So such a
+season is kept in one piece if it uses no number twice and some episode has a name of its own with
+no colon, and is otherwise read as if its titles gave no season. Either way, its episodes can count
+toward the three.
 
 ## What the brief left open
 
@@ -106,7 +107,8 @@ as if its titles gave no season. Either way, its episodes can count toward the t
   A history doesn't say how long a season is, so the page says when it has had to assume.
 - An episode that has no number is put after those of its season that had been played before it.
 - Netflix's full export is in UTC, and is shown in the device's time zone.
-- A browser has room for roughly 25,000 viewings. Past that the page works, but says it can't save.
+- A browser has room for roughly 25,000 viewings, and fewest when their titles number the episode
+  but give no season. Past that the page works, but says it can't save.
 
 ## The code
 
