@@ -19,6 +19,7 @@ pub type Timeline { pub readonly viewings: List<Viewing>, pub readonly clashes: 
 
 pub fn Timeline.new(unsorted: [Viewing]) -> Timeline {
   claim is_permutation(result.viewings, unsorted)
+  claim every at in 1..unsorted.size { result.viewings[at - 1].start <= result.viewings[at].start }
 
   viewings = unsorted.sorted_by(viewing => viewing.start)
   Timeline { viewings, clashes: List.filled_by(viewings.size, at => clashes_with(viewings, at)) }

@@ -1,4 +1,4 @@
-import ./fixtures { film }
+import ./fixtures { episode, film }
 
 test "viewings on two screens clash if they share a moment, but not if they only touch" {
   timeline = Timeline([film("Phone", 60, 30), film("TV", 0, 60), film("Tablet", 59, 2)])
@@ -21,6 +21,12 @@ test "a film with no length is taken to last two hours, for other screens only" 
   expect clash(untimed, film("Phone", 119, 5))
   expect not clash(untimed, film("Phone", 120, 5))
   expect not clash(untimed, film("TV", 30, 60))
+}
+
+test "an episode with no length is taken to last an hour" {
+  untimed = Viewing { ..episode(1, 0, at_hour: 0), seconds: none }
+  expect clash(untimed, film("Phone", 59, 5))
+  expect not clash(untimed, film("Phone", 60, 5))
 }
 
 test "a viewing with only a date clashes with nothing" {

@@ -11,6 +11,7 @@ pub data Proposal { at: Size, audience: Audience }
 
 pub fn Verdict.watchers(self) -> List<PersonId> {
   claim if self is :answered(:people(named)) | :guessed(named) { result == named }
+  claim if self is :answered(:guest | :unassigned) | :open { result.is_empty() }
 
   match self {
     :answered(answer) => answer.watchers()
@@ -30,6 +31,24 @@ spec fn is_elsewhere(id: PersonId, at: Int, viewings: [Viewing], verdicts: [Verd
   }
 }
 
+// The harm itself, said without `clash`: there's no second in which someone is guessed at one
+// screen while they're down for another.
+pub spec fn nobody_is_guessed_twice(viewings: [Viewing], verdicts: [Verdict]) -> Bool {
+  require verdicts.size == viewings.size
+
+  every here in 0..viewings.size {
+    every there in 0..viewings.size {
+      if verdicts[here] is :guessed(audience) and viewings[here].screen != viewings[there].screen {
+        every instant: Int {
+          if viewings[here].is_on_at(instant) and viewings[there].is_on_at(instant) {
+            every id in audience { not verdicts[there].watchers().has(id) }
+          }
+        }
+      }
+    }
+  }
+}
+
 // Gives each viewing its answer, and then fills in guesses. Earlier proposals win a clash.
 pub fn settle(timeline: Timeline, family: Family, proposals: [Proposal]) -> List<Verdict> {
   spec viewings = timeline.viewings
@@ -44,6 +63,8 @@ pub fn settle(timeline: Timeline, family: Family, proposals: [Proposal]) -> List
       every id in audience { not is_elsewhere(id, at, viewings, result) }
     }
   }
+
+  claim nobody_is_guessed_twice(viewings, result)
 
   // Everyone who's named is in the family.
   claim every verdict in result {

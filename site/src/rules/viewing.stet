@@ -37,7 +37,11 @@ pub data Viewing {
 
 // Without a length we assume a long one, since that errs on the side of guessing less.
 pub fn Viewing.end(self) -> Int {
+  // The claims in this file spell out their seconds, so that a changed constant can't agree with
+  // them.
   claim if @seconds is some(seconds) { result == @start + seconds }
+  claim if @seconds is none and @episode is not none { result == @start + 3600 }
+  claim if @seconds is none and @episode is none { result == @start + 7200 }
   claim result > @start
 
   usual = if @episode is none { 2 * hour } else { hour }
@@ -55,10 +59,28 @@ pub fn clash(a: Viewing, b: Viewing) -> Bool {
     result == (a.start < b.end() and b.start < a.end())
   }
 
+  // Under one name, both lengths must be known, and they must share more than five minutes.
+  claim if a.has_time and b.has_time and a.screen == b.screen {
+    result
+      == (a.seconds is some(first)
+        and b.seconds is some(second)
+        and [a.start + first, b.start + second].all(
+          end => end > a.start + 300 and end > b.start + 300
+        ))
+  }
+
+  claim if not a.has_time or not b.has_time { not result }
+
   if not a.has_time or not b.has_time { return false }
   overlap = min(a.end(), b.end()) - max(a.start, b.start)
   if a.screen != b.screen { return overlap > 0 }
   a.seconds is not none and b.seconds is not none and overlap > rounding
+}
+
+// Whether it was playing, or is taken to have been, during the second that begins at `instant`.
+pub spec fn Viewing.is_on_at(self, instant: Int) -> Bool {
+  assumed = if @episode is none { 7200 } else { 3600 }
+  @has_time and @start <= instant < @start + (@seconds else assumed)
 }
 
 // Seconds since 1970 by the family's clocks.
