@@ -2,7 +2,10 @@
 import ../grouping/runs { Grouping, Run }
 import ../rules/family { Audience, Family, PersonId }
 import ../rules/timeline { Timeline }
-import ../rules/verdicts { Proposal, Verdict, answered_only, settle }
+import ../rules/verdicts {
+  Proposal, Verdict, answered_only, answers_stand, names_no_stranger, no_guess_clashes,
+  nobody_is_guessed_twice, settle,
+}
 import ./clues { Clue, Evidence, alibis }
 
 pub type Doubt = other_screen(times: Size) | other_point
@@ -29,6 +32,12 @@ const least_confidence = 0.45
 const benefit_of_doubt = 0.15
 
 pub fn investigate(timeline: Timeline, grouping: Grouping, family: Family) -> Findings {
+  // These are the verdicts that the page shows, so nothing may touch them after `settle`.
+  claim answers_stand(result.verdicts, timeline.viewings, family)
+  claim no_guess_clashes(result.verdicts, timeline.viewings)
+  claim nobody_is_guessed_twice(result.verdicts, timeline.viewings)
+  claim names_no_stranger(result.verdicts, family)
+
   answers = answered_only(timeline, family)
   people = family.people.map(person => person.id)
   evidence = Evidence(grouping, answers, people)

@@ -21,6 +21,8 @@ pub fn Verdict.watchers(self) -> List<PersonId> {
 }
 
 pub fn Verdict.answer(self) -> Answer? {
+  claim if self is :answered(given) { result == given } else { result is none }
+
   if self is :answered(answer) { answer } else { none }
 }
 
@@ -31,9 +33,26 @@ spec fn is_elsewhere(id: PersonId, at: Int, viewings: [Viewing], verdicts: [Verd
   }
 }
 
+// Every answer stands, and nothing else is passed off as one.
+pub spec fn answers_stand(verdicts: [Verdict], viewings: [Viewing], family: Family) -> Bool {
+  verdicts.size == viewings.size
+    and every at, verdict in verdicts { verdict.answer() == family.answers.get(viewings[at].id) }
+}
+
+// Nobody is guessed to have watched two screens at once.
+pub spec fn no_guess_clashes(verdicts: [Verdict], viewings: [Viewing]) -> Bool {
+  require verdicts.size == viewings.size
+
+  every at, verdict in verdicts {
+    if verdict is :guessed(audience) {
+      every id in audience { not is_elsewhere(id, at, viewings, verdicts) }
+    }
+  }
+}
+
 // The harm itself, said without `clash`: there's no second in which someone is guessed at one
 // screen while they're down for another.
-pub spec fn nobody_is_guessed_twice(viewings: [Viewing], verdicts: [Verdict]) -> Bool {
+pub spec fn nobody_is_guessed_twice(verdicts: [Verdict], viewings: [Viewing]) -> Bool {
   require verdicts.size == viewings.size
 
   every here in 0..viewings.size {
@@ -49,27 +68,20 @@ pub spec fn nobody_is_guessed_twice(viewings: [Viewing], verdicts: [Verdict]) ->
   }
 }
 
+pub spec fn names_no_stranger(verdicts: [Verdict], family: Family) -> Bool {
+  every verdict in verdicts {
+    every id in verdict.watchers() { is_among(id, family.people) }
+  }
+}
+
 // Gives each viewing its answer, and then fills in guesses. Earlier proposals win a clash.
 pub fn settle(timeline: Timeline, family: Family, proposals: [Proposal]) -> List<Verdict> {
   spec viewings = timeline.viewings
   claim result.size == viewings.size
-
-  // Every answer stands, and nothing else is passed off as one.
-  claim every at in 0..result.size { result[at].answer() == family.answers.get(viewings[at].id) }
-
-  // Nobody is guessed to have watched two screens at once.
-  claim every at in 0..result.size {
-    if result[at] is :guessed(audience) {
-      every id in audience { not is_elsewhere(id, at, viewings, result) }
-    }
-  }
-
-  claim nobody_is_guessed_twice(viewings, result)
-
-  // Everyone who's named is in the family.
-  claim every verdict in result {
-    every id in verdict.watchers() { is_among(id, family.people) }
-  }
+  claim answers_stand(result, viewings, family)
+  claim no_guess_clashes(result, viewings)
+  claim nobody_is_guessed_twice(result, viewings)
+  claim names_no_stranger(result, family)
 
   // A proposal goes unused only if everyone that it names was watching something else.
   claim every proposal in proposals {
@@ -95,6 +107,9 @@ pub fn settle(timeline: Timeline, family: Family, proposals: [Proposal]) -> List
 
 // What the answers say, before any guess is made.
 pub fn answered_only(timeline: Timeline, family: Family) -> List<Verdict> {
+  claim answers_stand(result, timeline.viewings, family)
+  claim every verdict in result { verdict is not :guessed(_) }
+
   timeline.viewings.map(viewing => if family.answers.get(viewing.id) is some(answer) {
     Verdict.answered(answer)
   } else {
