@@ -9,6 +9,7 @@ pub type History {
   titled_from: Int? = none,
 }
   claim every at in 0..@viewings.size { @viewings[at].id == at }
+  claim every method { @viewings.starts_with(old @viewings) }
 
 pub History is Json
 
@@ -28,11 +29,21 @@ pub fn History.add(edit self, viewings: [Viewing]) -> Int {
   claim every viewing in viewings { is_among(viewing, @viewings) }
   claim if viewings.all(viewing => is_among(viewing, old @viewings)) { result == 0 }
 
+  // Each new one is a pasted line, unchanged but for its id, and repeats nothing before it.
+  claim every at in old @viewings.size..@viewings.size {
+    any line in viewings { @viewings[at] == Viewing { ..line, id: at } }
+  }
+
+  claim every at in old @viewings.size..@viewings.size {
+    every earlier in 0..at { not is_repeat(@viewings[at], @viewings[earlier]) }
+  }
+
   if @titled_from is none { @titled_from = @viewings.size }
   fresh = unseen(viewings, @viewings)
   for at, viewing in fresh {
     invariant every done in 0..at {
-      identity(@viewings[old @viewings.size + done]) == identity(fresh[done])
+      @viewings[old @viewings.size + done]
+        == Viewing { ..fresh[done], id: old @viewings.size + done }
     }
 
     @viewings.push(Viewing { ..viewing, id: @viewings.size })
@@ -45,10 +56,16 @@ pub fn unseen(viewings: [Viewing], known: [Viewing]) -> List<Viewing> {
   // Only a repeat is dropped, and every repeat is.
   claim every viewing in viewings { is_among(viewing, known) or is_among(viewing, result) }
   claim every viewing in result { viewings.has(viewing) and not is_among(viewing, known) }
+  claim every at in 0..result.size {
+    every earlier in 0..at { not is_repeat(result[at], result[earlier]) }
+  }
 
   var seen = Set.of(known.map(identity)), fresh = List<Viewing>()
-  for viewing in viewings {
+  for at, viewing in viewings {
     invariant every earlier in known { seen.has(identity(earlier)) }
+    invariant every earlier in fresh { seen.has(identity(earlier)) }
+    invariant every key in seen { is_among(key, known) or is_among(key, fresh) }
+    invariant every done in viewings[..at] { seen.has(identity(done)) }
 
     if seen.add(identity(viewing)) { fresh.push(viewing) }
   }
@@ -57,7 +74,14 @@ pub fn unseen(viewings: [Viewing], known: [Viewing]) -> List<Viewing> {
 }
 
 spec fn is_among(viewing: Viewing, others: [Viewing]) -> Bool {
-  others.any(it => identity(it) == identity(viewing))
+  others.any(it => is_repeat(it, viewing))
+}
+
+// The same thing was started on the same screen at the same time. This doesn't use `identity`, so
+// that a slip there can't drop a viewing unnoticed.
+spec fn is_repeat(a: Viewing, b: Viewing) -> Bool {
+  (a.show, a.episode, a.screen, a.start, a.has_time)
+    == (b.show, b.episode, b.screen, b.start, b.has_time)
 }
 
 // An export that's made during a viewing gives it a shorter length than the next export does.
