@@ -11,6 +11,8 @@ pub type Audience = List<PersonId> where not it.is_empty()
 pub type Answer = people(Audience) | guest | unassigned
 
 pub fn Answer.watchers(self) -> List<PersonId> {
+  claim if self is :people(named) { result == named } else { result.is_empty() }
+
   if self is :people(audience) { audience } else { [] }
 }
 
@@ -25,17 +27,32 @@ pub type Family {
   claim every _, answer in @answers {
     every id in answer.watchers() { is_among(id, @people) }
   }
+  // No two people have one id, and someone new can't inherit an old one.
+  // allow(slow-guard): both loops are over one family's people.
+  claim every at, person in @people {
+    Int(person.id) < @next_id and every earlier in @people[..at] { earlier.id != person.id }
+  }
 
 pub Family is Json
 
 pub fn is_among(id: PersonId, people: [Person]) -> Bool { people.any(person => person.id == id) }
 
-pub fn Family.new() -> Family { Family {} }
+pub fn Family.new() -> Family {
+  claim result.people.is_empty() and result.answers.is_empty()
+
+  Family {}
+}
 
 pub fn Family.person(self, id: PersonId) -> Person? { @people.first_where(it => it.id == id) }
 
 pub fn Family.add_person(edit self, name: Str) {
   claim identical(@answers, old @answers)
+  claim @people.size == old @people.size + 1 and @people.starts_with(old @people)
+
+  // They have that name, and an id and a color of their own.
+  claim @people.last() is some(added)
+    and added.name == name
+    and every other in old @people { other.id != added.id and other.color != added.color }
 
   var color = 0
   while @people.any(person => person.color == color) { color += 1 }
@@ -45,6 +62,10 @@ pub fn Family.add_person(edit self, name: Str) {
 
 pub fn Family.rename_person(edit self, id: PersonId, name: Str) {
   claim identical(@answers, old @answers)
+  claim @people.size == old @people.size
+  claim every at, person in old @people {
+    @people[at] == if person.id == id { Person { ..person, name } } else { person }
+  }
 
   at = @people.find_where(person => person.id == id) else return
   @people[at].name = name
@@ -53,7 +74,9 @@ pub fn Family.rename_person(edit self, id: PersonId, name: Str) {
 // What they watched alone is open again, and what they shared stays with the others.
 pub fn Family.remove_person(edit self, id: PersonId) {
   claim not is_among(id, @people)
+  claim @people == (old @people).filter(person => person.id != id)
   claim every viewing_id, answer in old @answers { @answers.get(viewing_id) == answer.without(id) }
+  claim every viewing_id, _ in @answers { (old @answers).has(viewing_id) }
 
   var kept = Map<Int, Answer>()
   for viewing_id, answer in @answers {
@@ -67,6 +90,9 @@ pub fn Family.remove_person(edit self, id: PersonId) {
 fn Answer.without(self, id: PersonId) -> Answer? {
   claim every other in @watchers() { other == id or (result?.watchers() else []).has(other) }
   claim if self is not :people(_) { result == self }
+  claim if self is :people(_) and result is some(rest) {
+    rest is :people(others) and every other in others { other != id and @watchers().has(other) }
+  }
 
   :people(audience) = self else return self
   :people(try Audience.of(audience.filter(other => other != id)))
@@ -74,6 +100,7 @@ fn Answer.without(self, id: PersonId) -> Answer? {
 
 // Returns false, and changes nothing, if the answer names someone who isn't in the family.
 pub fn Family.answer(edit self, viewing_ids: [Int], answer: Answer) -> Bool {
+  claim @people == old @people
   claim result == answer.watchers().all(id => is_among(id, old @people))
   claim every id: Int {
     @answers.get(id) == if result and viewing_ids.has(id) { answer } else { (old @answers).get(id) }
@@ -86,6 +113,7 @@ pub fn Family.answer(edit self, viewing_ids: [Int], answer: Answer) -> Bool {
 
 // Takes back these answers, so that the viewings are asked about again.
 pub fn Family.forget(edit self, viewing_ids: [Int]) {
+  claim @people == old @people
   claim every id: Int {
     @answers.get(id) == if viewing_ids.has(id) { none } else { (old @answers).get(id) }
   }

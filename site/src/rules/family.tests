@@ -26,3 +26,10 @@ test "a saved family reads back, unless an answer names a stranger" {
   expect json.try_decode<Family>(saved) == family
   expect json.try_decode<Family>(saved.replace("[2]", "[9]")) is none
 }
+
+test "a saved family can't have two people with one id, or an id that's still to be given out" {
+  saved = json.encode(family_of_three())
+  (sound, damaged) = each((`"id":1`, `"id":0`), (`"next_id":3`, `"next_id":2`))
+  expect json.try_decode<Family>(saved) is not none
+  expect json.try_decode<Family>(saved.replace(sound, damaged)) is none
+}
