@@ -2,9 +2,38 @@
 import widgets/dialog
 import widgets/toasts
 import widgets/tooltips
+import ./asking
+import ./guessing/replies
 import ./household
+import ./rules/family { Family }
+import ./views/correction
+import ./views/presses
 import ./views/welcome { Welcome }
 import ./views/workspace { Workspace }
+
+// Only a person's reply saves an answer: one in the queue, or in the dialog that corrects a
+// history.
+claim never uses Family.answer except [household.answer]
+claim never uses household.answer except [asking.reply, correction.Correction]
+
+// It takes a click or a key to reply in the queue, or to say yes to a guess anywhere.
+claim before asking.reply(_) { is_pressed() }
+claim before replies.understand(_, _, _, offer) { offer is none or is_pressed() }
+
+// What's saved is what the reply meant.
+claim before household.answer(positions, answer) {
+  any replies.understand returned some(said) {
+    said.positions == positions and said.answer == answer
+  }
+}
+
+claim before Family.answer(_, _, answer) {
+  any replies.understand returned some(said) { said.answer == answer }
+}
+
+spec fn is_pressed() -> Bool {
+  presses.is_deliberate returned true or presses.is_fresh returned true
+}
 
 view Page() {
   live has_history = not household.history.viewings.is_empty()

@@ -1,6 +1,6 @@
-import test_tabs { css, open_blank_tab, open_tab, role }
+import test_tabs { css, open_blank_tab, open_tab, role, wait }
 import ./views/visit {
-  answer, at_the_profiles, at_the_queue, card, paste, small_history, with_family,
+  answer, at_the_profiles, at_the_queue, card, open_profile, paste, small_history, with_family,
 }
 
 with test_tabs
@@ -34,6 +34,26 @@ test "a newer history renumbers the runs, so the queue forgets what was put off"
   paste(tab, "2020-01-01 09:00, Old Film, Projector, 90")
   tab.click("Queue")
   expect tab.texts(css(".upcoming strong")) == ["Roses", "Docks", "Old Film", "Roses", "Big Film"]
+}
+
+test "a guess that's looked at, put off, downloaded or left alone is never saved" {
+  tab = at_the_profiles()
+  saved = tab.stored(:local, "family")
+  open_profile(tab, "Cy")
+  tab.click("Download")
+  for screen in ["Runs", "Family", "Queue"] { tab.click(screen) }
+  for _ in 0..2 {
+    tab.click("Ask me later")
+    tab.press("l")
+  }
+
+  tab.click("Ask me later")
+  expect tab.is_visible("Yes, it was Cy")
+  for _ in 0..2 { tab.click(role(:checkbox, "Cy")) }
+  wait(1h)
+  tab.reload()
+  expect tab.texts(css(".tally li")) == ["12 answered", "1 guessed", "1 unassigned"]
+  expect saved is not none and tab.stored(:local, "family") == saved
 }
 
 test "removing someone who has answers asks first, and reopens only what was theirs alone" {

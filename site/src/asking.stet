@@ -1,9 +1,10 @@
 // The question that's on the screen, and the answer that's being put together for it.
 import ./grouping/runs { Run }
 import ./guessing/queue
+import ./guessing/replies { Reply, understand }
 import ./guessing/suggestion { suggest }
 import ./household
-import ./rules/family { Answer, Audience, PersonId }
+import ./rules/family { Answer, PersonId }
 
 // A draft belongs to one run, so it can't leak into the next if another tab moves the queue on.
 data Draft { run: Size?, chosen: List<PersonId> = [], left_out: Set<Size> = Set() }
@@ -59,16 +60,10 @@ pub fn set_included(viewings: [Size], is_included: Bool) {
   @latest_draft = next
 }
 
-// Answers with whoever is ticked, or says yes to the guess if nobody is.
-pub fn confirm() {
-  if Audience.of(@chosen) is some(audience) {
-    answer(:people(audience))
-  } else if copy @offer is some(offer) {
-    record(offer.positions, :people(offer.audience))
-  }
+pub fn reply(given: Reply) {
+  said = understand(given, @chosen, @included, @offer) else return
+  record(said.positions, said.answer)
 }
-
-pub fn answer(given: Answer) { record(copy @included, given) }
 
 fn record(viewings: [Size], given: Answer) {
   if viewings.is_empty() { return }
@@ -87,6 +82,8 @@ fn record(viewings: [Size], given: Answer) {
 }
 
 pub fn postpone() {
+  claim never uses household.answer
+
   id = @run?.id else return
   @postponed.retain(other => other != id)
   @postponed.push(id)

@@ -32,6 +32,14 @@ pub type Family {
   claim every at, person in @people {
     Int(person.id) < @next_id and every earlier in @people[..at] { earlier.id != person.id }
   }
+  // Only `answer` can answer for a viewing, or add someone to an answer.
+  claim every method except [answer] {
+    every viewing_id, answer in @answers {
+      (old @answers).get(viewing_id) is some(earlier)
+        and (answer == earlier
+          or (answer is :people(audience) and audience.all(id => earlier.watchers().has(id))))
+    }
+  }
 
 pub Family is Json
 

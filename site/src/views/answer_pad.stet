@@ -4,10 +4,8 @@ import ../asking
 import ../household
 import ./conflict { Conflict, doubled }
 import ./faces { PeoplePicker }
+import ./presses { is_deliberate }
 import ./words { names }
-
-// The second click of a double click would land on the next question, which nobody has read.
-fn is_deliberate(click: PointerEvent) -> Bool { click.click_count <= 1 }
 
 pub view AnswerPad() {
   live is_empty = asking.included.is_empty()
@@ -38,17 +36,17 @@ pub view AnswerPad() {
         class="primary confirm"
         id="confirm"
         disabled={@is_empty or (asking.chosen.is_empty() and asking.offer is none)}
-        on.click={if is_deliberate(event) { asking.confirm() }}
+        on.click={if is_deliberate(event) { asking.reply(:yes) }}
       >
         <Icon name={icons.check}/>{@label}
       </button>
-      <button disabled={@is_empty} on.click={if is_deliberate(event) { asking.answer(:guest) }}>
+      <button disabled={@is_empty} on.click={if is_deliberate(event) { asking.reply(:guest) }}>
         "A guest"
       </button>
       <button
         disabled={@is_empty}
         data-tip="Put it in the unassigned pile"
-        on.click={if is_deliberate(event) { asking.answer(:unassigned) }}
+        on.click={if is_deliberate(event) { asking.reply(:forgotten) }}
       >
         "Nobody remembers"
       </button>

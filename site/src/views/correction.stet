@@ -1,7 +1,8 @@
 // A dialog that answers for viewings that were picked from a history.
 import widgets/dialog
+import ../guessing/replies { Reply, understand }
 import ../household
-import ../rules/family { Answer, Audience, PersonId }
+import ../rules/family { PersonId }
 import ./conflict { Conflict }
 import ./faces { PeoplePicker }
 import ./words { viewings_counted }
@@ -13,23 +14,24 @@ pub view Correction(positions: List<Size>, on.save, on.close) {
   live has_answers = positions.any(at => household.answers[at] is :answered(_))
   live title = "Answer for {viewings_counted(positions.size)}"
 
-  // With none, their answers are taken back.
-  fn save(given: Answer?) {
-    if given is some(answer) {
-      household.answer(positions, answer)
-    } else {
-      household.forget(positions)
-    }
+  fn save(reply: Reply) {
+    said = understand(reply, @chosen, positions, none) else return
+    household.answer(said.positions, said.answer)
+    finish()
+  }
 
+  fn take_back() {
+    household.forget(positions)
+    finish()
+  }
+
+  fn finish() {
     on.save()
     on.close()
   }
 
   <dialog.Dialog aria-label={@title} on.close={on.close()}>
-    <form
-      class="stack"
-      on.submit={if Audience.of(@chosen) is some(audience) { save(Answer.people(audience)) }}
-    >
+    <form class="stack" on.submit={save(:yes)}>
       <h2>{@title}</h2>
       <PeoplePicker
         chosen={@chosen}
@@ -38,10 +40,10 @@ pub view Correction(positions: List<Size>, on.save, on.close) {
       />
       <Conflict people={@chosen} positions={positions}/>
       <div class="row">
-        <button type="button" on.click={save(Answer.guest)}>"A guest"</button>
-        <button type="button" on.click={save(Answer.unassigned)}>"Nobody remembers"</button>
+        <button type="button" on.click={save(:guest)}>"A guest"</button>
+        <button type="button" on.click={save(:forgotten)}>"Nobody remembers"</button>
         if @has_answers {
-          <button type="button" on.click={save(none)}>"Ask again"</button>
+          <button type="button" on.click={take_back()}>"Ask again"</button>
         }
       </div>
       <footer>

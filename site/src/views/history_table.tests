@@ -37,6 +37,17 @@ test "a wrong guess is corrected, and stays corrected" {
   expect not tab.is_visible("Answer for 1 viewing")
 }
 
+test "a correction can say that it was a guest, or that nobody remembers" {
+  (button, counts): (Str, List<Text>) =
+    each(("A guest", ["8", "3", "4", "1", "1"]), ("Nobody remembers", ["8", "3", "4", "0", "2"]))
+  tab = at_the_profiles()
+  open_profile(tab, "Cy")
+  select_row(tab, 1)
+  tab.click("Answer for 1 viewing")
+  tab.click(button)
+  expect tab.texts(css(".piles .count")) == counts
+}
+
 test "an answer that's taken back leaves a guess, and Cancel changes nothing" {
   tab = at_the_profiles()
   open_profile(tab, "Cy")

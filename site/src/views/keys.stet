@@ -4,6 +4,7 @@ import widgets/shortcuts { Command }
 import ../asking
 import ../household
 import ../rules/family { PersonId }
+import ./presses { is_fresh }
 
 type Action = toggle(PersonId) | confirm | guest | forgotten | later | undo | redo | help
 
@@ -37,17 +38,16 @@ live in_the_queue: List<Command<Action>> = List.filled_by(
   + anywhere
 
 pub fn press(key: KeyEvent, is_in_queue: Bool) {
-  // A key that's held down would answer questions that nobody has read.
-  if key.repeat { return }
+  if not is_fresh(key) { return }
   action = @listener.press(key, if is_in_queue { @in_the_queue } else { anywhere }) else return
   match action {
     :toggle(id) => {
       asking.toggle_person(id)
       Window.focus("confirm")
     }
-    :confirm => asking.confirm()
-    :guest => asking.answer(:guest)
-    :forgotten => asking.answer(:unassigned)
+    :confirm => asking.reply(:yes)
+    :guest => asking.reply(:guest)
+    :forgotten => asking.reply(:forgotten)
     :later => asking.postpone()
     :undo => asking.undo()
     :redo => asking.redo()

@@ -1,5 +1,5 @@
 import test_tabs { css, open_tab, role }
-import ./visit { answer, at_the_queue, card }
+import ./visit { answer, at_the_profiles, at_the_queue, card }
 
 with test_tabs
 
@@ -27,6 +27,16 @@ test "an answer settles its run, and a guess for the next can be confirmed" {
   expect not tab.is_checked(role(:checkbox, "Ben"))
   tab.click("Yes, it was Ana")
   expect tab.has_text(css(".receipt"), "Ana: 5 viewings settled.")
+}
+
+test "whoever is ticked is saved in place of the guess" {
+  tab = at_the_profiles()
+  tab.click("Queue")
+  tab.click("Ask me later")
+  expect tab.is_visible("Yes, it was Cy")
+  answer(tab, ["Ben"])
+  tab.click("Profiles")
+  expect tab.texts(css(".piles .count")) == ["8", "4", "4", "0", "1"]
 }
 
 test "a double click answers only one question" {
