@@ -1,7 +1,7 @@
 // Groups the viewings into runs, each of which is one question in the queue.
 import ../rules/viewing { Viewing }
 import ./groups { group_positions }
-import ./shows { Habit, Play, Show, find_shows }
+import ./shows { Habit, Play, Show, are_in_order, find_shows, has_play }
 import ./tracks { Track, are_rivals, find_tracks }
 
 // The plays that share a show, a track, a screen and a time of day. `id` is its position among the
@@ -21,10 +21,54 @@ pub fn Run.positions(self) -> List<Size> { @plays.map(play => play.at) }
 // `run_of` has the id of each viewing's run.
 pub data Grouping { shows: List<Show>, tracks: List<Track>, runs: List<Run>, run_of: List<Size> }
 
+// It lists at least one viewing, and none twice, and they all have its habit.
+spec fn Run.is_sound(self) -> Bool {
+  not @plays.is_empty() and are_in_order(@plays) and every play in @plays { play.habit == @habit }
+}
+
+// A viewing is listed only by the run that `run_of` gives for it, and so never by two.
+pub spec fn Grouping.is_consistent(self) -> Bool {
+  every id, run in @runs {
+    run.id == id
+      and run.is_sound()
+      and every play in run.plays { play.at < @run_of.size and @run_of[play.at] == id }
+  }
+}
+
+pub spec fn Grouping.has_run_for(self, at: Int) -> Bool {
+  any run in @runs { has_play(run.plays, at) }
+}
+
 pub fn find_runs(viewings: [Viewing]) -> Grouping {
+  // Every viewing is in exactly one run.
+  claim result.run_of.size == viewings.size
+  claim result.is_consistent()
+  claim every at in 0..viewings.size { result.has_run_for(at) }
+
+  // A run keeps to one show and one screen.
+  claim every run in result.runs {
+    run.show < result.shows.size and every play in run.plays {
+      result.shows[run.show].plays.has(play) and viewings[play.at].screen == run.habit.screen
+    }
+  }
+
   shows = find_shows(viewings)
   var grouping = Grouping { shows, tracks: [], runs: [], run_of: List.filled(viewings.size, 0) }
   for index, show in shows {
+    invariant grouping.run_of.size == viewings.size and grouping.is_consistent()
+    invariant grouping.shows == shows
+    invariant every run in grouping.runs {
+      run.show < index and every play in run.plays { shows[run.show].plays.has(play) }
+    }
+
+    invariant every done in 0..index {
+      every play in shows[done].plays { grouping.has_run_for(play.at) }
+    }
+
+    invariant every left in index..shows.size {
+      every play in shows[left].plays { not grouping.has_run_for(play.at) }
+    }
+
     grouping.add_show(index, show.plays, find_tracks(show, viewings))
   }
 
@@ -32,6 +76,18 @@ pub fn find_runs(viewings: [Viewing]) -> Grouping {
 }
 
 fn Grouping.add_show(edit self, show: Size, plays: [Play], tracks: [Track]) {
+  proved require @is_consistent() and are_in_order(plays)
+  proved require every play in plays { play.at < @run_of.size and not @has_run_for(play.at) }
+  claim @run_of.size == old @run_of.size and @is_consistent()
+  claim every at: Int {
+    @has_run_for(at) == (old @has_run_for(at) or has_play(plays, at))
+  }
+
+  claim @shows == old @shows
+  claim every run in @runs {
+    (old @runs).has(run) or (run.show == show and every play in run.plays { plays.has(play) })
+  }
+
   first_track = @tracks.size
   var track_of = Map<Size, Size>()
   for track in tracks {
@@ -39,22 +95,61 @@ fn Grouping.add_show(edit self, show: Size, plays: [Play], tracks: [Track]) {
     @tracks.push(track)
   }
 
-  for group in group_positions(plays.map(play => (track_of.get(play.at), play.habit))) {
+  groups = group_positions(plays.map(play => (track_of.get(play.at), play.habit)))
+  for index, group in groups {
+    invariant @run_of.size == old @run_of.size and @is_consistent()
+    invariant @shows == old @shows
+    invariant every run in @runs {
+      (old @runs).has(run) or (run.show == show and every play in run.plays { plays.has(play) })
+    }
+
+    invariant every at: Int {
+      if old @has_run_for(at) { @has_run_for(at) }
+    }
+
+    invariant every at: Int {
+      if @has_run_for(at) { old @has_run_for(at) or has_play(plays, at) }
+    }
+
+    invariant every done in 0..index {
+      every i in groups[done] { @has_run_for(plays[i].at) }
+    }
+
+    invariant every left in index..groups.size {
+      every i in groups[left] { not @has_run_for(plays[i].at) }
+    }
+
     first = plays[group[0]]
     track = track_of.get(first.at)
     rivals = if track is some(own) { rivals_of(own, first_track, @tracks) } else { [] }
-    run = Run {
+    @add_run(Run {
       id: @runs.size,
       show,
       track,
       rivals,
       habit: first.habit,
       plays: group.map(i => plays[i]),
-    }
-
-    for play in run.plays { @run_of[play.at] = run.id }
-    @runs.push(run)
+    })
   }
+}
+
+fn Grouping.add_run(edit self, take run: Run) {
+  proved require @is_consistent() and run.id == @runs.size and run.is_sound()
+  proved require every play in run.plays { play.at < @run_of.size and not @has_run_for(play.at) }
+  claim @run_of.size == old @run_of.size and @is_consistent()
+  claim @shows == old @shows and @runs == old @runs + [run]
+  claim every at: Int {
+    @has_run_for(at) == (old @has_run_for(at) or has_play(run.plays, at))
+  }
+
+  for index, play in run.plays {
+    invariant @run_of.size == old @run_of.size and @is_consistent()
+    invariant every done in 0..index { @run_of[run.plays[done].at] == run.id }
+
+    @run_of[play.at] = run.id
+  }
+
+  @runs.push(run)
 }
 
 fn rivals_of(own: Size, first_of_show: Size, tracks: [Track]) -> List<Size> {

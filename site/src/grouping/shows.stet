@@ -1,7 +1,7 @@
 // Sorts the viewings by series or film, and puts each series' episodes in order.
 import unicode
 import ../rules/viewing { Episode, Ordinal, Viewing, hour, minute }
-import ./groups { group_positions }
+import ./groups { ascends, group_positions }
 
 pub table DayPart | label: Str   | phrase: Str {
   morning         | "Morning"    | "in the morning"
@@ -42,12 +42,47 @@ pub fn seconds_played(plays: [Play], viewings: [Viewing]) -> Int? {
   total
 }
 
+pub spec fn has_play(plays: [Play], at: Int) -> Bool {
+  any play in plays { play.at == at }
+}
+
+// They're oldest first, so none is there twice.
+pub spec fn are_in_order(plays: [Play]) -> Bool {
+  every later in 0..plays.size {
+    every earlier in 0..later { plays[earlier].at < plays[later].at }
+  }
+}
+
 pub fn find_shows(viewings: [Viewing]) -> List<Show> {
+  // Every viewing is played once, in one show.
+  claim every at in 0..viewings.size {
+    any show in result { has_play(show.plays, at) }
+  }
+
+  claim every show in result { are_in_order(show.plays) }
+  claim every show in result {
+    every play in show.plays {
+      play.at < viewings.size and play.habit.screen == viewings[play.at].screen
+    }
+  }
+
+  claim every i in 0..result.size {
+    every j in 0..i {
+      every play in result[i].plays { not has_play(result[j].plays, play.at) }
+    }
+  }
+
   keys = viewings.map(viewing => (unicode.name_key(viewing.show), viewing.episode is none))
   group_positions(keys).map(positions => build_show(positions, viewings))
 }
 
 fn build_show(positions: [Size], viewings: [Viewing]) -> Show {
+  proved require positions.all(at => at < viewings.size)
+  claim result.plays.size == positions.size
+  claim every i, play in result.plays {
+    play.at == positions[i] and play.habit.screen == viewings[play.at].screen
+  }
+
   episodes = in_order(positions.filter_map(at => viewings[at].episode))
   var steps = Map<Episode, Size>()
   for step, episode in episodes { steps[identity(episode)] = step }
