@@ -22,7 +22,7 @@ pub live questions = queue.questions(household.grouping.runs, household.findings
 pub live run: Run? = household.grouping.runs.get((@picked else @questions.first()?.run) else -1)
 
 live positions: List<Size> = @run?.positions() else []
-live unanswered = @positions.filter(at => household.findings.verdicts[at] is not :answered(_))
+live unanswered = @run.map(it => queue.unanswered(it, household.findings.verdicts)) else []
 live draft = if @latest_draft.run == @run?.id { @latest_draft } else { Draft { run: @run?.id } }
 
 // A run that's fully answered is asked about afresh, as a whole.

@@ -43,7 +43,9 @@ pub fn find_runs(viewings: [Viewing]) -> Grouping {
   // Every viewing is in exactly one run.
   claim result.run_of.size == viewings.size
   claim result.is_consistent()
-  claim every at in 0..viewings.size { result.has_run_for(at) }
+  claim every at in 0..viewings.size {
+    result.run_of[at] < result.runs.size and has_play(result.runs[result.run_of[at]].plays, at)
+  }
 
   // A run keeps to one show and one screen.
   claim every run in result.runs {

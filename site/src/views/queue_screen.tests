@@ -54,6 +54,27 @@ test "a question that's put off goes to the back, and its ticks are dropped" {
   expect tab.is_disabled("Pick who watched")
 }
 
+test "putting questions off comes round to every run, however many are out of sight" {
+  films = List.filled_by(8, i => "Film {i}")
+  tab = at_the_queue(history: films.map(film => "2025-03-01 20:00,{film},TV").join("\n"))
+  expect tab.count(css(".upcoming li")) == 5
+  for film in films + films {
+    expect tab.texts(css(".question h2")) == [film]
+    tab.click("Ask me later")
+  }
+}
+
+test "a viewing that's left out of an answer stays in the queue, even once it has a guess" {
+  tab = at_the_queue()
+  tab.click("See each viewing, or answer for only some")
+  tab.click(css(".viewings label:first-child input"))
+  answer(tab, ["Ana"])
+  tab.reload()
+  for _ in 0..4 { tab.click("A guest") }
+  expect card(tab) == "Docks | TV, in the evening | S1 E5 | Mar 1, 2025 | 1 viewing"
+  expect tab.is_visible("Yes, it was Ana")
+}
+
 test "Undo brings the question back" {
   tab = at_the_queue()
   answer(tab, ["Ana"])
