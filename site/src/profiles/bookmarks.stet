@@ -2,7 +2,7 @@
 import ../grouping/shows { Play, Show, seconds_played }
 import ../rules/family { PersonId }
 import ../rules/verdicts { Verdict }
-import ../rules/viewing { Episode, Viewing }
+import ../rules/viewing { Episode, Ordinal, Viewing }
 
 // A history lists only what was played, so it can't tell how long a season or a series is. The
 // cases say how much is known.
@@ -67,21 +67,33 @@ fn next_episode(show: Show, theirs: [Play], viewings: [Viewing]) -> Next? {
 }
 
 fn following(episodes: [Episode], step: Size) -> Next {
-  (last, later) = (episodes[step], episodes.get(step + 1))
-  number = last.number else return if later is some(next) { :known(next) } else { :after(last) }
-  same_season = Episode { season: last.season, number: min(number + 1, 9999) }
-  next_season = Episode { season: min(last.season + 1, 9999), number: 1 }
-  match later {
-    some(next) if next.season == last.season => :known(named(same_season, next))
-    some(next) => :new_season(named(next_season, next), last)
-    none if ends_like_the_season_before(episodes, last) => :beyond(next_season)
-    none => :beyond(same_season)
+  last = episodes[step]
+  same_season = one_after(last)
+  next_season = Ordinal.of(last.season + 1).map(season => Episode { season, number: 1 })
+  match episodes.get(step + 1) {
+    some(next) if next.season == last.season => :known(sooner(same_season, next))
+    some(next) => :new_season(sooner(next_season, next), last)
+    none => {
+      onward = same_season else return :after(last)
+      :beyond(
+        if ends_like_the_season_before(episodes, last) { next_season else onward } else { onward }
+      )
+    }
   }
 }
 
-// Takes the name from the next episode that was played, unless the family skipped some.
-fn named(wanted: Episode, played: Episode) -> Episode {
-  if (played.season, played.number) == (wanted.season, wanted.number) { played } else { wanted }
+fn one_after(episode: Episode) -> Episode? {
+  Episode { season: episode.season, number: try Ordinal.of((try episode.number) + 1) }
+}
+
+// The next episode that was played, unless the numbers show that the family skipped some.
+fn sooner(by_number: Episode?, played: Episode) -> Episode {
+  wanted = by_number else return played
+  if (wanted.season, wanted.number else 0) < (played.season, played.number else 0) {
+    wanted
+  } else {
+    played
+  }
 }
 
 fn ends_like_the_season_before(episodes: [Episode], last: Episode) -> Bool {

@@ -33,6 +33,26 @@ test "episodes without numbers follow the order in which they were first played"
   expect bookmark_after([(rain, hers), (fog, hers)])?.next == Next.after(fog)
 }
 
+test "an episode with no number, or numbered 0, isn't passed over" {
+  (finale, pilot) = (Episode { season: 1, name: "Finale" }, Episode { season: 2, name: "Pilot" })
+  expect bookmark_after([(code(1, 3), hers), (finale, his)])?.next == Next.known(finale)
+  opening = each(pilot, code(2, 0))
+  expect bookmark_after([(code(1, 3), hers), (opening, his), (code(2, 2), his)])?.next
+    == Next.new_season(opening, code(1, 3))
+}
+
+test "a season's end is said to be assumed even if its episodes have no numbers" {
+  (fog, rain) = (Episode { season: 1, name: "Fog" }, Episode { season: 2, name: "Rain" })
+  expect bookmark_after([(fog, hers), (rain, his)])?.next == Next.new_season(rain, fog)
+  expect bookmark_after([(fog, hers), (code(3, 5), his)])?.next == Next.new_season(code(2, 1), fog)
+}
+
+test "the highest number that can be read isn't followed by itself" {
+  expect bookmark_after([(code(1, 9999), hers)])?.next == Next.after(code(1, 9999))
+  expect bookmark_after([(code(9998, 1), hers), (code(9999, 1), hers)])?.next
+    == Next.beyond(code(9999, 2))
+}
+
 test "a bookmark is a guess only if a guess moved it" {
   guess = Verdict.guessed([ana])
   expect bookmark_after([(code(1, 1), hers), (code(1, 2), guess), (code(1, 1), guess)])
