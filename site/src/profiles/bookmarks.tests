@@ -98,3 +98,84 @@ test "nobody is told to watch an episode that they've seen" (picks: List<(Small,
     )
   }
 }
+
+type Few = Int where 0 <= it <= 3
+type Minutes = Int where 1 <= it <= 6
+type Label = number(Few) | name(Bool)
+type Who = ana_alone | both | guessed_ana | ben_alone | nobody
+data Sitting { season: Few, label: Label, minutes: Minutes?, who: Who }
+
+table verdict_for(who: Who) -> Verdict {
+  :ana_alone   => hers
+  :both        => Verdict.answered(:people([ben, ana]))
+  :guessed_ana => Verdict.guessed([ana])
+  :ben_alone   => his
+  :nobody      => Verdict.open
+}
+
+fn Sitting.episode(self) -> Episode {
+  match @label {
+    :number(number) => code(@season, number)
+    :name(is_fog) => Episode { season: @season, name: if is_fog { "Fog" } else { "Rain" } }
+  }
+}
+
+// As each is first played, it goes in front of the first that's known to come after it.
+fn model_order(sittings: [Sitting]) -> List<Episode> {
+  var order = List<Episode>()
+  for new in sittings.map(it => it.episode()) {
+    if order.has(new) { continue }
+    at = order.find_where(
+      it => it.season > new.season
+        or (it.season == new.season and new.number is some(number) and (it.number else -1) > number)
+    )
+    order.insert(at else order.size, new)
+  }
+
+  order
+}
+
+// README.md's rule for a person who watched `theirs`, out of the family's `all`.
+fn model_next(all: [Sitting], theirs: [Sitting]) -> Next? {
+  order = model_order(all)
+  at = try order.find_last_where(it => theirs.any(sitting => sitting.episode() == it))
+  last = order[at]
+  spent = theirs.filter(it => it.episode() == last).map(it => it.minutes)
+  lengths = all.filter_map(it => it.minutes).sorted()
+  if not spent.has(none) and 2 * spent.sum(it => it else 0) < lengths[lengths.size / 2] {
+    return :finish(last)
+  }
+
+  if order.get(at + 1) is some(played) {
+    if played.season == last.season {
+      is_numbered = last.number is not none and played.number is not none
+      return :known(if is_numbered { code(last.season, (last.number else 0) + 1) } else { played })
+    }
+
+    is_opening = played.season == last.season + 1 and played.number is none | some(0)
+    return :new_season(if is_opening { played } else { code(last.season + 1, 1) }, last)
+  }
+
+  number = last.number else return :after(last)
+  season_before = order.filter(it => it.season == last.season - 1)
+  is_full = season_before.last()?.number == number
+  :beyond(if is_full { code(last.season + 1, 1) } else { code(last.season, number + 1) })
+}
+
+test "a bookmark agrees with a plain model" (sittings: List<Sitting>) {
+  viewings = List.filled_by(sittings.size, i => Viewing {
+    ..episode(1, i),
+    episode: sittings[i].episode(),
+    seconds: sittings[i].minutes.map(it => it * 60),
+  })
+
+  found = bookmarks(ana, find_shows(viewings), viewings, sittings.map(it => verdict_for(it.who)))
+  answered = sittings.filter(it => it.who is :ana_alone | :both)
+  theirs = sittings.filter(it => it.who is :ana_alone | :both | :guessed_ana)
+  expect found.size <= 1 and found.first()?.next == model_next(sittings, theirs)
+  for bookmark in found {
+    expect bookmark.by_answers == model_next(sittings, answered)
+    expect bookmark.answered == model_order(answered).size
+    expect bookmark.answered + bookmark.guessed == model_order(theirs).size
+  }
+}
