@@ -48,6 +48,7 @@ pub fn find_runs(viewings: [Viewing]) -> Grouping {
   }
 
   // A run keeps to one show and one screen.
+  claim result.shows == find_shows(viewings)
   claim every run in result.runs {
     run.show < result.shows.size and every play in run.plays {
       result.shows[run.show].plays.has(play) and viewings[play.at].screen == run.habit.screen

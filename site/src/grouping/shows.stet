@@ -26,7 +26,42 @@ pub data Habit { screen: Text, part: DayPart }
 pub data Play { at: Size, step: Size, habit: Habit }
 
 // A film has no episodes. A series has those that someone in the family has played.
-pub data Show { name: Text, episodes: List<Episode>, plays: List<Play>, usual_seconds: Int? }
+pub type Show {
+  pub readonly name: Text,
+  pub readonly episodes: List<Episode>,
+  pub readonly plays: List<Play>,
+  pub readonly usual_seconds: Int?,
+}
+  claim is_running_order(@episodes)
+
+// An episode is known by its number, or by its name if it has no number.
+pub spec fn is_same_episode(a: Episode, b: Episode) -> Bool {
+  a.season == b.season and a.number == b.number and (a.number is not none or a.name == b.name)
+}
+
+// No episode comes twice, and neither the seasons nor the numbers within one ever go back.
+pub spec fn is_running_order(episodes: [Episode]) -> Bool {
+  every later in 0..episodes.size {
+    every earlier in 0..later { may_precede(episodes[earlier], episodes[later]) }
+  }
+}
+
+spec fn may_precede(a: Episode, b: Episode) -> Bool {
+  not is_same_episode(a, b)
+    and a.season <= b.season
+    and if a.season == b.season and a.number is some(first) and b.number is some(second) {
+      first < second
+    }
+}
+
+// Whether the play's step is the episode that its viewing names.
+pub spec fn Show.has_placed(self, play: Play, viewing: Viewing) -> Bool {
+  if viewing.episode is some(named) {
+    @episodes.get(play.step) is some(placed) and is_same_episode(placed, named)
+  } else {
+    @episodes.is_empty()
+  }
+}
 
 pub fn Show.is_film(self) -> Bool { @episodes.is_empty() }
 
@@ -72,12 +107,24 @@ pub fn find_shows(viewings: [Viewing]) -> List<Show> {
     }
   }
 
+  claim every show in result {
+    every play in show.plays { show.has_placed(play, viewings[play.at]) }
+  }
+
   keys = viewings.map(viewing => (unicode.name_key(viewing.show), viewing.episode is none))
   group_positions(keys).map(positions => build_show(positions, viewings))
 }
 
 fn build_show(positions: [Size], viewings: [Viewing]) -> Show {
   proved require positions.all(at => at < viewings.size)
+  proved require every at in positions {
+    (viewings[at].episode is none) == (viewings[positions[0]].episode is none)
+  }
+
+  claim every play in result.plays {
+    play.at < viewings.size and result.has_placed(play, viewings[play.at])
+  }
+
   claim result.plays.size == positions.size
   claim every i, play in result.plays {
     play.at == positions[i] and play.habit.screen == viewings[play.at].screen
@@ -85,10 +132,25 @@ fn build_show(positions: [Size], viewings: [Viewing]) -> Show {
 
   episodes = in_order(positions.filter_map(at => viewings[at].episode))
   var steps = Map<Episode, Size>()
-  for step, episode in episodes { steps[identity(episode)] = step }
+  for step, episode in episodes {
+    invariant every done in 0..step { steps.has(identity(episodes[done])) }
+    invariant every key, found in steps { found < step and identity(episodes[found]) == key }
+
+    steps[identity(episode)] = step
+  }
+
+  prove every at in positions {
+    if viewings[at].episode is some(named) { steps.has(identity(named)) }
+  }
 
   var plays = List<Play>()
-  for at in positions {
+  for index, at in positions {
+    invariant plays.size == index
+    invariant every play in plays {
+      play.at < viewings.size
+        and if viewings[play.at].episode is some(named) { steps.get(identity(named)) == play.step }
+    }
+
     viewing = viewings[at]
     step = steps.get(identity(viewing.episode else Episode { season: 0 })) else 0
     var habit = Habit { screen: viewing.screen, part: day_part(viewing) }
@@ -112,22 +174,42 @@ fn build_show(positions: [Size], viewings: [Viewing]) -> Show {
   }
 }
 
-// An episode is known by its number, or by its name if it has no number.
 fn identity(episode: Episode) -> Episode {
   if episode.number is none { episode } else { Episode { ..episode, name: "" } }
 }
 
 // An episode that has no number goes after all those of its season that were played before it.
 fn in_order(played: [Episode]) -> List<Episode> {
+  claim is_running_order(result)
+  claim every episode in played {
+    any placed in result { is_same_episode(placed, episode) }
+  }
+
+  claim every placed in result { played.has(placed) }
+
   var furthest = Map<Ordinal, Int>(), placed = List<(Episode, Int)>()
-  for group in group_positions(played.map(identity)) {
+  groups = group_positions(played.map(identity))
+  for index, group in groups {
+    invariant placed.size == index
+    invariant every done, (episode, place) in placed {
+      episode == played[groups[done][0]] and if episode.number is some(number) { place == number }
+    }
+
     episode = played[group[0]]
     reached = max(furthest.get(episode.season) else -1, episode.number else -1)
     furthest[episode.season] = reached
     placed.push((episode, episode.number else reached))
   }
 
-  placed.sorted_by(((episode, place)) => (episode.season, place)).map(it => it.0)
+  prove every episode in played {
+    any pair in placed { identity(pair.0) == identity(episode) }
+  }
+
+  prove placed.all_distinct(it => identity(it.0))
+  spec unsorted = placed
+  sorted = placed.sorted_by(((episode, place)) => (episode.season, place))
+  proof permutation_distinct(sorted, unsorted, it => identity(it.0))
+  sorted.map(it => it.0)
 }
 
 fn day_part(viewing: Viewing) -> DayPart {
