@@ -70,8 +70,15 @@ pub fn Show.is_unfinished(self, seconds: Int) -> Bool {
   @usual_seconds is some(usual) and seconds * 2 < usual
 }
 
+pub spec fn length_of(play: Play, viewings: [Viewing]) -> Int {
+  viewings.get(play.at)?.seconds else 0
+}
+
 // It's none unless all of their lengths are known.
 pub fn seconds_played(plays: [Play], viewings: [Viewing]) -> Int? {
+  claim (result is not none) == plays.all(play => viewings.get(play.at)?.seconds is not none)
+  claim if result is some(seconds) { seconds == plays.sum(play => length_of(play, viewings)) }
+
   var total = 0
   for play in plays { total += try viewings[play.at].seconds }
   total

@@ -1,8 +1,9 @@
 // Where a person has got to in each series, and what they should put on next.
-import ../grouping/shows { Play, Show, seconds_played }
+import ../grouping/shows { Play, Show, is_running_order, is_same_episode, seconds_played }
 import ../rules/family { PersonId }
 import ../rules/verdicts { Verdict }
 import ../rules/viewing { Episode, Ordinal, Viewing }
+import ./next_rule { answered_of, comes_after, is_next, is_right, is_seen, plays_by }
 
 // A history lists only what was played, so it can't tell how long a season or a series is. The
 // cases say how much is known.
@@ -24,7 +25,11 @@ pub data Bookmark {
   latest: Size,
 }
 
-pub fn Bookmark.is_guess(self) -> Bool { @by_answers != @next }
+pub fn Bookmark.is_guess(self) -> Bool {
+  claim result or @by_answers == @next
+
+  @by_answers != @next
+}
 
 // One for each series that they've watched any of, the most recent first.
 pub fn bookmarks(
@@ -33,11 +38,35 @@ pub fn bookmarks(
   viewings: [Viewing],
   verdicts: [Verdict],
 ) -> List<Bookmark> {
+  claim every index, show in shows {
+    result.any(it => it.show == index)
+      == (not show.episodes.is_empty() and not plays_by(id, show, verdicts).is_empty())
+  }
+
+  claim result.all_distinct(it => it.show)
+  claim every bookmark in result {
+    shows.get(bookmark.show) is some(show)
+      and is_right(bookmark, show, plays_by(id, show, verdicts), viewings, verdicts)
+  }
+
   var found = List<Bookmark>()
   for index, show in shows {
+    invariant every bookmark in found {
+      bookmark.show < index
+        and is_right(
+          bookmark,
+          shows[bookmark.show],
+          plays_by(id, shows[bookmark.show], verdicts),
+          viewings,
+          verdicts,
+        )
+    }
+
     if show.is_film() { continue }
     theirs = show.plays.filter(play => verdicts[play.at].watchers().has(id))
     certain = theirs.filter(play => verdicts[play.at] is :answered(_))
+    prove theirs == plays_by(id, show, verdicts)
+    prove certain == answered_of(theirs, verdicts)
     next = next_episode(show, theirs, viewings) else continue
     answered = count_episodes(certain)
     found.push(Bookmark {
@@ -57,6 +86,9 @@ fn count_episodes(plays: [Play]) -> Size { Set.of(plays.map(play => play.step)).
 
 // It goes by their furthest episode, so that looking back at an old one doesn't lose their place.
 fn next_episode(show: Show, theirs: [Play], viewings: [Viewing]) -> Next? {
+  claim if result is some(next) { is_next(next, show, theirs, viewings) } else { theirs.is_empty() }
+  claim if result is some(next) { not theirs.is_empty() and not is_seen(next, show, theirs) }
+
   furthest = try theirs.map(play => play.step).max()
   sittings = theirs.filter(play => play.step == furthest)
   if seconds_played(sittings, viewings) is some(seconds) and show.is_unfinished(seconds) {
@@ -67,6 +99,13 @@ fn next_episode(show: Show, theirs: [Play], viewings: [Viewing]) -> Next? {
 }
 
 fn following(episodes: [Episode], step: Size) -> Next {
+  require step < episodes.size
+  proved require is_running_order(episodes)
+  claim comes_after(result, episodes[step], episodes.get(step + 1))
+  claim if result is :known(next) | :new_season(next, _) | :beyond(next) {
+    every seen in 0..=step { not is_same_episode(episodes[seen], next) }
+  }
+
   last = episodes[step]
   same_season = one_after(last)
   next_season = Ordinal.of(last.season + 1).map(season => Episode { season, number: 1 })

@@ -1,0 +1,89 @@
+// What the claims in bookmarks.stet mean by the right next episode. None of this is run, and it
+// shares no helper with the code that it judges.
+import ../grouping/shows { Play, Show, is_same_episode, length_of }
+import ../rules/family { PersonId }
+import ../rules/verdicts { Verdict }
+import ../rules/viewing { Episode, Viewing }
+import ./bookmarks { Bookmark, Next }
+
+// It follows the rule, both with the guesses and without them, and isn't something they've seen.
+pub spec fn is_right(
+  bookmark: Bookmark,
+  show: Show,
+  theirs: [Play],
+  viewings: [Viewing],
+  verdicts: [Verdict],
+) -> Bool {
+  certain = answered_of(theirs, verdicts)
+  is_next(bookmark.next, show, theirs, viewings)
+    and not is_seen(bookmark.next, show, theirs)
+    and if bookmark.by_answers is some(next) {
+      is_next(next, show, certain, viewings)
+    } else {
+      certain.is_empty()
+    }
+}
+
+// The rule, for someone whose plays of the show are `theirs`.
+pub spec fn is_next(next: Next, show: Show, theirs: [Play], viewings: [Viewing]) -> Bool {
+  any furthest in 0..show.episodes.size {
+    theirs.any(play => play.step == furthest)
+      and theirs.all(play => play.step <= furthest)
+      and if is_broken_off(show, theirs.filter(play => play.step == furthest), viewings) {
+        next == :finish(show.episodes[furthest])
+      } else {
+        comes_after(next, show.episodes[furthest], show.episodes.get(furthest + 1))
+      }
+  }
+}
+
+// The lengths are all known, and add up to less than half of the usual one.
+spec fn is_broken_off(show: Show, sittings: [Play], viewings: [Viewing]) -> Bool {
+  show.usual_seconds is some(usual)
+    and sittings.all(play => viewings.get(play.at)?.seconds is not none)
+    and 2 * sittings.sum(play => length_of(play, viewings)) < usual
+}
+
+// `played` is the one after `last` among those that the family has played. It's never passed over,
+// and nor is a number, and only `new_season` and `beyond` may assume that a season has ended.
+pub spec fn comes_after(next: Next, last: Episode, played: Episode?) -> Bool {
+  match next {
+    :finish(_) => false
+    :known(episode) => played is some(later)
+      and later.season == last.season
+      and if last.number is some(number) and later.number is not none {
+        episode.season == last.season and episode.number is some(its) and its == number + 1
+      } else {
+        episode == later
+      }
+    :new_season(first, ended) => played is some(later)
+      and later.season > last.season
+      and ended == last
+      and if later.season == last.season + 1 and later.number is none | some(0 | 1) {
+        first == later
+      } else {
+        first.season == last.season + 1 and first.number == 1
+      }
+    :beyond(episode) => played is none
+      and last.number is some(number)
+      and episode.number is some(its)
+      and ((episode.season == last.season and its == number + 1)
+        or (episode.season == last.season + 1 and its == 1))
+    :after(episode) => played is none and last.number is none | some(9999) and episode == last
+  }
+}
+
+// The harm: being told to start on an episode that they've played.
+pub spec fn is_seen(next: Next, show: Show, theirs: [Play]) -> Bool {
+  next is :known(episode) | :new_season(episode, _) | :beyond(episode) and any play in theirs {
+    show.episodes.get(play.step) is some(seen) and is_same_episode(seen, episode)
+  }
+}
+
+pub spec fn plays_by(id: PersonId, show: Show, verdicts: [Verdict]) -> [Play] {
+  show.plays.filter(play => play.at < verdicts.size and verdicts[play.at].watchers().has(id))
+}
+
+pub spec fn answered_of(plays: [Play], verdicts: [Verdict]) -> [Play] {
+  plays.filter(play => play.at < verdicts.size and verdicts[play.at] is :answered(_))
+}
