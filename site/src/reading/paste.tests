@@ -89,3 +89,43 @@ test "a time with its own offset keeps its clock, and gets its true instant" {
 test "the header's separator wins over one that the other lines have more of" {
   expect read("date,title\n;\n;").bad_lines.map(line => line.number) == [2, 3]
 }
+
+type Day = Int where 19_000 <= it <= 22_000
+type SecondOfDay = Int where 0 <= it < 86_400
+type Seconds = Int where 1 <= it < 86_400
+type Style = iso | day_first_local | twelve_hour | utc_column
+
+fn clock_text(seconds: Int) -> Text {
+  "{(seconds / 3600).zero_pad(2)}:{(seconds / 60 % 60).zero_pad(2)}:{(seconds % 60).zero_pad(2)}"
+}
+
+// The rule about two screens is only as good as these three.
+test "a line's start, length and screen are read as they were written" (
+  on_day: Day,
+  second: SecondOfDay,
+  length: Seconds?,
+  style: Style,
+) {
+  date = time.Date.from_day_number(on_day)
+  (hours, clock) = (second / 3600, clock_text(second))
+  when = match style {
+    :iso | :utc_column => "{date} {clock}"
+    :day_first_local => "{date.day}/{date.month}/{date.year} {clock}"
+    :twelve_hour =>
+      "{date} {(hours + 11) % 12 + 1}{clock[2..]} {if hours < 12 { "AM" } else { "PM" }}"
+  }
+
+  header = if style == :utc_column {
+    "Profile Name,Start Time,Duration,Title,Supplemental Video Type,Device Type"
+  } else {
+    "Profile,Date,Duration,Title,Notes,Screen"
+  }
+
+  row = "Home,{when},{length.map(it => clock_text(it)) else ""},Docks S1E2,,Ana's phone"
+  behind_utc = if style == :utc_column { 0 } else { 5 * 3600 }
+  expect read("{header}\n{row}", order: :day_first).viewings is [viewing]
+    and viewing.has_time
+    and viewing.start == on_day * 86_400 + second + behind_utc
+    and viewing.seconds == length
+    and viewing.screen == "Ana's phone"
+}
