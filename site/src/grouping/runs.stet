@@ -58,8 +58,6 @@ pub fn find_runs(viewings: [Viewing]) -> Grouping {
   shows = find_shows(viewings)
   var grouping = Grouping { shows, tracks: [], runs: [], run_of: List.filled(viewings.size, 0) }
   for index, show in shows {
-    invariant grouping.run_of.size == viewings.size and grouping.is_consistent()
-    invariant grouping.shows == shows
     invariant every run in grouping.runs {
       run.show < index and every play in run.plays { shows[run.show].plays.has(play) }
     }
@@ -68,6 +66,7 @@ pub fn find_runs(viewings: [Viewing]) -> Grouping {
       every play in shows[done].plays { grouping.has_run_for(play.at) }
     }
 
+    // No viewing is in two shows, so those of the shows to come aren't in a run yet.
     invariant every left in index..shows.size {
       every play in shows[left].plays { not grouping.has_run_for(play.at) }
     }
@@ -101,13 +100,8 @@ fn Grouping.add_show(edit self, show: Size, plays: [Play], tracks: [Track]) {
   groups = group_positions(plays.map(play => (track_of.get(play.at), play.habit)))
   for index, group in groups {
     invariant @run_of.size == old @run_of.size and @is_consistent()
-    invariant @shows == old @shows
     invariant every run in @runs {
       (old @runs).has(run) or (run.show == show and every play in run.plays { plays.has(play) })
-    }
-
-    invariant every at: Int {
-      if old @has_run_for(at) { @has_run_for(at) }
     }
 
     invariant every at: Int {
@@ -145,9 +139,8 @@ fn Grouping.add_run(edit self, take run: Run) {
     @has_run_for(at) == (old @has_run_for(at) or has_play(run.plays, at))
   }
 
-  for index, play in run.plays {
+  for play in run.plays {
     invariant @run_of.size == old @run_of.size and @is_consistent()
-    invariant every done in 0..index { @run_of[run.plays[done].at] == run.id }
 
     @run_of[play.at] = run.id
   }

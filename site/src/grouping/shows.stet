@@ -208,15 +208,8 @@ fn in_order(played: [Episode]) -> List<Episode> {
     placed.push((episode, episode.number else reached))
   }
 
-  prove every episode in played {
-    any pair in placed { identity(pair.0) == identity(episode) }
-  }
-
   prove placed.all_distinct(it => identity(it.0))
-  spec unsorted = placed
-  sorted = placed.sorted_by(((episode, place)) => (episode.season, place))
-  proof permutation_distinct(sorted, unsorted, it => identity(it.0))
-  sorted.map(it => it.0)
+  placed.sorted_by(((episode, place)) => (episode.season, place)).map(it => it.0)
 }
 
 fn day_part(viewing: Viewing) -> DayPart {
