@@ -26,27 +26,56 @@ which screen when, and from who was at another screen or at another point in the
 ## The rules
 
 These are proved for every history and every set of answers, however bad the guesser's ideas are.
-The guesser only proposes, and `settle` in site/src/rules/verdicts.stet decides.
+The guesser only proposes, and `settle` in site/src/rules/verdicts.stet decides. Each rule ends with
+where its proof stops.
 
 - **Nobody is guessed at two screens at once.** If a viewing is guessed to be someone's, they aren't
   down for any viewing that played on another screen meanwhile, by an answer or by another guess.
-  And a proposed guess is dropped altogether only if everyone in it was elsewhere, or isn't in the
-  family.
+  "At once" and the assumed lengths are exactly as "What the brief left open" gives them. A proposed
+  guess is dropped altogether only if everyone in it was elsewhere, or isn't in the family. Reading
+  the times, lengths and screens from what's pasted is only tested.
 - **A guess never overrides an answer, and is never counted as one.** A viewing stands as answered
   exactly when an answer is saved for it, and with that answer. Answering changes no other answer.
+  The marks on guesses are only tested.
+- **Only a person's reply saves an answer,** in the queue or in the dialog that corrects a history.
+  In the queue that takes a click or a key, and putting a question off saves none. The guess on
+  offer is saved only for a yes with nobody ticked, and only for viewings that had just that guess.
+  It's only tested that each control sends its own reply, with the people and viewings that are
+  ticked, that the dialog waits for its buttons, and that the answer lands under those viewings'
+  ids. Undo and Redo put back what was saved before, which is only tested too.
 - **Every viewing is with one or more people of the family, or with the guests, or unassigned,** and
   only one of those. A pile lists each of its viewings once, and no others.
-- Adding a history keeps every earlier viewing and its id, and adding the same viewings again adds
-  nothing. Reading a title afresh changes only the name of what was watched, so a viewing keeps its
-  id, under which its answer is saved.
-- Removing a person leaves their shared viewings with the others.
+- **Every viewing is in exactly one run,** which keeps to one screen. Which viewings share a run is
+  otherwise only tested.
+- **Every viewing with no answer is in one of the queue's questions,** even if it has a guess. A run
+  that's fully answered leaves the queue, and those that were put off come after the rest. Bringing
+  each question to the screen is only tested.
+- **Everyone has one next episode for each series that they've played.** It follows their furthest,
+  or is that one again if they stopped before halfway. Otherwise it's never one that they've played,
+  and never passes over one that the family has. Between two numbered episodes of a season, it takes
+  the very next number. The same goes for what's next by answers alone. Which series a viewing is
+  in, its usual length, where an episode with no number goes in its season, and whether the family's
+  last episode is taken to end a season are only tested.
+- **Adding a history adds the pasted viewings that are new, each once, and nothing else.** It keeps
+  every earlier viewing and its id. Reading a title afresh changes only the name of what was
+  watched, so a viewing keeps its id, under which its answer is saved. That a second paste reads as
+  the same viewings is only tested.
+- **Adding a person adds one, with that name and an id and a color that nobody else has.** Renaming
+  changes that person's name alone, and neither touches an answer. Removing a person keeps everyone
+  else, and leaves their shared viewings with the others.
 
-The rest is only tested: reading what's pasted, and so the times and screens that the first rule
-relies on, and that a second paste reads as the same viewings; which series and season a title gets;
-finding the runs, and whether they're one viewer's; how good the guesses are; the queue's order;
-next episodes; saving and Undo; and all that's drawn, including the marks on guesses. On the made-up
-family, which is tidier than a real one, ten true answers get at least 90% of 1,505 viewings right.
-The readers are tested on samples written by hand, and not on a real export.
+The proofs are about calls that return, and don't rule out a panic. No claim says what a view draws,
+or that the page hands each rule its current history and family. The claims about replies, in
+site/src/app.stet, rely on Stet's experimental model of a page.
+
+What's saved is checked each time that it's read: that viewings and people have ids of their own,
+and that no answer names a stranger.
+
+The rest is only tested: which series and season a title gets; whether runs are one viewer's; how
+good the guesses are; which question comes first; and saving. Titles and next episodes are compared
+with plain models on drawn histories. On the made-up family, which is tidier than a real one, ten
+true answers get at least 90% of 1,505 viewings right. The readers are tested on drawn lines and on
+samples written by hand, and not on a real export.
 
 ## One viewer or two
 
@@ -105,7 +134,11 @@ toward the three.
 - Only answers count as evidence, so one wrong guess can't lead to another.
 - The next episode follows a person's furthest one, unless they stopped before halfway through that.
   A history doesn't say how long a season is, so the page says when it has had to assume.
-- An episode that has no number is put after those of its season that had been played before it.
+- An episode that has no number is put after those of its season that had been played before it,
+  and is next when someone reaches it. After it comes whatever follows in that order, since no gap
+  can be seen.
+- A line repeats a viewing if it has the same series or film, episode, screen and start. The first
+  one's length is kept, so a viewing that was still on when an export was made stays too short.
 - Netflix's full export is in UTC, and is shown in the device's time zone.
 - A browser has room for roughly 25,000 viewings, and fewest when their titles number the episode
   but give no season. Past that the page works, but says it can't save.
@@ -116,11 +149,11 @@ It's all in site/src.
 
 | Where | What |
 |-|-|
-| rules/ | Viewings, the family, verdicts and piles, with the claims above |
+| rules/ | Viewings, the family, verdicts and piles |
 | reading/ | From pasted text to viewings, and a second look at their titles in the whole history |
 | grouping/ | Series, each viewer's track through one, and runs |
-| guessing/ | Clues, guesses and the queue's order |
-| profiles/ | Next episodes, and the download |
+| guessing/ | Clues, guesses, the queue's order, and what a reply means |
+| profiles/ | Next episodes, the rule that they're proved against, and the download |
 | drawing/ | The layout of the calendar and of a series' staircase |
 | sample/ | The made-up family |
 | household.stet, asking.stet | The page's state: what's saved, and the question in hand |

@@ -1,5 +1,5 @@
-// What the claims in bookmarks.stet mean by the right next episode. None of this is run, and it
-// shares no helper with the code that it judges.
+// What the claims in bookmarks.stet mean by the right next episode. None of this is run. It's kept
+// apart from the code that it judges, so that one slip can't change both.
 import ../grouping/shows { Play, Show, is_same_episode, length_of }
 import ../rules/family { PersonId }
 import ../rules/verdicts { Verdict }
