@@ -1,3 +1,4 @@
+import ../reading/paste { read_history }
 import ./fixtures { episode }
 
 test "pasting an overlapping history adds only what's new, and keeps the old ids" {
@@ -14,4 +15,34 @@ test "a repeat may have another length, and the first one's is kept" {
   expect history.add([cut_short, episode(1, 0)]) == 1
   expect history.add([episode(1, 0)]) == 0
   expect history.viewings == [cut_short]
+}
+
+type Quarters = Int where -48 <= it <= 56
+type Slot = Int where 0 <= it < 96
+type Style = by_the_clock | in_utc | with_offset | day_only
+
+fn line_at(slot: Slot, style: Style) -> Text {
+  clock = "{(slot / 4).zero_pad(2)}:{(slot % 4 * 15).zero_pad(2)}:00"
+  when = match style {
+    :by_the_clock => "2025-03-04 {clock}"
+    :in_utc => "2025-03-04T{clock}Z"
+    :with_offset => "2025-03-04T{clock}+05:30"
+    :day_only => "2025-03-04"
+  }
+
+  "{when},Docks S1E{slot % 3},TV,15"
+}
+
+test "wherever the device is, a paste adds each of its viewings once, and a second adds none" (
+  slots: List<Slot>,
+  style: Style,
+  here: Quarters,
+  there: Quarters,
+) {
+  lines = slots.map(slot => line_at(slot, style))
+  text = lines.join("\n")
+  var history = History()
+  expect history.add(read_history(text, :day_first, none, _ => here * 900).viewings)
+    == Set.of(lines).size
+  expect history.add(read_history(text, :day_first, none, _ => there * 900).viewings) == 0
 }
