@@ -1,6 +1,6 @@
 // All that has been pasted in. It only grows, so an answer stays with its viewing.
 import json { Json }
-import ./viewing { Viewing }
+import ./viewing { Episode, Viewing }
 
 pub type History {
   pub readonly viewings: List<Viewing> = [],
@@ -60,32 +60,54 @@ pub fn unseen(viewings: [Viewing], known: [Viewing]) -> List<Viewing> {
     every earlier in 0..at { not is_repeat(result[at], result[earlier]) }
   }
 
-  var seen = Set.of(known.map(identity)), fresh = List<Viewing>()
+  var seen = Set.of(known.map(by_instant) + known.map(by_clock)), fresh = List<Viewing>()
   for at, viewing in viewings {
-    invariant every earlier in known { seen.has(identity(earlier)) }
-    invariant every earlier in fresh { seen.has(identity(earlier)) }
-    invariant every key in seen { is_among(key, known) or is_among(key, fresh) }
-    invariant every done in viewings[..at] { seen.has(identity(done)) }
+    invariant every earlier in known {
+      seen.has(by_instant(earlier)) and seen.has(by_clock(earlier))
+    }
 
-    if seen.add(identity(viewing)) { fresh.push(viewing) }
+    invariant every earlier in fresh {
+      seen.has(by_instant(earlier)) and seen.has(by_clock(earlier))
+    }
+
+    invariant every key in seen { is_key_of_any(key, known) or is_key_of_any(key, fresh) }
+    invariant every done in viewings[..at] { is_among(done, known) or is_among(done, fresh) }
+
+    (instant, clock) = (by_instant(viewing), by_clock(viewing))
+    if seen.has(instant) or seen.has(clock) { continue }
+    _ = seen.add(instant)
+    _ = seen.add(clock)
+    fresh.push(viewing)
   }
 
   fresh
+}
+
+spec fn is_key_of_any(key: Identity, viewings: [Viewing]) -> Bool {
+  viewings.any(it => key == by_instant(it) or key == by_clock(it))
 }
 
 spec fn is_among(viewing: Viewing, others: [Viewing]) -> Bool {
   others.any(it => is_repeat(it, viewing))
 }
 
-// The same thing was started on the same screen at the same time. This doesn't use `identity`, so
+// The same thing was started on the same screen at the same time. This doesn't use `Identity`, so
 // that a slip there can't drop a viewing unnoticed.
 spec fn is_repeat(a: Viewing, b: Viewing) -> Bool {
-  (a.show, a.episode, a.screen, a.start, a.has_time)
-    == (b.show, b.episode, b.screen, b.start, b.has_time)
+  (a.show, a.episode, a.screen, a.has_time) == (b.show, b.episode, b.screen, b.has_time)
+    and (a.start == b.start or a.start + a.offset == b.start + b.offset)
 }
 
-// An export that's made during a viewing gives it a shorter length than the next export does.
-// Titles weren't always saved.
-fn identity(viewing: Viewing) -> Viewing {
-  Viewing { ..viewing, id: 0, title: none, offset: 0, seconds: none }
+// If the device moves to another time zone, a line in UTC keeps its instant, and any other keeps
+// its time by the clock. So a viewing is known by either.
+type Start = instant(Int) | clock(Int)
+data Identity { show: Text, episode: Episode?, screen: Text, has_time: Bool, start: Start }
+
+fn by_instant(viewing: Viewing) -> Identity { identity(viewing, :instant(viewing.start)) }
+
+fn by_clock(viewing: Viewing) -> Identity { identity(viewing, :clock(viewing.local_start())) }
+
+fn identity(viewing: Viewing, start: Start) -> Identity {
+  Viewing { show, episode, screen, has_time, .. } = viewing
+  Identity { show, episode, screen, has_time, start }
 }
