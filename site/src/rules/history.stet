@@ -29,6 +29,13 @@ pub fn History.add(edit self, viewings: [Viewing]) -> Int {
   claim every viewing in viewings { is_among(viewing, @viewings) }
   claim if viewings.all(viewing => is_among(viewing, old @viewings)) { result == 0 }
 
+  // An overlap can't be missed for want of a length that was pasted.
+  claim every line in viewings {
+    every saved in @viewings {
+      if is_repeat(saved, line) { (saved.seconds else 0) >= (line.seconds else 0) }
+    }
+  }
+
   // Each new one is a pasted line, unchanged but for its id, and repeats nothing before it.
   claim every at in old @viewings.size..@viewings.size {
     any line in viewings { @viewings[at] == Viewing { ..line, id: at } }
