@@ -33,9 +33,9 @@ pub live chosen = household.family.people.map(it => it.id).filter(id => @draft.c
 pub live opinion = household.findings.opinions.get(@run?.id else -1)
 pub live offer = suggest(@included, household.findings.verdicts, @opinion?.guess)
 
-// A new history numbers its runs afresh.
+// A paste may number the runs afresh, even if it only changes some lengths.
 task follow_history {
-  restart on household.timeline.viewings.size
+  restart on household.grouping.run_of
 
   @postponed = []
   open(none)

@@ -32,9 +32,8 @@ pub live answers = answered_only(@timeline, @family)
 pub live findings = investigate(@timeline, @grouping, @family)
 pub live tally = piles.tally(@findings.verdicts)
 
-// What a paste can repeat. A download has the second reading of a title, so that counts too.
-pub live repeatable =
-  @history.viewings + @timeline.viewings.filter(it => it != @history.viewings[it.id])
+// A paste can repeat these too, since a download has the second reading of a title.
+pub live other_readings = @timeline.viewings.filter(it => it != @history.viewings[it.id])
 
 pub live can_undo = @changes.can_undo()
 pub live can_redo = @changes.can_redo()
@@ -83,7 +82,8 @@ pub fn add_viewings(viewings: [Viewing]) -> Int {
   @saved_history.read_again()
   known = @saved_history.value.viewings.size
   @saved_family.change(it => it.forget(it.answers.keys().filter(id => id >= known)))
-  @saved_history.change(it => it.add(viewings))
+  also_known = copy @other_readings
+  @saved_history.change(it => it.add(viewings, also_known))
 }
 
 pub fn load_sample() {

@@ -1,6 +1,6 @@
 // All that has been pasted in. It only grows, so an answer stays with its viewing.
 import json { Json }
-import ./viewing { Episode, Viewing }
+import ./viewing { Episode, Length, Viewing }
 
 pub type History {
   pub readonly viewings: List<Viewing> = [],
@@ -9,7 +9,10 @@ pub type History {
   titled_from: Int? = none,
 }
   claim every at in 0..@viewings.size { @viewings[at].id == at }
-  claim every method { @viewings.starts_with(old @viewings) }
+  claim every method {
+    @viewings.size >= old @viewings.size
+      and every at, earlier in old @viewings { is_kept(earlier, @viewings[at]) }
+  }
 
 pub History is Json
 
@@ -21,24 +24,26 @@ pub fn History.untitled(self) -> List<Viewing> {
 }
 
 // Returns how many were new, since a later export repeats all that an earlier one had.
-pub fn History.add(edit self, viewings: [Viewing]) -> Int {
-  claim @viewings.size == old @viewings.size + result
-  claim result >= 0 and @viewings[..old @viewings.size] == old @viewings
+// `other_readings` are the saved viewings under other names, which a line may repeat too.
+pub fn History.add(edit self, viewings: [Viewing], other_readings: [Viewing] = []) -> Int {
+  claim result >= 0 and @viewings.size == old @viewings.size + result
 
-  // They're all here afterward, so adding them again adds nothing.
-  claim every viewing in viewings { is_among(viewing, @viewings) }
-  claim if viewings.all(viewing => is_among(viewing, old @viewings)) { result == 0 }
-
-  // An overlap can't be missed for want of a length that was pasted.
-  claim every line in viewings {
-    every saved in @viewings {
-      if is_repeat(saved, line) { (saved.seconds else 0) >= (line.seconds else 0) }
-    }
+  // They're all known afterward, so adding them again adds nothing.
+  claim every line in viewings { is_among(line, @viewings) or is_among(line, other_readings) }
+  claim if viewings.all(line => is_among(line, old @viewings) or is_among(line, other_readings)) {
+    result == 0
   }
 
-  // Each new one is a pasted line, unchanged but for its id, and repeats nothing before it.
+  // An overlap can't be missed for want of a length that was pasted, and no length is made up.
+  claim every saved in @viewings { is_as_long_as_pasted(saved, viewings) }
+  claim every at, saved in @viewings {
+    (at < old @viewings.size and saved.seconds == (old @viewings)[at].seconds)
+      or has_pasted_length(saved, viewings)
+  }
+
+  // Each new one is a pasted line, but for its id and its length, and repeats nothing before it.
   claim every at in old @viewings.size..@viewings.size {
-    any line in viewings { @viewings[at] == Viewing { ..line, id: at } }
+    any line in viewings { is_kept(Viewing { ..line, id: at }, @viewings[at]) }
   }
 
   claim every at in old @viewings.size..@viewings.size {
@@ -46,17 +51,68 @@ pub fn History.add(edit self, viewings: [Viewing]) -> Int {
   }
 
   if @titled_from is none { @titled_from = @viewings.size }
-  fresh = unseen(viewings, @viewings)
-  for at, viewing in fresh {
-    invariant every done in 0..at {
-      @viewings[old @viewings.size + done]
-        == Viewing { ..fresh[done], id: old @viewings.size + done }
-    }
+  fresh = unseen(viewings, @viewings + other_readings)
+  numbered = List.filled_by(fresh.size, at => Viewing { ..fresh[at], id: @viewings.size + at })
+  @viewings = lengthened(@viewings + numbered, viewings)
+  fresh.size
+}
 
-    @viewings.push(Viewing { ..viewing, id: @viewings.size })
+// An export that's made during a viewing gives it a shorter length than the next export does. So
+// each of these gets the longest that it, or any line that repeats it, has.
+pub fn lengthened(known: [Viewing], lines: [Viewing]) -> List<Viewing> {
+  claim result.size == known.size
+  claim every at, viewing in result {
+    is_kept(known[at], viewing)
+      and is_as_long_as_pasted(viewing, lines)
+      and (viewing.seconds == known[at].seconds or has_pasted_length(viewing, lines))
   }
 
-  fresh.size
+  (instants, clocks) = (longest(lines, by_instant), longest(lines, by_clock))
+  known.map(viewing => Viewing {
+    ..viewing,
+    seconds: longer(
+      viewing.seconds,
+      longer(instants.get(by_instant(viewing)), clocks.get(by_clock(viewing))),
+    ),
+  })
+}
+
+fn longest(lines: [Viewing], identify: pure fn(Viewing) -> Identity) -> Map<Identity, Length> {
+  var found = Map<Identity, Length>()
+  for at, line in lines {
+    invariant every done in lines[..at] {
+      (found.get(identify(done)) else 0) >= (done.seconds else 0)
+    }
+
+    invariant every key, seconds in found {
+      any done in lines { identify(done) == key and done.seconds == seconds }
+    }
+
+    key = identify(line)
+    found[key] = longer(found.get(key), line.seconds) else continue
+  }
+
+  found
+}
+
+fn longer(a: Length?, b: Length?) -> Length? {
+  if (a else 0) >= (b else 0) { a } else { b }
+}
+
+// Nothing has changed but its length, which is no shorter.
+spec fn is_kept(before: Viewing, after: Viewing) -> Bool {
+  after == Viewing { ..before, seconds: after.seconds }
+    and (after.seconds else 0) >= (before.seconds else 0)
+}
+
+spec fn is_as_long_as_pasted(viewing: Viewing, lines: [Viewing]) -> Bool {
+  every line in lines {
+    if is_repeat(line, viewing) { (viewing.seconds else 0) >= (line.seconds else 0) }
+  }
+}
+
+spec fn has_pasted_length(viewing: Viewing, lines: [Viewing]) -> Bool {
+  any line in lines { is_repeat(line, viewing) and line.seconds == viewing.seconds }
 }
 
 pub fn unseen(viewings: [Viewing], known: [Viewing]) -> List<Viewing> {

@@ -9,12 +9,19 @@ test "pasting an overlapping history adds only what's new, and keeps the old ids
     == [(0, 2), (1, 3), (2, 1), (3, 2)]
 }
 
-test "a repeat may have another length, and the first one's is kept" {
+test "a repeat may have another length, and the longest is kept" {
   var history = History()
-  cut_short = Viewing { ..episode(1, 0), seconds: 60 }
-  expect history.add([cut_short, episode(1, 0)]) == 1
-  expect history.add([episode(1, 0)]) == 0
-  expect history.viewings == [cut_short]
+  cut_short = Viewing { ..episode(1, 0), seconds: each(some(60), none) }
+  pastes: List<List<Viewing>> = each(
+    [[cut_short, episode(1, 0)]],
+    [[cut_short], [episode(1, 0)]],
+    [[episode(1, 0)], [cut_short]],
+  )
+  for index, lines in pastes {
+    expect history.add(lines) == if index == 0 { 1 } else { 0 }
+  }
+
+  expect history.viewings == [episode(1, 0)]
 }
 
 type Quarters = Int where -48 <= it <= 56

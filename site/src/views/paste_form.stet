@@ -5,7 +5,7 @@ import uploads
 import ../household
 import ../reading/paste { Reading, read_history }
 import ../reading/times { DateOrder }
-import ../rules/history { unseen }
+import ../rules/history { lengthened, unseen }
 import ../rules/viewing { Viewing, unknown_screen }
 import ./words { counted, date_span, viewings_counted }
 
@@ -22,7 +22,7 @@ fn offset_at(instant: Int) -> Int {
   (locale.utc_offset(moment) else 0s).ms() / 1000
 }
 
-// `on.added` gives the number of viewings that were new.
+// `on.added` gives the number of viewings that were new, which is 0 if only lengths changed.
 pub view PasteForm(on.added: Int) {
   var text = ""
   var order: DateOrder = if locale.is_month_first() { :month_first } else { :day_first }
@@ -30,7 +30,10 @@ pub view PasteForm(on.added: Int) {
   var is_file_unreadable = false
 
   live reading = read_history(@text, @order, @profile, offset_at)
-  live fresh = unseen(@reading.viewings, household.repeatable)
+  live saved = household.history.viewings
+  live fresh = unseen(@reading.viewings, @saved + household.other_readings)
+  live longer = lengthened(@saved, @reading.viewings).count(it => it != @saved[it.id])
+  live is_news = not @fresh.is_empty() or @longer > 0
 
   fn start_afresh() { (@profile, @is_file_unreadable) = (none, false) }
 
@@ -44,8 +47,8 @@ pub view PasteForm(on.added: Int) {
   }
 
   fn add() {
-    if @fresh.is_empty() { return }
-    added = household.add_viewings(copy @fresh)
+    if not @is_news { return }
+    added = household.add_viewings(copy @reading.viewings)
     @text = ""
     start_afresh()
     on.added(added)
@@ -68,7 +71,7 @@ pub view PasteForm(on.added: Int) {
     if @is_file_unreadable {
       <p class="alert danger" role="alert">"That file isn't UTF-8 text. Try saving it as CSV."</p>
     }
-    if not @text.is_blank() { <Account reading={@reading} fresh={@fresh}/> }
+    if not @text.is_blank() { <Account reading={@reading} fresh={@fresh} longer={@longer}/> }
     if @reading.profiles.size > 1 {
       <label>
         "Which profile do you share?"
@@ -87,8 +90,14 @@ pub view PasteForm(on.added: Int) {
       </label>
     }
     <div class="row">
-      <button class="primary" disabled={@fresh.is_empty()}>
-        if @fresh.is_empty() { "Add viewings" } else { "Add {viewings_counted(@fresh.size)}" }
+      <button class="primary" disabled={not @is_news}>
+        if not @fresh.is_empty() {
+          "Add {viewings_counted(@fresh.size)}"
+        } else if @longer > 0 {
+          "Update {viewings_counted(@longer)}"
+        } else {
+          "Add viewings"
+        }
       </button>
       <uploads.FileButton accept=".csv,.tsv,.txt" multiple={false} on.files={open(value)}>
         <Icon name={icons.file_up}/>"Open a file"
@@ -97,10 +106,11 @@ pub view PasteForm(on.added: Int) {
   </form>
 }
 
-view Account(reading: Reading, fresh: List<Viewing>) {
+// `longer` counts the saved viewings that the paste gives a longer length.
+view Account(reading: Reading, fresh: List<Viewing>, longer: Size) {
   <div class="account" role="status">
     <ul>
-      for sentence in remarks(reading, fresh) { <li>{sentence}</li> }
+      for sentence in remarks(reading, fresh, longer) { <li>{sentence}</li> }
     </ul>
     if not reading.bad_lines.is_empty() {
       <div class="alert warning bad-lines">
@@ -113,7 +123,7 @@ view Account(reading: Reading, fresh: List<Viewing>) {
   </div>
 }
 
-fn remarks(reading: Reading, fresh: [Viewing]) -> List<Text> {
+fn remarks(reading: Reading, fresh: [Viewing], longer: Size) -> List<Text> {
   var said = List<Text>()
   if fresh.min_by(it => it.start) is some(first) and fresh.max_by(it => it.start) is some(last) {
     screens = counted(Set.of(fresh.map(it => it.screen)).size, "screen", "screens")
@@ -130,6 +140,10 @@ fn remarks(reading: Reading, fresh: [Viewing]) -> List<Text> {
     .filter(it => it.0 > 0)
     .map(((count, one, many)) => counted(count, one, many))
   if not skipped.is_empty() { said.push("Skipping {locale.list(skipped)}.") }
+  if longer > 0 {
+    said.push("Taking the full length of {counted(longer, "saved viewing", "saved viewings")}.")
+  }
+
   if reading.is_utc {
     said.push("Times are moved from UTC to this device's time zone.")
   }

@@ -1,6 +1,8 @@
 // What the page does with a paste that has viewings which are already saved.
 import test_tabs { BrowserTab, css, open_blank_tab }
-import ./visit { answer, at_the_runs, open_row, runs, small_history, with_family }
+import ./visit {
+  answer, at_the_queue, at_the_runs, card, open_row, runs, small_history, with_family,
+}
 
 with test_tabs
 
@@ -39,4 +41,35 @@ test "a viewing that was still on in one export overlaps what the next export sa
     "Docks | S1 E1 to S1 E3 | TV | Evening | 3 | Ana",
     "Docks | S1 E4 | Phone | Evening | 1 | Ben (guess)",
   ]
+}
+
+test "a newer export that only gives a full length can be added, and the answers stand" {
+  tab = at_the_runs(made_during_e3)
+  open_row(tab, 1)
+  answer(tab, ["Ana"])
+  tab.click("Profiles")
+  expect tab.texts(css(".next")) == ["Finish S1 E3"]
+  expect account_of(tab, "2025-03-03 20:00,Docks S1E3,TV,60") == [
+    "There's nothing new to add.",
+    "Skipping 1 repeated viewing.",
+    "Taking the full length of 1 saved viewing.",
+  ]
+  tab.click("Update 1 viewing")
+  expect tab.is_visible("The history is up to date.")
+  tab.reload()
+  tab.click("Profiles")
+  expect tab.texts(css(".next")) == ["S1 E4"]
+  _ = account_of(tab, made_during_e3)
+  expect tab.is_disabled("Add viewings")
+}
+
+test "a full length that renumbers the runs makes the queue forget what was put off" {
+  later = "2025-03-09 20:00,Docks S1E3,TV,60\n2025-03-10 20:00,Big Film,TV,90"
+  tab = at_the_queue(history: "{made_during_e3}\n{later}")
+  expect card(tab).ends_with("4 viewings")
+  tab.click("Ask me later")
+  _ = account_of(tab, "2025-03-03 20:00,Docks S1E3,TV,60")
+  tab.click("Update 1 viewing")
+  tab.click("Queue")
+  expect card(tab).starts_with("Docks") and card(tab).ends_with("3 viewings")
 }

@@ -34,12 +34,17 @@ pub view Setup(on.done) {
           <p class="muted note">
             "Your answers are kept, and viewings that are already here are skipped."
           </p>
-          <PasteForm on.added={toasts.show("Added {viewings_counted(value)}.", kind: :success)}/>
+          <PasteForm on.added={announce(value)}/>
         </details>
       }
       <button class="danger" on.click={await erase()}>"Erase everything"</button>
     </section>
   </div>
+}
+
+fn announce(added: Int) {
+  news = if added == 0 { "The history is up to date." } else { "Added {viewings_counted(added)}." }
+  toasts.show(news, kind: :success)
 }
 
 fn erase() {
