@@ -1,7 +1,7 @@
 // What the page does with a paste that has viewings which are already saved.
 import test_tabs { BrowserTab, css, open_blank_tab }
 import ./visit {
-  answer, at_the_queue, at_the_runs, card, open_row, runs, small_history, with_family,
+  answer, at_the_queue, at_the_runs, card, open_profile, open_row, runs, small_history, with_family,
 }
 
 with test_tabs
@@ -72,4 +72,18 @@ test "a full length that renumbers the runs makes the queue forget what was put 
   tab.click("Update 1 viewing")
   tab.click("Queue")
   expect card(tab).starts_with("Docks") and card(tab).ends_with("3 viewings")
+}
+
+// Pastes back the download of the unassigned pile, which has everything until there's an answer.
+fn account_of_download(history: Str) -> List<Text> {
+  tab = with_family(names: [], history: history)
+  tab.click("Profiles")
+  open_profile(tab, "Unassigned")
+  tab.click("Download")
+  account_of(tab, tab.downloads()[0].text().replace("\r", ""))
+}
+
+test "a download of episodes that have both names and numbers adds nothing" {
+  expect account_of_download("2025-03-01 20:00,Docks: Season 1: Rain (Episode 1),TV,60")
+    == ["There's nothing new to add.", "Skipping 1 repeated viewing."]
 }
