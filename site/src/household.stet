@@ -32,9 +32,6 @@ pub live answers = answered_only(@timeline, @family)
 pub live findings = investigate(@timeline, @grouping, @family)
 pub live tally = piles.tally(@findings.verdicts)
 
-// A paste can repeat these too, since a download has the second reading of a title.
-pub live other_readings = @timeline.viewings.filter(it => it != @history.viewings[it.id])
-
 pub live can_undo = @changes.can_undo()
 pub live can_redo = @changes.can_redo()
 
@@ -76,14 +73,13 @@ pub fn forget(positions: [Size]) {
 }
 
 // Returns how many of the viewings were new.
-pub fn add_viewings(viewings: [Viewing]) -> Int {
+pub fn add_viewings(viewings: [Viewing], other_readings: [Viewing]) -> Int {
   // If an earlier history couldn't be saved, its answers mustn't land on these viewings.
   @changes.clear()
   @saved_history.read_again()
   known = @saved_history.value.viewings.size
   @saved_family.change(it => it.forget(it.answers.keys().filter(id => id >= known)))
-  also_known = copy @other_readings
-  @saved_history.change(it => it.add(viewings, also_known))
+  @saved_history.change(it => it.add(viewings, other_readings))
 }
 
 pub fn load_sample() {

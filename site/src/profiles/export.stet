@@ -1,5 +1,6 @@
 // A pile's history as a spreadsheet.
 import csv
+import ../reading/paste { read_history }
 import ../rules/family { Family }
 import ../rules/verdicts { Verdict }
 import ../rules/viewing { Viewing }
@@ -20,7 +21,7 @@ const header: List<Text> = [
   "Date", "Time", "Title", "Season", "Episode", "Screen", "Seconds", "Watched by", "Status",
 ]
 
-// The page can read this file back, as a history of its own.
+// The page can read this file back, as a history of its own, though not every title exactly.
 pub fn history_csv(
   positions: [Size],
   viewings: [Viewing],
@@ -33,6 +34,15 @@ pub fn history_csv(
 
   // Without this mark, Excel takes the file for something other than UTF-8.
   "\u{feff}{out.take_text()}"
+}
+
+// What a pasted line may repeat, besides the viewings as they're saved: the same ones as they're
+// shown, and as their download would be read. That leaves out the names of numbered episodes, and
+// puts a quote mark before a cell that looks like a formula.
+pub fn other_readings(shown: [Viewing], offset_at: fn(Int) -> Int) -> List<Viewing> {
+  positions: List<Size> = List.filled_by(shown.size, at => at)
+  text = history_csv(positions, shown, List.filled(shown.size, Verdict.open), Family())
+  shown + read_history(text, :day_first, none, offset_at).viewings
 }
 
 fn cells(viewing: Viewing, verdict: Verdict, family: Family) -> List<Text> {

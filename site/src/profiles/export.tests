@@ -1,5 +1,6 @@
-import ../reading/paste { read_history }
+import ../reading/series { reread }
 import ../rules/fixtures { ana, ben, episode, family_of_three, film }
+import ../rules/history { History }
 import ../rules/viewing { Episode }
 
 test "a download says who watched, and whether that's a guess" {
@@ -23,4 +24,60 @@ test "a download reads back as the same viewings" {
   viewings = [film("TV", 90, 60), episode(3, 1), named]
   text = history_csv([0, 1, 2], viewings, List.filled(3, Verdict.open), Family())
   expect read_history(text, :day_first, none, _ => 0).viewings == viewings
+}
+
+table Series | text: Str {
+  plain      | "Docks"
+  with_colon | "Star: Origins"
+  formula    | "@midnight"
+}
+
+table Rest      | text: Str {
+  film          | ""
+  code          | " S2E3"
+  code_and_name | " S2E3 Rain"
+  named         | ": Season 2: Rain, Again"
+  both          | ": Season 2: Rain (Episode 3)"
+  year          | ": Season 2: 1984"
+  sum           | ": Season 2: =mc2"
+  no_season     | ": Rain"
+  in_an_arc     | ": Harbor Arc: Rain (Episode 3)"
+}
+
+table Ending | text: Str {
+  day_only   | ""
+  by_clock   | " 20:00"
+  own_offset | "T20:00:00+05:30"
+}
+
+type Lines = List<(Series, Rest, Ending, Bool)> where it.size <= 12
+
+fn in_paris(_instant: Int) -> Int { 3600 }
+
+// Each is on a day of its own.
+fn text_of(lines: Lines, year: Int) -> Text {
+  rows = List.filled_by(lines.size, i => {
+    (series, rest, ending, is_handle) = lines[i]
+    screen = if is_handle { "@home" } else { "TV" }
+    "{year}-03-{10 + i}{ending.text},\"{series.text}{rest.text}\",{screen}"
+  })
+
+  rows.join("\n")
+}
+
+fn paste(edit history: History, text: Str) -> Int {
+  lines = read_history(text, :month_first, none, in_paris).viewings
+  history.add(lines, other_readings(reread(history), in_paris))
+}
+
+test "whatever was pasted, its download adds nothing, and watching it all again does" (
+  lines: Lines,
+) {
+  var history = History()
+  expect paste(edit history, text_of(lines, 2025)) == lines.size
+  positions: List<Size> = List.filled_by(lines.size, at => at)
+  verdicts = List.filled(lines.size, Verdict.guessed([ana]))
+  download = history_csv(positions, reread(history), verdicts, family_of_three())
+  expect paste(edit history, download) == 0
+  expect paste(edit history, text_of(lines, 2026)) == lines.size
 }

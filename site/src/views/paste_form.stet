@@ -3,6 +3,7 @@ import icons { Icon }
 import locale
 import uploads
 import ../household
+import ../profiles/export
 import ../reading/paste { Reading, read_history }
 import ../reading/times { DateOrder }
 import ../rules/history { lengthened, unseen }
@@ -31,7 +32,12 @@ pub view PasteForm(on.added: Int) {
 
   live reading = read_history(@text, @order, @profile, offset_at)
   live saved = household.history.viewings
-  live fresh = unseen(@reading.viewings, @saved + household.other_readings)
+  live has_lines = not @reading.viewings.is_empty()
+
+  // These take a while to work out, so they wait for a paste.
+  live other_readings =
+    if @has_lines { export.other_readings(household.timeline.viewings, offset_at) } else { [] }
+  live fresh = unseen(@reading.viewings, @saved + @other_readings)
   live longer = lengthened(@saved, @reading.viewings).count(it => it != @saved[it.id])
   live is_news = not @fresh.is_empty() or @longer > 0
 
@@ -48,7 +54,7 @@ pub view PasteForm(on.added: Int) {
 
   fn add() {
     if not @is_news { return }
-    added = household.add_viewings(copy @reading.viewings)
+    added = household.add_viewings(copy @reading.viewings, copy @other_readings)
     @text = ""
     start_afresh()
     on.added(added)

@@ -87,40 +87,3 @@ test "a download of episodes that have both names and numbers adds nothing" {
   expect account_of_download("2025-03-01 20:00,Docks: Season 1: Rain (Episode 1),TV,60")
     == ["There's nothing new to add.", "Skipping 1 repeated viewing."]
 }
-
-table Series | text: Str {
-  plain      | "Docks"
-  with_colon | "Star: Origins"
-  formula    | "@midnight"
-}
-
-table Rest      | text: Str {
-  film          | ""
-  code          | " S2E3"
-  code_and_name | " S2E3 Rain"
-  named         | ": Season 2: Rain, Again"
-  both          | ": Season 2: Rain (Episode 3)"
-  year          | ": Season 2: 1984"
-  sum           | ": Season 2: =mc2"
-  no_season     | ": Rain"
-  in_an_arc     | ": Harbor Arc: Rain (Episode 3)"
-}
-
-table Ending | text: Str {
-  day_only   | ""
-  by_clock   | " 20:00"
-  own_offset | "T20:00:00+05:30"
-}
-
-type Lines = List<(Series, Rest, Ending, Bool)> where 1 <= it.size <= 12
-
-test "whatever was pasted, its download adds nothing" (lines: Lines) {
-  set_time_limit(120s)
-  rows = List.filled_by(lines.size, i => {
-    (series, rest, ending, is_handle) = lines[i]
-    screen = if is_handle { "@home" } else { "TV" }
-    "2025-03-{10 + i}{ending.text},\"{series.text}{rest.text}\",{screen}"
-  })
-
-  expect account_of_download(rows.join("\n"))[0] == "There's nothing new to add."
-}
