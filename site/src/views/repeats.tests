@@ -87,3 +87,15 @@ test "a download of episodes that have both names and numbers adds nothing" {
   expect account_of_download("2025-03-01 20:00,Docks: Season 1: Rain (Episode 1),TV,60")
     == ["There's nothing new to add.", "Skipping 1 repeated viewing."]
 }
+
+test "the page warns before it adds the full export of days that it has from the short one" {
+  tab = with_family(history: "Title,Date\nD: Season 1: Fog,3/14/25\nD: Season 1: Rain,3/13/25")
+  full = """
+    Start Time,Duration,Title,Supplemental Video Type,Device Type
+    2025-03-15 20:00:00,00:50:00,D: Season 1: Hail (Episode 3),,TV
+    2025-03-14 20:00:00,00:50:00,D: Season 1: Fog (Episode 2),,TV
+    2025-03-13 20:00:00,00:50:00,D: Season 1: Rain (Episode 1),,TV
+    """
+  _ = account_of(tab, full)
+  expect tab.texts(css(".twice strong")) == ["2 viewings may be here already."]
+}
