@@ -99,3 +99,24 @@ test "the page warns before it adds the full export of days that it has from the
   _ = account_of(tab, full)
   expect tab.texts(css(".twice strong")) == ["2 viewings may be here already."]
 }
+
+table Form  | line: Str {
+  day_only  | "2025-03-DAY,D: Season 1: Tale DAY"
+  no_screen | "2025-03-DAY 20:00,D S1EDAY"
+  plain     | "2025-03-DAY 20:00,D S1EDAY,TV"
+  named     | "2025-03-DAY 20:00,D S1EDAY Tale,TV"
+  to_second | "2025-03-DAY 20:00:30,D S1EDAY,TV"
+}
+
+fn Form.lines(self, days: [Int]) -> Text {
+  days.map(day => @line.replace("DAY", "{day}")).join("\n")
+}
+
+test "in any two forms, a viewing that's pasted again is either skipped or warned of" {
+  (first, second) = (each(Form.all), each(Form.all))
+  tab = with_family(names: [], history: first.lines([11, 12]))
+  account = account_of(tab, second.lines([12, 13]))
+  expect account.has("Skipping 1 repeated viewing.") == (first == second)
+  expect tab.texts(css(".twice strong"))
+    == if first == second { [] } else { ["1 viewing may be here already."] }
+}
