@@ -146,6 +146,13 @@ pub fn unseen(viewings: [Viewing], known: [Viewing]) -> List<Viewing> {
   fresh
 }
 
+// The `fresh` lines that may be saved viewings in another form, as when one export has times of day
+// and another hasn't. They're on a day that has a saved viewing which none of the `lines` repeats.
+pub fn maybe_repeated(fresh: [Viewing], lines: [Viewing], saved: [Viewing]) -> List<Viewing> {
+  days = Set.of(unseen(saved, lines).map(viewing => viewing.date()))
+  fresh.filter(viewing => days.has(viewing.date()))
+}
+
 spec fn is_key_of_any(key: Identity, viewings: [Viewing]) -> Bool {
   viewings.any(it => key == by_instant(it) or key == by_clock(it))
 }

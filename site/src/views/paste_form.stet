@@ -6,7 +6,7 @@ import ../household
 import ../profiles/export
 import ../reading/paste { Reading, read_history }
 import ../reading/times { DateOrder }
-import ../rules/history { lengthened, unseen }
+import ../rules/history { lengthened, maybe_repeated, unseen }
 import ../rules/viewing { Viewing, unknown_screen }
 import ./words { counted, date_span, viewings_counted }
 
@@ -35,10 +35,15 @@ pub view PasteForm(on.added: Int) {
   live has_lines = not @reading.viewings.is_empty()
 
   // These take a while to work out, so they wait for a paste.
-  live other_readings =
-    if @has_lines { export.other_readings(household.timeline.viewings, offset_at) } else { [] }
+  live other_readings = if @has_lines {
+    export.other_readings(household.timeline.viewings, offset_at)
+  } else {
+    []
+  }
+
   live fresh = unseen(@reading.viewings, @saved + @other_readings)
   live longer = lengthened(@saved, @reading.viewings).count(it => it != @saved[it.id])
+  live doubtful = maybe_repeated(@fresh, @reading.viewings, @saved).size
   live is_news = not @fresh.is_empty() or @longer > 0
 
   fn start_afresh() { (@profile, @is_file_unreadable) = (none, false) }
@@ -77,7 +82,18 @@ pub view PasteForm(on.added: Int) {
     if @is_file_unreadable {
       <p class="alert danger" role="alert">"That file isn't UTF-8 text. Try saving it as CSV."</p>
     }
-    if not @text.is_blank() { <Account reading={@reading} fresh={@fresh} longer={@longer}/> }
+    if not @text.is_blank() {
+      <Account reading={@reading} fresh={@fresh} longer={@longer}/>
+    }
+    if @doubtful > 0 {
+      <p class="alert warning twice" role="alert">
+        <span>
+          <strong>"{viewings_counted(@doubtful)} may be here already."</strong>
+          " Those days have saved viewings that this doesn't match. Any that came from another "
+          "kind of export would count twice, and only erasing everything takes them out."
+        </span>
+      </p>
+    }
     if @reading.profiles.size > 1 {
       <label>
         "Which profile do you share?"

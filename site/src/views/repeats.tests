@@ -116,7 +116,16 @@ test "in any two forms, a viewing that's pasted again is either skipped or warne
   (first, second) = (each(Form.all), each(Form.all))
   tab = with_family(names: [], history: first.lines([11, 12]))
   account = account_of(tab, second.lines([12, 13]))
-  expect account.has("Skipping 1 repeated viewing.") == (first == second)
+
+  // A download leaves out the name of a numbered episode.
+  is_known = first == second or (first == :named and second == :plain)
+  expect account.has("Skipping 1 repeated viewing.") == is_known
   expect tab.texts(css(".twice strong"))
-    == if first == second { [] } else { ["1 viewing may be here already."] }
+    == if is_known { [] } else { ["1 viewing may be here already."] }
+}
+
+test "an export that carries on from partway through a day gets no warning" {
+  tab = with_family(names: [], history: made_during_e3)
+  _ = account_of(tab, "{made_during_e3}\n2025-03-03 21:00,Docks S1E4,TV,60")
+  expect tab.is_visible("Add 1 viewing") and tab.count(css(".twice")) == 0
 }
