@@ -1,5 +1,5 @@
 import test_tabs { css }
-import ./visit { at_the_profiles, at_the_queue, open_profile }
+import ./visit { answer, at_the_profiles, at_the_queue, open_profile }
 
 with test_tabs
 
@@ -49,4 +49,22 @@ test "before any answer, everything is unassigned" {
   tab.click("Profiles")
   expect tab.texts(css(".piles .count")) == ["0", "0", "0", "0", "14"]
   expect tab.is_visible("No series yet. They'll appear as the queue is answered.")
+}
+
+// Ana's card, after she has watched these episodes of Docks, a day apart.
+fn card_after(codes: [Str]) -> List<Text> {
+  rows = List.filled_by(codes.size, i => "2025-03-{10 + i} 20:00,Docks {codes[i]},TV,60")
+  tab = at_the_queue(history: rows.join("\n"))
+  answer(tab, ["Ana"])
+  tab.click("Profiles")
+  tab.texts(css(".next, .bookmark small:not(.seen)"))
+}
+
+test "a season that nobody has begun is next only if the page says that it assumed so" {
+  expect card_after(["S1E2", "S2E1", "S2E2"])
+    == ["S3 E1", "If S2 E2 ended its season, and there's another."]
+}
+
+test "a special doesn't say how long the first season is" {
+  expect card_after(["S0E1", "S1E1"]) == ["S1 E2", "If there is one. Nobody's got further."]
 }
