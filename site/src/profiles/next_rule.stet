@@ -45,7 +45,7 @@ spec fn is_broken_off(show: Show, sittings: [Play], viewings: [Viewing]) -> Bool
 }
 
 // `played` is the one after `last` among those that the family has played. It's never passed over,
-// and nor is a number, and only `new_season` and `beyond` may assume that a season has ended.
+// and nor is a number, and only a case that names `last` may assume that its season has ended.
 pub spec fn comes_after(next: Next, last: Episode, played: Episode?) -> Bool {
   match next {
     :finish(_) => false
@@ -67,8 +67,8 @@ pub spec fn comes_after(next: Next, last: Episode, played: Episode?) -> Bool {
     :beyond(episode) => played is none
       and last.number is some(number)
       and episode.number is some(its)
-      and ((episode.season == last.season and its == number + 1)
-        or (episode.season == last.season + 1 and its == 1))
+      and episode.season == last.season
+      and its == number + 1
     :after(episode) => played is none and last.number is none | some(9999) and episode == last
   }
 }
