@@ -13,6 +13,7 @@ pub type Next =
   | new_season(first: Episode, after: Episode)  // Someone has played a later season.
   | beyond(Episode)  // Nobody has got this far.
   | after(Episode)  // The same, if episodes have no numbers.
+  | season_beyond(first: Episode, after: Episode)  // The same, if the season looks complete.
 
 // `answered` and `guessed` count episodes. `by_answers` is what would be next without the guesses,
 // and `latest` is the position of their last viewing.
@@ -102,7 +103,7 @@ fn following(episodes: [Episode], step: Size) -> Next {
   require step < episodes.size
   proved require is_running_order(episodes)
   claim comes_after(result, episodes[step], episodes.get(step + 1))
-  claim if result is :known(next) | :new_season(next, _) | :beyond(next) {
+  claim if result is :known(next) | :new_season(next, _) | :beyond(next) | :season_beyond(next, _) {
     every seen in 0..=step { not is_same_episode(episodes[seen], next) }
   }
 
@@ -114,9 +115,12 @@ fn following(episodes: [Episode], step: Size) -> Next {
     some(next) => :new_season(sooner(next_season, next), last)
     none => {
       onward = same_season else return :after(last)
-      :beyond(
-        if ends_like_the_season_before(episodes, last) { next_season else onward } else { onward }
-      )
+      first = next_season else return :beyond(onward)
+      if ends_like_the_season_before(episodes, last) {
+        :season_beyond(first, last)
+      } else {
+        :beyond(onward)
+      }
     }
   }
 }
@@ -135,6 +139,8 @@ fn sooner(by_number: Episode?, played: Episode) -> Episode {
   }
 }
 
+// Season 0 is where specials go, so it says nothing of how long the first is.
 fn ends_like_the_season_before(episodes: [Episode], last: Episode) -> Bool {
-  episodes.last_where(episode => episode.season == last.season - 1)?.number == last.number
+  last.season > 1
+    and episodes.last_where(episode => episode.season == last.season - 1)?.number == last.number
 }

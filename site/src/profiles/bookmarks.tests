@@ -24,7 +24,8 @@ test "a season ends where the family's viewings of it do" {
 
 test "past the end of the history, a season is taken to be as long as the one before" {
   expect bookmark_after([(code(1, 8), hers), (code(2, 7), hers)])?.next == Next.beyond(code(2, 8))
-  expect bookmark_after([(code(1, 8), hers), (code(2, 8), hers)])?.next == Next.beyond(code(3, 1))
+  expect bookmark_after([(code(1, 8), hers), (code(2, 8), hers)])?.next
+    == Next.season_beyond(code(3, 1), code(2, 8))
 }
 
 test "episodes without numbers follow the order in which they were first played" {
@@ -91,7 +92,8 @@ test "nobody is told to watch an episode that they've seen" (picks: List<(Small,
   )
   bookmark = bookmark_after(plays)
   expect (bookmark is none) == not picks.any(pick => pick.2)
-  if bookmark?.next is some(:known(next) | :new_season(next, _) | :beyond(next)) {
+  if bookmark?.next
+      is some(:known(next) | :new_season(next, _) | :beyond(next) | :season_beyond(next, _)) {
     expect picks.all(
       ((season, number, is_hers)) => not is_hers
         or (season, number) < (Int(next.season), next.number else 0)
@@ -158,8 +160,9 @@ fn model_next(all: [Sitting], theirs: [Sitting]) -> Next? {
 
   number = last.number else return :after(last)
   season_before = order.filter(it => it.season == last.season - 1)
-  is_full = season_before.last()?.number == number
-  :beyond(if is_full { code(last.season + 1, 1) } else { code(last.season, number + 1) })
+  is_full = last.season >= 2 and season_before.last()?.number == number
+  if is_full { return :season_beyond(code(last.season + 1, 1), last) }
+  :beyond(code(last.season, number + 1))
 }
 
 test "a bookmark agrees with a plain model" (sittings: List<Sitting>) {

@@ -69,13 +69,19 @@ pub spec fn comes_after(next: Next, last: Episode, played: Episode?) -> Bool {
       and episode.number is some(its)
       and episode.season == last.season
       and its == number + 1
+    :season_beyond(first, ended) => played is none
+      and ended == last
+      and last.season > 1
+      and last.number is not none
+      and first.season == last.season + 1
+      and first.number == 1
     :after(episode) => played is none and last.number is none | some(9999) and episode == last
   }
 }
 
 // The harm: being told to start on an episode that they've played.
 pub spec fn is_seen(next: Next, show: Show, theirs: [Play]) -> Bool {
-  next is :known(episode) | :new_season(episode, _) | :beyond(episode) and any play in theirs {
+  next is :known(episode) | :new_season(episode, _) | :beyond(episode) | :season_beyond(episode, _) and any play in theirs {
     show.episodes.get(play.step) is some(seen) and is_same_episode(seen, episode)
   }
 }

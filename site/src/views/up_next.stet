@@ -35,7 +35,7 @@ view Card(bookmark: Bookmark) {
 pub fn headline(next: Next) -> Text {
   match next {
     :finish(episode) => "Finish {episode.label()}"
-    :known(episode) | :new_season(episode, _) | :beyond(episode) => episode.label()
+    :known(episode) | :new_season(episode, _) | :beyond(episode) | :season_beyond(episode, _) => episode.label()
     :after(episode) => "After {episode.label()}"
   }
 }
@@ -46,6 +46,7 @@ fn caveat(next: Next) -> Text? {
     :known(episode) if episode.number is not none and not episode.name.is_empty() => episode.name
     :known(_) => none
     :new_season(_, last) => "If {last.label()} ended its season."
+    :season_beyond(_, last) => "If {last.label()} ended its season, and there's another."
     :beyond(_) | :after(_) => "If there is one. Nobody's got further."
   }
 }
