@@ -1,5 +1,5 @@
-import test_tabs { css, open_tab, role }
-import ./visit { answer, at_the_profiles, at_the_queue, card }
+import test_tabs { BrowserTab, css, open_tab, role }
+import ./visit { answer, at_the_profiles, at_the_queue, card, with_family }
 
 with test_tabs
 
@@ -113,4 +113,28 @@ test "a run's usual time is its middle one, even across midnight" {
     history: "2025-03-01 23:00,A S1E1,TV\n2025-03-03 00:30,A S1E2,TV\n2025-03-03 23:40,A S1E3,TV"
   )
   expect tab.has_text(css(".usual"), "11:40")
+}
+
+// Ana has the first run. For the next, Ben is ticked and the first viewing is left out.
+fn half_answered() -> BrowserTab {
+  tab = with_family(names: ["Ana", "Ben"])
+  tab.click("Go to the questions")
+  answer(tab, ["Ana"])
+  tab.click("See each viewing, or answer for only some")
+  tab.click(css(".viewings label:first-child input"))
+  tab.click(role(:checkbox, "Ben"))
+  tab
+}
+
+const half_answered_card =
+  "Docks | TV, in the evening | S1 E1 to S1 E3 | Mar 3, 2025 to Mar 9, 2025 | 2 viewings"
+
+test "a half-made answer waits while a missing person is added" {
+  tab = half_answered()
+  expect card(tab) == half_answered_card
+  tab.click("Family")
+  tab.type("Name", "Cy")
+  tab.click("Add person")
+  tab.click("Go to the questions")
+  expect card(tab) == half_answered_card and tab.is_visible("Ben watched this")
 }
