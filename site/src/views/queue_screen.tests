@@ -1,5 +1,5 @@
 import test_tabs { BrowserTab, css, open_tab, role }
-import ./visit { answer, at_the_profiles, at_the_queue, card, with_family }
+import ./visit { answer, at_the_profiles, at_the_queue, card, open_row, with_family }
 
 with test_tabs
 
@@ -136,5 +136,38 @@ test "a half-made answer waits while a missing person is added" {
   tab.type("Name", "Cy")
   tab.click("Add person")
   tab.click("Go to the questions")
+  expect card(tab) == half_answered_card and tab.is_visible("Ben watched this")
+}
+
+type Change = added | removed | answered | changed | taken_back
+
+fn make(change: Change, tab: BrowserTab) {
+  match change {
+    :added => {
+      tab.click("Family")
+      tab.type("Name", "Cy")
+      tab.click("Add person")
+    }
+    :removed => {
+      tab.click("Family")
+      tab.click("Remove Ana")
+      tab.click("Remove")
+    }
+    :answered | :changed => {
+      open_row(tab, if change == :changed { 1 } else { 4 })
+      tab.click("A guest")
+    }
+    :taken_back => {
+      tab.click("Profiles")
+      tab.click(css("thead input"))
+      tab.click(css("button.primary"))
+      tab.click("Ask again")
+    }
+  }
+}
+
+test "however another tab changes the family, a half-made answer keeps its question" {
+  tab = half_answered()
+  make(each(Change.all), open_tab("/"))
   expect card(tab) == half_answered_card and tab.is_visible("Ben watched this")
 }
