@@ -19,7 +19,10 @@ var latest_draft = Draft { run: none }
 pub var receipt: Receipt? = none
 
 pub live questions = queue.questions(household.grouping.runs, household.findings, @postponed)
-pub live run: Run? = household.grouping.runs.get((@picked else @questions.first()?.run) else -1)
+
+// Once an answer is begun, its question stays, though new guesses may put another at the head.
+live in_hand = @questions.first_where(it => it.run == @latest_draft.run) else @questions.first()
+pub live run: Run? = household.grouping.runs.get((@picked else @in_hand?.run) else -1)
 
 live positions: List<Size> = @run?.positions() else []
 live unanswered = @run.map(it => queue.unanswered(it, household.findings.verdicts)) else []
