@@ -1,4 +1,4 @@
-import test_tabs { css, open_tab, role }
+import test_tabs { BrowserTab, css, open_tab, role }
 import ./visit { paste, small_history, with_family }
 
 with test_tabs
@@ -50,4 +50,19 @@ test "erasing asks first, and leaves nothing behind" {
   tab.reload()
   paste(tab, small_history)
   expect tab.count(css(".people li")) == 0
+}
+
+fn erase_everything(tab: BrowserTab) {
+  tab.click("Family")
+  tab.click("Erase everything")
+  tab.click("Erase")
+}
+
+test "erasing takes the copy of a history that was once damaged" {
+  tab = with_family()
+  tab.store(:local, "history", "{tab.stored(:local, "history") else ""}oops")
+  tab.reload()
+  paste(tab, small_history)
+  erase_everything(tab)
+  expect tab.stored(:local, "history.unread") is none
 }
