@@ -66,3 +66,18 @@ test "erasing takes the copy of a history that was once damaged" {
   erase_everything(tab)
   expect tab.stored(:local, "history.unread") is none
 }
+
+test "whatever had been saved, no title or name is stored anywhere after erasing" {
+  tab = with_family()
+  slot = each("history", "family")
+  saved = tab.stored(:local, slot) else panic("nothing was saved")
+
+  // It's as it was, or cut short, or has a field from a later version.
+  tab.store(:local, slot, each(saved, saved[..saved.size - 1] + "", `{"later":1,` + saved[1..]))
+  tab.store(:local, "other site", "kept")
+  tab.reload()
+  if tab.is_visible("Try it with a made-up family") { paste(tab, small_history) }
+  erase_everything(tab)
+  stored = tab.stored_keys(:local).map(key => tab.stored(:local, key) else "").join(" ")
+  expect not stored.contains("Docks") and not stored.contains("Ana") and stored.contains("kept")
+}
