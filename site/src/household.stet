@@ -89,7 +89,16 @@ pub fn load_sample() {
   replace_all(made_up, sample.members())
 }
 
-pub fn erase() { replace_all(History(), Family()) }
+pub fn leave_sample() { replace_all(History(), Family()) }
+
+pub fn erase() {
+  replace_all(History(), Family())
+
+  // A slot holds on to text that it couldn't read, in place or as "history.unread" or the like.
+  for key in Storage.keys(:local) {
+    if key.cut('.').0 is "history" | "family" { _ = Storage.set(:local, key, none) }
+  }
+}
 
 fn replace_all(new_history: History, new_family: Family) {
   @changes.clear()

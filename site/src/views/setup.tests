@@ -80,4 +80,5 @@ test "whatever had been saved, no title or name is stored anywhere after erasing
   erase_everything(tab)
   stored = tab.stored_keys(:local).map(key => tab.stored(:local, key) else "").join(" ")
   expect not stored.contains("Docks") and not stored.contains("Ana") and stored.contains("kept")
+  expect not tab.is_visible(role(:alert))
 }
