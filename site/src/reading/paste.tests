@@ -129,3 +129,12 @@ test "a line's start, length and screen are read as they were written" (
     and viewing.seconds == length
     and viewing.screen == "Ana's phone"
 }
+
+test "a column of names isn't taken for the titles, nor one of weekdays for the dates" {
+  expect read("Day,Date,Name,Title\nTue,2025-03-04,Home,Docks S2E3").viewings.map(describe)
+    == ["2025-03-04 12:00:00 Docks S2 E3 on Unknown screen for 0"]
+}
+
+test "a length is in the unit that its heading gives" {
+  expect read("Date,Title,Duration (hours)\n2025-03-04,A,1.5").viewings[0].seconds == 5400
+}
