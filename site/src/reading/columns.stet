@@ -1,5 +1,4 @@
 // Finds which column of a pasted history holds what.
-import ../rules/viewing { minute }
 
 pub type Field = date | time | title | screen | length | season | episode | profile | extra_kind
 
@@ -8,8 +7,8 @@ pub data Columns {
   has_header: Bool,
   // Whether a time that doesn't say otherwise is in UTC, and not by the family's clocks.
   is_utc: Bool = false,
-  // How many seconds a bare number in the length's column stands for.
-  length_unit: Int = minute,
+  // What a bare number in the length's column counts.
+  length_unit: Duration = 1m,
 }
 
 table field_named(name: Str) -> Field? {
@@ -25,15 +24,32 @@ table field_named(name: Str) -> Field? {
   else                        => none
 }
 
+// These may be a person's name and a day of the week, so they give way to any other heading.
+fn is_vague(name: Str) -> Bool { name is "name" | "day" }
+
+// As in "seconds" or "duration (hours)".
+fn unit_of(heading: Str) -> Duration {
+  in_brackets = (heading.cut('(').1 else "").cut(')').0.trim()
+  if heading.contains("milli") or in_brackets == "ms" { return 1ms }
+  if heading.contains("sec") or in_brackets == "s" { return 1s }
+  if heading.contains("hour") or in_brackets is "h" | "hr" | "hrs" | "h:mm" | "hh:mm" {
+    1h
+  } else {
+    1m
+  }
+}
+
 // If the first row isn't a header, the columns are taken to be when, title, screen and length.
 pub fn find_columns(first_row: [Text]) -> Columns {
-  var columns = Columns { positions: Map(), has_header: true }
+  var columns = Columns { positions: Map(), has_header: true }, settled = Set<Field>()
   for at, cell in first_row {
     heading = cell.lower_ascii().replace("_", " ")
-    field = field_named(heading.cut('(').0.trim()) else continue
-    if columns.positions.has(field) { continue }
+    name = heading.cut('(').0.trim()
+    field = field_named(name) else continue
+    if columns.positions.has(field) and (is_vague(name) or settled.has(field)) { continue }
+    if not is_vague(name) { _ = settled.add(field) }
     columns.positions[field] = at
-    if field == :length and heading.contains("sec") { columns.length_unit = 1 }
+    if field == :length { columns.length_unit = unit_of(heading) }
 
     // Netflix's full export is in UTC without saying so, and only it has a column for extras.
     if field == :extra_kind or heading.contains("utc") { columns.is_utc = true }

@@ -73,14 +73,16 @@ const length_forms: List<(Text, List<Int>)> = [
   ("# minutes", [minute]),
 ]
 
-// A bare number counts in `unit` seconds. Something that was stopped at once counts as one second.
-pub fn read_length(text: Str, unit: Int) -> Length? {
+// A bare number counts in `unit`s, and if those are hours, 1:30 is one and a half. Something that
+// was stopped at once counts as one second.
+pub fn read_length(text: Str, unit: Duration) -> Length? {
   if text.to_float() is some(amount) {
     if amount < 0.0 { return none }
-    return Length.of(max(1, try (amount * F64(unit)).round().to_int()))
+    return Length.of(max(1, try (amount * F64(unit.ms()) / 1000.0).round().to_int()))
   }
 
-  lower = text.lower_ascii()
+  lacks_seconds = unit == 1h and match_whole(text, "#:#") is not none
+  lower = if lacks_seconds { "{text}:00" } else { text.lower_ascii() }
   for (form, units) in length_forms {
     numbers = match_whole(lower, form) else continue
     if numbers.any(number => number > 24 * hour) { return none }

@@ -34,13 +34,13 @@ test "an offset from UTC is kept" {
 }
 
 test "a length is read in its usual spellings" {
-  expect read_length(each("01:30:00", "90:00", "1h 30m", "90 min", "90", "90.0"), minute) == 5400
-  expect read_length("90", 1) == 90
-  expect read_length("00:00:00", minute) == 1
-  expect read_length(each("long", "-5", "25h", "9999999999999999:00"), minute) is none
+  expect read_length(each("01:30:00", "90:00", "1h 30m", "90 min", "90", "90.0"), 1m) == 5400
+  expect read_length("90", 1s) == 90
+  expect read_length("00:00:00", 1m) == 1
+  expect read_length(each("long", "-5", "25h", "9999999999999999:00"), 1m) is none
 }
 
 test "no text makes the readers panic" (text: Text, order: DateOrder) {
   _ = read_when(text, order)
-  _ = read_length(text, minute)
+  _ = read_length(text, 1m)
 }
