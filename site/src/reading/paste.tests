@@ -138,3 +138,13 @@ test "a column of names isn't taken for the titles, nor one of weekdays for the 
 test "a length is in the unit that its heading gives" {
   expect read("Date,Title,Duration (hours)\n2025-03-04,A,1.5").viewings[0].seconds == 5400
 }
+
+test "a season and an episode in columns of their own may have their letters" {
+  reading = read("Date,Show,Season,Episode\n2025-03-04,Docks,S1,E8\n2025-03-05,Docks,S2,E1")
+  expect reading.viewings.map(it => it.episode?.label() else "") == ["S1 E8", "S2 E1"]
+}
+
+test "a special isn't taken for an episode of the first season" {
+  reading = read("Date,Show,Season,Episode\n2025-03-04,A,Specials,1\n2025-03-05,B,Miniseries,1")
+  expect reading.viewings.map(it => it.episode?.label() else "") == ["S0 E1", "S1 E1"]
+}
