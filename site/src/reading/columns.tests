@@ -18,7 +18,12 @@ table LengthStyle | heading: Str            | cell: Str {
   millis          | "Length (milliseconds)" | "5400000"
 }
 
+const seasons: [Str] = ["2", "02", "2.0", "S2", "s02", "Season 2", "2nd", "9-1-1 Season 2"]
+const episodes: [Str] = ["3", "03", "3.0", "E3", "e03", "Ep. 3", "Episode 3", "S02E03", "2x03"]
+
 data Layout {
+  season: Size,
+  episode: Size,
   length: LengthStyle,
   // Whether Name and Day are the title and the date, or are beside those, or aren't there.
   is_vague: Bool?,
@@ -30,8 +35,8 @@ fn Layout.text(self) -> Text {
   var columns: List<(Str, Str)> = [
     (if @is_vague == true { "Day" } else { "Date" }, "2025-03-04 20:15"),
     (if @is_vague == true { "Name" } else { "Title" }, "Docks"),
-    ("Season", "2"),
-    ("Episode", "3"),
+    ("Season", seasons[@season % seasons.size]),
+    ("Episode", episodes[@episode % episodes.size]),
     ("Device", "TV"),
     (@length.heading, @length.cell),
   ]
