@@ -4,6 +4,7 @@ import ../rules/viewing {
   Episode, Instant, Length, Ordinal, UtcOffset, Viewing, day, hour, unknown_screen,
 }
 import ./columns { Columns, find_columns }
+import ./pattern { first_number, match_whole }
 import ./times { DateOrder, Written, read_length, read_when }
 import ./titles { Title, read_title }
 
@@ -184,7 +185,18 @@ fn title_of(row: [Text], columns: Columns) -> Title? {
   if episode.is_empty() { return read_title(title) }
   coded = read_title("{title} {episode}")
   if coded.episode is not none and not columns.positions.has(:season) { return coded }
-  season = columns.cell(row, :season).words().list().last()?.to_int() else 1
-  name = if episode.to_int() is none { episode } else { "Episode {episode}" }
-  read_title("{title}: Season {season}: {name}")
+  name = episode_number(episode).map(number => "Episode {number}") else episode
+  read_title("{title}: Season {season_number(columns.cell(row, :season))}: {name}")
+}
+
+// With no number, as in "Limited Series", there's only one season.
+fn season_number(cell: Str) -> Int {
+  if cell.lower_ascii() is "special" | "specials" { return 0 }
+  cell.words().list().last()?.to_int() else first_number(cell) else 1
+}
+
+// It's none if the cell has the episode's name.
+fn episode_number(cell: Str) -> Int? {
+  forms: [Str] = ["#", "#.0", "e #", "ep #", "s# e#", "#x#"]
+  forms.filter_map(form => match_whole(cell.lower_ascii(), form)?.last()).first()
 }
