@@ -148,3 +148,14 @@ test "a special isn't taken for an episode of the first season" {
   reading = read("Date,Show,Season,Episode\n2025-03-04,A,Specials,1\n2025-03-05,B,Miniseries,1")
   expect reading.viewings.map(it => it.episode?.label() else "") == ["S0 E1", "S1 E1"]
 }
+
+test "a file whose lines end as an old Mac's do is read to its end" {
+  expect read("2025-03-01,A\r2025-03-02,B\r2025-03-03,C").viewings.map(it => it.show)
+    == ["A", "B", "C"]
+}
+
+test "a title's own comma doesn't make the rest of it a screen" {
+  reading = read("Date,Title,Screen\n2025-03-01,Love, Death & Robots S1E1,TV\n2025-03-02,B,TV,,")
+  expect reading.viewings.map(it => it.show) == ["B"]
+  expect reading.bad_lines.map(line => line.number) == [2]
+}
