@@ -159,3 +159,27 @@ test "a title's own comma doesn't make the rest of it a screen" {
   expect reading.viewings.map(it => it.show) == ["B"]
   expect reading.bad_lines.map(line => line.number) == [2]
 }
+
+type LineEnd = lf | cr_lf | cr
+data Row { has_comma: Bool, is_quoted: Bool, end: LineEnd }
+
+test "each row is read whole or reported, however it ends" (rows: List<Row>, header_end: LineEnd) {
+  var text = "Date,Title,Screen{ending(header_end)}", whole = List<Text>(), broken = List<Int>()
+  for index, row in rows {
+    title = if row.has_comma { "Rain, Again {index}" } else { "Rain {index}" }
+    cell = if row.is_quoted { "\"{title}\"" } else { title }
+    text.add("2025-03-04 20:00,{cell},TV{ending(row.end)}")
+    if row.has_comma and not row.is_quoted { broken.push(index + 2) } else { whole.push(title) }
+  }
+
+  reading = read(text)
+  expect reading.viewings.map(it => it.show) == whole
+    and reading.viewings.all(it => it.screen == "TV")
+  expect reading.bad_lines.map(line => line.number) == broken
+}
+
+table ending(end: LineEnd) -> Str {
+  :lf    => "\n"
+  :cr_lf => "\r\n"
+  :cr    => "\r"
+}
