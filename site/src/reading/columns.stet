@@ -4,7 +4,8 @@ pub type Field = date | time | title | screen | length | season | episode | prof
 
 pub data Columns {
   positions: Map<Field, Size>,
-  has_header: Bool,
+  // How many cells the header has, or none if there isn't one.
+  headings: Size?,
   // Whether a time that doesn't say otherwise is in UTC, and not by the family's clocks.
   is_utc: Bool = false,
   // What a bare number in the length's column counts.
@@ -41,7 +42,7 @@ fn unit_of(heading: Str) -> Duration {
 
 // If the first row isn't a header, the columns are taken to be when, title, screen and length.
 pub fn find_columns(first_row: [Text]) -> Columns {
-  var columns = Columns { positions: Map(), has_header: true }, settled = Set<Field>()
+  var columns = Columns { positions: Map(), headings: first_row.size }, settled = Set<Field>()
   for at, cell in first_row {
     heading = cell.lower_ascii().replace("_", " ")
     name = heading.cut('(').0.trim()
@@ -59,7 +60,14 @@ pub fn find_columns(first_row: [Text]) -> Columns {
   usual: [Field] = [:date, :title, :screen, :length]
   var positions = Map<Field, Size>()
   for at, field in usual { positions[field] = at }
-  Columns { positions, has_header: false }
+  Columns { positions, headings: none }
+}
+
+pub fn Columns.has_header(self) -> Bool { @headings is not none }
+
+// Then a separator in one cell has pushed the rest under the wrong headings.
+pub fn Columns.is_overrun_by(self, row: [Text]) -> Bool {
+  @headings is some(count) and row.size > count and row[count..].any(cell => not cell.is_blank())
 }
 
 // This is empty if the history has no such column, or the row is too short.

@@ -10,6 +10,7 @@ import ./titles { Title, read_title }
 
 pub table Fault | reason: Str {
   quotes        | "has a quote that isn't closed"
+  cells         | "has more cells than there are headings, so a title may need quotes"
   date          | "has no date that can be read"
   title         | "has no title"
   length        | "has a length that can't be read"
@@ -41,7 +42,7 @@ pub fn read_history(
 ) -> Reading {
   var lines = split_lines(text)
   columns = find_columns(lines.first()?.cells else [])
-  if columns.has_header { _ = lines.remove(0) }
+  if columns.has_header() { _ = lines.remove(0) }
   rows = lines.filter_map(line => line.cells)
   (best_order, is_order_unclear) = choose_order(rows.map(row => when_text(row, columns)), order)
   profiles = by_frequency(rows.map(row => columns.cell(row, :profile)))
@@ -71,6 +72,7 @@ fn Reading.add(
   offset_at: fn(Int) -> Int,
 ) {
   row = line.cells else fail Fault.quotes
+  if columns.is_overrun_by(row) { fail Fault.cells }
   viewing = read_viewing(row, columns, order, offset_at)
   owner = columns.cell(row, :profile)
   if not owner.is_empty() and owner != profile {
@@ -84,10 +86,10 @@ fn Reading.add(
 
 // Each line is split by itself, so that a stray quote spoils only its own.
 fn split_lines(text: Str) -> List<Line> {
-  unmarked = text.strip_prefix("\u{feff}") else text
-  separator = separator_of(unmarked)
+  plain = (text.strip_prefix("\u{feff}") else text).replace("\r\n", "\n").replace("\r", "\n")
+  separator = separator_of(plain)
   var lines = List<Line>()
-  for index, line in unmarked.lines() {
+  for index, line in plain.lines() {
     if line.is_blank() { continue }
     lines.push(Line { number: index + 1, text: line, cells: split_cells(line, separator) })
   }
@@ -99,7 +101,8 @@ fn split_lines(text: Str) -> List<Line> {
 fn separator_of(text: Str) -> csv.Separator {
   first = text.trim().cut('\n').0.trim()
   separators: [csv.Separator] = [',', '\t', ';', '|']
-  by_header = separators.first_where(it => find_columns(split_cells(first, it) else []).has_header)
+  by_header =
+    separators.first_where(it => find_columns(split_cells(first, it) else []).has_header())
   by_header else csv.guess_separator(text)
 }
 

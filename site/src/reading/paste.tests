@@ -76,7 +76,7 @@ test "times on each side of a change of the clocks are the right distance apart"
 test "every line is accounted for" (cells: List<List<Text>>) {
   text = "date,title\n{cells.map(row => row.join(",")).join("\n")}"
   reading = read(text)
-  lines = text.lines().count(line => not line.is_blank())
+  lines = text.lines().sum(line => line.split('\r').list().count(part => not part.is_blank()))
   expect reading.viewings.size + reading.bad_lines.size == lines - 1
 }
 
