@@ -183,3 +183,8 @@ table ending(end: LineEnd) -> Str {
   :cr_lf => "\r\n"
   :cr    => "\r"
 }
+
+test "a short export of a single day has the latest first too" {
+  reading = read("Title,Date\nD: Season 1: B,1/2/25\nD: Season 1: A,1/2/25")
+  expect reading.viewings.map(it => it.episode?.name else "") == ["A", "B"]
+}
