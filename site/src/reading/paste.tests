@@ -188,3 +188,19 @@ test "a short export of a single day has the latest first too" {
   reading = read("Title,Date\nD: Season 1: B,1/2/25\nD: Season 1: A,1/2/25")
   expect reading.viewings.map(it => it.episode?.name else "") == ["A", "B"]
 }
+
+type Pause = Int where 0 <= it <= 1
+
+test "Netflix's short export and a list by days are both read in the order of watching" (
+  pauses: List<Pause>,
+) {
+  names = List.filled_by(pauses.size, i => "Film {i}")
+  dates = List.filled_by(
+    pauses.size,
+    i => time.Date.from_day_number(20_000 + pauses[..i].sum(it => Int(it))),
+  )
+  latest_first = List.filled_by(names.size, i => "{names[i]},{dates[i]}").reversed()
+  oldest_first = List.filled_by(names.size, i => "{dates[i]},{names[i]}")
+  expect read("Title,Date\n{latest_first.join("\n")}").viewings.map(it => it.show) == names
+  expect read("Date,Title\n{oldest_first.join("\n")}").viewings.map(it => it.show) == names
+}
