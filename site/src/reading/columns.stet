@@ -65,6 +65,11 @@ pub fn find_columns(first_row: [Text]) -> Columns {
 
 pub fn Columns.has_header(self) -> Bool { @headings is not none }
 
+// Netflix's has just "Title,Date", and always begins with the latest.
+pub fn Columns.is_short_export(self) -> Bool {
+  @headings == 2 and @positions.get(:title) == 0 and @positions.get(:date) == 1
+}
+
 // Then a separator in one cell has pushed the rest under the wrong headings.
 pub fn Columns.is_overrun_by(self, row: [Text]) -> Bool {
   @headings is some(count) and row.size > count and row[count..].any(cell => not cell.is_blank())

@@ -56,7 +56,8 @@ pub fn read_history(
   }
 
   // Most histories begin with the latest. If they give only days, their order is all there is.
-  if reading.viewings is [first, .., last] and first.start > last.start {
+  if reading.viewings is [first, .., last]
+      and (first.start > last.start or (first.start == last.start and columns.is_short_export())) {
     reading.viewings.reverse()
   }
 
