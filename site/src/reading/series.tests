@@ -218,3 +218,7 @@ test "a saved episode that's watched again is still one title" {
   expect add(edit history, by_day(titles)) == 1
   expect as_shown(history) == ["D | 1 | 1 | Arc: A", "D | 1 | 2 | Arc: A", "D | 1 | 1 | Arc: A"]
 }
+
+test "an episode that has a code stays in its series, though its name has a part" {
+  expect read_all(["Docks S2E3 Storm Part 1: Rain"]) == ["Docks | 2 | 3 | Storm: Rain"]
+}
