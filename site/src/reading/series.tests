@@ -222,3 +222,26 @@ test "a saved episode that's watched again is still one title" {
 test "an episode that has a code stays in its series, though its name has a part" {
   expect read_all(["Docks S2E3 Storm Part 1: Rain"]) == ["Docks | 2 | 3 | Storm: Rain"]
 }
+
+const codes: [Str] = ["S2E3", "- s02e03", "S2:E3", "Season 2, Episode 3", "Series 2 Episode 3"]
+
+const words: [Str] = [
+  "Rain", "Rain:", "-", "Part 1:", "Book 4:", "Volume 5:", "Season 1:", "Limited Series:",
+  "Episode 7", "4x4",
+]
+
+type Picks = List<Size> where it.size <= 4
+
+test "whatever follows an episode's code, it gives the series, the season and the number" (
+  name: Name,
+  code: Size,
+  picks: Picks,
+  is_saved_earlier: Bool,
+) {
+  series = name.parts.join(": ")
+  rest = picks.map(pick => words[pick % words.size]).join(" ")
+  rows: List<Text> = ["2025-03-01,\"{series} {codes[code % codes.size]} {rest}\""]
+  var history = if is_saved_earlier { saved_earlier(rows) } else { History() }
+  expect add(edit history, rows) == if is_saved_earlier { 0 } else { 1 }
+  expect as_shown(history)[0].starts_with("{series} | 2 | 3 |")
+}
