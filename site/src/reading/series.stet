@@ -5,7 +5,7 @@ import ../grouping/groups { group_positions }
 import ../rules/history { History }
 import ../rules/viewing { Ordinal, Viewing }
 import ./lost_titles { recover_titles }
-import ./titles { Title, from_parts, parts_of, with_own_name }
+import ./titles { Title, from_parts, parts_of, with_code_in_name, with_own_name }
 
 // Two titles that begin alike are more likely a film and its sequel.
 const least_episodes = 3
@@ -27,6 +27,10 @@ pub fn reread(history: History) -> List<Viewing> {
 }
 
 fn better_title(viewing: Viewing, lost: Map<Int, Text>, in_series: Map<Text, Title>) -> Title? {
+  if viewing.episode is some(episode) and with_code_in_name(viewing.show, episode) is some(coded) {
+    return coded
+  }
+
   title = without_season(viewing, lost) else return with_own_name(try whole_title(viewing, lost))
   in_series.get(title)
 }

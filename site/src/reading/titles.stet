@@ -6,7 +6,10 @@ import ./pattern { Found, find_after_space }
 // `whole` is an episode's title as it was written, if there may be more to make of it.
 pub data Title { show: Text, episode: Episode? = none, whole: Text? = none }
 
-const full_codes: [Str] = ["s# e#", "season # episode #", "series # episode #", "#x#"]
+const sure_codes: [Str] = ["s# e#", "season # episode #", "series # episode #"]
+
+// A series may have "4x4" in its name.
+const short_code = "#x#"
 
 const season_words: [Str] = [
   "season #:", "series #:", "part #:", "volume #:", "book #:", "collection #:", "limited series:",
@@ -19,7 +22,7 @@ const episode_words: [Str] = ["(episode #)", "episode #"]
 // This first reading is saved, and a repeat is known by it, so a change here would add a saved
 // history over again. Better readings belong in series.stet.
 pub fn read_title(title: Str) -> Title {
-  seasoned = with_season_word(title) else with_code(title)
+  seasoned = with_season_word(title) else with_code(title, sure_codes + [short_code])
   first = seasoned else with_episode_only(title) else return Title { show: title }
   is_final = seasoned is not none and with_own_name(title) is none
   if is_final { first } else { Title { ..first, whole: title } }
@@ -40,6 +43,14 @@ pub fn with_own_name(title: Str) -> Title? {
   none
 }
 
+// "Harbor Lights S2E3 Storm Part 1: Rain" is first read as a season of "Harbor Lights S2E3 Storm".
+pub fn with_code_in_name(show: Str, episode: Episode) -> Title? {
+  title = try with_code(show, sure_codes)
+  coded = try title.episode
+  name = tidy("{coded.name}: {episode.name}")
+  Title { ..title, episode: Episode { ..coded, name } }
+}
+
 // What's between the colons, up to the last part that says anything. There's always a first.
 pub fn parts_of(title: Str) -> List<Str> {
   parts = title.split(':').list()
@@ -56,8 +67,8 @@ pub fn from_parts(show: [Str], season: Ordinal, rest: [Str]) -> Title? {
 fn is_same_name(a: Str, b: Str) -> Bool { unicode.name_key(a) == unicode.name_key(b) }
 
 // As in "Harbor Lights S02E03 The Storm".
-fn with_code(title: Str) -> Title? {
-  code = try find_any(title, full_codes)
+fn with_code(title: Str, codes: [Str]) -> Title? {
+  code = try find_any(title, codes)
   episode = Episode {
     season: try Ordinal.of(code.numbers[0]),
     number: try Ordinal.of(code.numbers[1]),
