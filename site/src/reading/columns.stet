@@ -25,8 +25,11 @@ table field_named(name: Str) -> Field? {
   else                        => none
 }
 
-// These may be a person's name and a day of the week, so they give way to any other heading.
-fn is_vague(name: Str) -> Bool { name is "name" | "day" }
+// Of two columns for one field the first is read, unless it may be a person's name or a day of the
+// week. A "series" may be a season's number, so it displaces nothing.
+fn gives_way(earlier: Str, later: Str) -> Bool {
+  earlier is "name" | "day" and later is not "name" | "day" | "series"
+}
 
 // As in "seconds" or "duration (hours)".
 fn unit_of(heading: Str) -> Duration {
@@ -42,13 +45,13 @@ fn unit_of(heading: Str) -> Duration {
 
 // If the first row isn't a header, the columns are taken to be when, title, screen and length.
 pub fn find_columns(first_row: [Text]) -> Columns {
-  var columns = Columns { positions: Map(), headings: first_row.size }, settled = Set<Field>()
+  var columns = Columns { positions: Map(), headings: first_row.size }, names = Map<Field, Text>()
   for at, cell in first_row {
     heading = cell.lower_ascii().replace("_", " ")
     name = heading.cut('(').0.trim()
     field = field_named(name) else continue
-    if columns.positions.has(field) and (is_vague(name) or settled.has(field)) { continue }
-    if not is_vague(name) { _ = settled.add(field) }
+    if names.get(field) is some(earlier) and not gives_way(earlier, name) { continue }
+    names[field] = name
     columns.positions[field] = at
     if field == :length { columns.length_unit = unit_of(heading) }
 

@@ -135,6 +135,11 @@ test "a column of names isn't taken for the titles, nor one of weekdays for the 
     == ["2025-03-04 12:00:00 Docks S2 E3 on Unknown screen for 0"]
 }
 
+test "Series names the series only if no column before it does" {
+  text = each("Date,Name,Series\n2025-03-04,Docks,2", "Date,Series,Title\n2025-03-04,Docks,Rain")
+  expect read(text).viewings.map(it => it.show) == ["Docks"]
+}
+
 test "a length is in the unit that its heading gives" {
   expect read("Date,Title,Duration (hours)\n2025-03-04,A,1.5").viewings[0].seconds == 5400
 }
