@@ -8,6 +8,26 @@ and keeps everything in the browser. It's written in Stet, whose pages are exper
     stet prove
     stet release        # writes the site to site/dist
 
+## Open questions
+
+1. **Should a history that's pasted in two forms be matched up?** Netflix's full export, added after
+   the short one, counts each viewing twice, and only erasing everything undoes that. The page warns
+   first. It could replace the day's viewing instead, but that may stand for several plays by
+   different people, and only one of them is owed its answer.
+2. **Should more overlaps under one screen's name count as "at once"?** They don't unless both
+   lengths are known. So one person can be guessed for two viewings that start in the same minute
+   with no screen and no length, or for one with no length that starts ten minutes into another.
+   Counting those would hold back more guesses, and split some lone viewers in two.
+3. **Should an episode with no number move someone's place in a numbered season?** Now it does. If
+   Ana has seen E1 and Ben E3, and then she watches "Special", she's sent past E2 and E3. After E3
+   and "Special", she's sent to E7 if that's the family's next. Going by numbers alone would mend
+   both, but would offer her an episode that she has seen whenever the named one is a regular one.
+4. **Are two identical lines with only a day one viewing or two?** They're taken for one, so two
+   people who each played an episode that day have to share an answer.
+5. **Should a history be kept where there's more room?** A browser has room for roughly 25,000
+   viewings, and fewest when their titles number the episode but give no season. Past that the page
+   works and says that it can't save. After a reload, the answers for what wasn't saved are lost.
+
 ## Using it
 
 1. **Paste a history,** or try the made-up family. Both of Netflix's exports are understood, and so
@@ -52,14 +72,17 @@ where its proof stops.
   each question to the screen is only tested.
 - **Everyone has one next episode for each series that they've played.** It follows their furthest,
   or is that one again if they stopped before halfway. Otherwise it's never one that they've played,
-  and never passes over one that the family has. Between two numbered episodes of a season, it takes
-  the very next number. The same goes for what's next by answers alone. Which series a viewing is
-  in, its usual length, where an episode with no number goes in its season, and whether the family's
-  last episode is taken to end a season are only tested.
+  and never passes over one that the family has after their furthest. Between two numbered episodes
+  of a season, it takes the very next number. It's in another season only along with the episode
+  that's assumed to end this one. The same goes for what's next by answers alone. Which series a
+  viewing is in, its usual length, where an episode with no number goes in its season, whether the
+  family's last episode is taken to end a season, and that the page says so are only tested.
 - **Adding a history adds the pasted viewings that are new, each once, and nothing else.** It keeps
-  every earlier viewing and its id. Reading a title afresh changes only the name of what was
-  watched, so a viewing keeps its id, under which its answer is saved. That a second paste reads as
-  the same viewings is only tested.
+  every earlier viewing and its id. A viewing gets the longest length that it had or that a line
+  repeating its first reading gives, and changes in no other way. Reading a title afresh changes
+  only the name of what was watched, so a viewing keeps its id, under which its answer is saved.
+  That a second paste or a download reads as the same viewings is only tested, and so is the warning
+  about those that may be here in another form.
 - **Adding a person adds one, with that name and an id and a color that nobody else has.** Renaming
   changes that person's name alone, and neither touches an answer. Removing a person keeps everyone
   else, and leaves their shared viewings with the others.
@@ -72,10 +95,10 @@ What's saved is checked each time that it's read: that viewings and people have 
 and that no answer names a stranger.
 
 The rest is only tested: which series and season a title gets; whether runs are one viewer's; how
-good the guesses are; which question comes first; and saving. Titles and next episodes are compared
-with plain models on drawn histories. On the made-up family, which is tidier than a real one, ten
-true answers get at least 90% of 1,505 viewings right. The readers are tested on drawn lines and on
-samples written by hand, and not on a real export.
+good the guesses are; which question comes first; and saving and erasing. Titles and next episodes
+are compared with plain models on drawn histories. On the made-up family, which is tidier than a
+real one, ten true answers get at least 90% of 1,505 viewings right. The readers are tested on drawn
+lines and tables and on samples written by hand, and not on a real export.
 
 ## One viewer or two
 
@@ -99,6 +122,8 @@ plays most of an episode twice can be taken for two.
 ## Series and seasons
 
 A title may give its season by a word, as in "Docks: Season 2: Rain", or by a code such as S2E3.
+If such a code comes before the word, the code decides. One like 2x03 doesn't, since a series may
+have "4x4" in its name.
 
 - The series' own name and a number, between colons, is that season too, as in "Stranger Things:
   Stranger Things 2: Rain".
@@ -133,15 +158,22 @@ toward the three.
   stops the page asking or guessing. Guests are never guessed, and can't be combined with people.
 - Only answers count as evidence, so one wrong guess can't lead to another.
 - The next episode follows a person's furthest one, unless they stopped before halfway through that.
-  A history doesn't say how long a season is, so the page says when it has had to assume.
+  A history doesn't say how long a season is, so the page says when it has had to assume. Where
+  nobody has got further, a season after the first is taken to be as long as the one before.
 - An episode that has no number is put after those of its season that had been played before it,
   and is next when someone reaches it. After it comes whatever follows in that order, since no gap
   can be seen.
-- A line repeats a viewing if it has the same series or film, episode, screen and start. The first
-  one's length is kept, so a viewing that was still on when an export was made stays too short.
+- A line repeats a viewing if it has the same screen and start, and its title is read as that
+  viewing's was when it was pasted, is now, or would be from a download. The start may be the same
+  instant or the same time on the clock, so the device can change its time zone.
+- The page warns of new viewings on a day that has a saved one which the paste doesn't repeat.
 - Netflix's full export is in UTC, and is shown in the device's time zone.
-- A browser has room for roughly 25,000 viewings, and fewest when their titles number the episode
-  but give no season. Past that the page works, but says it can't save.
+- Of two columns for one thing, the first is read, except that Name and Day give way to a clearer
+  heading. A row with more cells than headings is left out, and reported.
+- A length is in minutes, and 1:30 is 90 seconds, unless its heading gives another unit. In a Season
+  column, Specials is season 0, and anything else with no number is season 1.
+- A question stays on the screen once something is ticked or unticked, until it's answered or left,
+  or a paste changes the runs.
 
 ## The code
 
