@@ -81,9 +81,10 @@ pub spec fn comes_after(next: Next, last: Episode, played: Episode?) -> Bool {
 
 // The harm: being told to start on an episode that they've played.
 pub spec fn is_seen(next: Next, show: Show, theirs: [Play]) -> Bool {
-  next is :known(episode) | :new_season(episode, _) | :beyond(episode) | :season_beyond(episode, _) and any play in theirs {
-    show.episodes.get(play.step) is some(seen) and is_same_episode(seen, episode)
-  }
+  next is :known(episode) | :new_season(episode, _) | :beyond(episode) | :season_beyond(episode, _)
+    and any play in theirs {
+      show.episodes.get(play.step) is some(seen) and is_same_episode(seen, episode)
+    }
 }
 
 pub spec fn plays_by(id: PersonId, show: Show, verdicts: [Verdict]) -> [Play] {

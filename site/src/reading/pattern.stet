@@ -39,4 +39,6 @@ pub fn match_whole(text: [u8], pattern: Str) -> List<Int>? {
   if found.end == text.size { found.numbers } else { none }
 }
 
-pub fn first_number(text: [u8]) -> Int? { match_at(text, try text.find_in(digits), "#")?.numbers.first() }
+pub fn first_number(text: [u8]) -> Int? {
+  match_at(text, try text.find_in(digits), "#")?.numbers.first()
+}

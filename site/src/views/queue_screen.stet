@@ -74,6 +74,8 @@ view Cast() {
     for member in Member.all {
       <p class="shade-{Int(member)}"><strong>{member.label}</strong> " {member.habits}."</p>
     }
-    <button class="small" on.click={household.leave_sample()}>"Leave them, and paste your own"</button>
+    <button class="small" on.click={household.leave_sample()}>
+      "Leave them, and paste your own"
+    </button>
   </section>
 }

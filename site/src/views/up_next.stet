@@ -35,7 +35,8 @@ view Card(bookmark: Bookmark) {
 pub fn headline(next: Next) -> Text {
   match next {
     :finish(episode) => "Finish {episode.label()}"
-    :known(episode) | :new_season(episode, _) | :beyond(episode) | :season_beyond(episode, _) => episode.label()
+    :known(episode) | :new_season(episode, _) | :beyond(episode) | :season_beyond(episode, _) =>
+      episode.label()
     :after(episode) => "After {episode.label()}"
   }
 }
