@@ -4,7 +4,7 @@ import ../rules/family { Audience, Family, PersonId }
 import ../rules/timeline { Timeline }
 import ../rules/verdicts {
   Proposal, Verdict, answered_only, answers_stand, names_no_stranger, no_guess_clashes,
-  nobody_is_guessed_twice, settle,
+  nobody_is_guessed_midway, nobody_is_guessed_twice, settle,
 }
 import ./clues { Clue, Evidence, alibis }
 
@@ -36,6 +36,7 @@ pub fn investigate(timeline: Timeline, grouping: Grouping, family: Family) -> Fi
   claim answers_stand(result.verdicts, timeline.viewings, family)
   claim no_guess_clashes(result.verdicts, timeline.viewings)
   claim nobody_is_guessed_twice(result.verdicts, timeline.viewings)
+  claim nobody_is_guessed_midway(result.verdicts, timeline.viewings)
   claim names_no_stranger(result.verdicts, family)
 
   answers = answered_only(timeline, family)

@@ -68,6 +68,30 @@ pub spec fn nobody_is_guessed_twice(verdicts: [Verdict], viewings: [Viewing]) ->
   }
 }
 
+// The same harm, whatever the screens are called: one viewing starts while another is known to have
+// more than five minutes left, and may itself last longer than that. Nobody is in both by a guess.
+pub spec fn nobody_is_guessed_midway(verdicts: [Verdict], viewings: [Viewing]) -> Bool {
+  require verdicts.size == viewings.size
+
+  every first in 0..viewings.size {
+    every second in 0..viewings.size {
+      if first != second
+          and starts_midway(viewings[second], viewings[first])
+          and (verdicts[first] is :guessed(_) or verdicts[second] is :guessed(_)) {
+        every id in verdicts[first].watchers() { not verdicts[second].watchers().has(id) }
+      }
+    }
+  }
+}
+
+spec fn starts_midway(later: Viewing, earlier: Viewing) -> Bool {
+  later.has_time
+    and later.seconds is not some(1..=300)
+    and earlier.seconds is not none
+    and earlier.is_on_at(later.start)
+    and earlier.is_on_at(later.start + 300)
+}
+
 pub spec fn names_no_stranger(verdicts: [Verdict], family: Family) -> Bool {
   every verdict in verdicts {
     every id in verdict.watchers() { is_among(id, family.people) }
@@ -81,6 +105,7 @@ pub fn settle(timeline: Timeline, family: Family, proposals: [Proposal]) -> List
   claim answers_stand(result, viewings, family)
   claim no_guess_clashes(result, viewings)
   claim nobody_is_guessed_twice(result, viewings)
+  claim nobody_is_guessed_midway(result, viewings)
   claim names_no_stranger(result, family)
 
   // A proposal goes unused only if everyone that it names was watching something else.
