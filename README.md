@@ -14,17 +14,13 @@ and keeps everything in the browser. It's written in Stet, whose pages are exper
    the short one, counts each viewing twice, and only erasing everything undoes that. The page warns
    first. It could replace the day's viewing instead, but that may stand for several plays by
    different people, and only one of them is owed its answer.
-2. **Should more overlaps under one screen's name count as "at once"?** They don't unless both
-   lengths are known. So one person can be guessed for two viewings that start in the same minute
-   with no screen and no length, or for one with no length that starts ten minutes into another.
-   Counting those would hold back more guesses, and split some lone viewers in two.
-3. **Should an episode with no number move someone's place in a numbered season?** Now it does. If
+2. **Should an episode with no number move someone's place in a numbered season?** Now it does. If
    Ana has seen E1 and Ben E3, and then she watches "Special", she's sent past E2 and E3. After E3
    and "Special", she's sent to E7 if that's the family's next. Going by numbers alone would mend
    both, but would offer her an episode that she has seen whenever the named one is a regular one.
-4. **Are two identical lines with only a day one viewing or two?** They're taken for one, so two
+3. **Are two identical lines with only a day one viewing or two?** They're taken for one, so two
    people who each played an episode that day have to share an answer.
-5. **Should a history be kept where there's more room?** A browser has room for roughly 25,000
+4. **Should a history be kept where there's more room?** A browser has room for roughly 25,000
    viewings, and fewest when their titles number the episode but give no season. Past that the page
    works and says that it can't save. After a reload, the answers for what wasn't saved are lost.
 
@@ -151,7 +147,9 @@ toward the three.
 
 - An *answer* may put someone at two screens, since a TV can be left on. The page warns first.
 - Any overlap between two screens counts as "at once". So does one of more than five minutes under a
-  single screen's name, if both lengths are known, because two phones can have the same name.
+  single screen's name, or none, because two phones can have the same name. There, either both
+  lengths are known, or the one with no length starts with or during the other, which has more than
+  five minutes left. Two with no length don't count, since a false start looks the same.
 - A viewing with no length is taken to last an hour, or two for a film. One with no time of day
   can't be seen to overlap anything.
 - A viewing with neither an answer nor a guess is unassigned. "Nobody remembers" keeps it there, and

@@ -16,6 +16,13 @@ test "one screen's name hides two screens only if the overlap is more than round
   expect clash(film("Phone", 0, 30), film("Phone", 24, 30))
 }
 
+test "under one name, a viewing with no length clashes if it starts with over five minutes left" {
+  (from, is_at_once) = each((9, false), (10, true), (49, true), (50, false))
+  (known, unknown) = (film("TV", 10, 45), Viewing { ..film("TV", from, 1), seconds: none })
+  expect clash(known, unknown) == is_at_once and clash(unknown, known) == is_at_once
+  expect not clash(Viewing { ..known, seconds: none }, unknown)
+}
+
 test "a film with no length is taken to last two hours, for other screens only" {
   untimed = Viewing { ..film("TV", 0, 1), seconds: none }
   expect clash(untimed, film("Phone", 119, 5))

@@ -59,14 +59,16 @@ pub fn clash(a: Viewing, b: Viewing) -> Bool {
     result == (a.start < b.end() and b.start < a.end())
   }
 
-  // Under one name, both lengths must be known, and they must share more than five minutes.
+  // Under one name they must share more than five minutes. One with no length has to start during
+  // the other, since it may have ended at any time.
   claim if a.has_time and b.has_time and a.screen == b.screen {
-    result
-      == (a.seconds is some(first)
-        and b.seconds is some(second)
-        and [a.start + first, b.start + second].all(
-          end => end > a.start + 300 and end > b.start + 300
-        ))
+    result == match (a.seconds, b.seconds) {
+      (some(first), some(second)) =>
+        [a.start + first, b.start + second].all(end => end > a.start + 300 and end > b.start + 300)
+      (some(first), none) => a.start <= b.start < a.start + first - 300
+      (none, some(second)) => b.start <= a.start < b.start + second - 300
+      (none, none) => false
+    }
   }
 
   claim if not a.has_time or not b.has_time { not result }
@@ -74,7 +76,12 @@ pub fn clash(a: Viewing, b: Viewing) -> Bool {
   if not a.has_time or not b.has_time { return false }
   overlap = min(a.end(), b.end()) - max(a.start, b.start)
   if a.screen != b.screen { return overlap > 0 }
-  a.seconds is not none and b.seconds is not none and overlap > rounding
+  overlap > rounding and match (a.seconds, b.seconds) {
+    (some(_), some(_)) => true
+    (some(_), none) => a.start <= b.start
+    (none, some(_)) => b.start <= a.start
+    (none, none) => false
+  }
 }
 
 // Whether it was playing, or is taken to have been, during the second that begins at `instant`.
