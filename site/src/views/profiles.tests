@@ -1,5 +1,5 @@
 import test_tabs { css }
-import ./visit { answer, at_the_profiles, at_the_queue, open_profile }
+import ./visit { answer, at_the_profiles, at_the_queue, card, open_profile }
 
 with test_tabs
 
@@ -67,4 +67,33 @@ test "a season that nobody has begun is next only if the page says that it assum
 
 test "a special doesn't say how long the first season is" {
   expect card_after(["S0E1", "S1E1"]) == ["S1 E2", "If there is one. Nobody's got further."]
+}
+
+// Ana's next episode, after a viewing a day of Docks' first season. She has the TV, and Ben the
+// phone.
+fn next_for_ana(viewings: [(Str, Str)]) -> List<Text> {
+  rows = List.filled_by(viewings.size, i => {
+    (title, screen) = viewings[i]
+    "2025-03-{10 + i} 20:00,Docks: Season 1: {title},{screen},40"
+  })
+
+  tab = at_the_queue(history: rows.join("\n"))
+  while not tab.is_visible("See the profiles") {
+    answer(tab, [if card(tab).contains("TV") { "Ana" } else { "Ben" }])
+  }
+
+  tab.click("Profiles")
+  tab.texts(css(".next"))
+}
+
+test "a special doesn't send Ana past episodes that she hasn't seen" {
+  expect next_for_ana([
+    ("Fog (Episode 1)", "TV"), ("Storm (Episode 3)", "Phone"), ("Special", "TV"),
+  ]) == ["S1 E2"]
+}
+
+test "nor does it send her on to the family's next, past those that nobody has seen" {
+  expect next_for_ana([
+    ("Storm (Episode 3)", "TV"), ("Special", "TV"), ("Hail (Episode 7)", "Phone"),
+  ]) == ["S1 E4"]
 }
