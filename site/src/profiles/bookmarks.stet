@@ -3,7 +3,7 @@ import ../grouping/shows { Play, Show, is_running_order, is_same_episode, second
 import ../rules/family { PersonId }
 import ../rules/verdicts { Verdict }
 import ../rules/viewing { Episode, Ordinal, Viewing }
-import ./next_rule { answered_of, comes_after, is_next, is_right, is_seen, plays_by }
+import ./next_rule { answered_of, comes_after, is_next, is_right, is_seen, plays_by, skips_numbers }
 
 // A history lists only what was played, so it can't tell how long a season or a series is. The
 // cases say how much is known.
@@ -89,6 +89,7 @@ fn count_episodes(plays: [Play]) -> Size { Set.of(plays.map(play => play.step)).
 fn next_episode(show: Show, theirs: [Play], viewings: [Viewing]) -> Next? {
   claim if result is some(next) { is_next(next, show, theirs, viewings) } else { theirs.is_empty() }
   claim if result is some(next) { not theirs.is_empty() and not is_seen(next, show, theirs) }
+  claim if result is some(next) { not skips_numbers(next, show, theirs) }
 
   furthest = try theirs.map(play => play.step).max()
   sittings = theirs.filter(play => play.step == furthest)

@@ -6,7 +6,7 @@ import ../rules/verdicts { Verdict }
 import ../rules/viewing { Episode, Viewing }
 import ./bookmarks { Bookmark, Next }
 
-// It follows the rule, both with the guesses and without them, and isn't something they've seen.
+// It follows the rule, both with the guesses and without them, and does neither of the harms.
 pub spec fn is_right(
   bookmark: Bookmark,
   show: Show,
@@ -17,8 +17,9 @@ pub spec fn is_right(
   certain = answered_of(theirs, verdicts)
   is_next(bookmark.next, show, theirs, viewings)
     and not is_seen(bookmark.next, show, theirs)
+    and not skips_numbers(bookmark.next, show, theirs)
     and if bookmark.by_answers is some(next) {
-      is_next(next, show, certain, viewings)
+      is_next(next, show, certain, viewings) and not skips_numbers(next, show, certain)
     } else {
       certain.is_empty()
     }
@@ -85,6 +86,25 @@ pub spec fn is_seen(next: Next, show: Show, theirs: [Play]) -> Bool {
     and any play in theirs {
       show.episodes.get(play.step) is some(seen) and is_same_episode(seen, episode)
     }
+}
+
+// The other harm: the numbers show that there's more of their season to see, and they're sent
+// anywhere but to their highest number or the one after it.
+pub spec fn skips_numbers(next: Next, show: Show, theirs: [Play]) -> Bool {
+  any play in theirs {
+    show.episodes.get(play.step) is some(seen)
+      and seen.number is some(number)
+      and theirs.all(
+        other => show.episodes.get(other.step) is some(it)
+          and (it.season < seen.season
+            or (it.season == seen.season and (it.number else 0) <= number))
+      )
+      and show.episodes.any(it => it.season == seen.season and (it.number else 0) > number)
+      and not (next is :finish(offered) | :known(offered)
+        and offered.season == seen.season
+        and offered.number is some(its)
+        and number <= its <= number + 1)
+  }
 }
 
 pub spec fn plays_by(id: PersonId, show: Show, verdicts: [Verdict]) -> [Play] {
