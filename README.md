@@ -14,13 +14,9 @@ and keeps everything in the browser. It's written in Stet, whose pages are exper
    the short one, counts each viewing twice, and only erasing everything undoes that. The page warns
    first. It could replace the day's viewing instead, but that may stand for several plays by
    different people, and only one of them is owed its answer.
-2. **Should an episode with no number move someone's place in a numbered season?** Now it does. If
-   Ana has seen E1 and Ben E3, and then she watches "Special", she's sent past E2 and E3. After E3
-   and "Special", she's sent to E7 if that's the family's next. Going by numbers alone would mend
-   both, but would offer her an episode that she has seen whenever the named one is a regular one.
-3. **Are two identical lines with only a day one viewing or two?** They're taken for one, so two
+2. **Are two identical lines with only a day one viewing or two?** They're taken for one, so two
    people who each played an episode that day have to share an answer.
-4. **Should a history be kept where there's more room?** A browser has room for roughly 25,000
+3. **Should a history be kept where there's more room?** A browser has room for roughly 25,000
    viewings, and fewest when their titles number the episode but give no season. Past that the page
    works and says that it can't save. After a reload, the answers for what wasn't saved are lost.
 
@@ -68,11 +64,14 @@ where its proof stops.
   each question to the screen is only tested.
 - **Everyone has one next episode for each series that they've played.** It follows their furthest,
   or is that one again if they stopped before halfway. Otherwise it's never one that they've played,
-  and never passes over one that the family has after their furthest. Between two numbered episodes
-  of a season, it takes the very next number. It's in another season only along with the episode
-  that's assumed to end this one. The same goes for what's next by answers alone. Which series a
-  viewing is in, its usual length, where an episode with no number goes in its season, whether the
-  family's last episode is taken to end a season, and that the page says so are only tested.
+  and never passes over one that the family has after their furthest. If they've played a numbered
+  episode of the season that they've reached, and the family has played a higher one than their
+  highest, only numbered episodes count in this, so a special can't send them past any. Between two
+  numbered episodes of a season, it takes the very next number. It's in another season only along
+  with the episode that's assumed to end this one. What's next by answers alone follows the same
+  rule. Which series a viewing is in, its usual length, where an episode with no number goes in its
+  season, whether the family's last episode is taken to end a season, and that the page says so are
+  only tested.
 - **Adding a history adds the pasted viewings that are new, each once, and nothing else.** It keeps
   every earlier viewing and its id. A viewing gets the longest length that it had or that a line
   repeating its first reading gives, and changes in no other way. Reading a title afresh changes
@@ -160,7 +159,8 @@ toward the three.
   nobody has got further, a season after the first is taken to be as long as the one before.
 - An episode that has no number is put after those of its season that had been played before it,
   and is next when someone reaches it. After it comes whatever follows in that order, since no gap
-  can be seen.
+  can be seen. But someone who's behind the family in a season's numbers goes by those alone, and
+  isn't offered it.
 - A line repeats a viewing if it has the same screen and start, and its title is read as that
   viewing's was when it was pasted, is now, or would be from a download. The start may be the same
   instant or the same time on the clock, so the device can change its time zone.

@@ -3,7 +3,10 @@ import ../grouping/shows { Play, Show, is_running_order, is_same_episode, second
 import ../rules/family { PersonId }
 import ../rules/verdicts { Verdict }
 import ../rules/viewing { Episode, Ordinal, Viewing }
-import ./next_rule { answered_of, comes_after, is_next, is_right, is_seen, plays_by, skips_numbers }
+import ./next_rule {
+  answered_of, are_behind, comes_after, is_next, is_right, is_seen, number_at, plays_by,
+  skips_numbers,
+}
 
 // A history lists only what was played, so it can't tell how long a season or a series is. The
 // cases say how much is known.
@@ -92,18 +95,48 @@ fn next_episode(show: Show, theirs: [Play], viewings: [Viewing]) -> Next? {
   claim if result is some(next) { not skips_numbers(next, show, theirs) }
 
   furthest = try theirs.map(play => play.step).max()
-  sittings = theirs.filter(play => play.step == furthest)
+  (last, onward) =
+    by_numbers(show, theirs, show.episodes[furthest].season) else (furthest, furthest + 1)
+  sittings = theirs.filter(play => play.step == last)
   if seconds_played(sittings, viewings) is some(seconds) and show.is_unfinished(seconds) {
-    return :finish(show.episodes[furthest])
+    return :finish(show.episodes[last])
   }
 
-  following(show.episodes, furthest)
+  following(show.episodes, last, onward)
 }
 
-fn following(episodes: [Episode], step: Size) -> Next {
-  require step < episodes.size
+// The steps of their highest number in this season and of the family's next, if there are both.
+// Then the episodes with no number are left aside, since a special can be watched at any point.
+fn by_numbers(show: Show, theirs: [Play], season: Ordinal) -> (Size, Size)? {
+  require theirs.all(play => play.step < show.episodes.size)
+  claim (result is not none) == are_behind(show, theirs, season)
+  claim if result is some((highest, higher)) {
+    theirs.any(play => play.step == highest)
+      and theirs.all(play => number_at(show, play.step, season) <= number_at(show, highest, season))
+      and 0 <= number_at(show, highest, season) < number_at(show, higher, season)
+      and highest < higher < show.episodes.size
+  }
+
+  highest = try theirs
+    .map(play => play.step)
+    .filter(step => is_numbered_in(show.episodes[step], season))
+    .max()
+  for step in highest + 1..show.episodes.size {
+    if is_numbered_in(show.episodes[step], season) { return (highest, step) }
+  }
+
+  none
+}
+
+fn is_numbered_in(episode: Episode, season: Ordinal) -> Bool {
+  episode.season == season and episode.number is not none
+}
+
+// `onward_step` is where the family's next episode is, or would be.
+fn following(episodes: [Episode], step: Size, onward_step: Size) -> Next {
+  require step < episodes.size and step < onward_step
   proved require is_running_order(episodes)
-  claim comes_after(result, episodes[step], episodes.get(step + 1))
+  claim comes_after(result, episodes[step], episodes.get(onward_step))
   claim if result is :known(next) | :new_season(next, _) | :beyond(next) | :season_beyond(next, _) {
     every seen in 0..=step { not is_same_episode(episodes[seen], next) }
   }
@@ -111,7 +144,7 @@ fn following(episodes: [Episode], step: Size) -> Next {
   last = episodes[step]
   same_season = one_after(last)
   next_season = Ordinal.of(last.season + 1).map(season => Episode { season, number: 1 })
-  match episodes.get(step + 1) {
+  match episodes.get(onward_step) {
     some(next) if next.season == last.season => :known(sooner(same_season, next))
     some(next) => :new_season(sooner(next_season, next), last)
     none => {

@@ -42,6 +42,18 @@ test "an episode with no number, or numbered 0, isn't passed over" {
     == Next.new_season(opening, code(1, 3))
 }
 
+test "someone who's behind in a season goes by its numbers, whoever played the special" {
+  special = Episode { season: 1, name: "Special" }
+  plays = [(code(1, 1), hers), (special, each(hers, his)), (code(1, 2), his)]
+  expect bookmark_after(plays)?.next == Next.known(code(1, 2))
+}
+
+test "a special is someone's place if they're level with the family, or have seen no number" {
+  special = Episode { season: 1, name: "Special" }
+  expect bookmark_after([(code(1, 3), each(hers, his)), (special, hers)])?.next
+    == Next.after(special)
+}
+
 test "a season's end is said to be assumed even if its episodes have no numbers" {
   (fog, rain) = (Episode { season: 1, name: "Fog" }, Episode { season: 2, name: "Rain" })
   expect bookmark_after([(fog, hers), (rain, his)])?.next == Next.new_season(rain, fog)
@@ -137,9 +149,16 @@ fn model_order(sittings: [Sitting]) -> List<Episode> {
   order
 }
 
+fn highest_number(sittings: [Sitting], season: Few) -> Ordinal? {
+  sittings.filter(it => it.season == season).filter_map(it => it.episode().number).max()
+}
+
 // README.md's rule for a person who watched `theirs`, out of the family's `all`.
 fn model_next(all: [Sitting], theirs: [Sitting]) -> Next? {
-  order = model_order(all)
+  season = try theirs.map(it => it.season).max()
+  is_behind = highest_number(theirs, season) is some(highest)
+    and highest < (highest_number(all, season) else 0)
+  order = model_order(all).filter(it => not is_behind or it.number is not none)
   at = try order.find_last_where(it => theirs.any(sitting => sitting.episode() == it))
   last = order[at]
   spent = theirs.filter(it => it.episode() == last).map(it => it.minutes)

@@ -30,12 +30,61 @@ pub spec fn is_next(next: Next, show: Show, theirs: [Play], viewings: [Viewing])
   any furthest in 0..show.episodes.size {
     theirs.any(play => play.step == furthest)
       and theirs.all(play => play.step <= furthest)
-      and if is_broken_off(show, theirs.filter(play => play.step == furthest), viewings) {
-        next == :finish(show.episodes[furthest])
+      and if are_behind(show, theirs, show.episodes[furthest].season) {
+        is_next_by_numbers(next, show, theirs, viewings, show.episodes[furthest].season)
       } else {
-        comes_after(next, show.episodes[furthest], show.episodes.get(furthest + 1))
+        is_next_from(next, furthest, furthest + 1, show, theirs, viewings)
       }
   }
+}
+
+// They've played a numbered episode of this season, and the family has played a higher one than
+// any of theirs.
+pub spec fn are_behind(show: Show, theirs: [Play], season: Int) -> Bool {
+  theirs.any(play => number_at(show, play.step, season) >= 0)
+    and any step in 0..show.episodes.size {
+      theirs.all(play => number_at(show, play.step, season) < number_at(show, step, season))
+    }
+}
+
+// It goes from their highest number to the family's next, as if there were no other episodes.
+spec fn is_next_by_numbers(
+  next: Next,
+  show: Show,
+  theirs: [Play],
+  viewings: [Viewing],
+  season: Int,
+) -> Bool {
+  any highest in 0..show.episodes.size {
+    theirs.any(play => play.step == highest)
+      and theirs.all(play => number_at(show, play.step, season) <= number_at(show, highest, season))
+      and any higher in 0..show.episodes.size {
+        number_at(show, higher, season) > number_at(show, highest, season)
+          and is_next_from(next, highest, higher, show, theirs, viewings)
+      }
+  }
+}
+
+// It's -1 unless that's a numbered episode of this season.
+pub spec fn number_at(show: Show, step: Int, season: Int) -> Int {
+  episode = show.episodes.get(step) else return -1
+  if episode.season == season { episode.number else -1 } else { -1 }
+}
+
+spec fn is_next_from(
+  next: Next,
+  last: Int,
+  onward: Int,
+  show: Show,
+  theirs: [Play],
+  viewings: [Viewing],
+) -> Bool {
+  show.episodes.get(last) is some(episode)
+    and if is_broken_off(show, theirs.filter(play => play.step == last), viewings) {
+      next == :finish(episode)
+    } else {
+      comes_after(next, episode, show.episodes.get(onward))
+    }
 }
 
 // The lengths are all known, and add up to less than half of the usual one.
