@@ -1,0 +1,50 @@
+// What the page makes of a table that has both a Title and a Series column.
+import test_tabs { css }
+import ./visit { at_the_runs, open_profile, paste, runs }
+
+with test_tabs
+
+const title_first = """
+  Date,Title,Series,Season,Episode
+  2025-03-01,Fog,Docks,1,1
+  2025-03-02,Rain,Docks,1,2
+  2025-03-04,Dune,,,
+  """
+
+const series_first = """
+  Date,Series,Title,Season,Episode
+  2025-03-01,Docks,Fog,1,1
+  2025-03-02,Docks,Rain,1,2
+  2025-03-04,,Dune,,
+  """
+
+const docks_and_dune: List<Text> = [
+  "Docks | S1 E1 to S1 E2 | Unknown screen | Unknown | 2 | No answer yet",
+  "Dune | Film | Unknown screen | Unknown | 1 | No answer yet",
+]
+
+test "Series names the series and Title the episode or the film, in either order" {
+  tab = at_the_runs(each(title_first, series_first))
+  expect runs(tab) == docks_and_dune
+  tab.click("Profiles")
+  open_profile(tab, "Unassigned")
+  expect tab.texts(css("tbody td")).chunks(7).map(cells => cells[2])
+    == ["Film", "S1 E2 Rain", "S1 E1 Fog"]
+}
+
+test "a table that was saved without its Title column adds only the film when it's pasted again" {
+  tab = at_the_runs("Date,Series,Season,Episode\n2025-03-01,Docks,1,1\n2025-03-02,Docks,1,2")
+  tab.click("Family")
+  tab.click("Add a newer history")
+  paste(tab, series_first)
+  expect tab.is_visible("Added 1 viewing.") and runs(tab) == docks_and_dune
+}
+
+test "Series may be a season's number, and Title may say it all" {
+  (table, run) = each(
+    ("Date,Title,Series,Episode\n2025-03-01,Docks,2,1", "Docks | S2 E1 |"),
+    ("Date,Series,Title\n2025-03-01,Docks,Docks S1E1", "Docks | S1 E1 |"),
+    ("Date,Series,Title\n2025-03-02,Reef,Fog", "Reef | S1 “Fog” |"),
+  )
+  expect runs(at_the_runs(table)) is [only] and only.starts_with(run)
+}
