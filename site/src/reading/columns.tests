@@ -1,5 +1,7 @@
-// Writes one viewing as a table in many ways, and reads it back.
+// Writes viewings as a table in many ways, and reads them back.
+import ../rules/history { History }
 import ./paste { read_history }
+import ./series { reread }
 
 // Each is 90 minutes.
 table LengthStyle | heading: Str            | cell: Str {
@@ -49,4 +51,51 @@ test "a table gives the same viewing, however it's laid out" (layout: Layout) {
   expect read_history(layout.text(), :day_first, none, _ => 0).viewings.map(
     it => "{it.start} {it.show} {it.episode?.label() else ""} {it.screen} {it.seconds else 0}"
   ) == ["1741119300 Docks S2 E3 TV 5400"]
+}
+
+// The ways to fill in a row, with what's meant by each. A ? is the season, which is 2 if the table
+// has a Season column and 1 if not.
+table Row         | series: Str     | title: Str             | episode: Str | meant: Str {
+  numbered        | "Docks"         | "Fog"                  | "3"          | "Docks S? E3 Fog"
+  named           | "Docks"         | "Fog"                  | ""           | "Docks S? “Fog” Fog"
+  named_by_a_year | "Docks"         | "1984"                 | ""           | "Docks S? “1984” 1984"
+  in_parts        | "Star: Origins" | "Fog: Part 2"          | "E3"         | "Star: Origins S? E3 Fog: Part 2"
+  number_in_title | "Docks"         | "Fog (Episode 3)"      | ""           | "Docks S? E3 Fog"
+  number_in_both  | "Docks"         | "Episode 3"            | "3"          | "Docks S? E3"
+  code_in_title   | "Docks"         | "S4E3 Fog"             | ""           | "Docks S4 E3 Fog"
+  no_number       | "Docks"         | "Fog"                  | "Special"    | "Docks S? “Fog” Fog"
+  no_title        | "Docks"         | ""                     | "3"          | "Docks S? E3"
+  film            | ""              | "Dune: Part Two"       | ""           | "Dune: Part Two"
+  no_series       | ""              | "Docks"                | "3"          | "Docks S? E3"
+  whole_code      | "Reef"          | "Docks S4E3"           | ""           | "Docks S4 E3"
+  whole_word      | "Docks"         | "Docks: Season 4: Fog" | ""           | "Docks S4 “Fog” Fog"
+  whole_own_name  | "4"             | "Docks: Docks 4: Fog"  | ""           | "Docks S4 “Fog” Fog"
+  number          | "5"             | "Docks"                | "3"          | "5 S? E3 Docks"
+  no_season       | "90210"         | "Fog"                  | "3"          | "90210 S? E3 Fog"
+}
+
+fn describe(history: History) -> List<Text> {
+  reread(history).map(it => {
+    "{it.show} {it.episode?.label() else ""} {it.episode?.name else ""}".trim()
+  })
+}
+
+test "with both Title and Series, each row is read as it's meant, in any order of the columns" (
+  places: [u8; 5],
+  is_called_show: Bool,
+) {
+  (row, has_season) = (each(Row.all), each(false, true))
+  var columns: List<(Str, Str)> = [
+    ("Date", "2025-03-04"),
+    (if is_called_show { "Show" } else { "Series" }, row.series),
+    ("Title", row.title),
+    ("Episode", row.episode),
+  ]
+  if has_season { columns.push(("Season", "2")) }
+  order = List.filled_by(columns.size, at => at).sorted_by(at => places[at])
+  text = "{order.map(at => columns[at].0).join(",")}\n{order.map(at => columns[at].1).join(",")}"
+  var history = History()
+  _ = history.add(read_history(text, :day_first, none, _ => 0).viewings)
+  meant = if row == :number and not has_season { "Docks S5 E3" } else { row.meant }
+  expect describe(history) == [meant.replace("?", if has_season { "2" } else { "1" })]
 }
