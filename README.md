@@ -168,6 +168,11 @@ toward the three.
 - Netflix's full export is in UTC, and is shown in the device's time zone.
 - Of two columns for one thing, the first is read, except that Name and Day give way to a clearer
   heading. A row with more cells than headings is left out, and reported.
+- Beside a Title column, Series (or Show) names the series and Title the episode, in either order.
+  If Series is blank, or Title gives a series and season itself, Title is read as if there were no
+  Series column. So an episode called "Storm Part 1: Rain" is taken for a series. If Series is just
+  a number, up to 9999, and there's no Season column, it's the season of the series that Title
+  names. What an earlier version saved misread stays so.
 - A length is in minutes, and 1:30 is 90 seconds, unless its heading gives another unit. In a Season
   column, Specials is season 0, and anything else with no number is season 1.
 - A question stays on the screen once something is ticked or unticked, until it's answered or left,

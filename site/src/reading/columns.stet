@@ -1,6 +1,16 @@
 // Finds which column of a pasted history holds what.
 
-pub type Field = date | time | title | screen | length | season | episode | profile | extra_kind
+pub type Field =
+  | date
+  | time
+  | title
+  | series
+  | screen
+  | length
+  | season
+  | episode
+  | profile
+  | extra_kind
 
 pub data Columns {
   positions: Map<Field, Size>,
@@ -31,6 +41,9 @@ fn gives_way(earlier: Str, later: Str) -> Bool {
   earlier is "name" | "day" and later is not "name" | "day" | "series"
 }
 
+// A heading without what it has in brackets.
+fn name_of(heading: Str) -> Text { heading.lower_ascii().replace("_", " ").cut('(').0.trim() }
+
 // As in "seconds" or "duration (hours)".
 fn unit_of(heading: Str) -> Duration {
   in_brackets = (heading.cut('(').1 else "").cut(')').0.trim()
@@ -46,10 +59,11 @@ fn unit_of(heading: Str) -> Duration {
 // If the first row isn't a header, the columns are taken to be when, title, screen and length.
 pub fn find_columns(first_row: [Text]) -> Columns {
   var columns = Columns { positions: Map(), headings: first_row.size }, names = Map<Field, Text>()
+  has_title = first_row.any(cell => name_of(cell) == "title")
   for at, cell in first_row {
-    heading = cell.lower_ascii().replace("_", " ")
-    name = heading.cut('(').0.trim()
-    field = field_named(name) else continue
+    (heading, name) = (cell.lower_ascii(), name_of(cell))
+    is_series = has_title and name is "series" | "show"
+    field = if is_series { Field.series } else { field_named(name) else continue }
     if names.get(field) is some(earlier) and not gives_way(earlier, name) { continue }
     names[field] = name
     columns.positions[field] = at

@@ -74,7 +74,9 @@ table Row         | series: Str     | title: Str             | episode: Str | me
   no_season       | "90210"         | "Fog"                  | "3"          | "90210 S? E3 Fog"
 }
 
-fn describe(history: History) -> List<Text> {
+fn describe(text: Str) -> List<Text> {
+  var history = History()
+  _ = history.add(read_history(text, :day_first, none, _ => 0).viewings)
   reread(history).map(it => {
     "{it.show} {it.episode?.label() else ""} {it.episode?.name else ""}".trim()
   })
@@ -94,8 +96,14 @@ test "with both Title and Series, each row is read as it's meant, in any order o
   if has_season { columns.push(("Season", "2")) }
   order = List.filled_by(columns.size, at => at).sorted_by(at => places[at])
   text = "{order.map(at => columns[at].0).join(",")}\n{order.map(at => columns[at].1).join(",")}"
-  var history = History()
-  _ = history.add(read_history(text, :day_first, none, _ => 0).viewings)
   meant = if row == :number and not has_season { "Docks S5 E3" } else { row.meant }
-  expect describe(history) == [meant.replace("?", if has_season { "2" } else { "1" })]
+  expect describe(text) == [meant.replace("?", if has_season { "2" } else { "1" })]
+}
+
+test "a Title that gives its series and season is read as if there were no Series column" {
+  title = each("Docks S4E3", "Docks 4x03 Fog", "Docks: Season 4: Fog", "Docks: Docks 4: Fog")
+  row = "2025-03-04,{each("Docks", "Reef", "4")},{title},{each("", "3", "S4E3")},{each("2", "4")}"
+  last = each("Season", "Notes")
+  expect describe("Date,Series,Title,Episode,{last}\n{row}")
+    == describe("Date,Notes,Title,Episode,{last}\n{row}")
 }

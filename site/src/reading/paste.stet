@@ -6,7 +6,7 @@ import ../rules/viewing {
 import ./columns { Columns, find_columns }
 import ./pattern { first_number, match_whole }
 import ./times { DateOrder, Written, read_length, read_when }
-import ./titles { Title, read_title }
+import ./titles { Title, episode_of, gives_season, read_title, write_title }
 
 pub table Fault | reason: Str {
   quotes        | "has a quote that isn't closed"
@@ -182,15 +182,51 @@ fn place_in_time(
   (try Instant.of(start), try UtcOffset.of(offset))
 }
 
-// Some histories give the season and the episode in columns of their own.
+// Some histories give the series, the season and the episode in columns of their own.
 fn title_of(row: [Text], columns: Columns) -> Title? {
-  (title, episode) = (columns.cell(row, :title), columns.cell(row, :episode))
+  (series, title) = (columns.cell(row, :series), columns.cell(row, :title))
+  episode = columns.cell(row, :episode)
+  season: Text? = if columns.positions.has(:season) { columns.cell(row, :season) } else { none }
+  meant = try with_series(series, title, season, episode)
+
+  // Where Series and the numbers say which episode it is, they're all of the first reading, so that
+  // a row is known whether or not its Title was read when it was saved.
+  first = with_cells(series, season, episode) else return meant
+  (some(brief), some(full)) = (first.episode, meant.episode) else return meant
+  is_same = meant.show.starts_with(first.show) and full == Episode { ..brief, name: full.name }
+  if first == meant or not is_same or full.number is none { return meant }
+  Title { ..first, whole: meant.whole else write_title(meant.show, full) }
+}
+
+fn with_series(series: Str, title: Str, season: Str?, episode: Str) -> Title? {
+  if series.is_empty() or gives_season(title) { return with_cells(title, season, episode) }
+  if season is none and is_season_number(series) { return with_cells(title, series, episode) }
+  untitled = try with_cells(series, season, episode)
+  if title.is_empty() { return untitled }
+  named = episode_of(series, season_number(season else ""), title) else return untitled
+  if not episode.is_empty() and untitled.episode is some(numbered) and numbered.number is not none {
+    return Title {
+      show: untitled.show,
+      episode: Episode { ..numbered, name: named.episode?.name else "" },
+    }
+  }
+
+  named
+}
+
+// `season` is none if there's no such column.
+fn with_cells(title: Str, season: Str?, episode: Str) -> Title? {
   if title.is_empty() { return none }
   if episode.is_empty() { return read_title(title) }
   coded = read_title("{title} {episode}")
-  if coded.episode is not none and not columns.positions.has(:season) { return coded }
+  if coded.episode is not none and season is none { return coded }
   name = episode_number(episode).map(number => "Episode {number}") else episode
-  read_title("{title}: Season {season_number(columns.cell(row, :season))}: {name}")
+  read_title("{title}: Season {season_number(season else "")}: {name}")
+}
+
+fn is_season_number(cell: Str) -> Bool {
+  numbers = match_whole(cell, "#") else match_whole(cell, "#.0") else return false
+  Ordinal.of(numbers[0]) is not none
 }
 
 // With no number, as in "Limited Series", there's only one season.

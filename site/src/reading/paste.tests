@@ -135,7 +135,7 @@ test "a column of names isn't taken for the titles, nor one of weekdays for the 
     == ["2025-03-04 12:00:00 Docks S2 E3 on Unknown screen for 0"]
 }
 
-test "Series names the series only if no column before it does" {
+test "Series names the series beside Title, but doesn't displace Name" {
   text = each("Date,Name,Series\n2025-03-04,Docks,2", "Date,Series,Title\n2025-03-04,Docks,Rain")
   expect read(text).viewings.map(it => it.show) == ["Docks"]
 }

@@ -5,7 +5,7 @@ import ../grouping/groups { group_positions }
 import ../rules/history { History }
 import ../rules/viewing { Ordinal, Viewing }
 import ./lost_titles { recover_titles }
-import ./titles { Title, from_parts, parts_of, with_code_in_name, with_own_name }
+import ./titles { Title, from_parts, in_full, parts_of, with_code_in_name, with_own_name }
 
 // Two titles that begin alike are more likely a film and its sequel.
 const least_episodes = 3
@@ -18,11 +18,15 @@ pub fn reread(history: History) -> List<Viewing> {
   }
 
   lost = recover_titles(history.untitled())
-  titles = Set.of(history.viewings.filter_map(viewing => without_season(viewing, lost)))
+  viewings = history.viewings.map(in_full)
+  titles = Set.of(viewings.filter_map(viewing => without_season(viewing, lost)))
   in_series = find_series(titles.keys())
-  history.viewings.map(viewing => {
-    better = better_title(viewing, lost, in_series) else return viewing
-    Viewing { ..viewing, show: better.show, episode: better.episode }
+  better = viewings.map(viewing => better_title(viewing, lost, in_series)
+    else Title { show: viewing.show, episode: viewing.episode })
+  history.viewings.map(saved => Viewing {
+    ..saved,
+    show: better[saved.id].show,
+    episode: better[saved.id].episode,
   })
 }
 

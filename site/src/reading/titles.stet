@@ -1,6 +1,6 @@
 // Works out the series and the episode from a title, in the ways that histories write them.
 import unicode
-import ../rules/viewing { Episode, Ordinal }
+import ../rules/viewing { Episode, Ordinal, Viewing }
 import ./pattern { Found, find_after_space }
 
 // `whole` is an episode's title as it was written, if there may be more to make of it.
@@ -22,10 +22,40 @@ const episode_words: [Str] = ["(episode #)", "episode #"]
 // This first reading is saved, and a repeat is known by it, so a change here would add a saved
 // history over again. Better readings belong in series.stet.
 pub fn read_title(title: Str) -> Title {
-  seasoned = with_season_word(title) else with_code(title, sure_codes + [short_code])
+  seasoned = with_season(title)
   first = seasoned else with_episode_only(title) else return Title { show: title }
   is_final = seasoned is not none and with_own_name(title) is none
   if is_final { first } else { Title { ..first, whole: title } }
+}
+
+// A title that's read as this episode. The number comes first, since the name may have another.
+pub fn write_title(show: Str, episode: Episode) -> Text {
+  number = episode.number.map(it => " (Episode {it})") else ""
+  "{show}: Season {episode.season}:{number} {episode.name}"
+}
+
+// The viewing as its saved title is read, which may say more than the line that it's known by.
+pub fn in_full(viewing: Viewing) -> Viewing {
+  full = read_title(viewing.title else return viewing)
+  Viewing { ..viewing, show: full.show, episode: full.episode, title: full.whole }
+}
+
+pub fn gives_season(title: Str) -> Bool {
+  (with_season(title) else with_own_name(title)) is not none
+}
+
+// `name` names an episode of the series, and may number it or begin with its code.
+pub fn episode_of(series: Str, season: Int, name: Str) -> Title? {
+  coded = with_code("{series} {name}", sure_codes)
+  if coded?.show == series {
+    coded
+  } else {
+    from_parts([series], try Ordinal.of(season), [" {name}"])
+  }
+}
+
+fn with_season(title: Str) -> Title? {
+  with_season_word(title) else with_code(title, sure_codes + [short_code])
 }
 
 // As in "Harbor Lights: Harbor Lights 2: The Storm". The name may have colons of its own.

@@ -24,7 +24,7 @@ pub data Viewing {
   // The name of a series, or of a film if there's no episode.
   show: Text,
   episode: Episode? = none,
-  // An episode's title as it was pasted, if reading/series.stet may make more of it.
+  // An episode's whole title, if reading/series.stet may make more of it than the two above say.
   title: Text? = none,
   screen: Text,
   start: Instant,

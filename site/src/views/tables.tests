@@ -40,6 +40,16 @@ test "a table that was saved without its Title column adds only the film when it
   expect tab.is_visible("Added 1 viewing.") and runs(tab) == docks_and_dune
 }
 
+test "so does one whose Title says it all, whichever of the two columns was read" {
+  rows = "2025-03-01,Docks,Docks S1E1,1,1\n2025-03-02,Docks,Docks: Season 1: Rain,1,2"
+  read = each("Series,Notes", "Notes,Title")
+  tab = at_the_runs("Date,{read},Season,Episode\n{rows}")
+  tab.click("Family")
+  tab.click("Add a newer history")
+  paste(tab, "Date,Series,Title,Season,Episode\n{rows}\n2025-03-04,,Dune,,")
+  expect tab.is_visible("Added 1 viewing.") and runs(tab) == docks_and_dune
+}
+
 test "Series may be a season's number, and Title may say it all" {
   (table, run) = each(
     ("Date,Title,Series,Episode\n2025-03-01,Docks,2,1", "Docks | S2 E1 |"),
