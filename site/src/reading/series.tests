@@ -60,8 +60,16 @@ fn Line.gives_season(self) -> Bool { @season is not none }
 fn Line.may_be_shared(self) -> Bool { not @gives_season() and (@is_numbered or not @has_time) }
 
 // README.md's rules, worked from the parts that a title was made of.
-fn expected(line: Line, lines: [Line]) -> Text {
-  (parts, number) = (line.parts(), if line.is_numbered { line.tale } else { 0 })
+fn expected(lines: [Line]) -> List<Text> {
+  numbered = lines.filter(it => it.is_numbered).map(it => read_as(it, it.tale, lines))
+  lines.map(line => {
+    with_number = read_as(line, line.tale, lines)
+    if numbered.has(with_number) { with_number } else { read_as(line, 0, lines) }
+  })
+}
+
+fn read_as(line: Line, number: Int, lines: [Line]) -> Text {
+  parts = line.parts()
   if line.gives_season() {
     name = parts[line.name.parts.size + 1..].join(": ")
     return "{line.name.parts.join(": ")} | 2 | {number} | {name}"
@@ -96,7 +104,7 @@ test "titles are read by the rules, however they're pasted" (drawn: Pastes) {
     if not ends_paste and at + 1 < rows.size { continue }
     expect add(edit history, rows[pasted..at + 1]) == at + 1 - pasted
     pasted = at + 1
-    expect as_shown(history) == lines[..pasted].map(line => expected(line, lines[..pasted]))
+    expect as_shown(history) == expected(lines[..pasted])
   }
 
   expect add(edit history, rows) == 0
@@ -154,6 +162,28 @@ test "a story in three parts stays in the season that its titles give" {
   expect read_all(titles.map(it => it[..])).all(it => it.starts_with("D | 1 |"))
 }
 
+type Two = Int where 1 <= it <= 2
+data Named { show: Two, season: Two, name: Two, number: Two?, is_in_capitals: Bool }
+
+test "an episode with no number is the numbered one of its season with its name, if just one has" (
+  drawn: List<Named>,
+) {
+  titles = drawn.map(it => {
+    number = it.number.map(n => " (Episode {n})") else ""
+    title = "Show {it.show}: Season {it.season}: Café {it.name}{number}"
+    if it.is_in_capitals { unicode.upper(title) } else { title }
+  })
+
+  var history = History()
+  _ = add(edit history, by_day(titles.map(it => it[..])))
+  expect reread(history).map(it => it.episode?.number else 0) == drawn.map(it => {
+    namesakes =
+      drawn.filter(other => (other.show, other.season, other.name) == (it.show, it.season, it.name))
+    numbers = Set.of(namesakes.filter_map(other => other.number)).keys()
+    Int(it.number else if numbers is [only] { only } else { return 0 })
+  })
+}
+
 test "titles with thousands of colons are read without a long wait" {
   beginning = "a:".repeat(20_000)
   expect read_all(["{beginning}x", "{beginning}y", "{beginning}z"]).map(it => it.cut('|').1 else "")
@@ -188,9 +218,9 @@ test "a history that was saved earlier is read by the same rules" (drawn: Lines,
   lines = [rival, Line { ..rival, middle: :storm }] + drawn
   (rows, saved) = (rows_of(lines), 2 + cut % (drawn.size + 1))
   var history = saved_earlier(rows[..saved])
-  expect as_shown(history) == lines[..saved].map(line => expected(line, lines[..saved]))
+  expect as_shown(history) == expected(lines[..saved])
   expect add(edit history, rows) == rows.size - saved
-  expect as_shown(history) == lines.map(line => expected(line, lines))
+  expect as_shown(history) == expected(lines)
 }
 
 test "a saved title is read as it would be if it were pasted now" {
