@@ -129,6 +129,8 @@ have "4x4" in its name.
   first colon, and any other is a film.
 - A viewing that has a time of day and no sign of an episode is always a film, and doesn't count
   toward the three.
+- On any day, an episode with no number is the numbered one of its season that has its name, if
+  just one has.
 
 It makes no difference how many pastes the history came in, so a later one can turn films into a
 series. Their answers stand. The second rule is a guess. In a short export, three films of one

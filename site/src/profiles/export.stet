@@ -2,8 +2,9 @@
 import csv
 import ../reading/paste { read_history }
 import ../rules/family { Family }
+import ../rules/history { History }
 import ../rules/verdicts { Verdict }
-import ../rules/viewing { Viewing }
+import ../rules/viewing { Episode, Viewing }
 
 pub table Status | label: Str {
   answered       | "Answered"
@@ -39,10 +40,22 @@ pub fn history_csv(
 // What a pasted line may repeat, besides the viewings as they're saved: the same ones as they're
 // shown, and as their download would be read. That leaves out the names of numbered episodes, and
 // puts a quote mark before a cell that looks like a formula.
-pub fn other_readings(shown: [Viewing], offset_at: fn(Int) -> Int) -> List<Viewing> {
-  positions: List<Size> = List.filled_by(shown.size, at => at)
-  text = history_csv(positions, shown, List.filled(shown.size, Verdict.open), Family())
-  shown + read_history(text, :day_first, none, offset_at).viewings
+pub fn other_readings(
+  history: History,
+  shown: [Viewing],
+  offset_at: fn(Int) -> Int,
+) -> List<Viewing> {
+  ever_shown = shown + shown.filter_map(it => before_numbering(it, history.viewings[it.id]))
+  positions: List<Size> = List.filled_by(ever_shown.size, at => at)
+  text = history_csv(positions, ever_shown, List.filled(ever_shown.size, Verdict.open), Family())
+  ever_shown + read_history(text, :day_first, none, offset_at).viewings
+}
+
+// A download may be from before a later paste gave an episode its number.
+fn before_numbering(shown: Viewing, saved: Viewing) -> Viewing? {
+  episode = try shown.episode
+  if episode.number is none or saved.episode?.number is not none { return none }
+  Viewing { ..shown, episode: Episode { ..episode, number: none } }
 }
 
 fn cells(viewing: Viewing, verdict: Verdict, family: Family) -> List<Text> {

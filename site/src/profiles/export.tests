@@ -1,7 +1,5 @@
 import ../reading/series { reread }
 import ../rules/fixtures { ana, ben, episode, family_of_three, film }
-import ../rules/history { History }
-import ../rules/viewing { Episode }
 
 test "a download says who watched, and whether that's a guess" {
   viewings = [episode(3, 1), film("TV", 90, 60), episode(4, 2, show: "=1+1")]
@@ -67,7 +65,13 @@ fn text_of(lines: Lines, year: Int) -> Text {
 
 fn paste(edit history: History, text: Str) -> Int {
   lines = read_history(text, :month_first, none, in_paris).viewings
-  history.add(lines, other_readings(reread(history), in_paris))
+  history.add(lines, other_readings(history, reread(history), in_paris))
+}
+
+fn download(history: History) -> Text {
+  positions: List<Size> = List.filled_by(history.viewings.size, at => at)
+  verdicts = List.filled(positions.size, Verdict.guessed([ana]))
+  history_csv(positions, reread(history), verdicts, family_of_three())
 }
 
 test "whatever was pasted, its download adds nothing, and watching it all again does" (
@@ -75,9 +79,16 @@ test "whatever was pasted, its download adds nothing, and watching it all again 
 ) {
   var history = History()
   expect paste(edit history, text_of(lines, 2025)) == lines.size
-  positions: List<Size> = List.filled_by(lines.size, at => at)
-  verdicts = List.filled(lines.size, Verdict.guessed([ana]))
-  download = history_csv(positions, reread(history), verdicts, family_of_three())
-  expect paste(edit history, download) == 0
+  text = download(history)
+  expect paste(edit history, text) == 0
   expect paste(edit history, text_of(lines, 2026)) == lines.size
+}
+
+test "a download from before an episode's number was known adds nothing" {
+  var history = History()
+  _ = paste(edit history, "2025-03-01,Beef: Birds\n2025-03-02,Beef: Rapture\n2025-03-03,Beef: Cry")
+  earlier = download(history)
+  expect paste(edit history, "2025-04-01 20:00,Beef: Birds (Episode 1)") == 1
+  expect reread(history)[0].episode?.number == 1
+  expect paste(edit history, earlier) == 0
 }

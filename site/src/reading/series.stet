@@ -1,9 +1,10 @@
-// Takes a second look at the titles that don't call their season "Season 2" or the like. It's
-// worked out afresh from the whole history, so it doesn't matter how or when that was pasted.
+// Takes a second look at the titles that don't call their season "Season 2" or the like, or don't
+// number their episode. It's worked out afresh from the whole history, so it doesn't matter how or
+// when that was pasted.
 import unicode
 import ../grouping/groups { group_positions }
 import ../rules/history { History }
-import ../rules/viewing { Ordinal, Viewing }
+import ../rules/viewing { Episode, Ordinal, Viewing }
 import ./lost_titles { recover_titles }
 import ./titles { Title, from_parts, in_full, parts_of, with_code_in_name, with_own_name }
 
@@ -21,13 +22,37 @@ pub fn reread(history: History) -> List<Viewing> {
   viewings = history.viewings.map(in_full)
   titles = Set.of(viewings.filter_map(viewing => without_season(viewing, lost)))
   in_series = find_series(titles.keys())
-  better = viewings.map(viewing => better_title(viewing, lost, in_series)
-    else Title { show: viewing.show, episode: viewing.episode })
+  better = with_numbers(viewings.map(viewing => better_title(viewing, lost, in_series)
+    else Title { show: viewing.show, episode: viewing.episode }))
   history.viewings.map(saved => Viewing {
     ..saved,
     show: better[saved.id].show,
     episode: better[saved.id].episode,
   })
+}
+
+// An episode with no number is the numbered one of its season that has its name, if just one has.
+fn with_numbers(titles: [Title]) -> List<Title> {
+  if titles.all(it => it.episode is none or it.episode?.number is not none) { return titles }
+  var numbers = Map<(Text, Ordinal, Text), Set<Ordinal>>()
+  for title in titles {
+    number = title.episode?.number else continue
+    _ = numbers.get_or_insert(by_name(title) else continue, Set()).add(number)
+  }
+
+  titles.map(title => {
+    episode = title.episode else return title
+    if episode.number is not none { return title }
+    namesakes = numbers.get(by_name(title) else return title) else return title
+    [only] = namesakes.keys() else return title
+    Title { ..title, episode: Episode { ..episode, number: only } }
+  })
+}
+
+fn by_name(title: Title) -> (Text, Ordinal, Text)? {
+  episode = try title.episode
+  if episode.name.is_empty() { return none }
+  (unicode.name_key(title.show), episode.season, unicode.name_key(episode.name))
 }
 
 fn better_title(viewing: Viewing, lost: Map<Int, Text>, in_series: Map<Text, Title>) -> Title? {

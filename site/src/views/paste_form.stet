@@ -36,7 +36,7 @@ pub view PasteForm(on.added: Int) {
 
   // These take a while to work out, so they wait for a paste.
   live other_readings = if @has_lines {
-    export.other_readings(household.timeline.viewings, offset_at)
+    export.other_readings(household.history, household.timeline.viewings, offset_at)
   } else {
     []
   }
