@@ -1,6 +1,6 @@
 // What the page does with Netflix's two exports of one history.
 import test_tabs { BrowserTab, css }
-import ./visit { answer, at_the_runs, open_profile }
+import ./visit { answer, at_the_runs, card, open_profile, runs }
 
 with test_tabs
 
@@ -13,6 +13,12 @@ fn full_export(rows: [(Int, Str)]) -> Text {
   lines = rows.reversed().map(((day, title)) => "2025-03-{day} 20:00:00,00:50:00,{title},,TV")
   "Start Time,Duration,Title,Supplemental Video Type,Device Type\n{lines.join("\n")}"
 }
+
+const named: List<(Int, Str)> = [
+  (13, "Docks: Season 1: Fog"),
+  (14, "Docks: Season 1: Rain"),
+  (15, "Docks: Season 1: Storm"),
+]
 
 const numbered: List<(Int, Str)> = [
   (13, "Docks: Season 1: Fog (Episode 1)"),
@@ -51,9 +57,72 @@ fn up_next(tab: BrowserTab, name: Str) -> List<Text> {
   tab.texts(css(".bookmark h4, .next, .seen"))
 }
 
+test "the full export gives the short one's viewings their times, and the answers stand" {
+  tab = answered(short_export(named), "Ana")
+  expect account_of(tab, full_export(numbered))
+    == ["3 viewings will gain a time.", "Times are moved from UTC to this device's time zone."]
+  tab.click("Update 3 viewings")
+  if each(false, true) { tab.reload() }
+  expect runs(tab) == ["Docks | S1 E1 to S1 E3 | TV | Evening | 3 | Ana"]
+  tab.click("Queue")
+  expect tab.is_visible("That's a wrap.")
+  expect up_next(tab, "Ana") == ["Docks", "S1 E4", "Seen 3 of the family's 3 episodes"]
+  for again in [short_export(named), full_export(numbered)] {
+    expect account_of(tab, again)[..2]
+      == ["There's nothing new to add.", "Skipping 3 repeated viewings."]
+    expect tab.is_disabled("Add viewings")
+  }
+}
+
+test "of two plays on a day, the longer gets the answer and the other is asked about" {
+  tab = answered(short_export(named), "Ana")
+  storm = "2025-03-15 08:00:00,00:10:00,Docks: Season 1: Storm (Episode 3),,Phone"
+  expect account_of(tab, "{full_export(numbered)}\n{storm}") == [
+    "1 viewing on 1 screen, Mar 15, 2025.",
+    "3 viewings will gain a time.",
+    "Times are moved from UTC to this device's time zone.",
+  ]
+  tab.click("Add 1 viewing")
+  expect runs(tab) == [
+    "Docks | S1 E1 to S1 E3 | TV | Evening | 3 | Ana",
+    "Docks | S1 E3 | Phone | Morning | 1 | Ana (guess)",
+  ]
+  tab.click("Queue")
+  expect card(tab) == "Docks | Phone, in the morning | S1 E3 | Mar 15, 2025 | 1 viewing"
+}
+
+test "the short export adds only what the full one hasn't got" {
+  tab = answered(full_export(numbered), "Ana")
+  expect account_of(tab, short_export(named + [(20, "Docks: Season 1: Hail")])) == [
+    "1 viewing on 1 screen, Mar 20, 2025.",
+    "Skipping 3 repeated viewings.",
+    "Some have no time or no screen, so guesses about those rely on episode order.",
+  ]
+  tab.click("Add 1 viewing")
+  answer_every_run(tab, "Ana")
+  expect up_next(tab, "Ana") == ["Docks", "After S1 “Hail”", "Seen 4 of the family's 4 episodes"]
+}
+
+test "titles with no season are matched too, and a film stays a film" {
+  dune: List<(Int, Str)> = [(16, "Dune: Part Two")]
+  short: List<(Int, Str)> = [(13, "Beef: Birds"), (14, "Beef: Rapture"), (15, "Beef: Cry")]
+  full: List<(Int, Str)> = [
+    (13, "Beef: Birds (Episode 1)"),
+    (14, "Beef: Rapture (Episode 2)"),
+    (15, "Beef: Cry (Episode 3)"),
+  ]
+  tab = answered(short_export(short + dune), "Ben")
+  add(tab, full_export(full + dune))
+  expect runs(tab) == [
+    "Beef | S1 E1 to S1 E3 | TV | Evening | 3 | Ben",
+    "Dune: Part Two | Film | TV | Evening | 1 | Ben",
+  ]
+  expect up_next(tab, "Ben") == ["Beef", "S1 E4", "Seen 3 of the family's 3 episodes"]
+}
+
 test "a second look at an episode, with no number, is that episode" {
   tab = answered(full_export(numbered), "Ana")
-  add(tab, short_export([(20, "Docks: Season 1: Fog")]))
+  add(tab, short_export(named + [(20, "Docks: Season 1: Fog")]))
   answer_every_run(tab, "Ana")
   expect up_next(tab, "Ana") == ["Docks", "S1 E4", "Seen 3 of the family's 3 episodes"]
   expect tab.texts(css("tbody tr:first-child td"))[2..4] == ["S1 E1 Fog", "Mar 20, 2025"]
