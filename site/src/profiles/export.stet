@@ -48,7 +48,16 @@ pub fn other_readings(
   ever_shown = shown + shown.filter_map(it => before_numbering(it, history.viewings[it.id]))
   positions: List<Size> = List.filled_by(ever_shown.size, at => at)
   text = history_csv(positions, ever_shown, List.filled(ever_shown.size, Verdict.open), Family())
-  ever_shown + read_history(text, :day_first, none, offset_at).viewings
+  ever_shown.map(it => Viewing { ..it, title: none })
+    + read_history(text, :day_first, none, offset_at).viewings
+    + history.untitled().filter_map(without_season)
+}
+
+// What was saved without its title doesn't show whether that said "Season 1".
+fn without_season(saved: Viewing) -> Viewing? {
+  episode = try saved.episode
+  if episode.season != 1 { return none }
+  Viewing { ..saved, title: "{saved.show}: {episode.name} (Episode {try episode.number})" }
 }
 
 // A download may be from before a later paste gave an episode its number.

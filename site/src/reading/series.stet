@@ -6,7 +6,7 @@ import ../grouping/groups { group_positions }
 import ../rules/history { History }
 import ../rules/viewing { Episode, Ordinal, Viewing }
 import ./lost_titles { recover_titles }
-import ./titles { Title, from_parts, in_full, parts_of, with_code_in_name, with_own_name }
+import ./titles { Title, first_reading, from_parts, parts_of, with_code_in_name, with_own_name }
 
 // Two titles that begin alike are more likely a film and its sequel.
 const least_episodes = 3
@@ -22,13 +22,17 @@ pub fn reread(history: History) -> List<Viewing> {
   viewings = history.viewings.map(in_full)
   titles = Set.of(viewings.filter_map(viewing => without_season(viewing, lost)))
   in_series = find_series(titles.keys())
-  better = with_numbers(viewings.map(viewing => better_title(viewing, lost, in_series)
-    else Title { show: viewing.show, episode: viewing.episode }))
+  better = with_numbers(viewings.map(it => better_title(it, lost, in_series) else first_reading(it)))
   history.viewings.map(saved => Viewing {
     ..saved,
     show: better[saved.id].show,
     episode: better[saved.id].episode,
   })
+}
+
+fn in_full(viewing: Viewing) -> Viewing {
+  full = first_reading(viewing).in_full()
+  Viewing { ..viewing, show: full.show, episode: full.episode, title: full.whole }
 }
 
 // An episode with no number is the numbered one of its season that has its name, if just one has.

@@ -15,7 +15,8 @@ const season_words: [Str] = [
   "season #:", "series #:", "part #:", "volume #:", "book #:", "collection #:", "limited series:",
 ]
 
-const episode_words: [Str] = ["(episode #)", "episode #"]
+const number_in_brackets = "(episode #)"
+const episode_words: [Str] = [number_in_brackets, "episode #"]
 
 // A title with no sign of an episode is taken to be a film's.
 //
@@ -34,10 +35,33 @@ pub fn write_title(show: Str, episode: Episode) -> Text {
   "{show}: Season {episode.season}:{number} {episode.name}"
 }
 
-// The viewing as its saved title is read, which may say more than the line that it's known by.
-pub fn in_full(viewing: Viewing) -> Viewing {
-  full = read_title(viewing.title else return viewing)
-  Viewing { ..viewing, show: full.show, episode: full.episode, title: full.whole }
+pub fn first_reading(viewing: Viewing) -> Title {
+  Title { show: viewing.show, episode: viewing.episode, whole: viewing.title }
+}
+
+// The whole title may say more than the first reading, by which a viewing is known.
+pub fn Title.in_full(self) -> Title { read_title(@whole else return self) }
+
+// How it might have been read without its episode's number. What's left may have another, as in
+// "Harbor Lights: Season 2: Episode 3 (Episode 11)" and "Harbor Lights: 4x4 (Episode 2)".
+pub fn without_number(title: Title) -> List<Title> {
+  var found = List<Title>()
+  written = if title.episode is none { some(title.show) } else { title.whole }
+  if written is some(text) and cut_out(text, episode_words) is some(rest) { found.push(read_title(rest)) }
+  if title.episode is some(episode) and episode.number is not none {
+    name = " {episode.name}"
+    shorter = cut_out(name, [number_in_brackets]).map(rest => Episode { ..episode, name: tidy(rest) })
+      else read_episode(episode.season, name) else return found
+    found.push(Title { show: title.show, episode: shorter })
+  }
+
+  found
+}
+
+fn cut_out(text: Str, patterns: [Str]) -> Text? {
+  found = try find_any(text, patterns)
+  before = text[..found.start].trim()
+  "{before.strip_suffix(":") else before}{text[found.end..]}"
 }
 
 pub fn gives_season(title: Str) -> Bool {

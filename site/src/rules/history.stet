@@ -1,5 +1,6 @@
 // All that has been pasted in. It only grows, so an answer stays with its viewing.
 import json { Json }
+import ./matches { find_matches, is_matched, unmatched }
 import ./viewing { Episode, Length, Viewing }
 
 pub type History {
@@ -29,8 +30,12 @@ pub fn History.add(edit self, viewings: [Viewing], other_readings: [Viewing] = [
   claim result >= 0 and @viewings.size == old @viewings.size + result
 
   // They're all known afterward, so adding them again adds nothing.
-  claim every line in viewings { is_among(line, @viewings) or is_among(line, other_readings) }
-  claim if viewings.all(line => is_among(line, old @viewings) or is_among(line, other_readings)) {
+  spec known = old @viewings + other_readings
+  claim every line in viewings {
+    is_among(line, @viewings) or is_among(line, known) or is_matched(line, known + viewings)
+  }
+
+  claim if viewings.all(line => is_among(line, known) or is_matched(line, known + viewings)) {
     result == 0
   }
 
@@ -43,7 +48,9 @@ pub fn History.add(edit self, viewings: [Viewing], other_readings: [Viewing] = [
 
   // Each new one is a pasted line, but for its id and its length, and repeats nothing before it.
   claim every at in old @viewings.size..@viewings.size {
-    any line in viewings { is_kept(Viewing { ..line, id: at }, @viewings[at]) }
+    any line in viewings {
+      is_kept(Viewing { ..line, id: at }, @viewings[at]) and not is_matched(line, known + viewings)
+    }
   }
 
   claim every at in old @viewings.size..@viewings.size {
@@ -51,7 +58,8 @@ pub fn History.add(edit self, viewings: [Viewing], other_readings: [Viewing] = [
   }
 
   if @titled_from is none { @titled_from = @viewings.size }
-  fresh = unseen(viewings, @viewings + other_readings)
+  readings = @viewings + other_readings
+  fresh = unseen(unmatched(viewings, readings + viewings), readings)
   numbered = List.filled_by(fresh.size, at => Viewing { ..fresh[at], id: @viewings.size + at })
   @viewings = lengthened(@viewings + numbered, viewings)
   fresh.size
@@ -59,7 +67,7 @@ pub fn History.add(edit self, viewings: [Viewing], other_readings: [Viewing] = [
 
 // An export that's made during a viewing gives it a shorter length than the next export does. So
 // each of these gets the longest that it, or any line that repeats it, has.
-pub fn lengthened(known: [Viewing], lines: [Viewing]) -> List<Viewing> {
+fn lengthened(known: [Viewing], lines: [Viewing]) -> List<Viewing> {
   claim result.size == known.size
   claim every at, viewing in result {
     is_kept(known[at], viewing)
@@ -115,7 +123,7 @@ spec fn has_pasted_length(viewing: Viewing, lines: [Viewing]) -> Bool {
   any line in lines { is_repeat(line, viewing) and line.seconds == viewing.seconds }
 }
 
-pub fn unseen(viewings: [Viewing], known: [Viewing]) -> List<Viewing> {
+fn unseen(viewings: [Viewing], known: [Viewing]) -> List<Viewing> {
   // Only a repeat is dropped, and every repeat is.
   claim every viewing in viewings { is_among(viewing, known) or is_among(viewing, result) }
   claim every viewing in result { viewings.has(viewing) and not is_among(viewing, known) }
@@ -146,10 +154,15 @@ pub fn unseen(viewings: [Viewing], known: [Viewing]) -> List<Viewing> {
   fresh
 }
 
-// The `fresh` lines that may be saved viewings in another form, as when one export has times of day
-// and another hasn't. They're on a day that has a saved viewing which none of the `lines` repeats.
+// The `fresh` lines that may be saved viewings in another form, as when one export names the screen
+// and another doesn't. They're on a day that has a saved viewing which none of the `lines` repeats
+// or matches.
 pub fn maybe_repeated(fresh: [Viewing], lines: [Viewing], saved: [Viewing]) -> List<Viewing> {
-  days = Set.of(unseen(saved, lines).map(viewing => viewing.date()))
+  if fresh.is_empty() { return [] }
+  left = unseen(saved, lines)
+  matched =
+    Set.of(find_matches(lines, left).flat_map(positions => positions.map(at => left[at].id)))
+  days = Set.of(left.filter(it => not matched.has(it.id)).map(it => it.date()))
   fresh.filter(viewing => days.has(viewing.date()))
 }
 

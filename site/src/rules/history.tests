@@ -53,3 +53,13 @@ test "wherever the device is, a paste adds each of its viewings once, and a seco
     == Set.of(lines).size
   expect history.add(read_history(text, :day_first, none, _ => there * 900).viewings) == 0
 }
+
+fn lines_of(text: Str) -> List<Viewing> { read_history(text, :day_first, none, _ => 0).viewings }
+
+test "a line with only a day is a repeat of a timed one that's saved, or pasted with it" {
+  (by_day, timed) = ("2025-03-13,Dune", "2025-03-13 20:00,Dune,TV")
+  var history = History()
+  pastes: List<Text> = each([timed, by_day], ["{timed}\n{by_day}"], ["{by_day}\n{timed}"])
+  for text in pastes { _ = history.add(lines_of(text)) }
+  expect history.viewings == lines_of(timed)
+}

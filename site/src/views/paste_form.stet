@@ -6,7 +6,7 @@ import ../household
 import ../profiles/export
 import ../reading/paste { Reading, read_history }
 import ../reading/times { DateOrder }
-import ../rules/history { lengthened, maybe_repeated, unseen }
+import ../rules/history { History, maybe_repeated }
 import ../rules/viewing { Viewing, unknown_screen }
 import ./words { counted, date_span, viewings_counted }
 
@@ -21,6 +21,11 @@ const most_bad_lines_shown = 5
 fn offset_at(instant: Int) -> Int {
   moment = Moment.checked_from_ms(instant * 1000) else return 0
   (locale.utc_offset(moment) else 0s).ms() / 1000
+}
+
+fn with_added(take history: History, lines: [Viewing], other_readings: [Viewing]) -> List<Viewing> {
+  _ = history.add(lines, other_readings)
+  history.viewings
 }
 
 // `on.added` gives the number of viewings that were new, which is 0 if only lengths changed.
@@ -41,8 +46,15 @@ pub view PasteForm(on.added: Int) {
     []
   }
 
-  live fresh = unseen(@reading.viewings, @saved + @other_readings)
-  live longer = lengthened(@saved, @reading.viewings).count(it => it != @saved[it.id])
+  // The account comes from trying the paste on a copy, so it can't differ from what's then done.
+  live after = if @has_lines {
+    with_added(household.history, @reading.viewings, @other_readings)
+  } else {
+    @saved
+  }
+
+  live fresh: List<Viewing> = @after[@saved.size..]
+  live longer = @saved.count(it => it != @after[it.id])
   live doubtful = maybe_repeated(@fresh, @reading.viewings, @saved).size
   live is_news = not @fresh.is_empty() or @longer > 0
 

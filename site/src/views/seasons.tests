@@ -155,6 +155,11 @@ test "saved arcs are put right, and a newer export carries one on" {
   ]
 }
 
+test "the short export adds nothing to a full one that was saved without its titles" {
+  tab = saved_earlier("Beef", [(1, "Birds"), (2, "Finale: Part One")])
+  expect adds_nothing(tab, short_export(["Beef: Birds", "Beef: Finale: Part One"]))
+}
+
 test "a download that's pasted back adds nothing, though it has the better reading" {
   tab = at_the_runs(short_export(beef_and_dune))
   answer_row(tab, 1, "Ana")
