@@ -84,6 +84,17 @@ test "whatever was pasted, its download adds nothing, and watching it all again 
   expect paste(edit history, text_of(lines, 2026)) == lines.size
 }
 
+test "a download from before its viewings gained their times adds nothing" {
+  beginning = each("Docks: Season 1", "Beef", "Docks: Arc")
+  titles = List.filled_by(3, i => "{beginning}: Tale {i}")
+  var history = History()
+  _ = paste(edit history, titles.map(title => "2025-03-01,{title}").join("\n"))
+  earlier = download(history)
+  timed = List.filled_by(3, i => "2025-03-01 2{i}:00,{titles[i]} (Episode {i + 1}),TV")
+  expect paste(edit history, timed.join("\n")) == 0 and history.viewings.all(it => it.has_time)
+  expect paste(edit history, earlier) == 0
+}
+
 test "a download from before an episode's number was known adds nothing" {
   var history = History()
   _ = paste(edit history, "2025-03-01,Beef: Birds\n2025-03-02,Beef: Rapture\n2025-03-03,Beef: Cry")

@@ -98,12 +98,16 @@ test "a viewing from the short export keeps its id, and becomes the longest play
 ) {
   plays = drawn.map(play => Play { ..play, is_in_capitals: false })
   var history = History()
-  for play in plays { paste(edit history, short_export([play])) }
+  paste(edit history, short_export(plays))
+  by_day = copy history.viewings
   paste(edit history, full_export(plays))
-  positions = List.filled_by(plays.size, at => at)
-  for id, (day, title) in Set.of(plays.map(play => (play.day, play.title()))).keys() {
-    candidates = positions.filter(at => (plays[at].day, plays[at].title()) == (day, title))
-    longest = candidates.sorted_by(at => -plays[at].minutes)[0]
-    expect history.viewings[id].second_of_day() == 20 * 3600 + longest * 60
+  for saved in by_day {
+    its_plays = List.filled_by(plays.size, at => at).filter(at => {
+      read_history(short_export([plays[at]]), :month_first, none, in_utc).viewings
+        == [Viewing { ..saved, id: 0 }]
+    })
+
+    longest = its_plays.sorted_by(at => -plays[at].minutes)[0]
+    expect history.viewings[saved.id].second_of_day() == 20 * 3600 + longest * 60
   }
 }

@@ -6,7 +6,7 @@ import ../rules/viewing {
 import ./columns { Columns, find_columns }
 import ./pattern { first_number, match_whole }
 import ./times { DateOrder, Written, read_length, read_when }
-import ./titles { Title, episode_of, gives_season, read_title, write_title }
+import ./titles { Title, episode_of, gives_season, read_title }
 
 pub table Fault | reason: Str {
   quotes        | "has a quote that isn't closed"
@@ -195,7 +195,7 @@ fn title_of(row: [Text], columns: Columns) -> Title? {
   (some(brief), some(full)) = (first.episode, meant.episode) else return meant
   is_same = meant.show.starts_with(first.show) and full == Episode { ..brief, name: full.name }
   if first == meant or not is_same or full.number is none { return meant }
-  Title { ..first, whole: meant.whole else write_title(meant.show, full) }
+  Title { ..first, whole: meant.written() }
 }
 
 fn with_series(series: Str, title: Str, season: Str?, episode: Str) -> Title? {

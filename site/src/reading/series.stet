@@ -22,7 +22,8 @@ pub fn reread(history: History) -> List<Viewing> {
   viewings = history.viewings.map(in_full)
   titles = Set.of(viewings.filter_map(viewing => without_season(viewing, lost)))
   in_series = find_series(titles.keys())
-  better = with_numbers(viewings.map(it => better_title(it, lost, in_series) else first_reading(it)))
+  better =
+    with_numbers(viewings.map(it => better_title(it, lost, in_series) else first_reading(it)))
   history.viewings.map(saved => Viewing {
     ..saved,
     show: better[saved.id].show,

@@ -30,9 +30,11 @@ pub fn read_title(title: Str) -> Title {
 }
 
 // A title that's read as this episode. The number comes first, since the name may have another.
-pub fn write_title(show: Str, episode: Episode) -> Text {
+pub fn Title.written(self) -> Text? {
+  if @whole is not none { return @whole }
+  episode = try @episode
   number = episode.number.map(it => " (Episode {it})") else ""
-  "{show}: Season {episode.season}:{number} {episode.name}"
+  "{@show}: Season {episode.season}:{number} {episode.name}"
 }
 
 pub fn first_reading(viewing: Viewing) -> Title {
@@ -47,11 +49,16 @@ pub fn Title.in_full(self) -> Title { read_title(@whole else return self) }
 pub fn without_number(title: Title) -> List<Title> {
   var found = List<Title>()
   written = if title.episode is none { some(title.show) } else { title.whole }
-  if written is some(text) and cut_out(text, episode_words) is some(rest) { found.push(read_title(rest)) }
+  if written is some(text) and cut_out(text, episode_words) is some(rest) {
+    found.push(read_title(rest))
+  }
+
   if title.episode is some(episode) and episode.number is not none {
     name = " {episode.name}"
-    shorter = cut_out(name, [number_in_brackets]).map(rest => Episode { ..episode, name: tidy(rest) })
-      else read_episode(episode.season, name) else return found
+    shorter = cut_out(name, [number_in_brackets])
+        .map(rest => Episode { ..episode, name: tidy(rest) })
+      else read_episode(episode.season, name)
+      else return found
     found.push(Title { show: title.show, episode: shorter })
   }
 

@@ -1,6 +1,6 @@
 // All that has been pasted in. It only grows, so an answer stays with its viewing.
 import json { Json }
-import ./matches { find_matches, is_matched, unmatched }
+import ./matches { choose_lines, find_matches, is_match, is_matched, may_be, unmatched, with_time }
 import ./viewing { Episode, Length, Viewing }
 
 pub type History {
@@ -11,8 +11,9 @@ pub type History {
 }
   claim every at in 0..@viewings.size { @viewings[at].id == at }
   claim every method {
-    @viewings.size >= old @viewings.size
-      and every at, earlier in old @viewings { is_kept(earlier, @viewings[at]) }
+    @viewings.size >= old @viewings.size and every at, earlier in old @viewings {
+      is_kept(earlier, @viewings[at]) or may_be(earlier, @viewings[at])
+    }
   }
 
 pub History is Json
@@ -21,7 +22,9 @@ pub fn History.new() -> History { History {} }
 
 // Those that were saved without their titles.
 pub fn History.untitled(self) -> List<Viewing> {
-  @viewings.filter(viewing => viewing.id < (@titled_from else @viewings.size))
+  @viewings.filter(
+    viewing => viewing.id < (@titled_from else @viewings.size) and viewing.title is none
+  )
 }
 
 // Returns how many were new, since a later export repeats all that an earlier one had.
@@ -46,6 +49,13 @@ pub fn History.add(edit self, viewings: [Viewing], other_readings: [Viewing] = [
       or has_pasted_length(saved, viewings)
   }
 
+  // A saved one stays as it was, or becomes a new line that it matches.
+  claim every at, saved in old @viewings {
+    is_kept(saved, @viewings[at]) or any line in viewings {
+      is_match(saved, line) and not is_among(line, known) and has_become(line, @viewings[at])
+    }
+  }
+
   // Each new one is a pasted line, but for its id and its length, and repeats nothing before it.
   claim every at in old @viewings.size..@viewings.size {
     any line in viewings {
@@ -57,12 +67,27 @@ pub fn History.add(edit self, viewings: [Viewing], other_readings: [Viewing] = [
     every earlier in 0..at { not is_repeat(@viewings[at], @viewings[earlier]) }
   }
 
-  if @titled_from is none { @titled_from = @viewings.size }
+  // The harm: nothing is added beside a viewing that has only a day and could have become it.
+  claim every at in old @viewings.size..@viewings.size {
+    every earlier, saved in old @viewings {
+      if is_match(saved, @viewings[at]) { @viewings[earlier].has_time }
+    }
+  }
+
+  titled_from = @titled_from else @viewings.size
   readings = @viewings + other_readings
-  fresh = unseen(unmatched(viewings, readings + viewings), readings)
-  numbered = List.filled_by(fresh.size, at => Viewing { ..fresh[at], id: @viewings.size + at })
-  @viewings = lengthened(@viewings + numbered, viewings)
-  fresh.size
+  fresh = lengthened(unseen(unmatched(viewings, readings + viewings), readings), viewings)
+  choices = choose_lines(@viewings, fresh)
+  kept = @viewings.map(saved => {
+    line = choices[saved.id] else return saved
+    with_time(saved, fresh[line], saved.id < titled_from)
+  })
+
+  taken = Set.of(choices)
+  rest = List.filled_by(fresh.size, at => at).filter(at => not taken.has(at))
+  numbered = List.filled_by(rest.size, at => Viewing { ..fresh[rest[at]], id: kept.size + at })
+  (@viewings, @titled_from) = (lengthened(kept + numbered, viewings), titled_from)
+  rest.size
 }
 
 // An export that's made during a viewing gives it a shorter length than the next export does. So
@@ -113,6 +138,11 @@ spec fn is_kept(before: Viewing, after: Viewing) -> Bool {
     and (after.seconds else 0) >= (before.seconds else 0)
 }
 
+// It has the line's time, screen and first reading.
+spec fn has_become(line: Viewing, after: Viewing) -> Bool {
+  after == Viewing { ..line, id: after.id, title: after.title, seconds: after.seconds }
+}
+
 spec fn is_as_long_as_pasted(viewing: Viewing, lines: [Viewing]) -> Bool {
   every line in lines {
     if is_repeat(line, viewing) { (viewing.seconds else 0) >= (line.seconds else 0) }
@@ -159,7 +189,7 @@ fn unseen(viewings: [Viewing], known: [Viewing]) -> List<Viewing> {
 // or matches.
 pub fn maybe_repeated(fresh: [Viewing], lines: [Viewing], saved: [Viewing]) -> List<Viewing> {
   if fresh.is_empty() { return [] }
-  left = unseen(saved, lines)
+  left = unmatched(unseen(saved, lines), lines)
   matched =
     Set.of(find_matches(lines, left).flat_map(positions => positions.map(at => left[at].id)))
   days = Set.of(left.filter(it => not matched.has(it.id)).map(it => it.date()))

@@ -1,4 +1,5 @@
 import ../reading/paste { read_history }
+import ../reading/series { reread }
 import ./fixtures { episode }
 
 test "pasting an overlapping history adds only what's new, and keeps the old ids" {
@@ -62,4 +63,50 @@ test "a line with only a day is a repeat of a timed one that's saved, or pasted 
   pastes: List<Text> = each([timed, by_day], ["{timed}\n{by_day}"], ["{by_day}\n{timed}"])
   for text in pastes { _ = history.add(lines_of(text)) }
   expect history.viewings == lines_of(timed)
+}
+
+// The history after these pastes, in the order of its ids.
+fn after(pastes: [Str]) -> List<Text> {
+  var history = History()
+  for text in pastes { _ = history.add(lines_of(text)) }
+  reread(history).map(it => {
+    clock = if it.has_time { "{it.time_of_day()}" } else { "no time" }
+    "{it.show}, {it.episode?.label() else "film"}, {clock}, {it.screen}, {(it.seconds else 0) / 60}"
+  })
+}
+
+test "a viewing becomes the longest line, at its full length, or the earliest on a tie" {
+  lines = """
+    2025-03-13 22:00,Dune,TV,50
+    2025-03-13 21:00,Dune,TV,5
+    2025-03-13 21:00,Dune,TV,50
+    2025-03-13 08:00,Dune,TV
+    """
+  expect after(["2025-03-13,Dune", lines]) == [
+    "Dune, film, 21:00:00, TV, 50",
+    "Dune, film, 08:00:00, TV, 0",
+    "Dune, film, 22:00:00, TV, 50",
+  ]
+}
+
+test "each line serves one viewing, and one that names its screen isn't left without" {
+  (saved, on_tv) = ("2025-03-13,Dune\n2025-03-13,Dune,TV", "2025-03-13 20:00,Dune,TV,50")
+  expect after([saved, on_tv])
+    == ["Dune, film, no time, Unknown screen, 0", "Dune, film, 20:00:00, TV, 50"]
+  expect after([saved, "{on_tv}\n2025-03-13 08:00,Dune,Phone,10"])
+    == ["Dune, film, 08:00:00, Phone, 10", "Dune, film, 20:00:00, TV, 50"]
+}
+
+test "a viewing keeps a number and a length that its line lacks, and both lines are then repeats" {
+  title = each("Docks: Season 1: Fog", "Docks: Fog")
+  (by_day, timed) = ("2025-03-13,{title} (Episode 4),,45", "2025-03-13 20:00,{title},TV")
+  expect after([by_day, timed]) == ["Docks, S1 E4, 20:00:00, TV, 45"]
+  expect after([by_day, timed, timed, by_day]) == ["Docks, S1 E4, 20:00:00, TV, 45"]
+}
+
+test "a line that's saved already gives no time, so a doubled history stays as it is" {
+  (by_day, timed) = (lines_of("2025-03-13,Dune"), lines_of("2025-03-13 20:00,Dune,TV"))
+  doubled = [by_day[0], Viewing { ..timed[0], id: 1 }]
+  var history = History { viewings: doubled }
+  expect history.add(by_day + timed) == 0 and history.viewings == doubled
 }

@@ -1,6 +1,6 @@
 // When a viewing that has only a day is the same as one that has a time, as it is in Netflix's two
 // exports of one history.
-import ../reading/titles { first_reading }
+import ../reading/titles { Title, first_reading }
 import ../reading/wording { Wording }
 import ./viewing { Viewing, day, unknown_screen }
 
@@ -75,4 +75,65 @@ pub fn unmatched(viewings: [Viewing], others: [Viewing]) -> List<Viewing> {
   }
 
   left
+}
+
+// For each saved viewing, the position of the line that gives it a time, if one does.
+pub fn choose_lines(saved: [Viewing], lines: [Viewing]) -> List<Size?> {
+  claim result.size == saved.size
+  claim every at, chosen in result {
+    if chosen is some(line) { line < lines.size and is_match(saved[at], lines[line]) }
+  }
+
+  // Each line serves one viewing.
+  claim every at, chosen in result {
+    every other in 0..at { chosen is none or chosen != result[other] }
+  }
+
+  // A line is left over only if each viewing that it matches has a longer one, or as long a one
+  // that's no later.
+  claim every at, chosen in result {
+    every left in 0..lines.size {
+      if is_match(saved[at], lines[left]) and not result.has(left) {
+        chosen is some(line) and is_as_good(lines[line], lines[left])
+      }
+    }
+  }
+
+  matches = find_matches(saved, lines)
+  var choices: List<Size?> = List.filled(saved.size, none), taken = Set<Size>()
+
+  // Those with the fewest matches choose first, so that none is left without a line by one that
+  // could have taken another. Then a line goes to the viewing that names its screen.
+  turns = List
+    .filled_by(saved.size, at => at)
+    .sorted_by(at => (matches[at].size, saved[at].screen == unknown_screen))
+  for at in turns {
+    free = matches[at].filter(line => not taken.has(line))
+    best = free.min_by(line => (-(lines[line].seconds else 0), lines[line].start)) else continue
+    choices[at] = best
+    _ = taken.add(best)
+  }
+
+  choices
+}
+
+spec fn is_as_good(a: Viewing, b: Viewing) -> Bool {
+  (a.seconds else 0) > (b.seconds else 0) or (a.seconds == b.seconds and a.start <= b.start)
+}
+
+// The saved viewing becomes the line, so that it's known when the line is pasted again. It keeps
+// its id, and a length or a number that the line lacks.
+pub fn with_time(saved: Viewing, line: Viewing, is_untitled: Bool) -> Viewing {
+  Viewing {
+    ..line,
+    id: saved.id,
+    seconds: line.seconds else saved.seconds,
+    title: title_to_save(first_reading(saved), first_reading(line), is_untitled),
+  }
+}
+
+// Among viewings that were saved without their titles, one with none would be taken for another.
+fn title_to_save(saved: Title, line: Title, is_untitled: Bool) -> Text? {
+  if saved.episode?.number is not none and line.episode?.number is none { return saved.written() }
+  if is_untitled { line.written() } else { line.whole }
 }

@@ -28,7 +28,7 @@ fn with_added(take history: History, lines: [Viewing], other_readings: [Viewing]
   history.viewings
 }
 
-// `on.added` gives the number of viewings that were new, which is 0 if only lengths changed.
+// `on.added` gives the number of viewings that were new, which is 0 if only saved ones changed.
 pub view PasteForm(on.added: Int) {
   var text = ""
   var order: DateOrder = if locale.is_month_first() { :month_first } else { :day_first }
@@ -54,9 +54,10 @@ pub view PasteForm(on.added: Int) {
   }
 
   live fresh: List<Viewing> = @after[@saved.size..]
-  live longer = @saved.count(it => it != @after[it.id])
+  live updated = @saved.filter(it => it != @after[it.id])
+  live timed = @updated.count(it => it.has_time != @after[it.id].has_time)
   live doubtful = maybe_repeated(@fresh, @reading.viewings, @saved).size
-  live is_news = not @fresh.is_empty() or @longer > 0
+  live is_news = not @fresh.is_empty() or not @updated.is_empty()
 
   fn start_afresh() { (@profile, @is_file_unreadable) = (none, false) }
 
@@ -95,7 +96,7 @@ pub view PasteForm(on.added: Int) {
       <p class="alert danger" role="alert">"That file isn't UTF-8 text. Try saving it as CSV."</p>
     }
     if not @text.is_blank() {
-      <Account reading={@reading} fresh={@fresh} longer={@longer}/>
+      <Account reading={@reading} fresh={@fresh} timed={@timed} longer={@updated.size - @timed}/>
     }
     if @doubtful > 0 {
       <p class="alert warning twice" role="alert">
@@ -127,8 +128,8 @@ pub view PasteForm(on.added: Int) {
       <button class="primary" disabled={not @is_news}>
         if not @fresh.is_empty() {
           "Add {viewings_counted(@fresh.size)}"
-        } else if @longer > 0 {
-          "Update {viewings_counted(@longer)}"
+        } else if @is_news {
+          "Update {viewings_counted(@updated.size)}"
         } else {
           "Add viewings"
         }
@@ -140,11 +141,11 @@ pub view PasteForm(on.added: Int) {
   </form>
 }
 
-// `longer` counts the saved viewings that the paste gives a longer length.
-view Account(reading: Reading, fresh: List<Viewing>, longer: Size) {
+// `timed` counts the saved viewings that the paste gives a time, and `longer` a longer length.
+view Account(reading: Reading, fresh: List<Viewing>, timed: Size, longer: Size) {
   <div class="account" role="status">
     <ul>
-      for sentence in remarks(reading, fresh, longer) { <li>{sentence}</li> }
+      for sentence in remarks(reading, fresh, timed, longer) { <li>{sentence}</li> }
     </ul>
     if not reading.bad_lines.is_empty() {
       <div class="alert warning bad-lines">
@@ -157,17 +158,19 @@ view Account(reading: Reading, fresh: List<Viewing>, longer: Size) {
   </div>
 }
 
-fn remarks(reading: Reading, fresh: [Viewing], longer: Size) -> List<Text> {
+fn remarks(reading: Reading, fresh: [Viewing], timed: Size, longer: Size) -> List<Text> {
   var said = List<Text>()
   if fresh.min_by(it => it.start) is some(first) and fresh.max_by(it => it.start) is some(last) {
     screens = counted(Set.of(fresh.map(it => it.screen)).size, "screen", "screens")
     said.push("{viewings_counted(fresh.size)} on {screens}, {date_span(first, last)}.")
-  } else {
+  } else if timed == 0 {
     said.push("There's nothing new to add.")
   }
 
+  if timed > 0 { said.push("{viewings_counted(timed)} will gain a time.") }
+
   skipped = [
-    (reading.viewings.size - fresh.size, "repeated viewing", "repeated viewings"),
+    (reading.viewings.size - fresh.size - timed, "repeated viewing", "repeated viewings"),
     (reading.extras, "trailer", "trailers"),
     (reading.on_other_profiles, "viewing on another profile", "viewings on other profiles"),
   ]

@@ -88,16 +88,16 @@ test "a download of episodes that have both names and numbers adds nothing" {
     == ["There's nothing new to add.", "Skipping 1 repeated viewing."]
 }
 
-test "the page warns before it adds the full export of days that it has from the short one" {
+test "the page warns of just the days on which the full export doesn't match the short one" {
   tab = with_family(history: "Title,Date\nD: Season 1: Fog,3/14/25\nD: Season 1: Rain,3/13/25")
   full = """
     Start Time,Duration,Title,Supplemental Video Type,Device Type
     2025-03-15 20:00:00,00:50:00,D: Season 1: Hail (Episode 3),,TV
-    2025-03-14 20:00:00,00:50:00,D: Season 1: Fog (Episode 2),,TV
+    2025-03-14 20:00:00,00:50:00,D: Season 1: Mist (Episode 2),,TV
     2025-03-13 20:00:00,00:50:00,D: Season 1: Rain (Episode 1),,TV
     """
-  _ = account_of(tab, full)
-  expect tab.texts(css(".twice strong")) == ["2 viewings may be here already."]
+  expect account_of(tab, full).has("1 viewing will gain a time.")
+  expect tab.texts(css(".twice strong")) == ["1 viewing may be here already."]
 }
 
 table Form  | line: Str {

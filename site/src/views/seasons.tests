@@ -160,6 +160,17 @@ test "the short export adds nothing to a full one that was saved without its tit
   expect adds_nothing(tab, short_export(["Beef: Birds", "Beef: Finale: Part One"]))
 }
 
+test "a season that was saved without its titles stays whole when it gains its times" {
+  titles = List.filled_by(3, i => "Docks: Season 1: Storm: Tale {i + 1}")
+  tab = at_the_runs(short_export(titles))
+  saved = tab.stored(:local, "history") else panic("nothing was saved")
+  tab.store(:local, "history", saved.replace(`"title`, `"unknown`))
+  tab.reload()
+  open_paste_form(tab)
+  paste(tab, full_export(tales("Docks: Season 1: Storm: Tale", 3)))
+  expect runs(tab) == ["Docks | S1 E1 to S1 E3 | TV | Evening | 3 | No answer yet"]
+}
+
 test "a download that's pasted back adds nothing, though it has the better reading" {
   tab = at_the_runs(short_export(beef_and_dune))
   answer_row(tab, 1, "Ana")
