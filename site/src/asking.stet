@@ -36,9 +36,9 @@ pub live chosen = household.family.people.map(it => it.id).filter(id => @draft.c
 pub live opinion = household.findings.opinions.get(@run?.id else -1)
 pub live offer = suggest(@included, household.findings.verdicts, @opinion?.guess)
 
-// A paste may number the runs afresh, even if it only changes some lengths.
+// A paste may number the runs afresh or move the viewings, even if it adds none.
 task follow_history {
-  restart on household.grouping.run_of
+  restart on household.grouping.run_of, household.order
 
   @postponed = []
   open(none)

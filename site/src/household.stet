@@ -32,6 +32,9 @@ pub live answers = answered_only(@timeline, @family)
 pub live findings = investigate(@timeline, @grouping, @family)
 pub live tally = piles.tally(@findings.verdicts)
 
+// While this stays the same, each position in the timeline means the same viewing.
+pub live order = @timeline.viewings.map(viewing => viewing.id)
+
 pub live can_undo = @changes.can_undo()
 pub live can_redo = @changes.can_redo()
 

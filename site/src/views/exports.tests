@@ -1,5 +1,5 @@
 // What the page does with Netflix's two exports of one history.
-import test_tabs { BrowserTab, css }
+import test_tabs { BrowserTab, css, open_tab, role }
 import ./visit { answer, at_the_runs, card, open_profile, runs }
 
 with test_tabs
@@ -126,4 +126,37 @@ test "a second look at an episode, with no number, is that episode" {
   answer_every_run(tab, "Ana")
   expect up_next(tab, "Ana") == ["Docks", "S1 E4", "Seen 3 of the family's 3 episodes"]
   expect tab.texts(css("tbody tr:first-child td"))[2..4] == ["S1 E1 Fog", "Mar 20, 2025"]
+}
+
+// The times put these in the other order, and add nothing.
+const two_films = "2025-03-13,Alpha\n2025-03-13,Beta"
+const their_times = "2025-03-13 20:00,Alpha,TV,90\n2025-03-13 08:00,Beta,TV,90"
+
+test "a correction is dropped if another tab gives times that move its rows" {
+  tab = at_the_runs(two_films)
+  tab.click("Profiles")
+  open_profile(tab, "Unassigned")
+  tab.click(css("tbody tr:first-child input"))
+  tab.click("Answer for 1 viewing")
+  expect tab.is_visible("Save")
+  add(open_tab("/"), their_times)
+  expect not tab.is_visible("Save") and not tab.is_visible("Answer for 1 viewing")
+}
+
+test "a half-made answer doesn't pass to the viewing that the times put in its place" {
+  tab = at_the_runs(two_films)
+  tab.click("Queue")
+  tab.click(role(:checkbox, "Ana"))
+  expect card(tab).starts_with("Alpha") and tab.is_visible("Ana watched this")
+  add(tab, their_times)
+  tab.click("Queue")
+  expect card(tab).starts_with("Beta") and tab.is_disabled("Pick who watched")
+}
+
+test "a guess is taken back if its viewing's time puts Ana at two screens" {
+  tab = answered(full_export(numbered), "Ana")
+  add(tab, short_export([(15, "Docks: Season 1: Hail")]))
+  expect runs(tab)[1] == "Docks | S1 “Hail” | Unknown screen | Unknown | 1 | Ana (guess)"
+  add(tab, "2025-03-15 20:10,Docks: Season 1: Hail (Episode 4),Phone,50")
+  expect runs(tab)[1..] == ["Docks | S1 E4 | Phone | Evening | 1 | Ben (guess)"]
 }

@@ -77,8 +77,8 @@ view Profile(pile: Pile) {
     }
     <section class="panel">
       <h3>"History"</h3>
-      // New viewings move the old ones along the timeline, so a selection can't outlast them.
-      <HistoryTable key={@verdicts.size} name={@name} positions={@positions}/>
+      // A paste may move the viewings along the timeline, and a selection can't outlast that.
+      <HistoryTable key={household.order} name={@name} positions={@positions}/>
     </section>
   </div>
 }
