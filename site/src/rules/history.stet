@@ -52,7 +52,18 @@ pub fn History.add(edit self, viewings: [Viewing], other_readings: [Viewing] = [
   // A saved one stays as it was, or becomes a new line that it matches.
   claim every at, saved in old @viewings {
     is_kept(saved, @viewings[at]) or any line in viewings {
-      is_match(saved, line) and not is_among(line, known) and has_become(line, @viewings[at])
+      is_match(saved, line)
+        and not is_among(line, known)
+        and is_kept(Viewing { ..line, id: at, title: @viewings[at].title }, @viewings[at])
+    }
+  }
+
+  // No line serves two of them.
+  claim every at, saved in old @viewings {
+    every other in 0..@viewings.size {
+      if other != at and @viewings[at].has_time != saved.has_time {
+        not is_repeat(@viewings[at], @viewings[other])
+      }
     }
   }
 
@@ -74,20 +85,79 @@ pub fn History.add(edit self, viewings: [Viewing], other_readings: [Viewing] = [
     }
   }
 
-  titled_from = @titled_from else @viewings.size
-  readings = @viewings + other_readings
-  fresh = lengthened(unseen(unmatched(viewings, readings + viewings), readings), viewings)
-  choices = choose_lines(@viewings, fresh)
-  kept = @viewings.map(saved => {
-    line = choices[saved.id] else return saved
-    with_time(saved, fresh[line], saved.id < titled_from)
+  count = @viewings.size
+  titled_from = @titled_from else count
+  fresh = new_lines(viewings, @viewings + other_readings)
+  @viewings = lengthened(merged(@viewings, fresh, titled_from), viewings)
+  @titled_from = titled_from
+  @viewings.size - count
+}
+
+// The lines that neither repeat nor match anything, each once and at its full length.
+fn new_lines(lines: [Viewing], known: [Viewing]) -> List<Viewing> {
+  claim every line in lines {
+    is_among(line, result) or is_among(line, known) or is_matched(line, known + lines)
+  }
+
+  claim every viewing in result {
+    any line in lines {
+      is_kept(line, viewing) and not is_among(line, known) and not is_matched(line, known + lines)
+    }
+  }
+
+  claim every viewing in result {
+    has_pasted_length(viewing, lines) and not is_among(viewing, known)
+  }
+
+  claim every at in 0..result.size {
+    every earlier in 0..at { not is_repeat(result[at], result[earlier]) }
+  }
+
+  lengthened(unseen(unmatched(lines, known + lines), known), lines)
+}
+
+// Each of the `fresh` lines gives its time to a saved viewing, or else goes after them all.
+fn merged(saved: [Viewing], fresh: [Viewing], titled_from: Int) -> List<Viewing> {
+  proved require every line in fresh { not is_among(line, saved) }
+  proved require every at in 0..fresh.size {
+    every earlier in 0..at { not is_repeat(fresh[at], fresh[earlier]) }
+  }
+
+  claim result.size >= saved.size
+  claim every line in fresh { is_among(line, result) }
+  claim every at, before in saved {
+    result[at] == before or any line in fresh {
+      is_match(before, line) and has_become(before, line, result[at])
+    }
+  }
+
+  claim every at in saved.size..result.size {
+    any line in fresh { result[at] == Viewing { ..line, id: at } }
+  }
+
+  claim every at in 0..result.size {
+    every other in 0..result.size {
+      if other != at and (at >= saved.size or result[at] != saved[at]) {
+        not is_repeat(result[at], result[other])
+      }
+    }
+  }
+
+  claim every at in saved.size..result.size {
+    every earlier, before in saved {
+      if is_match(before, result[at]) { result[earlier].has_time }
+    }
+  }
+
+  choices = choose_lines(saved, fresh)
+  kept = List.filled_by(saved.size, at => {
+    line = choices[at] else return saved[at]
+    with_time(saved[at], fresh[line], at < titled_from)
   })
 
   taken = Set.of(choices)
   rest = List.filled_by(fresh.size, at => at).filter(at => not taken.has(at))
-  numbered = List.filled_by(rest.size, at => Viewing { ..fresh[rest[at]], id: kept.size + at })
-  (@viewings, @titled_from) = (lengthened(kept + numbered, viewings), titled_from)
-  rest.size
+  kept + List.filled_by(rest.size, at => Viewing { ..fresh[rest[at]], id: saved.size + at })
 }
 
 // An export that's made during a viewing gives it a shorter length than the next export does. So
@@ -138,9 +208,14 @@ spec fn is_kept(before: Viewing, after: Viewing) -> Bool {
     and (after.seconds else 0) >= (before.seconds else 0)
 }
 
-// It has the line's time, screen and first reading.
-spec fn has_become(line: Viewing, after: Viewing) -> Bool {
-  after == Viewing { ..line, id: after.id, title: after.title, seconds: after.seconds }
+// It has its own id, and the line's time, screen, first reading and any length.
+spec fn has_become(before: Viewing, line: Viewing, after: Viewing) -> Bool {
+  after == Viewing {
+    ..line,
+    id: before.id,
+    title: after.title,
+    seconds: line.seconds else before.seconds,
+  }
 }
 
 spec fn is_as_long_as_pasted(viewing: Viewing, lines: [Viewing]) -> Bool {

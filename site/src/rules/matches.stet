@@ -43,6 +43,21 @@ pub fn find_matches(viewings: [Viewing], others: [Viewing]) -> List<List<Size>> 
   days = Set.of(viewings.filter(it => not it.has_time).map(day_of))
   var timed = Map<Int, List<(Size, Wording)>>()
   for at, other in others {
+    invariant every on_day, found in timed {
+      every (done, its) in found {
+        done < at
+          and others[done].has_time
+          and day_of(others[done]) == on_day
+          and its == Wording(first_reading(others[done]))
+      }
+    }
+
+    invariant every done in 0..at {
+      if others[done].has_time and days.has(day_of(others[done])) {
+        timed.get(day_of(others[done])) is some(found) and found.any(it => it.0 == done)
+      }
+    }
+
     if other.has_time and days.has(day_of(other)) {
       timed.get_or_insert(day_of(other), []).push((at, Wording(first_reading(other))))
     }
@@ -107,7 +122,24 @@ pub fn choose_lines(saved: [Viewing], lines: [Viewing]) -> List<Size?> {
   turns = List
     .filled_by(saved.size, at => at)
     .sorted_by(at => (matches[at].size, saved[at].screen == unknown_screen))
-  for at in turns {
+  for turn, at in turns {
+    invariant choices.size == saved.size
+    invariant every left in turns[turn..] { choices[left] is none }
+    invariant every line in taken { choices.has(line) }
+    invariant every one, chosen in choices {
+      if chosen is some(line) { taken.has(line) and matches[one].has(line) }
+    }
+
+    invariant every one, chosen in choices {
+      every other in 0..one { chosen is none or chosen != choices[other] }
+    }
+
+    invariant every done in turns[..turn] {
+      every left in matches[done] {
+        taken.has(left) or (choices[done] is some(line) and is_as_good(lines[line], lines[left]))
+      }
+    }
+
     free = matches[at].filter(line => not taken.has(line))
     best = free.min_by(line => (-(lines[line].seconds else 0), lines[line].start)) else continue
     choices[at] = best
