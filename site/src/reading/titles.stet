@@ -186,7 +186,7 @@ fn find_any(text: Str, patterns: [Str]) -> Found? {
 }
 
 // Drops the punctuation that joined this part of a title to the others.
-fn tidy(part: Str) -> Str {
+pub fn tidy(part: Str) -> Str {
   var rest = part.trim()
   for mark in [":", ",", "-", "–", "—", "·"] {
     rest = (rest.strip_prefix(mark) else rest).trim()

@@ -34,6 +34,8 @@ test "titles may differ in capitals, and in a number that either one lacks" {
     ("Docks: Season 2: Episode 3", "Docks: Season 2: Episode 3 (Episode 11)"),
     ("Beef: Birds", "Beef: Birds (Episode 1)"),
     ("Beef: Birds", "Beef: Episode 1: Birds"),
+    ("Docks: Season 1: Wait--", "Docks: Season 1: Wait-- (Episode 1)"),
+    ("Docks: Season 1:", "Docks: Season 1: (Episode 1)"),
     ("Beef - Birds", "Beef - Birds (Episode 1)"),
   )
   expect is_found("2025-03-13,{a}", "2025-03-13 20:00,{b}")
@@ -54,4 +56,16 @@ test "they may differ in nothing else" {
   )
   expect not is_found("2025-03-13,{a}", "2025-03-13 20:00,{b}")
   expect not is_found("2025-03-13,{b}", "2025-03-13 20:00,{a}")
+}
+
+const words: [Str] = [
+  "Rain", "Rain:", "Docks 2:", "-", "Part 1:", "Part 2", "Season 1:", "Season 2", "Limited Series:",
+  "Episode 7", "Episode 7:", "4x4", "S2E3", "(U.S.)",
+]
+
+type Picks = List<Size> where it.size <= 4
+
+test "any title matches itself with a number after it, as in Netflix's full export" (picks: Picks) {
+  title = "Docks: {picks.map(pick => "{words[pick % words.size]} ").join("")}{each("Fog", "Episode 2", "4x4")}"
+  expect is_found("2025-03-13,{title}", "2025-03-13 20:00,{title} (Episode 5)")
 }
