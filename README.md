@@ -8,23 +8,12 @@ and keeps everything in the browser. It's written in Stet, whose pages are exper
     stet prove
     stet release        # writes the site to site/dist
 
-## Open questions
-
-1. **Should a history that's pasted in two forms be matched up?** Netflix's full export, added after
-   the short one, counts each viewing twice, and only erasing everything undoes that. The page warns
-   first. It could replace the day's viewing instead, but that may stand for several plays by
-   different people, and only one of them is owed its answer.
-2. **Are two identical lines with only a day one viewing or two?** They're taken for one, so two
-   people who each played an episode that day have to share an answer.
-3. **Should a history be kept where there's more room?** A browser has room for roughly 25,000
-   viewings, and fewest when their titles number the episode but give no season. Past that the page
-   works and says that it can't save. After a reload, the answers for what wasn't saved are lost.
-
 ## Using it
 
 1. **Paste a history,** or try the made-up family. Both of Netflix's exports are understood, and so
    is any table with a date and a title, such as `2025-03-04 20:15, Harbor Lights S2 E3, TV, 45`.
-   The page says what it will skip before anything is added.
+   The page says what it will skip before anything is added. The two exports can both be added, in
+   either order.
 2. **Add the people** under Family.
 3. **Answer the Queue.** Each question is a *run*: one series, on one screen, at one time of day, in
    episode order. Two people at different points in a series get separate runs. Tick who watched, or
@@ -74,10 +63,17 @@ where its proof stops.
   only tested.
 - **Adding a history adds the pasted viewings that are new, each once, and nothing else.** It keeps
   every earlier viewing and its id. A viewing gets the longest length that it had or that a line
-  repeating its first reading gives, and changes in no other way. Reading a title afresh changes
-  only the name of what was watched, so a viewing keeps its id, under which its answer is saved.
-  That a second paste or a download reads as the same viewings is only tested, and so is the warning
-  about those that may be here in another form.
+  repeating its first reading gives, and changes in no other way, unless it gains a time. Reading a
+  title afresh changes only the name of what was watched, so a viewing keeps its id, under which its
+  answer is saved. That a second paste or a download reads as the same viewings is only tested, and
+  so is the warning about those that may be here in another form.
+- **A viewing with only a day isn't counted again with a time, or the other way round.** A line with
+  only a day is never added if it matches a timed one. A timed line is never added while a saved
+  viewing that it matches is left with only a day. Such a viewing can only become a new line that it
+  matches, and no line serves two. The line that's chosen is at least as long as any match that's
+  left over, and no later on a tie. Which titles are the same is only tested. So is that a viewing
+  keeps a number or a length that its line lacks, and that Netflix's two exports give just what the
+  full one does.
 - **Adding a person adds one, with that name and an id and a color that nobody else has.** Renaming
   changes that person's name alone, and neither touches an answer. Removing a person keeps everyone
   else, and leaves their shared viewings with the others.
@@ -94,6 +90,33 @@ good the guesses are; which question comes first; and saving and erasing. Titles
 are compared with plain models on drawn histories. On the made-up family, which is tidier than a
 real one, ten true answers get at least 90% of 1,505 viewings right. The readers are tested on drawn
 lines and tables and on samples written by hand, and not on a real export.
+
+## Netflix's two exports
+
+A viewing with only a day *matches* one with a time if they're on the same day by the family's
+clocks, and have the same title, but for capitals and an episode's number that one lacks. It doesn't
+if it names a screen and the timed one names another, or none.
+
+- A pasted line with only a day is a repeat if it matches a timed viewing, saved or pasted with it.
+  It's matched against a saved one's title as that was pasted, is now, or would be from a download.
+- When new timed lines match a saved viewing that has only a day, it becomes the longest of them, or
+  the earliest on a tie. It gains that time, screen, length and number, and keeps its answer, and
+  any length or number that the line lacks. The page says beforehand how many will gain a time.
+- Each line serves one viewing, and the rest are new and unanswered. If several viewings match a
+  line, the one with the fewest matches chooses first, and then one that names its screen.
+- The page warns of new viewings on a day that has a saved one which the paste neither repeats nor
+  matches.
+
+So no paste loses or changes an answer, or spreads one over more viewings. The limits are these:
+
+- If the exports put a viewing on different days, as they may when the device is in another time
+  zone than the family was, it counts twice. There's a warning only if that day has a saved viewing
+  that's left unmatched.
+- Two identical lines with only a day are one viewing. If two people each played an episode that
+  day, its answer goes to the longer play, which may be the other person's.
+- A history that's already doubled stays so.
+- Films that the short export made into a series are films again once they have times. A download
+  from before that doesn't match them.
 
 ## One viewer or two
 
@@ -166,7 +189,9 @@ toward the three.
 - A line repeats a viewing if it has the same screen and start, and its title is read as that
   viewing's was when it was pasted, is now, or would be from a download. The start may be the same
   instant or the same time on the clock, so the device can change its time zone.
-- The page warns of new viewings on a day that has a saved one which the paste doesn't repeat.
+- A browser has room for roughly 25,000 viewings, and fewest when their titles number the episode
+  but give no season, or come from a table's Series and Title. Past that the page works and says
+  that it can't save. After a reload, the answers for what wasn't saved are lost.
 - Netflix's full export is in UTC, and is shown in the device's time zone.
 - Of two columns for one thing, the first is read, except that Name and Day give way to a clearer
   heading. A row with more cells than headings is left out, and reported.
@@ -178,7 +203,7 @@ toward the three.
 - A length is in minutes, and 1:30 is 90 seconds, unless its heading gives another unit. In a Season
   column, Specials is season 0, and anything else with no number is season 1.
 - A question stays on the screen once something is ticked or unticked, until it's answered or left,
-  or a paste changes the runs.
+  or a paste changes the runs or the order of the viewings.
 
 ## The code
 
@@ -186,7 +211,7 @@ It's all in site/src.
 
 | Where | What |
 |-|-|
-| rules/ | Viewings, the family, verdicts and piles |
+| rules/ | Viewings and which of them match, the family, verdicts and piles |
 | reading/ | From pasted text to viewings, and a second look at their titles in the whole history |
 | grouping/ | Series, each viewer's track through one, and runs |
 | guessing/ | Clues, guesses, the queue's order, and what a reply means |
