@@ -17,9 +17,11 @@ and keeps everything in the browser. It's written in Stet, whose pages are exper
 2. **Add the people** under Family.
 3. **Answer the Queue.** Each question is a *run*: one series, on one screen, at one time of day, in
    episode order. Two people at different points in a series get separate runs. Tick who watched, or
-   say that it was a guest or that nobody remembers. Press `?` for the keys.
+   say that it was a guest or that nobody remembers. Tick related runs on the card to answer them
+   with it. Press `?` for the keys.
 4. **Open Profiles** at any time. Each person has a next episode for each series, and a history to
-   search, correct and download. To change a whole run's answer, pick it under Runs.
+   search, correct and download. To change a whole run's answer, pick it under Runs, where rows can
+   also be ticked and answered together.
 
 Each answer improves the guesses for the other runs. They come from episode order, from who uses
 which screen when, and from who was at another screen or at another point in the series.
@@ -90,6 +92,34 @@ good the guesses are; which question comes first; and saving and erasing. Titles
 are compared with plain models on drawn histories. On the made-up family, which is tidier than a
 real one, ten true answers get at least 90% of 1,505 viewings right. The readers are tested on drawn
 lines and tables and on samples written by hand, and not on a real export.
+
+## Several runs at once
+
+A question's card lists other runs that have unanswered viewings. A series has two lists: the same
+chain of episodes (key A), and the rest of the series (key S). A film has one: films on the same
+screen at the same time of day (key A), where Unknown counts as a screen and as a time. A run of
+episodes that were picked at random is in no chain. Rows go by their earliest listed viewing.
+
+- Nothing starts ticked. Ticks light up the drawings, keep the question on the screen, and are
+  dropped whenever ticked people would be.
+- A reply *covers* the question's own ticked viewings and the listed viewings of the ticked runs, as
+  they stand when it's given. A yes with nobody ticked accepts the question's own guess, and covers
+  only viewings that have just that guess. "Ask me later" puts off the question's own run alone.
+- A viewing of an added run is *held back*, and left as it was, if it's at once with one that's
+  already answered for any of the reply's people, or with another that the reply covers, even if
+  that's held back too. "A guest" and "Nobody remembers" hold nothing back. The question's own
+  viewings are never held back, and get a warning instead.
+- The card says beforehand how many viewings each reply will answer, and how many it holds back and
+  why. The page reports both numbers afterward, and one Undo takes back the whole reply. A reply
+  that would answer nothing can't be given.
+- If a run is fully answered, and all with one answer, its lists have the related runs' viewings
+  with exactly that answer, and a reply changes those that are ticked. With mixed answers it has no
+  lists. If the run's own answer changes meanwhile, as from another tab, its lists are of other
+  viewings, and the ticks don't pass to those.
+- Under Runs, rows can be ticked singly, or all that the search and filters match, on every page. A
+  reply there covers their unanswered viewings, and none in a row that's now hidden by a search or a
+  filter. All count as added runs. The ticks go with the reply, on leaving Runs, or when a paste
+  changes the runs or the order of the viewings.
 
 ## Netflix's two exports
 
@@ -169,7 +199,8 @@ toward the three.
 
 ## What the brief left open
 
-- An *answer* may put someone at two screens, since a TV can be left on. The page warns first.
+- An *answer* may put someone at two screens, since a TV can be left on. The page warns first, and
+  never does it through an added run.
 - Any overlap between two screens counts as "at once". So does one of more than five minutes under a
   single screen's name, or none, because two phones can have the same name. There, either both
   lengths are known, or the one with no length starts with or during the other, which has more than
