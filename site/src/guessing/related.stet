@@ -1,0 +1,81 @@
+// The other runs that a question's card lists, so that one reply can answer them too.
+import ../grouping/runs { Grouping, Run }
+import ../grouping/shows { has_play }
+import ../rules/family { Answer }
+import ../rules/verdicts { Verdict }
+
+// Each is one of the card's lists.
+pub type Relation = chain | series | films
+
+// A row of a list. `positions` are those of the run's viewings that have `answer`, which is none
+// unless the question is a second look at an answered run.
+pub data Related { key run: Size, relation: Relation, answer: Answer?, positions: List<Size> }
+
+pub fn related_runs(own: Run, grouping: Grouping, verdicts: [Verdict]) -> List<Related> {
+  // A row is another run, with all of its viewings that stand as the question's own do, and no
+  // more.
+  claim every row in result {
+    row.run != own.id
+      and is_asked_about(own, row.answer, verdicts)
+      and not row.positions.is_empty()
+      and any other in grouping.runs {
+        other.id == row.run
+          and relation_of(other, own, grouping) == row.relation
+          and every at: Size {
+            row.positions.has(at)
+              == (has_play(other.plays, at) and has_answer(at, row.answer, verdicts))
+          }
+      }
+  }
+
+  // No related run that has such a viewing is left out.
+  claim every other in grouping.runs {
+    if other.id != own.id and relation_of(other, own, grouping) is not none {
+      every play in other.plays {
+        if verdicts.get(play.at) is some(verdict)
+            and is_asked_about(own, verdict.answer(), verdicts) {
+          any row in result { row.run == other.id }
+        }
+      }
+    }
+  }
+
+  answers = own.plays.map(play => verdicts[play.at].answer())
+  answer: Answer? = if answers.has(none) { none } else { answers[0] }
+  if answer is not none and answers.any(other => other != answer) { return [] }
+  var rows = List<Related>()
+  for other in grouping.runs {
+    if other.id == own.id { continue }
+    relation = relation_of(other, own, grouping) else continue
+    positions = other.positions().filter(at => verdicts[at].answer() == answer)
+    if not positions.is_empty() {
+      rows.push(Related { run: other.id, relation, answer, positions })
+    }
+  }
+
+  rows.sorted_by(row => row.positions[0])
+}
+
+spec fn has_answer(at: Int, answer: Answer?, verdicts: [Verdict]) -> Bool {
+  0 <= at < verdicts.size and verdicts[at].answer() == answer
+}
+
+// A question is about a run's viewings that have no answer, or else about the one that they all
+// have.
+spec fn is_asked_about(run: Run, answer: Answer?, verdicts: [Verdict]) -> Bool {
+  if answer is none {
+    any play in run.plays { has_answer(play.at, none, verdicts) }
+  } else {
+    every play in run.plays { has_answer(play.at, answer, verdicts) }
+  }
+}
+
+fn relation_of(other: Run, own: Run, grouping: Grouping) -> Relation? {
+  if grouping.shows[own.show].is_film() {
+    is_alike = grouping.shows[other.show].is_film() and other.habit == own.habit
+    return if is_alike { :films } else { none }
+  }
+
+  if other.show != own.show { return none }
+  if own.track is not none and other.track == own.track { :chain } else { :series }
+}
