@@ -1,16 +1,25 @@
 // The question that's on the screen, and the answer that's being put together for it.
 import ./grouping/runs { Run }
 import ./guessing/queue
-import ./guessing/replies { Reply, understand }
+import ./guessing/related { Related, related_runs }
+import ./guessing/replies { Outcome, Reply, outcome_of }
 import ./guessing/suggestion { suggest }
 import ./household
 import ./rules/family { Answer, PersonId }
 
 // A draft belongs to one run, so it can't leak into the next if another tab moves the queue on.
-data Draft { run: Size?, chosen: List<PersonId> = [], left_out: Set<Size> = Set() }
+data Draft {
+  run: Size?,
+  chosen: List<PersonId> = [],
+  left_out: Set<Size> = Set(),
+  // Each ticked run, with the answer that its listed viewings had. So a tick for unanswered
+  // viewings can't come to replace what another tab has said.
+  added: Set<(Size, Answer?)> = Set(),
+}
 
 // What the latest answer did. `new_guesses` counts the viewings that it gave their first guess.
-pub data Receipt { answer: Answer, settled: Size, new_guesses: Size }
+// `held_back` is none if no run was added.
+pub data Receipt { answer: Answer, settled: Size, held_back: Int?, new_guesses: Size }
 
 // A run that was picked by hand comes before the queue's own choice.
 var picked: Size? = none
@@ -35,6 +44,19 @@ pub live included = @asked.filter(at => not @draft.left_out.has(at))
 pub live chosen = household.family.people.map(it => it.id).filter(id => @draft.chosen.has(id))
 pub live opinion = household.findings.opinions.get(@run?.id else -1)
 pub live offer = suggest(@included, household.findings.verdicts, @opinion?.guess)
+
+pub live related = @run.map(it => related_runs(it, household.grouping, household.answers)) else []
+pub live added: List<Size> = @related.filter(row => is_added(row)).flat_map(row => row.positions)
+pub live ticked = @included + @added
+pub live yes_outcome = outcome(:yes)
+
+pub fn is_added(row: Related) -> Bool { @draft.added.has((row.run, row.answer)) }
+
+fn outcome(given: Reply) -> Outcome? {
+  outcome_of(
+    given, @chosen, @included, @offer, @added, household.timeline, household.findings.verdicts,
+  )
+}
 
 // A paste may number the runs afresh or move the viewings, even if it adds none.
 task follow_history {
@@ -63,25 +85,36 @@ pub fn set_included(viewings: [Size], is_included: Bool) {
   @latest_draft = next
 }
 
-pub fn reply(given: Reply) {
-  said = understand(given, @chosen, @included, @offer) else return
-  record(said.positions, said.answer)
+// Ticks these rows, or unticks them if they're all ticked.
+pub fn toggle_added(rows: [Related]) {
+  if rows.is_empty() { return }
+  were_ticked = rows.all(row => is_added(row))
+  var next = @draft
+  for row in rows {
+    tick = (row.run, row.answer)
+    if were_ticked { _ = next.added.swap_remove(tick) } else { _ = next.added.add(tick) }
+  }
+
+  @latest_draft = next
 }
 
-fn record(viewings: [Size], given: Answer) {
+pub fn reply(given: Reply) {
+  meant = outcome(given) else return
+  viewings = meant.positions()
   if viewings.is_empty() { return }
 
   // If only a part of the run was answered, the rest of it is asked about next.
-  rest = if viewings.size < @unanswered.size { @run?.id } else { none }
+  rest = if meant.own.size < @unanswered.size { @run?.id } else { none }
+  held_back = if @added.is_empty() { none } else { meant.added.held_back() }
   before = copy household.findings.verdicts
-  household.answer(viewings, given)
+  household.answer(viewings, meant.answer)
   open(rest)
   var new_guesses = 0
   for at, verdict in household.findings.verdicts {
     if before[at] is :open and verdict is :guessed(_) { new_guesses += 1 }
   }
 
-  @receipt = Receipt { answer: given, settled: viewings.size, new_guesses }
+  @receipt = Receipt { answer: meant.answer, settled: viewings.size, held_back, new_guesses }
 }
 
 pub fn postpone() {

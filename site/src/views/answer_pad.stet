@@ -4,11 +4,13 @@ import ../asking
 import ../household
 import ./conflict { Conflict, doubled }
 import ./faces { PeoplePicker }
+import ./forecast { Forecast }
 import ./presses { is_deliberate }
 import ./words { names }
 
 pub view AnswerPad() {
-  live is_empty = asking.included.is_empty()
+  live is_empty = asking.ticked.is_empty()
+  live yes_count = asking.yes_outcome?.positions().size
   live clashing = doubled(asking.chosen, asking.included)
   live label = if not asking.chosen.is_empty() {
     "{names(asking.chosen, household.family)} watched this"
@@ -25,17 +27,21 @@ pub view AnswerPad() {
       on.toggle={asking.toggle_person(value)}
     />
     <Conflict people={asking.chosen} positions={asking.included}>
-      if @clashing.size < asking.included.size {
+      if @clashing.size < asking.ticked.size {
         <button class="small" on.click={asking.set_included(copy @clashing, false)}>
           "Leave those out"
         </button>
       }
     </Conflict>
+    // Otherwise every reply answers as many as the card's heading says.
+    if not asking.added.is_empty() or (@yes_count else asking.included.size) < asking.included.size {
+      <Forecast yes={asking.yes_outcome} ticked={asking.ticked.size}/>
+    }
     <div class="row">
       <button
         class="primary confirm"
         id="confirm"
-        disabled={@is_empty or (asking.chosen.is_empty() and asking.offer is none)}
+        disabled={(@yes_count else 0) == 0}
         on.click={if is_deliberate(event) { asking.reply(:yes) }}
       >
         <Icon name={icons.check}/>{@label}

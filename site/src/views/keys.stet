@@ -2,11 +2,22 @@
 import widgets/dialog
 import widgets/shortcuts { Command }
 import ../asking
+import ../guessing/related { Relation }
 import ../household
 import ../rules/family { PersonId }
 import ./presses { is_fresh }
 
-type Action = toggle(PersonId) | confirm | guest | forgotten | later | undo | redo | help
+type Action =
+  | toggle(PersonId)
+  | add_closest
+  | add_series
+  | confirm
+  | guest
+  | forgotten
+  | later
+  | undo
+  | redo
+  | help
 
 // Each of the first people has a digit.
 const digit_keys = 9
@@ -21,6 +32,8 @@ const anywhere: List<Command<Action>> = [
 ]
 
 const answers: List<Command<Action>> = [
+  Command { id: :add_closest, label: "Tick the chain of episodes, or the films", keys: "a" },
+  Command { id: :add_series, label: "Tick the rest of the series", keys: "s" },
   Command { id: :confirm, label: "Yes: answer with who's ticked, or with the guess", keys: "y" },
   Command { id: :guest, label: "A guest", keys: "g" },
   Command { id: :forgotten, label: "Nobody remembers", keys: "n" },
@@ -45,6 +58,8 @@ pub fn press(key: KeyEvent, is_in_queue: Bool) {
       asking.toggle_person(id)
       Window.focus("confirm")
     }
+    :add_closest => toggle_lists([:chain, :films])
+    :add_series => toggle_lists([:series])
     :confirm => asking.reply(:yes)
     :guest => asking.reply(:guest)
     :forgotten => asking.reply(:forgotten)
@@ -53,6 +68,10 @@ pub fn press(key: KeyEvent, is_in_queue: Bool) {
     :redo => asking.redo()
     :help => show_help()
   }
+}
+
+fn toggle_lists(relations: [Relation]) {
+  asking.toggle_added(asking.related.filter(row => relations.has(row.relation)))
 }
 
 pub fn show_help() { @shows_help = true }

@@ -24,7 +24,7 @@ pub view Overview() {
       chart={@calendar}
       verdicts={household.findings.verdicts}
       family={household.family}
-      asked={asking.included}
+      asked={asking.ticked}
       label="Every viewing by date and time of day, colored by who watched"
     />
   </section>
@@ -35,6 +35,10 @@ view Legend() {
     for person in household.family.people { <li class="shade-{shade(person)}">{person.name}</li> }
     <li class="guest">"Guest"</li>
     <li class="faint">"Faint is a guess"</li>
-    if asking.run is not none { <li class="asked">"This run"</li> }
+    if asking.run is not none {
+      <li class="asked">
+        if asking.added.is_empty() { "This run" } else { "These runs" }
+      </li>
+    }
   </ul>
 }

@@ -9,6 +9,7 @@ import ../rules/viewing { usual_start }
 import ./answer_pad { AnswerPad }
 import ./plot { Plot }
 import ./reasons { Reasons }
+import ./related_lists { RelatedLists }
 import ./run_list { RunList }
 import ./runs_table { Shares }
 import ./words { date_span, episode_span, habit_label, viewings_counted }
@@ -18,6 +19,11 @@ pub view Question(run: Run) {
   live staircase = charts.staircase(@show, household.timeline.viewings)
   live viewings = asking.asked.map(at => household.timeline.viewings[at])
   live steps = run.plays.filter(play => asking.asked.has(play.at)).map(play => play.step)
+  live size = if not asking.added.is_empty() and asking.yes_outcome is some(outcome) {
+    outcome.positions().size
+  } else {
+    asking.ticked.size
+  }
 
   <article class="panel question" id="question" tabindex="-1" aria-label="Question">
     <header key={run.id}>
@@ -36,7 +42,7 @@ pub view Question(run: Run) {
           }
         </ul>
       </div>
-      <p class="size">{viewings_counted(asking.included.size)}</p>
+      <p class="size">{viewings_counted(@size)}</p>
     </header>
     <div class="evidence">
       if @show.episodes.size > 1 {
@@ -45,13 +51,14 @@ pub view Question(run: Run) {
           chart={@staircase}
           verdicts={household.findings.verdicts}
           family={household.family}
-          asked={asking.included}
-          label="Every viewing of {@show.name} by date and episode, with this run lit up"
+          asked={asking.ticked}
+          label="Every viewing of {@show.name} by date and episode, with what's ticked lit up"
         />
       }
       <Reasons run={run}/>
     </div>
-    if asking.is_review { <p class="said">"You said: " <Shares run={run}/></p> }
+    if asking.is_review { <p class="said">"You said: " <Shares positions={run.positions()}/></p> }
+    <RelatedLists key={run.id}/>
     <AnswerPad/>
     <RunList key={run.id}/>
   </article>

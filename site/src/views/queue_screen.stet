@@ -1,10 +1,11 @@
 // The queue: one question, and beside it those that come next.
-import ../asking { Receipt }
+import ../asking
 import ../household
 import ../sample/cast { Member }
+import ./forecast { describe }
 import ./overview { Overview }
 import ./question { Question }
-import ./words { answer_label, counted, habit_label, viewings_counted }
+import ./words { counted, habit_label }
 
 const most_upcoming_shown = 5
 
@@ -28,13 +29,6 @@ pub view QueueScreen(on.finish) {
       <Upcoming/>
     </aside>
   </div>
-}
-
-fn describe(receipt: Receipt) -> Text {
-  settled =
-    "{answer_label(receipt.answer, household.family)}: {viewings_counted(receipt.settled)} settled."
-  if receipt.new_guesses == 0 { return settled }
-  "{settled} That let us guess {receipt.new_guesses.with_commas()} more."
 }
 
 view Upcoming() {

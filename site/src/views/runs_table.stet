@@ -24,20 +24,20 @@ fn summarize(run: Run) -> Summary {
     screen: run.habit.screen,
     part: run.habit.part.label,
     size: run.plays.size,
-    who: shares(run).map(((verdict, _)) => verdict_label(verdict, household.family)).join(", "),
+    who: shares(run.positions()).map(((verdict, _)) => verdict_label(verdict, household.family)).join(", "),
   }
 }
 
-// Each different verdict in the run, with its number of viewings, the most common first.
-fn shares(run: Run) -> List<(Verdict, Int)> {
-  verdicts = run.plays.map(play => household.findings.verdicts[play.at])
+// Each different verdict among these viewings, with how many have it, the most common first.
+fn shares(positions: [Size]) -> List<(Verdict, Int)> {
+  verdicts = positions.map(at => household.findings.verdicts[at])
   group_positions(verdicts)
     .map(group => (verdicts[group[0]], group.size))
     .sorted_by(share => -share.1)
 }
 
-pub view Shares(run: Run) {
-  live parts = shares(run)
+pub view Shares(positions: List<Size>) {
+  live parts = shares(positions)
 
   <span class="shares">
     for (verdict, count) in @parts key verdict {
@@ -73,7 +73,7 @@ pub view RunsTable(on.open: Size) {
         run = household.grouping.runs.get(row.id) else return
         match field {
           "show" => <button class="plain row-link" on.click={on.open(run.id)}>{row.show}</button>
-          "who" => <Shares run={run}/>
+          "who" => <Shares positions={run.positions()}/>
           else => "{@table.cell_text(row, field)}"
         }
       }

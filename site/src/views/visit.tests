@@ -96,3 +96,37 @@ pub fn open_row(tab: BrowserTab, number: Int) {
   tab.click("Runs")
   tab.click(css("tbody tr:nth-child({number}) button"))
 }
+
+// Under Runs, these are the TV's 4, the phone's 2, the laptop's 2 and the tablet's 1. The laptop is
+// in a chain of its own.
+pub const docks_history = """
+  2025-03-01 20:00, Docks S1E1, TV, 45
+  2025-03-02 20:00, Docks S1E2, TV, 45
+  2025-03-03 08:00, Docks S1E3, Phone, 45
+  2025-03-04 08:00, Docks S1E4, Phone, 45
+  2025-03-05 13:00, Docks S1E5, Tablet, 45
+  2025-03-05 23:00, Docks S1E1, Laptop, 45
+  2025-03-06 20:00, Docks S1E6, TV, 45
+  2025-03-06 23:00, Docks S1E2, Laptop, 45
+  2025-03-07 20:00, Docks S1E7, TV, 45
+  """
+
+// Reef is the fifth run, and is on at once with Docks E4.
+pub const docks_and_reef = docks_history + "\n2025-03-04 08:10, Reef S1E1, Laptop, 30"
+
+// Ana and Ben, with this history, at its first question.
+pub fn at_the_card(history: Str) -> BrowserTab {
+  tab = with_family(names: ["Ana", "Ben"], history: history)
+  tab.click("Go to the questions")
+  tab
+}
+
+pub fn forecast(tab: BrowserTab) -> List<Text> { tab.texts(css(".forecast p")) }
+
+pub fn receipt(tab: BrowserTab) -> Text { tab.texts(css(".receipt")).join("") }
+
+// Goes to the Runs screen, and reads who watched each.
+pub fn watchers(tab: BrowserTab) -> List<Text> {
+  tab.click("Runs")
+  tab.texts(css("tbody .shares"))
+}
