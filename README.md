@@ -118,8 +118,8 @@ episodes that were picked at random is in no chain. Rows go by their earliest li
   viewings, and the ticks don't pass to those.
 - Under Runs, rows can be ticked singly, or all that the search and filters match, on every page. A
   reply there covers their unanswered viewings, and none in a row that's now hidden by a search or a
-  filter. All count as added runs. The ticks go with the reply, on leaving Runs, or when a paste
-  changes the runs or the order of the viewings.
+  filter. All count as added runs. The ticks are dropped by a reply, by a change to the search or
+  the filters, on leaving Runs, and when a paste changes the runs or the order of the viewings.
 
 ## Netflix's two exports
 

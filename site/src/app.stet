@@ -11,13 +11,19 @@ import ./views/presses
 import ./views/welcome { Welcome }
 import ./views/workspace { Workspace }
 
-// Only a person's reply saves an answer: one in the queue, or in the dialog that corrects a
-// history.
+// Only a person's reply saves an answer: one in the queue, under Runs, or in the dialog that
+// corrects a history.
 claim never uses Family.answer except [household.answer]
-claim never uses household.answer except [asking.reply, correction.Correction]
 
-// It takes a click or a key to reply in the queue, or to say yes to a guess anywhere.
+claim never uses household.answer except [
+  asking.reply,
+  asking.reply_for_runs,
+  correction.Correction,
+]
+
+// It takes a click or a key to reply in the queue or under Runs, or to say yes to a guess anywhere.
 claim before asking.reply(_) { is_pressed() }
+claim before asking.reply_for_runs(_, _, _) { is_pressed() }
 claim before replies.understand(_, _, _, offer) { offer is none or is_pressed() }
 
 // What's saved is what the reply meant.

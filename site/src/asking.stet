@@ -14,7 +14,7 @@ data Draft {
   left_out: Set<Size> = Set(),
   // Each ticked run, with the answer that its listed viewings had. So a tick for unanswered
   // viewings can't come to replace what another tab has said.
-  added: Set<(Size, Answer?)> = Set(),
+  added: Map<Size, Answer?> = Map(),
 }
 
 // What the latest answer did. `new_guesses` counts the viewings that it gave their first guess.
@@ -50,7 +50,7 @@ pub live added: List<Size> = @related.filter(row => is_added(row)).flat_map(row 
 pub live ticked = @included + @added
 pub live yes_outcome = outcome(:yes)
 
-pub fn is_added(row: Related) -> Bool { @draft.added.has((row.run, row.answer)) }
+pub fn is_added(row: Related) -> Bool { @draft.added.get(row.run) is some(answer) and answer == row.answer }
 
 fn outcome(given: Reply) -> Outcome? {
   outcome_of(
@@ -91,8 +91,7 @@ pub fn toggle_added(rows: [Related]) {
   were_ticked = rows.all(row => is_added(row))
   var next = @draft
   for row in rows {
-    tick = (row.run, row.answer)
-    if were_ticked { _ = next.added.swap_remove(tick) } else { _ = next.added.add(tick) }
+    if were_ticked { _ = next.added.swap_remove(row.run) } else { next.added[row.run] = row.answer }
   }
 
   @latest_draft = next
@@ -100,21 +99,44 @@ pub fn toggle_added(rows: [Related]) {
 
 pub fn reply(given: Reply) {
   meant = outcome(given) else return
-  viewings = meant.positions()
-  if viewings.is_empty() { return }
+  if meant.positions().is_empty() { return }
 
   // If only a part of the run was answered, the rest of it is asked about next.
   rest = if meant.own.size < @unanswered.size { @run?.id } else { none }
-  held_back = if @added.is_empty() { none } else { meant.added.held_back() }
-  before = copy household.findings.verdicts
-  household.answer(viewings, meant.answer)
+  has_added = not @added.is_empty()
   open(rest)
+  record(meant, has_added)
+}
+
+// A reply under Runs has no question of its own, and so no guess. All of its runs are added ones.
+pub fn outcome_for_runs(given: Reply, people: [PersonId], runs: [Run]) -> Outcome? {
+  waiting = runs.flat_map(it => queue.unanswered(it, household.answers))
+  outcome_of(given, people, [], none, waiting, household.timeline, household.answers)
+}
+
+pub fn reply_for_runs(given: Reply, people: [PersonId], runs: [Run]) {
+  meant = outcome_for_runs(given, people, runs) else return
+  if meant.positions().is_empty() { return }
+
+  // A half-made answer in the queue waits, unless this answers its question.
+  if @unanswered.any(at => meant.added.free.has(at)) { open(none) }
+  record(meant, true)
+}
+
+fn record(meant: Outcome, has_added: Bool) {
+  before = copy household.findings.verdicts
+  household.answer(meant.positions(), meant.answer)
   var new_guesses = 0
   for at, verdict in household.findings.verdicts {
     if before[at] is :open and verdict is :guessed(_) { new_guesses += 1 }
   }
 
-  @receipt = Receipt { answer: meant.answer, settled: viewings.size, held_back, new_guesses }
+  @receipt = Receipt {
+    answer: meant.answer,
+    settled: meant.positions().size,
+    held_back: if has_added { meant.added.held_back() } else { none },
+    new_guesses,
+  }
 }
 
 pub fn postpone() {

@@ -1,7 +1,10 @@
-// The buttons with which a question is answered.
+// The buttons with which a question is answered, or the rows that are ticked under Runs.
 import icons { Icon }
 import ../asking
+import ../grouping/runs { Run }
+import ../guessing/replies { Reply }
 import ../household
+import ../rules/family { PersonId }
 import ./conflict { Conflict, doubled }
 import ./faces { PeoplePicker }
 import ./forecast { Forecast }
@@ -34,7 +37,8 @@ pub view AnswerPad() {
       }
     </Conflict>
     // Otherwise every reply answers as many as the card's heading says.
-    if not asking.added.is_empty() or (@yes_count else asking.included.size) < asking.included.size {
+    if not asking.added.is_empty()
+        or (@yes_count else asking.included.size) < asking.included.size {
       <Forecast yes={asking.yes_outcome} ticked={asking.ticked.size}/>
     }
     <div class="row">
@@ -65,4 +69,49 @@ pub view AnswerPad() {
       </button>
     </div>
   </div>
+}
+
+pub view RunsPad(runs: List<Run>, on.reply) {
+  var ticked = Set<PersonId>()
+
+  live chosen = household.family.people.map(it => it.id).filter(id => @ticked.has(id))
+  live yes = asking.outcome_for_runs(:yes, @chosen, runs)
+  live waiting = asking.outcome_for_runs(:guest, [], runs)?.positions().size else 0
+
+  fn reply(given: Reply, click: PointerEvent) {
+    if not is_deliberate(click) { return }
+    asking.reply_for_runs(given, @chosen, runs)
+    on.reply()
+  }
+
+  <section class="pad" aria-label="Answer for the ticked runs">
+    <PeoplePicker
+      chosen={@chosen}
+      guessed={[]}
+      on.toggle={if not @ticked.add(value) { _ = @ticked.swap_remove(value) }}
+    />
+    if @waiting == 0 {
+      <p class="muted" role="status">"These all have answers. To change one, pick its title."</p>
+    } else {
+      <Forecast yes={@yes} ticked={@waiting}/>
+    }
+    <div class="row">
+      <button
+        class="primary confirm"
+        disabled={(@yes?.positions().size else 0) == 0}
+        on.click={reply(:yes, event)}
+      >
+        <Icon name={icons.check}/>
+        if @chosen.is_empty() {
+          "Pick who watched"
+        } else {
+          "{names(@chosen, household.family)} watched these"
+        }
+      </button>
+      <button disabled={@waiting == 0} on.click={reply(:guest, event)}>"A guest"</button>
+      <button disabled={@waiting == 0} on.click={reply(:forgotten, event)}>
+        "Nobody remembers"
+      </button>
+    </div>
+  </section>
 }

@@ -41,7 +41,11 @@ fn held_back_phrase(count: Int?) -> Text {
   }
 }
 
-pub fn describe(receipt: Receipt) -> Text {
+pub view ReceiptNote(receipt: Receipt?) {
+  <p class="receipt" role="status">if receipt is some(given) { {describe(given)} }</p>
+}
+
+fn describe(receipt: Receipt) -> Text {
   who = answer_label(receipt.answer, household.family)
   settled =
     "{who}: {viewings_counted(receipt.settled)} settled{held_back_phrase(receipt.held_back)}."

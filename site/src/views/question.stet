@@ -57,7 +57,9 @@ pub view Question(run: Run) {
       }
       <Reasons run={run}/>
     </div>
-    if asking.is_review { <p class="said">"You said: " <Shares positions={run.positions()}/></p> }
+    if asking.is_review {
+      <p class="said">"You said: " <Shares positions={run.positions()}/></p>
+    }
     <RelatedLists key={run.id}/>
     <AnswerPad/>
     <RunList key={run.id}/>

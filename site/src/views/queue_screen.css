@@ -4,11 +4,6 @@ aside { display: flex; flex-direction: column; gap: 1rem; min-width: 0 }
 aside .panel { padding: 1rem }
 h3 { margin: 0 0 0.5rem; font: 600 0.75rem var(--font-sans); letter-spacing: 0.06em; text-transform: uppercase; color: var(--muted-foreground) }
 
-.receipt { margin: 0; padding: 0.7rem 1rem; border-radius: 12px; background: color-mix(in srgb, var(--lamp) 14%, var(--panel)); color: var(--lamp) }
-
-/* It stays in the page while it's empty, so that screen readers hear it change. */
-.receipt:empty { position: absolute; padding: 0 }
-
 .cast p { margin-block-start: 0.3rem; color: var(--muted-foreground) }
 .cast strong { color: var(--who) }
 .cast button { margin-block-start: 0.6rem }

@@ -2,7 +2,7 @@
 import ../asking
 import ../household
 import ../sample/cast { Member }
-import ./forecast { describe }
+import ./forecast { ReceiptNote }
 import ./overview { Overview }
 import ./question { Question }
 import ./words { counted, habit_label }
@@ -22,9 +22,7 @@ pub view QueueScreen(on.finish) {
       </section>
     }
     <aside>
-      <p class="receipt" role="status">
-        if asking.receipt is some(receipt) { {describe(receipt)} }
-      </p>
+      <ReceiptNote receipt={asking.receipt}/>
       if household.history.is_sample { <Cast/> }
       <Upcoming/>
     </aside>

@@ -88,7 +88,7 @@ pub fn at_the_runs(history: Str) -> BrowserTab {
 // Goes to the Runs screen, and reads its rows.
 pub fn runs(tab: BrowserTab) -> List<Text> {
   tab.click("Runs")
-  tab.texts(css("tbody td")).chunks(6).map(cells => cells.join(" | "))
+  tab.texts(css("tbody td")).chunks(7).map(cells => cells[1..].join(" | "))
 }
 
 // Opens the question for a row of the Runs screen, counting from 1.
