@@ -7,7 +7,10 @@ h2 { font-size: clamp(1.5rem, 3.4vw, 2.1rem); line-height: 1.1; overflow-wrap: a
 .facts li:first-child { color: var(--foreground) }
 .size { flex: none; padding: 0.25rem 0.75rem; border-radius: 1rem; background: var(--lamp); color: var(--room); font-weight: 700 }
 
-.evidence { display: flex; flex-wrap: wrap; gap: 0.75rem 1.25rem }
+/* Where there's room the lists are beside the evidence, so that they show above the buttons. */
+.middle { display: flex; flex-wrap: wrap; gap: 0.75rem 1.25rem; align-items: start }
+.evidence:has(> :global(.reasons:empty:only-child)) { display: none }
+.evidence { display: flex; flex: 1 1 20rem; min-width: 0; flex-wrap: wrap; gap: 0.75rem 1.25rem }
 .staircase { flex: 3 1 16rem; min-height: clamp(6rem, 19vh, 13rem); --mark-width: 4px; --label-width: 2rem }
 
 @keyframes arrive { from { opacity: 0; translate: 0.75rem 0 } }

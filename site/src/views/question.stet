@@ -44,23 +44,25 @@ pub view Question(run: Run) {
       </div>
       <p class="size">{viewings_counted(@size)}</p>
     </header>
-    <div class="evidence">
-      if @show.episodes.size > 1 {
-        <Plot
-          class="staircase"
-          chart={@staircase}
-          verdicts={household.findings.verdicts}
-          family={household.family}
-          asked={asking.ticked}
-          label="Every viewing of {@show.name} by date and episode, with what's ticked lit up"
-        />
-      }
-      <Reasons run={run}/>
+    <div class="middle">
+      <div class="evidence">
+        if @show.episodes.size > 1 {
+          <Plot
+            class="staircase"
+            chart={@staircase}
+            verdicts={household.findings.verdicts}
+            family={household.family}
+            asked={asking.ticked}
+            label="Every viewing of {@show.name} by date and episode, with what's ticked lit up"
+          />
+        }
+        <Reasons run={run}/>
+      </div>
+      <RelatedLists key={run.id}/>
     </div>
     if asking.is_review {
       <p class="said">"You said: " <Shares positions={run.positions()}/></p>
     }
-    <RelatedLists key={run.id}/>
     <AnswerPad/>
     <RunList key={run.id}/>
   </article>

@@ -233,6 +233,13 @@ test "the question's own film is never held back" {
   expect films_of_ben(tab) == ["Dune", "Heat", "Jaws"]
 }
 
+test "a film's guess is explained beside its list" {
+  tab = at_the_card(six_films)
+  answer(tab, ["Ben"])
+  open_row(tab, 2)
+  expect titles(tab) == ["Jaws", "Rocky"] and tab.is_visible("Guess: Ben")
+}
+
 test "in a short export, a film lists all the others" {
   tab = at_the_card(
     "Title,Date\nAlien,3/12/25\nUp,3/11/25\nRocky,3/10/25\nJaws,3/10/25\nHeat,3/9/25\nDune,3/8/25"
