@@ -10,9 +10,10 @@ pub view Forecast(yes: Outcome?, ticked: Size) {
     if yes is some(outcome) {
       (count, sifted, people) = (outcome.positions().size, outcome.added, outcome.answer.watchers())
       who = names(people, household.family)
+      held_back = if sifted.free.size + sifted.held_back() == 0 { none } else { sifted.held_back() }
       <p>
         <strong>
-          "{who}: {viewings_counted(count)} will be answered{held_back_phrase(sifted.held_back())}."
+          "{who}: {viewings_counted(count)} will be answered{held_back_phrase(held_back)}."
         </strong>
       </p>
       if not sifted.beside_answers.is_empty() {

@@ -1,5 +1,5 @@
 import test_tabs { BrowserTab, css, role }
-import ./visit { answer, at_the_queue, at_the_runs, card, open_row, open_run, runs }
+import ./visit { answer, at_the_queue, at_the_runs, card, forecast, open_row, open_run, runs }
 
 with test_tabs
 
@@ -72,6 +72,8 @@ test "a guess from a habit alone isn't called strong" {
 test "saying yes to a guess skips the viewing that it was held back for" {
   tab = with_one_overlap()
   expect tab.is_visible("Held back for 1 viewing, since nobody is guessed at two screens at once.")
+  expect forecast(tab)
+    == ["Ana: 11 viewings will be answered.", "“A guest” or “Nobody remembers” answers 12."]
   tab.click("Yes, it was Ana")
   expect card(tab) == "Docks | TV, in the evening | S1 E3 | Apr 3, 2025 | 1 viewing"
   expect not tab.is_visible("Yes, it was Ana")
