@@ -21,16 +21,18 @@ claim never uses household.answer except [
   correction.Correction,
 ]
 
-// It takes a click or a key to reply in the queue or under Runs, or to say yes to a guess anywhere.
+// It takes a click or a key to reply in the queue or under Runs.
 claim before asking.reply(_) { is_pressed() }
 claim before asking.reply_for_runs(_, _, _) { is_pressed() }
-claim before replies.understand(_, _, _, offer) { offer is none or is_pressed() }
 
-// What's saved is what the reply meant.
+// What's saved is what the reply meant, and a guess can be on offer only with a click or a key.
 claim before household.answer(positions, answer) {
-  any replies.understand returned some(said) {
-    said.positions == positions and said.answer == answer
+  any replies.understand(_, _, _, offer) returned some(said) {
+    offer is none and said.positions == positions and said.answer == answer
   }
+    or (is_pressed() and any replies.outcome_of returned some(meant) {
+      meant.positions() == positions and meant.answer == answer
+    })
 }
 
 claim before Family.answer(_, _, answer) {

@@ -50,7 +50,9 @@ pub live added: List<Size> = @related.filter(row => is_added(row)).flat_map(row 
 pub live ticked = @included + @added
 pub live yes_outcome = outcome(:yes)
 
-pub fn is_added(row: Related) -> Bool { @draft.added.get(row.run) is some(answer) and answer == row.answer }
+pub fn is_added(row: Related) -> Bool {
+  @draft.added.get(row.run) is some(answer) and answer == row.answer
+}
 
 fn outcome(given: Reply) -> Outcome? {
   outcome_of(

@@ -17,15 +17,7 @@ pub fn related_runs(own: Run, grouping: Grouping, verdicts: [Verdict]) -> List<R
   claim every row in result {
     row.run != own.id
       and is_asked_about(own, row.answer, verdicts)
-      and not row.positions.is_empty()
-      and any other in grouping.runs {
-        other.id == row.run
-          and relation_of(other, own, grouping) == row.relation
-          and every at: Size {
-            row.positions.has(at)
-              == (has_play(other.plays, at) and has_answer(at, row.answer, verdicts))
-          }
-      }
+      and any other in grouping.runs { is_row_for(row, other, own, grouping, verdicts) }
   }
 
   // No related run that has such a viewing is left out.
@@ -40,20 +32,51 @@ pub fn related_runs(own: Run, grouping: Grouping, verdicts: [Verdict]) -> List<R
     }
   }
 
+  claim every i in 1..result.size { result[i - 1].positions[0] <= result[i].positions[0] }
+
   answers = own.plays.map(play => verdicts[play.at].answer())
   answer: Answer? = if answers.has(none) { none } else { answers[0] }
   if answer is not none and answers.any(other => other != answer) { return [] }
-  var rows = List<Related>()
-  for other in grouping.runs {
-    if other.id == own.id { continue }
-    relation = relation_of(other, own, grouping) else continue
-    positions = other.positions().filter(at => verdicts[at].answer() == answer)
-    if not positions.is_empty() {
-      rows.push(Related { run: other.id, relation, answer, positions })
-    }
+  prove is_asked_about(own, answer, verdicts)
+  grouping.runs
+    .filter(other => other.id != own.id)
+    .filter_map(other => row_for(other, own, answer, grouping, verdicts))
+    .sorted_by(row => row.positions[0])
+}
+
+fn row_for(
+  other: Run,
+  own: Run,
+  answer: Answer?,
+  grouping: Grouping,
+  verdicts: [Verdict],
+) -> Related? {
+  claim if result is some(row) {
+    row.answer == answer and is_row_for(row, other, own, grouping, verdicts)
   }
 
-  rows.sorted_by(row => row.positions[0])
+  claim if result is none and relation_of(other, own, grouping) is not none {
+    every play in other.plays { not has_answer(play.at, answer, verdicts) }
+  }
+
+  relation = try relation_of(other, own, grouping)
+  positions = other.positions().filter(at => verdicts[at].answer() == answer)
+  if positions.is_empty() { none } else { Related { run: other.id, relation, answer, positions } }
+}
+
+spec fn is_row_for(
+  row: Related,
+  other: Run,
+  own: Run,
+  grouping: Grouping,
+  verdicts: [Verdict],
+) -> Bool {
+  row.run == other.id
+    and relation_of(other, own, grouping) == row.relation
+    and not row.positions.is_empty()
+    and every at: Size {
+      row.positions.has(at) == (has_play(other.plays, at) and has_answer(at, row.answer, verdicts))
+    }
 }
 
 spec fn has_answer(at: Int, answer: Answer?, verdicts: [Verdict]) -> Bool {

@@ -1,9 +1,10 @@
 // What a person's reply to a question means. This is the one place where a guess can become an
 // answer.
 import ../rules/family { Answer, Audience, PersonId }
-import ../rules/holding { Sifted, sift }
+import ../rules/holding { Sifted, is_held, sift }
 import ../rules/timeline { Timeline }
 import ../rules/verdicts { Verdict }
+import ../rules/viewing { Viewing, clash }
 import ./suggestion { Suggestion }
 
 pub type Reply = yes | guest | forgotten
@@ -43,6 +44,31 @@ pub data Outcome { answer: Answer, own: List<Size>, added: Sifted }
 // The viewings that get the answer.
 pub fn Outcome.positions(self) -> List<Size> { @own + @added.free }
 
+// Who is answered for a viewing once the reply is saved.
+spec fn Outcome.watchers_after(self, at: Int, verdicts: [Verdict]) -> List<PersonId> {
+  if @own.has(at) or @added.free.has(at) { return @answer.watchers() }
+  if verdicts.get(at) is some(:answered(earlier)) { earlier.watchers() } else { [] }
+}
+
+// The harm itself, said without the rule: while an added viewing that gets the answer is on, none
+// of its people is left answered for another screen.
+spec fn Outcome.doubles_nobody(self, viewings: [Viewing], verdicts: [Verdict]) -> Bool {
+  every here in @added.free {
+    every there in 0..viewings.size {
+      if viewings.get(here) is some(added)
+          and is_meanwhile(added, viewings[there])
+          and here != there {
+        every id in @answer.watchers() { not @watchers_after(there, verdicts).has(id) }
+      }
+    }
+  }
+}
+
+spec fn is_meanwhile(a: Viewing, b: Viewing) -> Bool {
+  clash(a, b)
+    or (a.screen != b.screen and any instant: Int { a.is_on_at(instant) and b.is_on_at(instant) })
+}
+
 // `added` are the listed viewings of the ticked runs. It's none if there's nothing to say yes to.
 pub fn outcome_of(
   reply: Reply,
@@ -54,6 +80,30 @@ pub fn outcome_of(
   verdicts: [Verdict],
 ) -> Outcome? {
   require verdicts.size == timeline.viewings.size
+
+  // Added runs change neither the answer nor what becomes of the question's own viewings.
+  claim if understand(reply, ticked, included, offer) returns alone {
+    result?.answer == alone?.answer and result?.own == alone?.positions
+  }
+
+  // An added viewing gets the answer if it's covered, unless it's held back. The guess covers only
+  // those that have just that guess.
+  claim if result is some(outcome) {
+    spec people = outcome.answer.watchers()
+    spec covered = if reply == :yes and ticked.is_empty() {
+      added.filter(at => verdicts.get(at) is some(:guessed(audience)) and audience == people)
+    } else {
+      added
+    }
+
+    outcome.added.free.size + outcome.added.held_back() == covered.size and every at: Size {
+      outcome.added.free.has(at)
+        == (covered.has(at)
+          and not is_held(at, people, outcome.own, covered, timeline.viewings, verdicts))
+    }
+  }
+
+  claim if result is some(outcome) { outcome.doubles_nobody(timeline.viewings, verdicts) }
 
   said = try understand(reply, ticked, included, offer)
   people = said.answer.watchers()

@@ -39,11 +39,16 @@ pub fn sift(
 
   covered = Set.of(own + added)
   var sifted = Sifted {}
-  for at in added {
-    others = timeline.clashes[at]
-    if others.any(other => is_answered_for(verdicts[other], people)) {
+  prove every at: Size { covered.has(at) == (own.has(at) or added.has(at)) }
+  for index, at in added {
+    invariant every done: Size {
+      sifted.free.has(done)
+        == (added[..index].has(done) and not is_held(done, people, own, added, viewings, verdicts))
+    }
+
+    if is_answered_meanwhile(at, people, timeline, verdicts) {
       sifted.beside_answers.push(at)
-    } else if not people.is_empty() and others.any(other => covered.has(other)) {
+    } else if not people.is_empty() and is_covered_meanwhile(at, covered, timeline) {
       sifted.beside_reply.push(at)
     } else {
       sifted.free.push(at)
@@ -53,8 +58,26 @@ pub fn sift(
   sifted
 }
 
-fn is_answered_for(verdict: Verdict, people: [PersonId]) -> Bool {
-  verdict is :answered(answer) and answer.watchers().any(id => people.has(id))
+fn is_answered_meanwhile(
+  at: Size,
+  people: [PersonId],
+  timeline: Timeline,
+  verdicts: [Verdict],
+) -> Bool {
+  require verdicts.size == timeline.viewings.size
+  claim result == is_beside_answer(at, people, timeline.viewings, verdicts)
+
+  timeline.clashes[at].any(
+    other => verdicts[other] is :answered(:people(named)) and named.any(id => people.has(id))
+  )
+}
+
+fn is_covered_meanwhile(at: Size, covered: Set<Size>, timeline: Timeline) -> Bool {
+  claim result == any other in 0..timeline.viewings.size {
+    are_at_once(at, other, timeline.viewings) and covered.has(other)
+  }
+
+  timeline.clashes[at].any(other => covered.has(other))
 }
 
 pub spec fn is_held(

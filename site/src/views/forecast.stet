@@ -43,7 +43,9 @@ fn held_back_phrase(count: Int?) -> Text {
 }
 
 pub view ReceiptNote(receipt: Receipt?) {
-  <p class="receipt" role="status">if receipt is some(given) { {describe(given)} }</p>
+  <p class="receipt" role="status">
+    if receipt is some(given) { {describe(given)} }
+  </p>
 }
 
 fn describe(receipt: Receipt) -> Text {
