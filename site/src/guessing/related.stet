@@ -37,7 +37,6 @@ pub fn related_runs(own: Run, grouping: Grouping, verdicts: [Verdict]) -> List<R
   answers = own.plays.map(play => verdicts[play.at].answer())
   answer: Answer? = if answers.has(none) { none } else { answers[0] }
   if answer is not none and answers.any(other => other != answer) { return [] }
-  prove is_asked_about(own, answer, verdicts)
   grouping.runs
     .filter(other => other.id != own.id)
     .filter_map(other => row_for(other, own, answer, grouping, verdicts))

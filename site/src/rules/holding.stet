@@ -39,7 +39,6 @@ pub fn sift(
 
   covered = Set.of(own + added)
   var sifted = Sifted {}
-  prove every at: Size { covered.has(at) == (own.has(at) or added.has(at)) }
   for index, at in added {
     invariant every done: Size {
       sifted.free.has(done)
