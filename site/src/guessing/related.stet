@@ -15,8 +15,7 @@ pub fn related_runs(own: Run, grouping: Grouping, verdicts: [Verdict]) -> List<R
   // A row is another run, with all of its viewings that stand as the question's own do, and no
   // more.
   claim every row in result {
-    row.run != own.id
-      and is_asked_about(own, row.answer, verdicts)
+    is_asked_about(own, row.answer, verdicts)
       and any other in grouping.runs { is_row_for(row, other, own, grouping, verdicts) }
   }
 
@@ -38,7 +37,6 @@ pub fn related_runs(own: Run, grouping: Grouping, verdicts: [Verdict]) -> List<R
   answer: Answer? = if answers.has(none) { none } else { answers[0] }
   if answer is not none and answers.any(other => other != answer) { return [] }
   grouping.runs
-    .filter(other => other.id != own.id)
     .filter_map(other => row_for(other, own, answer, grouping, verdicts))
     .sorted_by(row => row.positions[0])
 }
@@ -54,10 +52,11 @@ fn row_for(
     row.answer == answer and is_row_for(row, other, own, grouping, verdicts)
   }
 
-  claim if result is none and relation_of(other, own, grouping) is not none {
+  claim if result is none and other.id != own.id and relation_of(other, own, grouping) is not none {
     every play in other.plays { not has_answer(play.at, answer, verdicts) }
   }
 
+  if other.id == own.id { return none }
   relation = try relation_of(other, own, grouping)
   positions = other.positions().filter(at => verdicts[at].answer() == answer)
   if positions.is_empty() { none } else { Related { run: other.id, relation, answer, positions } }
@@ -71,6 +70,7 @@ spec fn is_row_for(
   verdicts: [Verdict],
 ) -> Bool {
   row.run == other.id
+    and row.run != own.id
     and relation_of(other, own, grouping) == row.relation
     and not row.positions.is_empty()
     and every at: Size {
