@@ -40,12 +40,20 @@ where its proof stops.
 - **A guess never overrides an answer, and is never counted as one.** A viewing stands as answered
   exactly when an answer is saved for it, and with that answer. Answering changes no other answer.
   The marks on guesses are only tested.
-- **Only a person's reply saves an answer,** in the queue or in the dialog that corrects a history.
-  In the queue that takes a click or a key, and putting a question off saves none. The guess on
-  offer is saved only for a yes with nobody ticked, and only for viewings that had just that guess.
-  It's only tested that each control sends its own reply, with the people and viewings that are
-  ticked, that the dialog waits for its buttons, and that the answer lands under those viewings'
-  ids. Undo and Redo put back what was saved before, which is only tested too.
+- **Only a person's reply saves an answer,** in the queue, under Runs or in the dialog that corrects
+  a history. In the first two that takes a click or a key, and putting a question off saves none.
+  The guess on offer is saved only for a yes with nobody ticked, and only for viewings that had just
+  that guess. It's only tested that each control sends its own reply, with the people and viewings
+  that are ticked, that the dialog waits for its buttons, and that the answer lands under those
+  viewings' ids. Undo and Redo put back what was saved before, which is only tested too.
+- **A reply never puts anyone at two screens at once through an added run,** and holds back just
+  what "Several runs at once" says. Every other added viewing that it covers gets the answer. Added
+  runs change neither the answer nor which of the question's own viewings get it. It's only tested
+  that the numbers on the page are those of the reply that's saved, and that under Runs it's given
+  the unanswered viewings of just the ticked rows that match.
+- **A card lists no answered viewing, unless its own run all has exactly that answer.** It leaves
+  out no viewing of a related run that stands as its own do. Which runs are related, in which list,
+  and that a reply is given just the ticked rows' viewings are only tested.
 - **Every viewing is with one or more people of the family, or with the guests, or unassigned,** and
   only one of those. A pile lists each of its viewings once, and no others.
 - **Every viewing is in exactly one run,** which keeps to one screen. Which viewings share a run is
@@ -242,10 +250,10 @@ It's all in site/src.
 
 | Where | What |
 |-|-|
-| rules/ | Viewings and which of them match, the family, verdicts and piles |
+| rules/ | Viewings and which of them match, the family, verdicts, holding back and piles |
 | reading/ | From pasted text to viewings, and a second look at their titles in the whole history |
 | grouping/ | Series, each viewer's track through one, and runs |
-| guessing/ | Clues, guesses, the queue's order, and what a reply means |
+| guessing/ | Clues, guesses, the queue's order, related runs, and what a reply means |
 | profiles/ | Next episodes, the rule that they're proved against, and the download |
 | drawing/ | The layout of the calendar and of a series' staircase |
 | sample/ | The made-up family |
@@ -254,4 +262,6 @@ It's all in site/src.
 
 It uses Stet's look, tables, tabs, dialogs, toasts, tooltips, shortcuts, uploads, avatars, icons and
 undo. It leaves out MultiSelect, since a family is few enough to show whole and tick with one tap,
-and zoomable, since the drawings are for a glance and the tables have the detail.
+and zoomable, since the drawings are for a glance and the tables have the detail. The card's lists
+aren't data tables, since a table keeps its own selection, and these ticks have to last as long as
+the half-made answer that they belong to.
