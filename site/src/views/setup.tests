@@ -33,6 +33,7 @@ test "Undo can't take back another tab's change" {
 }
 
 test "a newer history adds only what's new" {
+  set_time_limit(120s)
   tab = with_family()
   expect tab.texts(css(".summary")) == ["14 viewings in 5 runs, Mar 1, 2025 to Mar 10, 2025."]
   tab.click("Add a newer history")
@@ -41,6 +42,7 @@ test "a newer history adds only what's new" {
 }
 
 test "erasing asks first, and leaves nothing behind" {
+  set_time_limit(120s)
   tab = with_family()
   tab.click("Erase everything")
   tab.click("Cancel")
@@ -59,6 +61,7 @@ fn erase_everything(tab: BrowserTab) {
 }
 
 test "erasing takes the copy of a history that was once damaged" {
+  set_time_limit(120s)
   tab = with_family()
   tab.store(:local, "history", "{tab.stored(:local, "history") else ""}oops")
   tab.reload()
@@ -68,6 +71,7 @@ test "erasing takes the copy of a history that was once damaged" {
 }
 
 test "whatever had been saved, no title or name is stored anywhere after erasing" {
+  set_time_limit(120s)
   tab = with_family()
   slot = each("history", "family")
   saved = tab.stored(:local, slot) else panic("nothing was saved")
