@@ -46,6 +46,14 @@ test "a double click answers only one question" {
   expect tab.is_visible("3 more runs to ask about")
 }
 
+// Cards whose lists differ have their buttons in different places, and these have none.
+test "a double click answers only one question when the next has its button in the same place" {
+  set_time_limit(120s)
+  tab = at_the_queue(history: "2025-03-01 20:00,Dune,TV\n2025-03-02 20:00,Heat,Phone")
+  tab.double_click("A guest")
+  expect card(tab).starts_with("Heat")
+}
+
 test "a question that's put off goes to the back, and its ticks are dropped" {
   tab = at_the_queue()
   tab.click(role(:checkbox, "Ana"))
