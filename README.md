@@ -14,7 +14,7 @@ and keeps everything in the browser. It's written in Stet, whose pages are exper
    is any table with a date and a title, such as `2025-03-04 20:15, Harbor Lights S2 E3, TV, 45`.
    The page says what it will skip before anything is added. The two exports can both be added, in
    either order.
-2. **Add the people** under Family.
+2. **Add the people** under Family, and give the screens your own names if you like.
 3. **Answer the Queue.** Each question is a *run*: one series, on one screen, at one time of day, in
    episode order. Two people at different points in a series get separate runs. Tick who watched, or
    say that it was a guest or that nobody remembers. Tick related runs on the card to answer them
@@ -127,7 +127,31 @@ episodes that were picked at random is in no chain. Rows go by their earliest li
 - Under Runs, rows can be ticked singly, or all that the search and filters match, on every page. A
   reply there covers their unanswered viewings, and none in a row that's now hidden by a search or a
   filter. All count as added runs. The ticks are dropped by a reply, by a change to the search or
-  the filters, on leaving Runs, and when a paste changes the runs or the order of the viewings.
+  the filters, on leaving Runs, and when a paste or a screen's name changes the runs or the order
+  of the viewings.
+
+## Names for screens
+
+Family lists each screen as the history calls it, with its number of viewings and a field for the
+family's name. The most viewings come first, and ties go alphabetically. "Unknown screen" isn't
+listed, and is refused as a name in any capitals. With no other screen there's no list.
+
+- A screen *goes by* the family's name, or by the history's if it has none. That's what cards,
+  reasons, tables, searches, filters and downloads use, for later pastes' viewings too.
+- A name is saved on Enter or on leaving its field. Spaces around it are dropped, and a blank puts
+  back the history's own. Names are otherwise compared exactly. A name is never itself renamed, so
+  two screens can swap.
+- Screens that go by one name share their runs, their lists of films, their entry in a filter and
+  what's learned about who uses them. Each keeps its own row under Family.
+- They're still two screens when it comes to "at once", so any overlap between them counts.
+- Each change is one Undo. One that changes the runs drops ticks, and forgets what was put off, as a
+  paste does. Erasing forgets the names.
+- Naming never changes an answer, and clearing every name gives just the runs and guesses that there
+  would be if none had been given.
+- A paste is compared with what's saved by the history's own names. The exception is a download,
+  which is known by its headings. Its lines may also have a screen's present name, or any that it
+  had in a download from this browser, so pasting one back adds nothing. Where its viewings aren't
+  saved, as after erasing, the names in it are the history's own.
 
 ## Netflix's two exports
 
@@ -163,7 +187,7 @@ viewer has reached, with no overlap, is that viewer carrying on, however much la
 
 - if the lengths are known, when their plays of it, with this one, add up to less than one and a
   half times the series' usual length, which is the middle one of all its plays' lengths;
-- if any of those lengths is missing, when it's under the same screen's name as their last play of
+- if any of those lengths is missing, when its screen goes by the same name as their last play of
   it, or neither has a screen.
 
 It's also the same viewer if their last play was shorter than half the usual length, or was less
@@ -209,8 +233,8 @@ toward the three.
 
 - An *answer* may put someone at two screens, since a TV can be left on. The page warns first, and
   never does it through an added run.
-- Any overlap between two screens counts as "at once". So does one of more than five minutes under a
-  single screen's name, or none, because two phones can have the same name. There, either both
+- Any overlap between two screens counts as "at once". So does one of more than five minutes under
+  one of the history's names, or none, because it can call two phones the same. There, either both
   lengths are known, or the one with no length starts with or during the other, which has more than
   five minutes left. Two with no length don't count, since a false start looks the same.
 - A viewing with no length is taken to last an hour, or two for a film. One with no time of day
@@ -242,7 +266,9 @@ toward the three.
 - A length is in minutes, and 1:30 is 90 seconds, unless its heading gives another unit. In a Season
   column, Specials is season 0, and anything else with no number is season 1.
 - A question stays on the screen once something is ticked or unticked, until it's answered or left,
-  or a paste changes the runs or the order of the viewings.
+  or a paste or a screen's name changes the runs or the order of the viewings.
+- In a short window the queue leaves out its calendar, so that the answer buttons don't cover the
+  question. The totals stay, and so do the profiles' calendars.
 
 ## The code
 
