@@ -1,5 +1,7 @@
-// The people in the family, and what they've said about who watched each viewing.
+// The people in the family, what they call their screens, and what they've said about who watched
+// each viewing.
 import json { Json }
+import ./screens { ScreenNames }
 
 pub type PersonId = distinct Int
 pub data Person { key id: PersonId, name: Text, color: Size }
@@ -20,6 +22,7 @@ pub type Family {
   pub readonly people: List<Person> = [],
   // Each answer is kept under its viewing's id.
   pub readonly answers: Map<Int, Answer> = Map(),
+  pub readonly screen_names: ScreenNames = ScreenNames(),
   next_id: Int = 0,
 }
   // No answer names someone who isn't in the family.
@@ -77,6 +80,11 @@ pub fn Family.rename_person(edit self, id: PersonId, name: Str) {
 
   at = @people.find_where(person => person.id == id) else return
   @people[at].name = name
+}
+
+// Returns false, and changes nothing, if the name is refused.
+pub fn Family.name_screen(edit self, screen: Str, typed: Str) -> Bool {
+  @screen_names.give(screen, typed)
 }
 
 // What they watched alone is open again, and what they shared stays with the others.

@@ -33,3 +33,12 @@ test "a saved family can't have two people with one id, or an id that's still to
   expect json.try_decode<Family>(saved) is not none
   expect json.try_decode<Family>(saved.replace(sound, damaged)) is none
 }
+
+test "a family that was saved before screens had names still opens, and keeps those it's given" {
+  saved = `{"people":[{"id":0,"name":"Ana","color":0}],"answers":[[7,{"people":[0]}]],"next_id":1}`
+  var family = json.try_decode<Family>(saved) else panic("it can't be read")
+  expect family.screen_names == ScreenNames() and family.name_screen("Roku 3", "Bedroom")
+  read_back = json.try_decode<Family>(json.encode(family)) else panic("it can't be read back")
+  expect read_back.screen_names.name_of("Roku 3") == "Bedroom"
+  expect read_back.answers.get(7) == :people([ana])
+}

@@ -1,0 +1,29 @@
+// The family's own names for its screens. A viewing keeps the history's name, which is what tells
+// two screens apart when they're on at once, and a new line from a repeat.
+import json { Json }
+import unicode
+import ./viewing { unknown_screen }
+
+// Each is kept under the history's name for its screen.
+pub type ScreenNames { pub readonly given: Map<Text, Text> = Map() }
+  // No screen goes without a name, or is mixed up with the viewings that have no screen.
+  claim every screen, name in @given {
+    screen != unknown_screen
+      and not name.is_empty()
+      and not unicode.equals_no_case(name, unknown_screen)
+  }
+
+pub ScreenNames is Json
+
+pub fn ScreenNames.new() -> ScreenNames { ScreenNames {} }
+
+// The name that a screen goes by. It's looked up once, so a name is never itself renamed.
+pub fn ScreenNames.name_of(self, screen: Str) -> Text { @given.get(screen) else screen }
+
+// A blank puts back the history's name. Returns false, and changes nothing, if it's refused.
+pub fn ScreenNames.give(edit self, screen: Str, typed: Str) -> Bool {
+  name = unicode.trim(typed)
+  if screen == unknown_screen or unicode.equals_no_case(name, unknown_screen) { return false }
+  if name.is_empty() { _ = @given.swap_remove(screen) } else { @given[screen] = name }
+  true
+}
