@@ -27,7 +27,10 @@ pub live history = @saved_history.value
 pub live family = @saved_family.value
 pub live is_damaged = @saved_history.is_unreadable or @saved_family.is_unreadable
 pub live timeline = Timeline(reread(@history))
-pub live grouping = find_runs(@timeline.viewings)
+
+// The runs depend on this part of the family alone, so an answer doesn't have them found again.
+pub live screen_names = @family.screen_names
+pub live grouping = find_runs(@timeline.viewings, names: @screen_names)
 pub live answers = answered_only(@timeline, @family)
 pub live findings = investigate(@timeline, @grouping, @family)
 pub live tally = piles.tally(@findings.verdicts)

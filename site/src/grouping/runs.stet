@@ -1,12 +1,13 @@
 // Groups the viewings into runs, each of which is one question in the queue.
+import ../rules/screens { ScreenNames }
 import ../rules/viewing { Viewing }
 import ./groups { group_positions }
 import ./shows { Habit, Play, Show, are_in_order, find_shows, has_play }
 import ./tracks { Track, are_rivals, find_tracks }
 
-// The plays that share a show, a track, a screen and a time of day. `id` is its position among the
-// runs, and `show` and `track` are positions too. `rivals` are the tracks that were under way
-// beside this one, at another point in the show.
+// The plays that share a show, a track, a screen's name and a time of day. `id` is its position
+// among the runs, and `show` and `track` are positions too. `rivals` are the tracks that were under
+// way beside this one, at another point in the show.
 pub data Run {
   key id: Size,
   show: Size,
@@ -39,7 +40,7 @@ pub spec fn Grouping.has_run_for(self, at: Int) -> Bool {
   any run in @runs { has_play(run.plays, at) }
 }
 
-pub fn find_runs(viewings: [Viewing]) -> Grouping {
+pub fn find_runs(viewings: [Viewing], names: ScreenNames = ScreenNames()) -> Grouping {
   // Every viewing is in exactly one run.
   claim result.run_of.size == viewings.size
   claim result.is_consistent()
@@ -47,15 +48,16 @@ pub fn find_runs(viewings: [Viewing]) -> Grouping {
     result.run_of[at] < result.runs.size and has_play(result.runs[result.run_of[at]].plays, at)
   }
 
-  // A run keeps to one show and one screen.
-  claim result.shows == find_shows(viewings)
+  // A run keeps to one show, and to screens that go by one name.
+  claim result.shows == find_shows(viewings, names: names)
   claim every run in result.runs {
     run.show < result.shows.size and every play in run.plays {
-      result.shows[run.show].plays.has(play) and viewings[play.at].screen == run.habit.screen
+      result.shows[run.show].plays.has(play)
+        and names.name_of(viewings[play.at].screen) == run.habit.screen
     }
   }
 
-  shows = find_shows(viewings)
+  shows = find_shows(viewings, names: names)
   var grouping = Grouping { shows, tracks: [], runs: [], run_of: List.filled(viewings.size, 0) }
   for index, show in shows {
     invariant every run in grouping.runs {

@@ -1,5 +1,6 @@
 // Sorts the viewings by series or film, and puts each series' episodes in order.
 import unicode
+import ../rules/screens { ScreenNames }
 import ../rules/viewing { Episode, Ordinal, Viewing, hour, minute }
 import ./groups { ascends, group_positions }
 
@@ -18,7 +19,8 @@ table part_at(hour_of_day: Int) -> DayPart {
   else    => :night
 }
 
-// Where and when something is watched, which says a lot about who's watching.
+// Where and when something is watched, which says a lot about who's watching. `screen` is the name
+// that it goes by, which several may share.
 pub data Habit { screen: Text, part: DayPart }
 
 // A viewing as its show sees it. `at` is its position in the timeline, and `step` is its episode's
@@ -95,7 +97,7 @@ pub spec fn are_in_order(plays: [Play]) -> Bool {
   }
 }
 
-pub fn find_shows(viewings: [Viewing]) -> List<Show> {
+pub fn find_shows(viewings: [Viewing], names: ScreenNames = ScreenNames()) -> List<Show> {
   // Every viewing is played once, in one show.
   claim every at in 0..viewings.size {
     any show in result { has_play(show.plays, at) }
@@ -104,7 +106,7 @@ pub fn find_shows(viewings: [Viewing]) -> List<Show> {
   claim every show in result { are_in_order(show.plays) }
   claim every show in result {
     every play in show.plays {
-      play.at < viewings.size and play.habit.screen == viewings[play.at].screen
+      play.at < viewings.size and play.habit.screen == names.name_of(viewings[play.at].screen)
     }
   }
 
@@ -119,10 +121,10 @@ pub fn find_shows(viewings: [Viewing]) -> List<Show> {
   }
 
   keys = viewings.map(viewing => (unicode.name_key(viewing.show), viewing.episode is none))
-  group_positions(keys).map(positions => build_show(positions, viewings))
+  group_positions(keys).map(positions => build_show(positions, viewings, names))
 }
 
-fn build_show(positions: [Size], viewings: [Viewing]) -> Show {
+fn build_show(positions: [Size], viewings: [Viewing], names: ScreenNames) -> Show {
   proved require positions.all(at => at < viewings.size)
   proved require every at in positions {
     (viewings[at].episode is none) == (viewings[positions[0]].episode is none)
@@ -134,7 +136,7 @@ fn build_show(positions: [Size], viewings: [Viewing]) -> Show {
 
   claim result.plays.size == positions.size
   claim every i, play in result.plays {
-    play.at == positions[i] and play.habit.screen == viewings[play.at].screen
+    play.at == positions[i] and play.habit.screen == names.name_of(viewings[play.at].screen)
   }
 
   episodes = in_order(positions.filter_map(at => viewings[at].episode))
@@ -160,11 +162,12 @@ fn build_show(positions: [Size], viewings: [Viewing]) -> Show {
 
     viewing = viewings[at]
     step = steps.get(identity(viewing.episode else Episode { season: 0 })) else 0
-    var habit = Habit { screen: viewing.screen, part: day_part(viewing) }
+    var habit = Habit { screen: names.name_of(viewing.screen), part: day_part(viewing) }
 
     // A sitting that runs past ten o'clock is still the evening's.
     if plays.last() is some(last)
         and step == last.step + 1
+        and habit.screen == last.habit.screen
         and plays_on(viewings[last.at], viewing) {
       habit.part = last.habit.part
     }
@@ -217,8 +220,5 @@ fn day_part(viewing: Viewing) -> DayPart {
 }
 
 fn plays_on(earlier: Viewing, later: Viewing) -> Bool {
-  earlier.has_time
-    and later.has_time
-    and earlier.screen == later.screen
-    and later.start <= earlier.end() + 20 * minute
+  earlier.has_time and later.has_time and later.start <= earlier.end() + 20 * minute
 }

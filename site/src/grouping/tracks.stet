@@ -55,7 +55,7 @@ fn misfit(track: Track, play: Play, show: Show, viewings: [Viewing]) -> Int? {
     1 => 0
     0 if before.seconds is some(seconds) and show.is_unfinished(seconds) => 1
     0 if last.habit == play.habit and pause < 2 * day => 1
-    0 if carries_on(track, now, show, viewings) => 1
+    0 if carries_on(track, play, show, viewings) => 1
     2 | 3 => 3
     else => return none
   }
@@ -66,16 +66,16 @@ fn misfit(track: Track, play: Play, show: Show, viewings: [Viewing]) -> Int? {
 
 // Whether playing the track's latest episode again is the same viewer going on with it. A history
 // can't prove that, so it goes by the time spent on the episode, or failing that by the screen.
-fn carries_on(track: Track, now: Viewing, show: Show, viewings: [Viewing]) -> Bool {
+fn carries_on(track: Track, play: Play, show: Show, viewings: [Viewing]) -> Bool {
   last = track.last()
-  so_far = track.plays[track.plays.partition_point(play => play.step < last.step)..]
+  so_far = track.plays[track.plays.partition_point(it => it.step < last.step)..]
   if seconds_played(so_far, viewings) is some(earlier)
-      and now.seconds is some(seconds)
+      and viewings[play.at].seconds is some(seconds)
       and show.usual_seconds is some(usual) {
     return (earlier + seconds) * 2 < usual * 3
   }
 
-  viewings[last.at].screen == now.screen
+  last.habit.screen == play.habit.screen
 }
 
 fn strangeness(track: Track, habit: Habit) -> Int {

@@ -62,7 +62,7 @@ pub fn unanswered(run: Run, verdicts: [Verdict]) -> List<Size> {
 // From the timeline to the queue, as the page works it out: every viewing with no answer is
 // waiting in one of the queue's runs.
 pub proof fn nothing_is_out_of_reach(timeline: Timeline, family: Family, postponed: [Size]) {
-  claim if find_runs(timeline.viewings) returns grouping
+  claim if find_runs(timeline.viewings, names: family.screen_names) returns grouping
       and investigate(timeline, grouping, family) returns findings
       and questions(grouping.runs, findings, postponed) returns waiting {
     every at, viewing in timeline.viewings {
