@@ -15,8 +15,8 @@ import ./sample/sample
 
 const undo_steps = 100
 
-// Undo covers the people and their answers. It's cleared when another tab saves, or it would erase
-// that tab's work.
+// Undo covers the people, their answers and the screens' names. It's cleared when another tab
+// saves, or it would erase that tab's work.
 var changes = undo.History<Family>.new(max_steps: undo_steps)
 
 // The history is large and seldom changes, so it's saved apart from the answers.
@@ -41,14 +41,14 @@ pub live order = @timeline.viewings.map(viewing => viewing.id)
 pub live can_undo = @changes.can_undo()
 pub live can_redo = @changes.can_redo()
 
-fn change_family(make_change: pure fn(edit Family)) {
-  before = @saved_family.change(it => {
+fn change_family<R: Owned>(make_change: pure fn(edit Family) -> R) -> R {
+  (before, outcome) = @saved_family.change(it => {
     unchanged = copy it
-    make_change(edit it)
-    unchanged
+    (unchanged, make_change(edit it))
   })
 
   if before != @saved_family.value { @changes.record(before) }
+  outcome
 }
 
 pub fn undo_change() {
@@ -66,6 +66,11 @@ pub fn add_person(name: Str) { change_family(it => it.add_person(name)) }
 pub fn rename_person(id: PersonId, name: Str) { change_family(it => it.rename_person(id, name)) }
 
 pub fn remove_person(id: PersonId) { change_family(it => it.remove_person(id)) }
+
+// Returns false if the name is refused.
+pub fn name_screen(screen: Str, typed: Str) -> Bool {
+  change_family(it => it.name_screen(screen, typed))
+}
 
 // `positions` are in the timeline.
 pub fn answer(positions: [Size], given: Answer) {

@@ -2,7 +2,7 @@
 // two screens apart when they're on at once, and a new line from a repeat.
 import json { Json }
 import unicode
-import ./viewing { unknown_screen }
+import ./viewing { Viewing, unknown_screen }
 
 // Each is kept under the history's name for its screen.
 pub type ScreenNames { pub readonly given: Map<Text, Text> = Map() }
@@ -26,4 +26,14 @@ pub fn ScreenNames.give(edit self, screen: Str, typed: Str) -> Bool {
   if screen == unknown_screen or unicode.equals_no_case(name, unknown_screen) { return false }
   if name.is_empty() { _ = @given.swap_remove(screen) } else { @given[screen] = name }
   true
+}
+
+// How many viewings each of the history's screens has.
+pub fn count_by_screen(viewings: [Viewing]) -> Map<Text, Int> {
+  var counts = Map<Text, Int>()
+  for viewing in viewings {
+    if viewing.screen != unknown_screen { counts.get_or_insert(viewing.screen, 0) += 1 }
+  }
+
+  counts
 }

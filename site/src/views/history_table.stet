@@ -19,7 +19,7 @@ fn entry(at: Size) -> Entry {
     at,
     show: viewing.show,
     episode: episode_label(viewing),
-    screen: viewing.screen,
+    screen: household.screen_names.name_of(viewing.screen),
     who: verdict_label(verdict, household.family),
     status: status_of(verdict),
   }

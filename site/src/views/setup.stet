@@ -1,9 +1,10 @@
-// The screen for the family's people and its history.
+// The screen for the family's people, its screens and its history.
 import widgets/dialog
 import widgets/toasts
 import ../household
 import ./paste_form { PasteForm }
 import ./people { People }
+import ./screen_list { ScreenList }
 import ./words { counted, date_span, viewings_counted }
 
 // `on.done` means that they're ready to go on to the questions.
@@ -17,6 +18,7 @@ pub view Setup(on.done) {
         "Go to the questions"
       </button>
     </section>
+    <ScreenList/>
     <section class="panel stack">
       <h2>"The history"</h2>
       if household.timeline.viewings is [first, ..]
@@ -48,8 +50,8 @@ fn announce(added: Int) {
 }
 
 fn erase() {
-  detail =
-    "The history, the people and every answer will be gone from this browser. This can't be undone."
+  detail = "The history, the people, the screens' names and every answer will be gone from this "
+    + "browser. This can't be undone."
   if await dialog.confirm(
     "Erase everything?",
     detail: detail,

@@ -130,3 +130,24 @@ pub fn watchers(tab: BrowserTab) -> List<Text> {
   tab.click("Runs")
   tab.texts(css("tbody .shares"))
 }
+
+// It makes six runs, on four screens and an unknown one.
+pub const four_screens = """
+  2025-03-01 08:00, Docks S1E1, Apple iPhone 12, 45
+  2025-03-02 08:00, Docks S1E2, Apple iPhone 12, 45
+  2025-03-03 08:00, Docks S1E3, Apple iPhone 15, 45
+  2025-03-04 08:00, Reef S1E1, Apple iPhone 15, 30
+  2025-03-05 20:00, Dune, Samsung 2015 Tizen TV, 120
+  2025-03-06 20:00, Heat, Roku 3, 120
+  2025-03-07 13:00, Up, , 90
+  """
+
+pub fn name_screen(tab: BrowserTab, screen: Str, name: Str) {
+  tab.click("Family")
+  tab.type("Our name for {screen}", name)
+  tab.press("enter")
+}
+
+pub fn name_both_phones(tab: BrowserTab, name: Str) {
+  for screen in ["Apple iPhone 12", "Apple iPhone 15"] { name_screen(tab, screen, name) }
+}
