@@ -1,5 +1,6 @@
 // What's saved in the browser, and all that follows from it. Other files change it only by calling
 // the functions here.
+import json { Json }
 import storage
 import extra/undo
 import ./grouping/runs { find_runs }
@@ -8,6 +9,7 @@ import ./reading/series { reread }
 import ./rules/family { Answer, Family, PersonId }
 import ./rules/history { History }
 import ./rules/piles
+import ./rules/screens { Alias }
 import ./rules/timeline { Timeline }
 import ./rules/verdicts { answered_only }
 import ./rules/viewing { Viewing }
@@ -23,9 +25,15 @@ var changes = undo.History<Family>.new(max_steps: undo_steps)
 live saved_history = storage.slot("history", History())
 live saved_family = storage.slot("family", Family(), on.outside_change: @changes.clear())
 
+// A download has to be known when it's pasted back, whatever has been renamed or undone since.
+data Downloaded { aliases: List<Alias> = [] }
+Downloaded is Json
+
+live saved_downloaded = storage.slot("downloaded", Downloaded {})
+
 pub live history = @saved_history.value
 pub live family = @saved_family.value
-pub live is_damaged = @saved_history.is_unreadable or @saved_family.is_unreadable
+pub live is_damaged = @saved_history.is_unreadable or @saved_family.is_unreadable or @saved_downloaded.is_unreadable
 pub live timeline = Timeline(reread(@history))
 
 // The runs depend on this part of the family alone, so an answer doesn't have them found again.
@@ -34,6 +42,9 @@ pub live grouping = find_runs(@timeline.viewings, names: @screen_names)
 pub live answers = answered_only(@timeline, @family)
 pub live findings = investigate(@timeline, @grouping, @family)
 pub live tally = piles.tally(@findings.verdicts)
+
+// The names that a download may have for the screens.
+pub live aliases = Set.of(@saved_downloaded.value.aliases + @screen_names.aliases()).keys()
 
 // While this stays the same, each position in the timeline means the same viewing.
 pub live order = @timeline.viewings.map(viewing => viewing.id)
@@ -72,6 +83,11 @@ pub fn name_screen(screen: Str, typed: Str) -> Bool {
   change_family(it => it.name_screen(screen, typed))
 }
 
+pub fn note_download() {
+  fresh = @screen_names.aliases().filter(it => not @saved_downloaded.value.aliases.has(it))
+  if not fresh.is_empty() { @saved_downloaded.change(it => it.aliases.extend(fresh)) }
+}
+
 // `positions` are in the timeline.
 pub fn answer(positions: [Size], given: Answer) {
   ids = positions.map(at => @timeline.viewings[at].id)
@@ -107,12 +123,13 @@ pub fn erase() {
 
   // A slot holds on to text that it couldn't read, in place or as "history.unread" or the like.
   for key in Storage.keys(:local) {
-    if key.cut('.').0 is "history" | "family" { _ = Storage.set(:local, key, none) }
+    if key.cut('.').0 is "history" | "family" | "downloaded" { _ = Storage.set(:local, key, none) }
   }
 }
 
 fn replace_all(new_history: History, new_family: Family) {
   @changes.clear()
+  @saved_downloaded.set(Downloaded {})
   @saved_family.set(new_family)
   @saved_history.set(new_history)
 }

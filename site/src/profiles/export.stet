@@ -1,8 +1,10 @@
 // A pile's history as a spreadsheet.
 import csv
+import unicode
 import ../reading/paste { read_history }
 import ../rules/family { Family }
-import ../rules/history { History }
+import ../rules/history { History, new_lines }
+import ../rules/screens { Alias }
 import ../rules/verdicts { Verdict }
 import ../rules/viewing { Episode, Viewing }
 
@@ -53,6 +55,31 @@ pub fn other_readings(
     + history.untitled().filter_map(without_season)
 }
 
+// Leaves out the lines of a download that are saved viewings under one of the family's names. Any
+// other paste has the history's own names, even where one is the same as a name of the family's.
+pub fn without_renamed(
+  text: Str,
+  lines: [Viewing],
+  history: History,
+  shown: [Viewing],
+  aliases: [Alias],
+  offset_at: fn(Int) -> Int,
+) -> List<Viewing> {
+  if aliases.is_empty() or not is_download(text) { return lines }
+  renamed = aliases.flat_map(
+    alias => shown
+      .filter(it => it.screen == alias.screen)
+      .map(it => Viewing { ..it, screen: alias.name })
+  )
+  new_lines(lines, other_readings(history, renamed, offset_at))
+}
+
+// A spreadsheet may have changed what's between the headings.
+fn is_download(text: Str) -> Bool {
+  first = unicode.trim(text).cut('\n').0
+  header.all(heading => first.contains(heading))
+}
+
 // What was saved without its title doesn't show whether that said "Season 1".
 fn without_season(saved: Viewing) -> Viewing? {
   episode = try saved.episode
@@ -75,7 +102,7 @@ fn cells(viewing: Viewing, verdict: Verdict, family: Family) -> List<Text> {
     viewing.show,
     or_blank(viewing.episode?.season),
     viewing.episode?.number.map(number => "{number}") else viewing.episode?.name else "",
-    viewing.screen,
+    family.screen_names.name_of(viewing.screen),
     or_blank(viewing.seconds),
     if verdict == :answered(:guest) { "A guest" } else { names.join(" & ") },
     status_of(verdict).label,

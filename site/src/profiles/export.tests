@@ -63,15 +63,16 @@ fn text_of(lines: Lines, year: Int) -> Text {
   rows.join("\n")
 }
 
-fn paste(edit history: History, text: Str) -> Int {
-  lines = read_history(text, :month_first, none, in_paris).viewings
+fn paste(edit history: History, text: Str, aliases: [Alias] = []) -> Int {
+  read = read_history(text, :month_first, none, in_paris).viewings
+  lines = without_renamed(text, read, history, reread(history), aliases, in_paris)
   history.add(lines, other_readings(history, reread(history), in_paris))
 }
 
-fn download(history: History) -> Text {
+fn download(history: History, family: Family = family_of_three()) -> Text {
   positions: List<Size> = List.filled_by(history.viewings.size, at => at)
   verdicts = List.filled(positions.size, Verdict.guessed([ana]))
-  history_csv(positions, reread(history), verdicts, family_of_three())
+  history_csv(positions, reread(history), verdicts, family)
 }
 
 test "whatever was pasted, its download adds nothing, and watching it all again does" (
@@ -102,4 +103,49 @@ test "a download from before an episode's number was known adds nothing" {
   expect paste(edit history, "2025-04-01 20:00,Beef: Birds (Episode 1)") == 1
   expect reread(history)[0].episode?.number == 1
   expect paste(edit history, earlier) == 0
+}
+
+table Name | text: Str {
+  blank    | ""
+  tv       | "TV"
+  handle   | "@home"
+  awkward  | "Den, \"big\"; left"
+}
+
+test "a download under any names leaves the history as it was" (
+  lines: Lines,
+  for_tv: Name,
+  for_handle: Name,
+) {
+  var history = History(), family = family_of_three()
+  _ = paste(edit history, text_of(lines, 2025))
+  expect family.name_screen("TV", for_tv.text) and family.name_screen("@home", for_handle.text)
+  before = copy history.viewings
+  text = download(history, family: family)
+  _ = paste(edit history, text, aliases: family.screen_names.aliases())
+  expect history.viewings == before
+}
+
+fn with_swapped_names() -> Family {
+  var family = family_of_three()
+  expect family.name_screen("TV", "Roku") and family.name_screen("Roku", "TV")
+  family
+}
+
+test "a download with swapped names doesn't give one screen's viewing the other's length" {
+  var history = History()
+  _ = paste(edit history, "2025-03-01 20:00,Dune,TV,120\n2025-03-01 20:00,Dune,Roku,30")
+  family = with_swapped_names()
+  text = download(history, family: family)
+  expect paste(edit history, text, aliases: family.screen_names.aliases()) == 0
+  expect history.viewings.map(it => it.seconds) == [7200, 1800]
+}
+
+test "only a download's lines are taken to have the family's names, and its new ones are added" {
+  var history = History()
+  aliases = with_swapped_names().screen_names.aliases()
+  _ = paste(edit history, "2025-03-01,Dune,TV")
+  longer = "{download(history, family: with_swapped_names())}2025-03-02,,Heat,,,Den,,,"
+  expect paste(edit history, longer.replace(",", each(",", "\t")), aliases: aliases) == 1
+  expect paste(edit history, "2025-03-01,Dune,Roku", aliases: aliases) == 1
 }

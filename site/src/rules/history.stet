@@ -94,7 +94,7 @@ pub fn History.add(edit self, viewings: [Viewing], other_readings: [Viewing] = [
 }
 
 // The lines that neither repeat nor match anything, each once and at its full length.
-fn new_lines(lines: [Viewing], known: [Viewing]) -> List<Viewing> {
+pub fn new_lines(lines: [Viewing], known: [Viewing]) -> List<Viewing> {
   claim every line in lines {
     is_among(line, result) or is_among(line, known) or is_matched(line, known + lines)
   }

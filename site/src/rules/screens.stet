@@ -28,6 +28,11 @@ pub fn ScreenNames.give(edit self, screen: Str, typed: Str) -> Bool {
   true
 }
 
+// One of the history's screens, and a name that it goes by or went by.
+pub data Alias { screen: Text, name: Text }
+
+pub fn ScreenNames.aliases(self) -> List<Alias> { @given.map((screen, name) => Alias { screen, name }) }
+
 // How many viewings each of the history's screens has.
 pub fn count_by_screen(viewings: [Viewing]) -> Map<Text, Int> {
   var counts = Map<Text, Int>()

@@ -52,6 +52,7 @@ pub view HistoryTable(name: Str, positions: List<Size>) {
     text = history_csv(
       positions, household.timeline.viewings, household.findings.verdicts, household.family,
     )
+    household.note_download()
     Files.download(File([text], "{name} - viewing history.csv"))
   }
 

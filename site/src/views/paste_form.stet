@@ -46,9 +46,13 @@ pub view PasteForm(on.added: Int) {
     []
   }
 
+  live lines = export.without_renamed(
+    @text, @reading.viewings, household.history, household.timeline.viewings, household.aliases, offset_at,
+  )
+
   // The account comes from trying the paste on a copy, so it can't differ from what's then done.
   live after = if @has_lines {
-    with_added(household.history, @reading.viewings, @other_readings)
+    with_added(household.history, @lines, @other_readings)
   } else {
     @saved
   }
@@ -72,7 +76,7 @@ pub view PasteForm(on.added: Int) {
 
   fn add() {
     if not @is_news { return }
-    added = household.add_viewings(copy @reading.viewings, copy @other_readings)
+    added = household.add_viewings(copy @lines, copy @other_readings)
     @text = ""
     start_afresh()
     on.added(added)

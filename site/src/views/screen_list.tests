@@ -146,6 +146,60 @@ test "Unknown screen is refused as a name, and erasing forgets the names" {
   expect screen_of(tab, "Heat") == "Roku 3, in the evening"
 }
 
+fn download_unassigned(tab: BrowserTab) -> Text {
+  tab.click("Profiles")
+  open_profile(tab, "Unassigned")
+  tab.click("Download")
+  tab.downloads()[0].text().replace("\r", "")
+}
+
+test "a download has the family's name, after a reload too" {
+  tab = start()
+  name_screen(tab, samsung, " Living room ")
+  if each(false, true) { tab.reload() }
+  expect download_unassigned(tab).lines()[5..] == [
+    "2025-03-05,20:00:00,Dune,,,Living room,7200,,In the queue",
+    "2025-03-06,20:00:00,Heat,,,Roku 3,7200,,In the queue",
+    "2025-03-07,13:00:00,Up,,,Unknown screen,5400,,In the queue",
+  ]
+}
+
+type Since = nothing | renamed | blanked | undone
+
+test "a download adds nothing, whatever has become of its names" {
+  set_time_limit(120s)
+  tab = start()
+  name_both_phones(tab, "Phone")
+  text = download_unassigned(tab)
+  match each(Since.all) {
+    :nothing => {}
+    :renamed => name_both_phones(tab, "Mobile")
+    :blanked => name_both_phones(tab, "")
+    :undone => tab.click("Undo")
+  }
+
+  tab.reload()
+  tab.click("Family")
+  tab.click("Add a newer history")
+  tab.type("Paste your viewing history", text)
+  expect tab.texts(css(".account li"))
+    == ["There's nothing new to add.", "Skipping 7 repeated viewings."]
+  paste(tab, "{text}2025-03-09,20:00:00,Jaws,,,Roku 3,7200,,In the queue")
+  expect tab.texts(css(".summary"))[0].starts_with("8 viewings")
+}
+
+test "erasing leaves no screen's name stored, even one that was downloaded" {
+  tab = start()
+  name_screen(tab, "Roku 3", "Bedroom")
+  _ = download_unassigned(tab)
+  expect (tab.stored(:local, "downloaded") else "").contains("Bedroom")
+  tab.click("Family")
+  tab.click("Erase everything")
+  tab.click("Erase")
+  expect not tab.stored_keys(:local)
+    .any(key => (tab.stored(:local, key) else "").contains("Bedroom"))
+}
+
 test "a refused name, or the same one again, takes no Undo" {
   tab = start()
   name_screen(tab, "Roku 3", "Bedroom")
