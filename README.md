@@ -268,7 +268,9 @@ toward the three.
 - A question stays on the screen once something is ticked or unticked, until it's answered or left,
   or a paste or a screen's name changes the runs or the order of the viewings.
 - In a short window the queue leaves out its calendar, so that the answer buttons don't cover the
-  question. The totals stay, and so do the profiles' calendars.
+  question. Short is under 832 pixels. The totals stay, and so do the profiles' calendars.
+  "Two people were at different points" comes before any guess, and picking a run goes back to the
+  top of the page.
 
 ## The code
 

@@ -14,3 +14,8 @@ li { margin: 0; color: var(--muted-foreground) }
   .calendar { height: 5rem; --mark-width: 1px }
   .legend li:not(.faint, .asked) { display: none }
 }
+
+/* In a short window the calendar gives way, so that the answer buttons don't cover the question. */
+@media (height < 52rem) {
+  .calendar { display: none }
+}

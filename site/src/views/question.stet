@@ -14,6 +14,12 @@ import ./run_list { RunList }
 import ./runs_table { Shares }
 import ./words { date_span, episode_span, habit_label, viewings_counted }
 
+// Focus alone may leave the page scrolled, with the card's title out of view.
+pub fn go_to_card() {
+  Window.focus("question")
+  Window.scroll("html", 0, 0)
+}
+
 pub view Question(run: Run) {
   live show = household.grouping.shows[run.show]
   live staircase = charts.staircase(@show, household.timeline.viewings)

@@ -4,7 +4,7 @@ import ../household
 import ../sample/cast { Member }
 import ./forecast { ReceiptNote }
 import ./overview { Overview }
-import ./question { Question }
+import ./question { Question, go_to_card }
 import ./words { counted, habit_label }
 
 const most_upcoming_shown = 5
@@ -43,7 +43,7 @@ view Upcoming() {
               class="plain"
               on.click={
                 asking.open(run.id)
-                Window.focus("question")
+                go_to_card()
               }
             >
               <span>

@@ -13,13 +13,14 @@ const most_clues_shown = 2
 
 pub view Reasons(run: Run) {
   <div class="reasons">
-    if asking.offer is some(offer) { <Offer run={run} offer={offer}/> }
+    // This comes before the guess, which could push it under the answer buttons.
     if fork_sentence(run) is some(sentence) {
       <p class="noticed">
         <Icon name={icons.split}/>
         <span><strong>"Two people were at different points."</strong> " {sentence}"</span>
       </p>
     }
+    if asking.offer is some(offer) { <Offer run={run} offer={offer}/> }
     for i, objection in asking.opinion?.objections else [] key i {
       <p class="noticed"><Icon name={icons.user_x}/><span>{objection_sentence(objection)}</span></p>
     }

@@ -5,6 +5,7 @@ import ../asking
 import ../household
 import ./keys
 import ./profiles { Profiles }
+import ./question { go_to_card }
 import ./queue_screen { QueueScreen }
 import ./runs_table { RunsTable }
 import ./setup { Setup }
@@ -37,7 +38,7 @@ pub view Workspace() {
   fn ask_about(run: Size) {
     asking.open(run)
     @screen = :queue
-    Window.focus("question")
+    go_to_card()
   }
 
   <div class="workspace">
