@@ -56,8 +56,8 @@ where its proof stops.
   and that a reply is given just the ticked rows' viewings are only tested.
 - **Every viewing is with one or more people of the family, or with the guests, or unassigned,** and
   only one of those. A pile lists each of its viewings once, and no others.
-- **Every viewing is in exactly one run,** which keeps to one screen. Which viewings share a run is
-  otherwise only tested.
+- **Every viewing is in exactly one run,** which keeps to screens that go by one name. Which viewings
+  share a run is otherwise only tested.
 - **Every viewing with no answer is in one of the queue's questions,** even if it has a guess. A run
   that's fully answered leaves the queue, and those that were put off come after the rest. Bringing
   each question to the screen is only tested.
@@ -87,13 +87,20 @@ where its proof stops.
 - **Adding a person adds one, with that name and an id and a color that nobody else has.** Renaming
   changes that person's name alone, and neither touches an answer. Removing a person keeps everyone
   else, and leaves their shared viewings with the others.
+- **Naming a screen never changes an answer,** a person or another screen's name. Whatever the names
+  are, each viewing stands with the same answer, or with none. A name is kept as it's typed, but for
+  the spaces around it, and is refused only if it or its screen is "Unknown screen". That each row's
+  field names its own screen, the order of the rows, and where the names are shown are only tested.
+- **Clearing every name gives just the runs and guesses of a family that gave none,** and has the
+  same history, people and answers. That names given meanwhile make no difference to what a paste
+  adds, even if it's a download, is only tested.
 
 The proofs are about calls that return, and don't rule out a panic. No claim says what a view draws,
 or that the page hands each rule its current history and family. The claims about replies, in
 site/src/app.stet, rely on Stet's experimental model of a page.
 
 What's saved is checked each time that it's read: that viewings and people have ids of their own,
-and that no answer names a stranger.
+that no answer names a stranger, and that no screen's name is empty or "Unknown screen".
 
 The rest is only tested: which series and season a title gets; whether runs are one viewer's; how
 good the guesses are; which question comes first; and saving and erasing. Titles and next episodes
@@ -151,7 +158,9 @@ listed, and is refused as a name in any capitals. With no other screen there's n
 - A paste is compared with what's saved by the history's own names. The exception is a download,
   which is known by its headings. Its lines may also have a screen's present name, or any that it
   had in a download from this browser, so pasting one back adds nothing. Where its viewings aren't
-  saved, as after erasing, the names in it are the history's own.
+  saved, as after erasing, the names in it become the history's own, so screens that shared a name
+  are one. A download from another browser, under names that this one doesn't know, counts twice,
+  after a warning.
 
 ## Netflix's two exports
 
@@ -278,7 +287,7 @@ It's all in site/src.
 
 | Where | What |
 |-|-|
-| rules/ | Viewings and which of them match, the family, verdicts, holding back and piles |
+| rules/ | Viewings and which of them match, the family and its screens' names, verdicts, holding back and piles |
 | reading/ | From pasted text to viewings, and a second look at their titles in the whole history |
 | grouping/ | Series, each viewer's track through one, and runs |
 | guessing/ | Clues, guesses, the queue's order, related runs, and what a reply means |
@@ -292,4 +301,5 @@ It uses Stet's look, tables, tabs, dialogs, toasts, tooltips, shortcuts, uploads
 undo. It leaves out MultiSelect, since a family is few enough to show whole and tick with one tap,
 and zoomable, since the drawings are for a glance and the tables have the detail. The card's lists
 aren't data tables, since a table keeps its own selection, and these ticks have to last as long as
-the half-made answer that they belong to.
+the half-made answer that they belong to. Nor is the list of screens, which is a short form in a
+fixed order, with nothing to sort, search or select.

@@ -33,7 +33,10 @@ live saved_downloaded = storage.slot("downloaded", Downloaded {})
 
 pub live history = @saved_history.value
 pub live family = @saved_family.value
-pub live is_damaged = @saved_history.is_unreadable or @saved_family.is_unreadable or @saved_downloaded.is_unreadable
+
+pub live is_damaged =
+  @saved_history.is_unreadable or @saved_family.is_unreadable or @saved_downloaded.is_unreadable
+
 pub live timeline = Timeline(reread(@history))
 
 // The runs depend on this part of the family alone, so an answer doesn't have them found again.

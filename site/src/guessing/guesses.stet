@@ -1,5 +1,5 @@
 // Weighs the clues to make a guess for each run. These are only proposals, which `settle` checks.
-import ../grouping/runs { Grouping, Run }
+import ../grouping/runs { Grouping, Run, find_runs }
 import ../rules/family { Audience, Family, PersonId }
 import ../rules/timeline { Timeline }
 import ../rules/verdicts {
@@ -52,6 +52,33 @@ pub fn investigate(timeline: Timeline, grouping: Grouping, family: Family) -> Fi
   })
 
   Findings { verdicts: settle(timeline, family, propose(grouping.runs, opinions)), opinions }
+}
+
+// Whatever the screens are called, each viewing stands with the same answer, or with none.
+pub proof fn names_change_no_answer(timeline: Timeline, one: Family, other: Family) {
+  require one.differs_only_in_names(other)
+  claim if find_runs(timeline.viewings, names: one.screen_names) returns runs
+      and find_runs(timeline.viewings, names: other.screen_names) returns other_runs
+      and investigate(timeline, runs, one) returns findings
+      and investigate(timeline, other_runs, other) returns other_findings {
+    every at in 0..timeline.viewings.size {
+      findings.verdicts[at].answer() == other_findings.verdicts[at].answer()
+    }
+  }
+}
+
+// Once every name is cleared, the runs and the guesses are those of a family that never gave any.
+pub proof fn cleared_names_leave_no_trace(timeline: Timeline, cleared: Family, unnamed: Family) {
+  require cleared.differs_only_in_names(unnamed) and unnamed.screen_names.given.is_empty()
+  require every screen: Text { not cleared.screen_names.given.has(screen) }
+  claim if find_runs(timeline.viewings, names: cleared.screen_names) returns runs
+      and find_runs(timeline.viewings, names: unnamed.screen_names) returns unnamed_runs
+      and investigate(timeline, runs, cleared) returns findings
+      and investigate(timeline, unnamed_runs, unnamed) returns unnamed_findings {
+    identical(runs, unnamed_runs) and identical(findings, unnamed_findings)
+  }
+
+  proof maps_go_by_entries()
 }
 
 // The surest come first, since the earlier of two proposals wins a clash.

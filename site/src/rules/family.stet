@@ -1,6 +1,7 @@
 // The people in the family, what they call their screens, and what they've said about who watched
 // each viewing.
 import json { Json }
+import unicode
 import ./screens { ScreenNames }
 
 pub type PersonId = distinct Int
@@ -84,7 +85,20 @@ pub fn Family.rename_person(edit self, id: PersonId, name: Str) {
 
 // Returns false, and changes nothing, if the name is refused.
 pub fn Family.name_screen(edit self, screen: Str, typed: Str) -> Bool {
+  // Nothing else changes, and least of all an answer.
+  claim @differs_only_in_names(old self)
+  claim if unicode.trim(typed).is_empty() { not @screen_names.given.has(screen) }
+  claim every other: Text {
+    other == screen or @screen_names.given.get(other) == (old @screen_names).given.get(other)
+  }
+
   @screen_names.give(screen, typed)
+}
+
+pub spec fn Family.differs_only_in_names(self, other: Family) -> Bool {
+  identical(@people, other.people)
+    and identical(@answers, other.answers)
+    and @next_id == other.next_id
 }
 
 // What they watched alone is open again, and what they shared stays with the others.

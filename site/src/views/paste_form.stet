@@ -47,7 +47,8 @@ pub view PasteForm(on.added: Int) {
   }
 
   live lines = export.without_renamed(
-    @text, @reading.viewings, household.history, household.timeline.viewings, household.aliases, offset_at,
+    @text, @reading.viewings, household.history, household.timeline.viewings, household.aliases,
+    offset_at,
   )
 
   // The account comes from trying the paste on a copy, so it can't differ from what's then done.
