@@ -56,8 +56,8 @@ where its proof stops.
   and that a reply is given just the ticked rows' viewings are only tested.
 - **Every viewing is with one or more people of the family, or with the guests, or unassigned,** and
   only one of those. A pile lists each of its viewings once, and no others.
-- **Every viewing is in exactly one run,** which keeps to screens that go by one name. Which viewings
-  share a run is otherwise only tested.
+- **Every viewing is in exactly one run,** which keeps to screens that go by one name. Which
+  viewings share a run is otherwise only tested.
 - **Every viewing with no answer is in one of the queue's questions,** even if it has a guess. A run
   that's fully answered leaves the queue, and those that were put off come after the rest. Bringing
   each question to the screen is only tested.
@@ -91,9 +91,9 @@ where its proof stops.
   are, each viewing stands with the same answer, or with none. A name is kept as it's typed, but for
   the spaces around it, and is refused only if it or its screen is "Unknown screen". That each row's
   field names its own screen, the order of the rows, and where the names are shown are only tested.
-- **Clearing every name gives just the runs and guesses of a family that gave none,** and has the
-  same history, people and answers. That names given meanwhile make no difference to what a paste
-  adds, even if it's a download, is only tested.
+- **Clearing every name gives just the runs and guesses that the same history, people and answers
+  have with none given.** That names make no difference to what a paste adds meanwhile is only
+  tested, as is leaving out a download's lines that repeat a viewing under one of the names.
 
 The proofs are about calls that return, and don't rule out a panic. No claim says what a view draws,
 or that the page hands each rule its current history and family. The claims about replies, in
@@ -287,7 +287,7 @@ It's all in site/src.
 
 | Where | What |
 |-|-|
-| rules/ | Viewings and which of them match, the family and its screens' names, verdicts, holding back and piles |
+| rules/ | Viewings and their matches, the family, screens' names, verdicts, holding back and piles |
 | reading/ | From pasted text to viewings, and a second look at their titles in the whole history |
 | grouping/ | Series, each viewer's track through one, and runs |
 | guessing/ | Clues, guesses, the queue's order, related runs, and what a reply means |

@@ -3,6 +3,7 @@
 import json { Json }
 import unicode
 import ./screens { ScreenNames }
+import ./viewing { unknown_screen }
 
 pub type PersonId = distinct Int
 pub data Person { key id: PersonId, name: Text, color: Size }
@@ -85,9 +86,13 @@ pub fn Family.rename_person(edit self, id: PersonId, name: Str) {
 
 // Returns false, and changes nothing, if the name is refused.
 pub fn Family.name_screen(edit self, screen: Str, typed: Str) -> Bool {
+  spec name = unicode.trim(typed)
+  claim result == (screen != unknown_screen and not unicode.equals_no_case(name, unknown_screen))
+  claim if name.is_empty() { not @screen_names.given.has(screen) }
+  claim if result and not name.is_empty() { @screen_names.given.get(screen) == name }
+
   // Nothing else changes, and least of all an answer.
   claim @differs_only_in_names(old self)
-  claim if unicode.trim(typed).is_empty() { not @screen_names.given.has(screen) }
   claim every other: Text {
     other == screen or @screen_names.given.get(other) == (old @screen_names).given.get(other)
   }
