@@ -29,84 +29,108 @@ which screen when, and from who was at another screen or at another point in the
 ## The rules
 
 These are proved for every history and every set of answers, however bad the guesser's ideas are.
-The guesser only proposes, and `settle` in site/src/rules/verdicts.stet decides. Each rule ends with
-where its proof stops.
+The guesser only proposes, and `settle` in site/src/rules/verdicts.stet decides. The proofs start
+from viewings that have already been read, and stop short of what the page draws. "What's only
+tested", below, has the gaps that the rules share.
+
+### Guesses and answers
 
 - **Nobody is guessed at two screens at once.** If a viewing is guessed to be someone's, they aren't
   down for any viewing that played on another screen meanwhile, by an answer or by another guess.
-  "At once" and the assumed lengths are exactly as "What the brief left open" gives them. A proposed
-  guess is dropped altogether only if everyone in it was elsewhere, or isn't in the family. Reading
-  the times, lengths and screens from what's pasted is only tested.
+  This goes by the times and lengths that were read. A viewing with no length is taken to last an
+  hour, or two for a film, and one with no time of day overlaps nothing. "What the brief left open"
+  defines "at once". A guess is dropped altogether only if everyone in it was elsewhere, or isn't in
+  the family.
 - **A guess never overrides an answer, and is never counted as one.** A viewing stands as answered
   exactly when an answer is saved for it, and with that answer. Answering changes no other answer.
-  The marks on guesses are only tested.
-- **Only a person's reply saves an answer,** in the queue, under Runs or in the dialog that corrects
-  a history. In the first two that takes a click or a key, and putting a question off saves none.
-  The guess on offer is saved only for a yes with nobody ticked, and only for viewings that had just
-  that guess. It's only tested that each control sends its own reply, with the people and viewings
-  that are ticked, that the dialog waits for its buttons, and that the answer lands under those
-  viewings' ids. Undo and Redo put back what was saved before, which is only tested too.
-- **A reply never puts anyone at two screens at once through an added run,** and holds back just
-  what "Several runs at once" says. Every other added viewing that it covers gets the answer. Added
-  runs change neither the answer nor which of the question's own viewings get it. It's only tested
-  that the numbers on the page are those of the reply that's saved, and that under Runs it's given
-  the unanswered viewings of just the ticked rows that match.
-- **A card lists no answered viewing, unless its own run all has exactly that answer.** It leaves
-  out no viewing of a related run that stands as its own do. Which runs are related, in which list,
-  and that a reply is given just the ticked rows' viewings are only tested.
+- **Only a person's reply saves an answer.** That's a click or a key in the queue or under Runs, or
+  a reply in the dialog that corrects a history. Putting a question off saves none. A guess becomes
+  an answer only by a yes with nobody ticked, and only for viewings that had just that guess. It's
+  only tested that the dialog waits for its buttons, and that nothing takes an answer away unasked.
+- **A reply never puts anyone at two screens at once through an added run,** which is one that's
+  ticked to be answered along with the question or under Runs. It holds back just what "Several runs
+  at once" says, and answers every other added viewing that it covers. Added runs change neither the
+  answer nor which of the question's own viewings get it.
+- **A card's related runs list no answered viewing,** unless the card's own run all has exactly that
+  answer. Then they list every viewing that has it, and otherwise every one that has no answer.
+  Which runs are related, and in which list, is only tested.
+
+### Where viewings go
+
 - **Every viewing is with one or more people of the family, or with the guests, or unassigned,** and
   only one of those. A pile lists each of its viewings once, and no others.
-- **Every viewing is in exactly one run,** which keeps to screens that go by one name. Which
-  viewings share a run is otherwise only tested.
+- **Every viewing is in exactly one run,** which keeps to screens that go by one name. It isn't
+  proved that a run is one viewer's, or that two people at different points get separate runs.
 - **Every viewing with no answer is in one of the queue's questions,** even if it has a guess. A run
-  that's fully answered leaves the queue, and those that were put off come after the rest. Bringing
-  each question to the screen is only tested.
-- **Everyone has one next episode for each series that they've played.** It follows their furthest,
-  or is that one again if they stopped before halfway. Otherwise it's never one that they've played,
-  and never passes over one that the family has after their furthest. If they've played a numbered
-  episode of the season that they've reached, and the family has played a higher one than their
-  highest, only numbered episodes count in this, so a special can't send them past any. Between two
-  numbered episodes of a season, it takes the very next number. It's in another season only along
-  with the episode that's assumed to end this one. What's next by answers alone follows the same
-  rule. Which series a viewing is in, its usual length, where an episode with no number goes in its
-  season, whether the family's last episode is taken to end a season, and that the page says so are
-  only tested.
-- **Adding a history adds the pasted viewings that are new, each once, and nothing else.** It keeps
-  every earlier viewing and its id. A viewing gets the longest length that it had or that a line
-  repeating its first reading gives, and changes in no other way, unless it gains a time. Reading a
-  title afresh changes only the name of what was watched, so a viewing keeps its id, under which its
-  answer is saved. That a second paste or a download reads as the same viewings is only tested, and
-  so is the warning about those that may be here in another form.
-- **A viewing with only a day isn't counted again with a time, or the other way round.** A line with
-  only a day is never added if it matches a timed one. A timed line is never added while a saved
-  viewing that it matches is left with only a day. Such a viewing can only become a new line that it
-  matches, and no line serves two. The line that's chosen is at least as long as any match that's
-  left over, and no later on a tie. Which titles are the same is only tested. So is that a viewing
-  keeps a number or a length that its line lacks, and that Netflix's two exports give just what the
-  full one does.
-- **Adding a person adds one, with that name and an id and a color that nobody else has.** Renaming
-  changes that person's name alone, and neither touches an answer. Removing a person keeps everyone
-  else, and leaves their shared viewings with the others.
-- **Naming a screen never changes an answer,** a person or another screen's name. Whatever the names
-  are, each viewing stands with the same answer, or with none. A name is kept as it's typed, but for
-  the spaces around it, and is refused only if it or its screen is "Unknown screen". That each row's
-  field names its own screen, the order of the rows, and where the names are shown are only tested.
+  that's fully answered leaves the queue, and those that were put off come after the rest.
+
+### Next episodes
+
+- **Everyone has one next episode for each series that they've played,** by an answer or a guess.
+  What's next by answers alone follows the same rules.
+- **It follows their furthest episode,** however briefly they played it. If they played less than
+  half of the series' usual length, it's that episode again. Otherwise it's never one that they've
+  played.
+- **It never passes over an episode that the family has after their furthest.** Between two numbered
+  episodes of a season, it takes the very next number. If they're behind the family in a season's
+  numbers, only numbered episodes count, so a special can't send them past any.
+- **It moves to another season only by naming the episode that's assumed to end this one.**
+
+These take each viewing's series, season and number as given, so a misread title can still send
+someone to an episode that they've seen. The usual length is worked out from the family's plays, and
+isn't the real running time. Three things are only tested: that length, where an episode with no
+number goes in its season, and whether the family's last episode is taken to end a season.
+
+### Adding a history
+
+- **Adding a history adds the pasted viewings that are new, each once, and nothing else.** Which are
+  new depends on how titles and screens' names are compared. So it's only tested that a second paste
+  or a download adds nothing twice, and that no new viewing is taken for a repeat. So is the warning
+  about those that may be here in another form.
+- **It keeps every earlier viewing,** with the id under which its answer is saved. A viewing keeps
+  its length, or takes the longest from the lines that repeat it as it was first read. It changes in
+  no other way, unless it gains a time. Reading a title afresh changes only the name of what was
+  watched. That a paste leaves the answers themselves alone is only tested.
+- **A viewing with only a day and a timed one count once, if they match.** "Netflix's two exports"
+  says when they do, and where that falls short. A line with only a day is never added if it matches
+  a timed one. A timed line is never added while a saved viewing that it matches is left with only a
+  day. That viewing can only become a new line that it matches, and no line serves two. It takes the
+  longest that no other viewing takes, or the earliest on a tie. It's only tested that it keeps a
+  number or a length that the line lacks, and that the two exports give just what the full one does.
+
+### People and screens
+
+- **Adding a person adds one, with that name and an id and a color number of their own.** The page
+  has eight colors, so a larger family shares them. Renaming changes that person's name alone, and
+  neither touches an answer.
+- **Removing a person keeps everyone else,** and leaves their shared viewings with the others. What
+  they watched alone loses its answer.
+- **Naming a screen never changes an answer,** a person or another screen's name. A name is kept as
+  it's typed, but for the spaces around it, and is refused only if it or its screen is "Unknown
+  screen".
 - **Clearing every name gives just the runs and guesses that the same history, people and answers
   have with none given.** That names make no difference to what a paste adds meanwhile is only
-  tested, as is leaving out a download's lines that repeat a viewing under one of the names.
+  tested.
 
-The proofs are about calls that return, and don't rule out a panic. No claim says what a view draws,
-or that the page hands each rule its current history and family. The claims about replies, in
-site/src/app.stet, rely on Stet's experimental model of a page.
+### What's only tested
 
-What's saved is checked each time that it's read: that viewings and people have ids of their own,
-that no answer names a stranger, and that no screen's name is empty or "Unknown screen".
+- **Reading a paste:** its times, lengths and screens, the series, season and number that a title
+  gets, and which titles are the same. The readers are tested on drawn lines and tables and on
+  samples written by hand, and not on a real export. Titles and next episodes are also compared with
+  plain models on drawn histories.
+- **All that the page draws,** such as the marks on guesses, the numbers for a reply, the question
+  on the screen, the screens' names and the note that a season is assumed to be over.
+- **What the page hands to the rules:** the current history and family, each control's own reply or
+  name, just the people and viewings that are ticked, and the ids that an answer is saved under.
+- **How good the runs and guesses are,** and which question comes first. On the made-up family, which
+  is tidier than a real one, ten true answers get at least 90% of 1,505 viewings right.
+- **Saving, erasing, Undo and Redo.** What's saved is also checked each time that it's read: that
+  viewings and people have ids of their own, that no answer names a stranger, and that no screen's
+  name is empty or "Unknown screen".
 
-The rest is only tested: which series and season a title gets; whether runs are one viewer's; how
-good the guesses are; which question comes first; and saving and erasing. Titles and next episodes
-are compared with plain models on drawn histories. On the made-up family, which is tidier than a
-real one, ten true answers get at least 90% of 1,505 viewings right. The readers are tested on drawn
-lines and tables and on samples written by hand, and not on a real export.
+The proofs are about calls that return, and don't rule out a panic. The claims about replies, in
+site/src/app.stet, rely on Stet's experimental model of a page. REVIEWS.md has the known cases in
+which a part that's only tested goes wrong.
 
 ## Several runs at once
 
