@@ -106,3 +106,126 @@ I saw each of these. They look deliberate, or README.md names them, but they cou
   next by her answers alone is "Pilot".
 - **Titles in another language are films.** In the full export, "Docks: Staffel 1: Regen (Folge 1)"
   and the next episode are two films, so there's no next episode. The page doesn't say why.
+
+## 2027-01-09, a second review, at 866a554
+
+The code is as it was above, so those bugs stand, and the numbers here carry on from them. I tried
+the built page in Chromium, and looked at pauses, the order within a day, other kinds of table,
+larger families and getting work back. These held:
+
+- Twelve drawn histories of 45 viewings across a change of the clocks, with replies under Runs and
+  by the keys, and with people removed. Nobody was put at two screens, 52 next episodes agreed with
+  a model of my own, and 88 steps of Undo and of Redo each gave back just what had been saved.
+- Going Back to the page after another tab's answers, Ctrl+Z behind a dialog, a double click on
+  Remove, and a second paste after one of 30,000 viewings that couldn't be saved.
+
+### Bugs, worst first
+
+Each starts afresh. The family is Ana and Ben, unless it says otherwise.
+
+**6. Two people swap places if one catches up just before a new season.** Ana only ever uses the TV
+in the evening, and Ben the phone in the morning. Answer each one's run of season 1:
+
+    2025-01-01 20:00, Docks S1E1, TV, 45
+    2025-01-02 20:00, Docks S1E2, TV, 45
+    2025-05-20 08:00, Docks S1E1, Phone, 45
+    2025-05-21 08:00, Docks S1E2, Phone, 45
+    2025-06-01 20:00, Docks S2E1, TV, 45
+    2025-06-02 20:00, Docks S2E2, TV, 45
+    2025-06-03 20:00, Docks S2E3, TV, 45
+    2025-06-10 08:00, Docks S2E1, Phone, 45
+
+- *Right:* season 2 on the TV is Ana's, with S2 E4 next, and Ben's next is S2 E2. Episode order fits
+  both, and every answer ties each screen and time to one of them. With Ben's season 1 a month
+  earlier, the page does find one run on each screen.
+- *Seen:* the TV's season 2 says "Strong guess: Ben" and "Ana was at another point in this series".
+  The phone's is guessed for Ana, and they get each other's next episodes. Ana's first card lists
+  Ben's season 2 under "Same chain of episodes". It's the same with eight episodes a season.
+
+**7. One viewer is taken for several, if the days run backward and each day's lines run forward.**
+A list that's kept in order comes out so when it's sorted by date, with the newest first:
+
+    2025-03-02, Docks S1E4
+    2025-03-02, Docks S1E5
+    2025-03-02, Docks S1E6
+    2025-03-01, Docks S1E1
+    2025-03-01, Docks S1E2
+    2025-03-01, Docks S1E3
+
+- *Right:* one run, S1 E1 to E6, as when March 1 comes first. No date or number goes back, and
+  README.md says that such a series is never said to have two people at different points.
+- *Seen:* three runs (E1 and E4, E2 and E5, E3 and E6), and "Two people were at different points".
+  Answer Ana for the first, and Ben is guessed for the other four episodes.
+
+**8. A time such as `20:00-23:00` lets someone be guessed at two screens at once.** Ana is alone:
+
+    Date,Time,Title,Screen,Minutes
+    2025-03-01,20:00-23:00,Titanic,TV,180
+    2025-03-01,20:15-21:00,Docks S1E1,Phone,45
+
+- *Right:* she's guessed for one at most, as when the times are `20:00` and `20:15`. Or the lines
+  are left out and reported, as `20:00 - 23:00` is. SPEC.md rules out a guess at two screens.
+- *Seen:* both are added with no remark, shown at 8:00 and 8:15 PM, and guessed to be hers. Answer
+  Ana for Docks, and Titanic still says "Guess: Ana".
+
+**9. A table's season is lost or misread, without a word.** Answer Ana for both:
+
+    Date,Title,Season
+    2025-03-01,Docks: Rain (Episode 8),1
+    2025-03-02,Docks: Fog (Episode 1),2
+
+- *Right:* Fog is S2 E1, and S2 E2 is next. The first screen says that a Season column is read.
+- *Seen:* Fog is S1 E1, and her next is S1 E9.
+- Under `Date,Title,Season,Episode`, the row `2025-03-02,Docks,Season 2 Part 1,1` is S1 E1 too, and
+  so is `2025-03-02,Docks,,S2E1`. A Season of "Season 1 - 2019" is season 2019.
+
+**10. With both of Netflix's exports, the next episode can be one that's been played.** The full one
+was made partway through an evening, and the short one later. Add both, in either order, and answer
+Ana for everything. The device is in UTC.
+
+    Title,Date
+    "Docks: Season 1: Snow","3/14/25"
+    "Docks: Season 1: Hail","3/14/25"
+    "Docks: Season 1: Fog","3/14/25"
+    "Docks: Season 1: Rain","3/13/25"
+
+The full one has "Docks: Season 1: Rain (Episode 1)" and "Docks: Season 1: Fog (Episode 2)", on the
+TV for 45 minutes at 20:00 on March 13 and 14.
+
+- *Right:* "After S1 “Snow”", as with the short export alone. That shows Hail and Snow after Fog,
+  and README.md puts an episode with no number after those that were played before it.
+- *Seen:* her next is S1 E3, which is Hail.
+
+**11. In a family of six, the names on the answer buttons can't be read.** Add Maya, Mark, Tom, Iris,
+Otto and Zoe, and open any question in a window that's 1366 or 1920 wide.
+
+- *Right:* a name of four letters is shown whole.
+- *Seen:* Maya and Mark are both "M…" beside an "M", and differ only in color until one is ticked.
+
+### Gaps, for the owner to decide
+
+I saw each of these. They look deliberate, or README.md names them, but they could hurt someone.
+
+- **The page forgets which profile is shared.** If a private profile is busier than the shared one,
+  it's the one that's chosen for every later paste of the full export. The account says "5 viewings
+  on 1 screen", and only the menu under it names the profile. One click adds them for good.
+- **Answers can't be got back.** The only way to take out a wrong paste is to erase everything. A
+  download has each answer, but pasting it in afterward drops them all, and doesn't say so. A paste
+  also empties Undo, so a person who was removed just before it can't be brought back.
+- **Episodes under an unknown heading are dropped as repeats.** Under the headings
+  `Date,Show,Season,Episode Title`, three episodes on one day become one film, "Skipping 2 repeated
+  viewings". "Episode Number" does the same. It's the first review's gap, but this loses viewings.
+- **Two sittings on one day are one, even if their lengths differ.** With only days, plays of 20 and
+  22 minutes of a 45-minute episode leave "Finish S1 E3".
+- **Someone who's seasons behind is sent to the next season.** Ana has played S1 E1 and E2, and the
+  history has only S3 E9 and E10 besides. Her next is "S2 E1", "If S1 E2 ended its season".
+- **A favorite makes a question each time.** S1 E1 on the same tablet every third morning, 100 times,
+  is 100 runs. Going round three episodes 33 times is 33.
+- **One person can be guessed for both of two people's runs.** Once Ana is answered for another
+  series on that screen and at that time, both say "Ana (guess)", beside "Two people were at
+  different points".
+- **Dates such as 25/03/04, with the year first, are read as day first,** with no question. Three
+  episodes from one week of 2025 land in 2004, 2027 and 2028, and the next episode is wrong.
+- **Some films become series, and a double episode counts as one.** "Fear Street Part 1: 1994" gets a
+  next episode, and so does a film with "N/A" or "-" under Episode. After "Docks S01E01-E02", the
+  next is S1 E2.
