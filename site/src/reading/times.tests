@@ -44,3 +44,37 @@ test "no text makes the readers panic" (text: Text, order: DateOrder) {
   _ = read_when(text, order)
   _ = read_length(text, 1m)
 }
+
+type Hour = Int where 0 <= it <= 23
+type Minute = Int where 0 <= it <= 59
+
+// Whatever comes after the start, a span of time mustn't be moved to some other instant.
+test "a range is never read as a time, however it's joined and however it ends" (
+  from: (Hour, Minute),
+  to: (Hour, Minute),
+) {
+  (hours, minutes) = (to.0.zero_pad(2), to.1.zero_pad(2))
+  start = each("{from.0.zero_pad(2)}:{from.1.zero_pad(2)}", from.0.zero_pad(2))
+  end = each("{hours}:{minutes}", "{hours}{minutes}", hours)
+  expect when("2025-03-04 {start}{each("-", " -", "- ", " - ", "–", " to ")}{end}") == "unreadable"
+}
+
+type Behind = Int where 1 <= it <= 12
+
+test "a time zone is read after a plus, after seconds, or in a time that follows a T" (
+  hours: Behind,
+) {
+  (time_and_sign, sign) = each(
+    ("T20:15-", -1),
+    ("t20:15-", -1),
+    ("T20:15 -", -1),
+    ("T20:15:00-", -1),
+    (" 20:15:00-", -1),
+    (" 20:15:00 -", -1),
+    (" 20:15+", 1),
+    (" 20:15 +", 1),
+  )
+  text = "2025-03-04{time_and_sign}{hours.zero_pad(2)}{each(":00", "00", "")}"
+  expect when(text) == "2025-03-04 20:15:00"
+  expect read_when(text, :day_first)?.offset == sign * hours * 3600
+}
