@@ -186,6 +186,14 @@ listed, and is refused as a name in any capitals. With no other screen there's n
   are one. A download from another browser, under names that this one doesn't know, counts twice,
   after a warning.
 
+## Times and lengths
+
+A time such as `20:00-23:00` is a range, and its line is left out and reported. What follows a hyphen
+is a time zone only if the time has seconds or follows a T, as in `2025-03-04T20:15-05:00`. So
+`20:15 -0500` is left out too, and `20:00:00-23:00` is taken to have a zone. A time with a zone is
+shown as it was written, but overlaps go by the true instant, so two that are shown at the same time
+with different zones aren't at once.
+
 ## Netflix's two exports
 
 A viewing with only a day *matches* one with a time if they're on the same day by the family's

@@ -17,6 +17,7 @@ const named_months: [Str] = [
 
 pub fn read_when(text: Str, order: DateOrder) -> Written? {
   colon = text.find(':') else return Written { date: try read_date(text, order) }
+  if is_range(text) { return none }
   if zone.parse_iso8601(text) is some(parsed) {
     local = parsed.local_time()
     seconds = local.time.ms_since_midnight() / 1000
@@ -29,6 +30,14 @@ pub fn read_when(text: Str, order: DateOrder) -> Written? {
     date: try read_date(date.strip_suffix(",") else date, order),
     second_of_day: try read_clock(text[space + 1..]),
   }
+}
+
+// ISO 8601 would take the end of "20:00-23:00" for a time zone. Programs that give a zone also give
+// the seconds or put a T before the time, and people who write a range don't.
+fn is_range(text: Str) -> Bool {
+  (date, some(clock)) = text.cut(' ') else return false
+  start = match_at(clock, 0, "#:#") else match_at(clock, 0, "#") else return false
+  not date.lower_ascii().has('t') and clock[start.end..].trim().starts_with("-")
 }
 
 fn read_date(text: Str, order: DateOrder) -> Date? {
