@@ -1,6 +1,6 @@
 // What the page makes of times and lengths that could be read in two ways.
 import test_tabs { BrowserTab, css, open_tab }
-import ./visit { runs, with_family }
+import ./visit { runs, watchers, with_family }
 
 with test_tabs
 
@@ -24,4 +24,28 @@ test "a line whose time is a range is left out and reported" {
   ]
   expect runs(with_family(names: ["Ana"], history: history))
     == ["Heat | Film | TV | Evening | 1 | Ana (guess)"]
+}
+
+const both_at_once = """
+  Date,Title,Screen,Duration
+  2025-03-01 20:00,Reef S1E1,TV,0:45
+  2025-03-01 20:15,Docks S1E1,Phone,0:45
+  """
+
+// How many of the runs are guessed for Ana, who lives alone.
+fn guessed_for_ana(history: Str) -> Size {
+  watchers(with_family(names: ["Ana"], history: history)).count(who => who == "Ana (guess)")
+}
+
+test "lengths that are all like 0:45 are hours and minutes, and the page says so" {
+  expect about_to_add(both_at_once).texts(css(".account li"))[1..]
+    == ["Lengths with one colon are read as hours and minutes."]
+  expect guessed_for_ana(both_at_once) == 1
+}
+
+test "beside a length such as 44:10 they're minutes and seconds, and the page says so" {
+  history = "{both_at_once}\n2025-03-02 20:00,Reef S1E2,TV,44:10"
+  expect about_to_add(history).texts(css(".account li"))[1..]
+    == ["Lengths with one colon are read as minutes and seconds."]
+  expect guessed_for_ana(history) == 2
 }
