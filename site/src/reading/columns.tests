@@ -107,3 +107,47 @@ test "a Title that gives its series and season is read as if there were no Serie
   expect describe("Date,Series,Title,Episode,{last}\n{row}")
     == describe("Date,Notes,Title,Episode,{last}\n{row}")
 }
+
+// With no heading there's no header. `first` is the seconds that the 1 in 1:30 stands for, if the
+// heading says.
+table LengthHeading | text: Str             | first: Int? {
+  no_header         | ""                    | none
+  duration          | "Duration"            | none
+  with_a_remark     | "Length (roughly)"    | none
+  minutes           | "Minutes"             | 60
+  mins              | "Mins"                | 60
+  in_minutes        | "Length (in minutes)" | 60
+  m                 | "Duration (m)"        | 60
+  min_sec           | "Duration (mm:ss)"    | 60
+  long_clock        | "Duration (hh:mm:ss)" | 60
+  seconds           | "Seconds"             | 60
+  hours             | "Duration (hours)"    | 3600
+  hour_min          | "Duration (h:mm)"     | 3600
+}
+
+table OtherCell | text: Str | is_length: Bool {
+  blank         | ""        | false
+  unreadable    | "n/a"     | false
+  bare          | "2"       | true
+  two_colons    | "0:00:45" | true
+  in_words      | "2 min"   | true
+}
+
+type BeforeColon = Int where 0 <= it <= 6
+type AfterColon = Int where 1 <= it <= 59
+type Clocks = List<(BeforeColon, AfterColon)> where it.size <= 4
+
+test "a length with one colon goes by its heading, or else by all the lengths in the paste" (
+  clocks: Clocks,
+  other: OtherCell?,
+) {
+  heading = each(LengthHeading.all)
+  cells = clocks.map(((a, b)) => "{a}:{b.zero_pad(2)}") + ["{other?.text else ""}"]
+  header = if heading == :no_header { "" } else { "Date,Title,Screen,{heading.text}\n" }
+  text = header + cells.map(cell => "2025-03-04 20:00,Dune,TV,{cell}").join("\n")
+  are_all_short = clocks.all(it => it.0 < 6) and not (other?.is_length else false)
+  first = heading.first else if are_all_short { 3600 } else { 60 }
+  reading = read_history(text, :day_first, none, _ => 0)
+  expect reading.viewings[..clocks.size].map(it => Int(it.seconds else 0))
+    == clocks.map(((a, b)) => a * first + b * first / 60)
+}
