@@ -194,6 +194,12 @@ is a time zone only if the time has seconds or follows a T, as in `2025-03-04T20
 shown as it was written, but overlaps go by the true instant, so two that are shown at the same time
 with different zones aren't at once.
 
+A bare number is a length in minutes, unless its heading gives another unit. A length with one colon
+is hours and minutes if the heading says hours, or if it gives no unit and every length that can be
+read in the paste has one colon and is under `6:00`. Otherwise it's minutes and seconds. The page
+says which beforehand. So a paste of nothing but short clips is read as hours, and one `6:30` or `45`
+makes seconds of every `0:45`. A heading such as "Duration (h:mm)" or "Duration (mm:ss)" settles it.
+
 ## Netflix's two exports
 
 A viewing with only a day *matches* one with a time if they're on the same day by the family's
@@ -304,8 +310,7 @@ toward the three.
   Series column. So an episode called "Storm Part 1: Rain" is taken for a series. If Series is just
   a number, up to 9999, and there's no Season column, it's the season of the series that Title
   names. What an earlier version saved misread stays so.
-- A length is in minutes, and 1:30 is 90 seconds, unless its heading gives another unit. In a Season
-  column, Specials is season 0, and anything else with no number is season 1.
+- In a Season column, Specials is season 0, and anything else with no number is season 1.
 - A question stays on the screen once something is ticked or unticked, until it's answered or left,
   or a paste or a screen's name changes the runs or the order of the viewings.
 - In a short window the queue leaves out its calendar, so that the answer buttons don't cover the

@@ -18,8 +18,8 @@ pub data Columns {
   headings: Size?,
   // Whether a time that doesn't say otherwise is in UTC, and not by the family's clocks.
   is_utc: Bool = false,
-  // What a bare number in the length's column counts.
-  length_unit: Duration = 1m,
+  // What a bare number in the length's column counts, if its heading says.
+  length_unit: Duration? = none,
 }
 
 table field_named(name: Str) -> Field? {
@@ -45,15 +45,14 @@ fn gives_way(earlier: Str, later: Str) -> Bool {
 fn name_of(heading: Str) -> Text { heading.lower_ascii().replace("_", " ").cut('(').0.trim() }
 
 // As in "seconds" or "duration (hours)".
-fn unit_of(heading: Str) -> Duration {
+fn unit_of(heading: Str) -> Duration? {
   in_brackets = (heading.cut('(').1 else "").cut(')').0.trim()
   if heading.contains("milli") or in_brackets == "ms" { return 1ms }
   if heading.contains("sec") or in_brackets == "s" { return 1s }
-  if heading.contains("hour") or in_brackets is "h" | "hr" | "hrs" | "h:mm" | "hh:mm" {
-    1h
-  } else {
-    1m
-  }
+  if heading.contains("hour") or in_brackets is "h" | "hr" | "hrs" | "h:mm" | "hh:mm" { return 1h }
+
+  is_minutes = heading.cut(':').0.contains("min") or in_brackets.cut(':').0 is "m" | "mm"
+  if is_minutes or in_brackets.ends_with(":ss") { 1m } else { none }
 }
 
 // If the first row isn't a header, the columns are taken to be when, title, screen and length.

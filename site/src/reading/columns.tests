@@ -150,4 +150,5 @@ test "a length with one colon goes by its heading, or else by all the lengths in
   reading = read_history(text, :day_first, none, _ => 0)
   expect reading.viewings[..clocks.size].map(it => Int(it.seconds else 0))
     == clocks.map(((a, b)) => a * first + b * first / 60)
+  expect reading.is_colon_after_hours == if clocks.is_empty() { none } else { some(first == 3600) }
 }

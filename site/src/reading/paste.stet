@@ -5,7 +5,7 @@ import ../rules/viewing {
 }
 import ./columns { Columns, find_columns }
 import ./pattern { first_number, match_whole }
-import ./times { DateOrder, Written, read_length, read_when }
+import ./times { DateOrder, Written, has_one_colon, likely_unit, read_length, read_when }
 import ./titles { Title, episode_of, gives_season, read_title }
 
 pub table Fault | reason: Str {
@@ -29,6 +29,9 @@ pub data Reading {
   // Whether the dates would make as much sense with the day and the month swapped.
   is_order_unclear: Bool = false,
   is_utc: Bool = false,
+  // Whether a length such as 1:30 is read as hours and minutes. It's none if there's no such
+  // length.
+  is_colon_after_hours: Bool? = none,
 }
 
 data Line { number: Int, text: Text, cells: List<Text>? }
@@ -47,10 +50,14 @@ pub fn read_history(
   (best_order, is_order_unclear) = choose_order(rows.map(row => when_text(row, columns)), order)
   profiles = by_frequency(rows.map(row => columns.cell(row, :profile)))
   wanted: Text = profile else profiles.first() else ""
+  lengths =
+    rows.filter(row => not columns.is_overrun_by(row)).map(row => columns.cell(row, :length))
+  unit = columns.length_unit else likely_unit(lengths)
 
   var reading = Reading { profiles, is_order_unclear, is_utc: columns.is_utc }
+  if lengths.any(it => has_one_colon(it)) { reading.is_colon_after_hours = unit == 1h }
   for line in lines {
-    reading.add(line, columns, best_order, wanted, offset_at) catch fault {
+    reading.add(line, columns, best_order, unit, wanted, offset_at) catch fault {
       reading.bad_lines.push(BadLine { number: line.number, text: line.text, fault })
     }
   }
@@ -69,12 +76,13 @@ fn Reading.add(
   line: Line,
   columns: Columns,
   order: DateOrder,
+  length_unit: Duration,
   profile: Str,
   offset_at: fn(Int) -> Int,
 ) {
   row = line.cells else fail Fault.quotes
   if columns.is_overrun_by(row) { fail Fault.cells }
-  viewing = read_viewing(row, columns, order, offset_at)
+  viewing = read_viewing(row, columns, order, length_unit, offset_at)
   owner = columns.cell(row, :profile)
   if not owner.is_empty() and owner != profile {
     @on_other_profiles += 1
@@ -138,13 +146,14 @@ fn read_viewing(
   row: [Text],
   columns: Columns,
   order: DateOrder,
+  length_unit: Duration,
   offset_at: fn(Int) -> Int,
 ) -> Viewing {
   written = read_when(when_text(row, columns), order) else fail Fault.date
   (start, offset) = place_in_time(written, columns.is_utc, offset_at) else fail Fault.date
   title = title_of(row, columns) else fail Fault.title
   length = columns.cell(row, :length)
-  seconds = read_length(length, columns.length_unit)
+  seconds = read_length(length, length_unit)
   if seconds is none and not length.is_empty() { fail Fault.length }
   screen = columns.cell(row, :screen)
 

@@ -90,7 +90,7 @@ pub fn read_length(text: Str, unit: Duration) -> Length? {
     return Length.of(max(1, try (amount * F64(unit.ms()) / 1000.0).round().to_int()))
   }
 
-  lacks_seconds = unit == 1h and match_whole(text, "#:#") is not none
+  lacks_seconds = unit == 1h and has_one_colon(text)
   lower = if lacks_seconds { "{text}:00" } else { text.lower_ascii() }
   for (form, units) in length_forms {
     numbers = match_whole(lower, form) else continue
@@ -99,4 +99,17 @@ pub fn read_length(text: Str, unit: Duration) -> Length? {
   }
 
   none
+}
+
+pub fn has_one_colon(length: Str) -> Bool { match_whole(length, "#:#") is not none }
+
+// The unit of a column whose heading gives none. A whole history is more likely to have nothing of
+// six hours than nothing of six minutes.
+pub fn likely_unit(cells: [Text]) -> Duration {
+  are_all_short = cells.all(cell => {
+    seconds = read_length(cell, 1m) else return true
+    has_one_colon(cell) and seconds < 6 * minute
+  })
+
+  if are_all_short { 1h } else { 1m }
 }

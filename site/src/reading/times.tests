@@ -78,3 +78,7 @@ test "a time zone is read after a plus, after seconds, or in a time that follows
   expect when(text) == "2025-03-04 20:15:00"
   expect read_when(text, :day_first)?.offset == sign * hours * 3600
 }
+
+test "hours and minutes have to be under 6:00" {
+  expect likely_unit(["0:45", "5:59"]) == 1h and likely_unit(["0:45", "6:00"]) == 1m
+}

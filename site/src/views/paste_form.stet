@@ -190,6 +190,11 @@ fn remarks(reading: Reading, fresh: [Viewing], timed: Size, longer: Size) -> Lis
     said.push("Times are moved from UTC to this device's time zone.")
   }
 
+  if reading.is_colon_after_hours is some(is_hours) {
+    units = if is_hours { "hours and minutes" } else { "minutes and seconds" }
+    said.push("Lengths with one colon are read as {units}.")
+  }
+
   if fresh.any(it => not it.has_time or it.screen == unknown_screen) {
     said.push("Some have no time or no screen, so guesses about those rely on episode order.")
   }
