@@ -1,5 +1,5 @@
 import test_tabs { BrowserTab, css, role }
-import ./visit { answer, at_the_queue, at_the_runs, card, forecast, open_row, open_run, runs }
+import ./visit { answer, at_the_queue, at_the_runs, card, forecast, open_row, open_run, runs, says_two_people }
 
 with test_tabs
 
@@ -92,17 +92,6 @@ test "the viewings that need two screens can be left out" {
   tab.click(role(:checkbox, "Ana"))
   tab.click("Leave those out")
   expect card(tab).ends_with("11 viewings") and not tab.is_visible("Leave those out")
-}
-
-// Whether the question for each run says that two people were at different points.
-fn says_two_people(tab: BrowserTab) -> List<Bool> {
-  var said = List<Bool>()
-  for row in 1..=runs(tab).size {
-    open_row(tab, row)
-    said.push(tab.is_visible("Two people were at different points."))
-  }
-
-  said
 }
 
 // E3 is stopped after 30 of its 40 minutes, and played on the phone the next morning.

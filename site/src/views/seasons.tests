@@ -1,6 +1,6 @@
 // What the page makes of titles that don't say "Season 2".
 import test_tabs { BrowserTab, css, open_tab }
-import ./visit { answer, at_the_runs, open_row, paste, runs }
+import ./visit { answer_row, at_the_runs, paste, runs }
 
 with test_tabs
 
@@ -30,11 +30,6 @@ fn full_export(titles: [Text]) -> Text {
 fn short_export(titles: [Text]) -> Text {
   rows = List.filled_by(titles.size, i => "{titles[i]},3/{13 + i}/25")
   "Title,Date\n{rows.reversed().join("\n")}"
-}
-
-fn answer_row(tab: BrowserTab, number: Int, name: Str) {
-  open_row(tab, number)
-  answer(tab, [name])
 }
 
 fn up_next_for_ana(tab: BrowserTab) -> List<Text> {

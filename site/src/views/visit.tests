@@ -97,6 +97,22 @@ pub fn open_row(tab: BrowserTab, number: Int) {
   tab.click(css("tbody tr:nth-child({number}) button"))
 }
 
+pub fn answer_row(tab: BrowserTab, number: Int, name: Str) {
+  open_row(tab, number)
+  answer(tab, [name])
+}
+
+// Whether the question for each run says that two people were at different points.
+pub fn says_two_people(tab: BrowserTab) -> List<Bool> {
+  var said = List<Bool>()
+  for row in 1..=runs(tab).size {
+    open_row(tab, row)
+    said.push(tab.is_visible("Two people were at different points."))
+  }
+
+  said
+}
+
 // Under Runs, these are the TV's 4, the phone's 2, the laptop's 2 and the tablet's 1. The laptop is
 // in a chain of its own.
 pub const docks_history = """

@@ -1,0 +1,51 @@
+// Which episodes the page takes for one viewer's.
+import test_tabs { BrowserTab, css }
+import time { Date }
+import ./visit { answer_row, at_the_runs, open_profile, open_row, runs, says_two_people }
+
+with test_tabs
+
+// Day 0 is March 1, 2025.
+fn line(day: Int, code: Str, clock: Str = "20:00", screen: Str = "TV") -> Text {
+  date = Date.from_day_number(Date { year: 2025, month: 3, day: 1 }.day_number() + day)
+  "{date} {clock}, Docks {code}, {screen}, 45"
+}
+
+fn on_following_days(codes: [Text]) -> Text {
+  List.filled_by(codes.size, day => line(day, codes[day])).join("\n")
+}
+
+fn next_for(tab: BrowserTab, name: Str) -> List<Text> {
+  tab.click("Profiles")
+  open_profile(tab, name)
+  tab.texts(css(".next"))
+}
+
+test "two people who are seasons apart have a run each, in chains of their own" {
+  tab = at_the_runs(on_following_days(["S1E1", "S3E7", "S1E2", "S3E8", "S1E3", "S3E9"]))
+  expect runs(tab) == [
+    "Docks | S1 E1 to S1 E3 | TV | Evening | 3 | No answer yet",
+    "Docks | S3 E7 to S3 E9 | TV | Evening | 3 | No answer yet",
+  ]
+  for row in 1..=2 {
+    open_row(tab, row)
+    expect not tab.screen().contains("Same chain of episodes")
+  }
+}
+
+test "someone who begins three seasons on isn't taken for the one who's in the first" {
+  early = List.filled_by(12, i => line(if i < 10 { i } else { 2 * i - 9 }, "S1E{i + 1}"))
+  late = List.filled_by(10, i => line(10 + 2 * i, "S4E{i + 1}", clock: "08:00", screen: "Phone"))
+  tab = at_the_runs((early + late).join("\n"))
+  answer_row(tab, 1, "Ben")
+  expect runs(tab) == [
+    "Docks | S1 E1 to S1 E12 | TV | Evening | 12 | Ben",
+    "Docks | S4 E1 to S4 E10 | Phone | Morning | 10 | Ana (guess)",
+  ]
+  expect next_for(tab, "Ben") == ["S2 E1"]
+}
+
+test "one viewer who jumps ahead gets a second run, and isn't said to be two" {
+  tab = at_the_runs(on_following_days(["S1E1", "S1E2", "S1E6", "S1E7"]))
+  expect says_two_people(tab) == [false, false]
+}
