@@ -73,14 +73,14 @@ table Pause | hours: Int {
   months    | 100 * 24
 }
 
-type Onward = numbered | named | new_season
+type Onward = numbered | named | new_season | far_on | seasons_on
 data Sitting { after: Pause, screen: Screen, minutes: Minutes?, would_repeat: Bool, onward: Onward }
 
-// Each sitting is of the next episode, or of the same one again where README.md allows that.
+// Each sitting is of a later episode, or of the same one again where README.md allows that.
 fn lone_viewer(sittings: [Sitting]) -> List<Viewing> {
   lengths = sittings.filter_map(it => it.minutes).sorted()
   var viewings = List<Viewing>(), of_episode = List<Sitting>()
-  var reached = Episode { season: 1, number: 0 }, start = episode(1, 0).start
+  var reached = Episode { season: 1, number: 0 }, start = episode(1, 0).start, number = 0
   for index, sitting in sittings {
     of_episode.push(sitting)
     may_repeat = if of_episode.all(it => it.minutes is not none) {
@@ -91,10 +91,18 @@ fn lone_viewer(sittings: [Sitting]) -> List<Viewing> {
 
     if not (sitting.would_repeat and may_repeat) {
       of_episode = [sitting]
-      reached = match sitting.onward {
-        :numbered => Episode { season: reached.season, number: index + 1 }
-        :named => Episode { season: reached.season, name: "Tale {index}" }
-        :new_season => Episode { season: reached.season + 1, number: 1 }
+      (season, onward) = match sitting.onward {
+        :numbered | :named => (reached.season, number + 1)
+        :new_season => (reached.season + 1, 1)
+        :far_on => (reached.season, number + 2 + index % 5)
+        :seasons_on => (reached.season + 1 + index % 2, 1 + index % 5)
+      }
+
+      number = onward
+      reached = if sitting.onward == :named {
+        Episode { season, name: "Tale {index}" }
+      } else {
+        Episode { season, number }
       }
     }
 
@@ -115,9 +123,13 @@ test "someone who watches alone and in order is never taken for two" (sittings: 
   viewings = lone_viewer(sittings)
   grouping = find_runs(viewings)
   for run in grouping.runs {
-    expect run.track == 0
-    expect grouping.fork(run, viewings) is none
+    expect run.rivals.is_empty() and grouping.fork(run, viewings) is none
   }
+}
+
+test "someone who watches alone and skips nothing has one track" (sittings: List<Sitting>) {
+  steady = sittings.filter(it => it.onward is not :far_on | :seasons_on)
+  expect find_runs(lone_viewer(steady)).runs.all(run => run.track == 0)
 }
 
 test "two people who play whole episodes on their own screens are never taken for one" (

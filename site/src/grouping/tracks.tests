@@ -1,5 +1,5 @@
 import ../rules/fixtures { episode }
-import ../rules/viewing { minute }
+import ../rules/viewing { Episode, Ordinal, minute }
 import ./shows { find_shows }
 
 fn tracks_of(viewings: [Viewing]) -> List<Track> { find_tracks(find_shows(viewings)[0], viewings) }
@@ -86,4 +86,72 @@ test "one track never has two screens on at once" {
 
 test "episodes that are picked at random make no tracks" {
   expect positions(on_following_days([9, 8, 7, 6, 5, 4, 3])).is_empty()
+}
+
+type Season = Int where 1 <= it <= 4
+type Number = Int where 1 <= it <= 7
+type Codes = List<(Season, Number)> where 1 <= it.size <= 12
+
+fn in_turn(episodes: [Episode]) -> List<Viewing> {
+  List.filled_by(episodes.size, at => Viewing { ..episode(1, at), episode: episodes[at] })
+}
+
+fn numbered(codes: [(Season, Number)]) -> List<Viewing> {
+  in_turn(codes.map(((season, number)) => Episode { season, number }))
+}
+
+// README.md's rule. An episode is known to exist if it or a later one of its season was played.
+fn may_follow(from: (Int, Int), to: (Int, Int), played: [(Season, Number)]) -> Bool {
+  var skipped = 0
+  for season in 1..=4 {
+    for number in 1..=7 {
+      exists = played.any(it => it.0 == season and it.1 >= number)
+      if exists and from < (season, number) and (season, number) < to { skipped += 1 }
+    }
+  }
+
+  from <= to and skipped <= 2 and to.0 <= from.0 + 1
+}
+
+test "no track skips more than two episodes, whoever played what" (codes: Codes) {
+  for track in positions(numbered(codes)) {
+    for i in 1..track.size {
+      expect may_follow(codes[track[i - 1]], codes[track[i]], codes)
+    }
+  }
+}
+
+test "one viewer's track is broken just where they skip more than two" (drawn: Codes) {
+  codes = Set.of(drawn).keys().sorted()
+  var expected = List<List<Size>>()
+  for at, code in codes {
+    if at == 0 or not may_follow(codes[at - 1], code, codes) { expected.push([]) }
+    expected[expected.size - 1].push(at)
+  }
+
+  if expected.size <= 5 { expect positions(numbered(codes)) == expected }
+}
+
+// As in "1.2" for S1 E2, or "1.Rain" for an episode with no number.
+fn count_tracks(codes: Str) -> Size {
+  episodes = codes.words().list().map(code => {
+    (season, rest) = code.cut('.')
+    name = rest else ""
+    Episode { season: season.to_int() else 0, number: Ordinal.of(name.to_int() else -1), name }
+  })
+
+  tracks_of(in_turn(episodes)).size
+}
+
+test count_tracks {
+  "1.1 1.Rain 1.Fog 1.Hail 1.5" => 1
+  "1.1 1.Rain 1.5"              => 1
+  "1.1 1.Rain 1.6"              => 2
+  "1.Rain 1.9"                  => 1
+  "1.9 2.Rain 2.4"              => 1
+  "1.9 2.Rain 2.9"              => 2
+  "1.Rain 2.Fog"                => 1
+  "1.Rain 3.Fog"                => 2
+  "1.Rain 2.4"                  => 2
+  "1.9 2.0 2.3"                 => 1
 }
