@@ -229,6 +229,14 @@ So no paste loses or changes an answer, or spreads one over more viewings. The l
 
 ## One viewer or two
 
+A *chain* is one viewer's way through a series, on any screens. From one play to the next it may skip
+two episodes at most, counting those that nobody in the family played, where the numbers show them.
+So within a season it goes up by three at most. It enters only the very next season, and a numbered
+episode there only if it's one of the first three. An episode with no number may be one that the
+numbers leave out. One viewer who jumps further gets a second run, which alone is no sign of two
+people, and so does one whose season 2 begins at E11. A history doesn't show where a season ends, so
+someone at the start of the next can still be taken for whoever is furthest in this one.
+
 A history can't prove who resumed an episode, so there's one rule. Playing again the episode that a
 viewer has reached, with no overlap, is that viewer carrying on, however much later:
 

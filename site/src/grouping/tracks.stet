@@ -1,6 +1,6 @@
 // Follows each viewer's way through a series. A track is a chain of plays in episode order, on any
 // screens, so two people who are at different points make two tracks.
-import ../rules/viewing { Viewing, clash, day }
+import ../rules/viewing { Episode, Viewing, clash, day }
 import ./shows { Habit, Play, Show, seconds_played }
 
 pub data Track { plays: List<Play>, habits: Set<Habit> }
@@ -8,6 +8,8 @@ pub data Track { plays: List<Play>, habits: Set<Habit> }
 // A few people may be partway through a series when the history begins. More fresh starts than this
 // on one screen mean that someone picks episodes at random there, as small children do.
 const most_midway_starts = 4
+
+const most_skipped = 2
 
 // A film has no tracks, and nor do the plays on a screen where episodes are picked at random.
 pub fn find_tracks(show: Show, viewings: [Viewing]) -> List<Track> {
@@ -25,10 +27,13 @@ pub fn find_tracks(show: Show, viewings: [Viewing]) -> List<Track> {
 }
 
 fn follow(plays: [Play], show: Show, viewings: [Viewing]) -> List<Track> {
+  places = places_of(show.episodes)
   var tracks = List<Track>()
   for play in plays {
     var fits = List<(Int, Int, Size)>()
     for index, track in tracks {
+      if not is_within_reach(track.last().step, play.step, show.episodes, places) { continue }
+
       // Of two tracks that fit equally well, the one that was watched last goes on.
       if misfit(track, play, show, viewings) is some(cost) {
         fits.push((cost, -track.last().at, index))
@@ -44,6 +49,36 @@ fn follow(plays: [Play], show: Show, viewings: [Viewing]) -> List<Track> {
   }
 
   tracks
+}
+
+// What's out of a track's reach is followed only by more that is. So a viewer who jumps can't be
+// put back on their old track, and made a rival of their new one.
+fn is_within_reach(from: Size, to: Size, episodes: [Episode], places: [Int]) -> Bool {
+  0 <= places[to] - places[from] <= most_skipped + 1
+    and episodes[to].season <= episodes[from].season + 1
+}
+
+// How far along the series each episode is. This leaves room for those that nobody played, where
+// the numbers show them, and an episode with no number may be one of those.
+fn places_of(episodes: [Episode]) -> List<Int> {
+  var places = List<Int>(), place = 0, reached: Int? = none
+  for step, episode in episodes {
+    if step > 0 and episodes[step - 1].season != episode.season {
+      reached = if episodes[step - 1].season + 1 == episode.season { 0 } else { none }
+    }
+
+    if episode.number is some(number) {
+      place += if reached is some(last) { max(1, number - last) } else { 1 }
+      reached = number
+    } else {
+      place += 1
+      reached = reached.map(last => last + 1)
+    }
+
+    places.push(place)
+  }
+
+  places
 }
 
 // How odd it would be for this play to continue the track. It's none if it can't.

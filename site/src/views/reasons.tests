@@ -1,5 +1,7 @@
 import test_tabs { BrowserTab, css, role }
-import ./visit { answer, at_the_queue, at_the_runs, card, forecast, open_row, open_run, runs, says_two_people }
+import ./visit {
+  answer, at_the_queue, at_the_runs, card, forecast, open_row, open_run, runs, says_two_people,
+}
 
 with test_tabs
 
