@@ -61,6 +61,10 @@ tested", below, has the gaps that the rules share.
   only one of those. A pile lists each of its viewings once, and no others.
 - **Every viewing is in exactly one run,** which keeps to screens that go by one name. It isn't
   proved that a run is one viewer's, or that two people at different points get separate runs.
+- **No chain of episodes leaps ahead by its numbers.** From one play to the next, its number within a
+  season never falls, and rises by three at most. It enters only the very next season, and a numbered
+  episode there only if it's one of the first three. It's only tested that the episodes left at the
+  end of a season count as skipped, that nearer episodes do make a chain, and that runs keep to one.
 - **Every viewing with no answer is in one of the queue's questions,** even if it has a guess. A run
   that's fully answered leaves the queue, and those that were put off come after the rest.
 

@@ -1,7 +1,7 @@
 // Follows each viewer's way through a series. A track is a chain of plays in episode order, on any
 // screens, so two people who are at different points make two tracks.
 import ../rules/viewing { Episode, Viewing, clash, day }
-import ./shows { Habit, Play, Show, seconds_played }
+import ./shows { Habit, Play, Show, is_running_order, seconds_played }
 
 pub data Track { plays: List<Play>, habits: Set<Habit> }
 
@@ -11,8 +11,24 @@ const most_midway_starts = 4
 
 const most_skipped = 2
 
+// As far as the numbers show, nobody gets from one to the other by going back or by skipping three.
+spec fn is_near(before: Play, after: Play, episodes: [Episode]) -> Bool {
+  (some(from), some(to)) = (episodes.get(before.step), episodes.get(after.step)) else return false
+  if to.season == from.season {
+    if from.number is some(first) and to.number is some(second) { first <= second <= first + 3 }
+  } else {
+    to.season == from.season + 1 and (to.number else 1) <= 3
+  }
+}
+
+spec fn Track.is_steady(self, episodes: [Episode]) -> Bool {
+  every i in 1..@plays.size { is_near(@plays[i - 1], @plays[i], episodes) }
+}
+
 // A film has no tracks, and nor do the plays on a screen where episodes are picked at random.
 pub fn find_tracks(show: Show, viewings: [Viewing]) -> List<Track> {
+  claim every track in result { track.is_steady(show.episodes) }
+
   if show.is_film() { return [] }
   tracks = follow(show.plays, show, viewings)
   var midway_starts = Map<Text, Int>()
@@ -27,11 +43,19 @@ pub fn find_tracks(show: Show, viewings: [Viewing]) -> List<Track> {
 }
 
 fn follow(plays: [Play], show: Show, viewings: [Viewing]) -> List<Track> {
+  claim every track in result { track.is_steady(show.episodes) }
+
   places = places_of(show.episodes)
   var tracks = List<Track>()
   for play in plays {
+    invariant every track in tracks { track.is_steady(show.episodes) }
+
     var fits = List<(Int, Int, Size)>()
     for index, track in tracks {
+      invariant every (_, _, fitting) in fits {
+        fitting < tracks.size and is_near(tracks[fitting].last(), play, show.episodes)
+      }
+
       if not is_within_reach(track.last().step, play.step, show.episodes, places) { continue }
 
       // Of two tracks that fit equally well, the one that was watched last goes on.
@@ -61,8 +85,23 @@ fn is_within_reach(from: Size, to: Size, episodes: [Episode], places: [Int]) -> 
 // How far along the series each episode is. This leaves room for those that nobody played, where
 // the numbers show them, and an episode with no number may be one of those.
 fn places_of(episodes: [Episode]) -> List<Int> {
+  proved require is_running_order(episodes)
+  claim result.size == episodes.size and leaves_room(result, episodes)
+
   var places = List<Int>(), place = 0, reached: Int? = none
   for step, episode in episodes {
+    invariant places.size == step and leaves_room(places, episodes)
+    invariant every done in 0..step {
+      place >= places[done]
+        and if episodes[done].season + 1 == episodes[step - 1].season {
+          reached is some(last) and place - places[done] >= last
+        }
+        and if episodes[done].season == episodes[step - 1].season
+            and episodes[done].number is some(first) {
+              reached is some(last) and place - places[done] >= last - first
+            }
+    }
+
     if step > 0 and episodes[step - 1].season != episode.season {
       reached = if episodes[step - 1].season + 1 == episode.season { 0 } else { none }
     }
@@ -79,6 +118,20 @@ fn places_of(episodes: [Episode]) -> List<Int> {
   }
 
   places
+}
+
+spec fn leaves_room(places: [Int], episodes: [Episode]) -> Bool {
+  places.size <= episodes.size and every later in 0..places.size {
+    every earlier in 0..later {
+      places[later] - places[earlier] >= max(1, numbers_apart(episodes[earlier], episodes[later]))
+    }
+  }
+}
+
+spec fn numbers_apart(from: Episode, to: Episode) -> Int {
+  number = to.number else return 0
+  if to.season == from.season { return number - (from.number else number) }
+  if to.season == from.season + 1 { number } else { 0 }
 }
 
 // How odd it would be for this play to continue the track. It's none if it can't.
