@@ -49,3 +49,24 @@ test "one viewer who jumps ahead gets a second run, and isn't said to be two" {
   tab = at_the_runs(on_following_days(["S1E1", "S1E2", "S1E6", "S1E7"]))
   expect says_two_people(tab) == [false, false]
 }
+
+test "two people keep their own screens though one catches up just before a new season" {
+  history = """
+    2025-01-01 20:00, Docks S1E1, TV, 45
+    2025-01-02 20:00, Docks S1E2, TV, 45
+    2025-05-20 08:00, Docks S1E1, Phone, 45
+    2025-05-21 08:00, Docks S1E2, Phone, 45
+    2025-06-01 20:00, Docks S2E1, TV, 45
+    2025-06-02 20:00, Docks S2E2, TV, 45
+    2025-06-03 20:00, Docks S2E3, TV, 45
+    2025-06-10 08:00, Docks S2E1, Phone, 45
+    """
+  tab = at_the_runs(history)
+  answer_row(tab, 1, "Ana")
+  answer_row(tab, 2, "Ben")
+  expect runs(tab) == [
+    "Docks | S1 E1 to S2 E3 | TV | Evening | 5 | Ana",
+    "Docks | S1 E1 to S2 E1 | Phone | Morning | 3 | Ben",
+  ]
+  expect next_for(tab, "Ana") == ["S2 E4"] and next_for(tab, "Ben") == ["S2 E2"]
+}
