@@ -150,3 +150,27 @@ test "two people who play whole episodes on their own screens are never taken fo
     }
   }
 }
+
+// Each has a screen of their own, and some share a time of day.
+table Viewer | screen: Str | hour: Int {
+  ana        | "TV"        | 20
+  ben        | "Phone"     | 8
+  cy         | "Laptop"    | 20
+}
+
+type Days = Int where 1 <= it <= 400
+
+test "people who keep to their own screens keep their own tracks, whatever the pauses" (
+  turns: List<(Viewer, Days)>,
+) {
+  var viewings = List<Viewing>(), on_day = 0
+  for (viewer, days) in turns {
+    on_day += days
+    number = viewings.count(it => it.screen == viewer.screen) + 1
+    viewings.push(episode(number, on_day, screen: viewer.screen, at_hour: viewer.hour))
+  }
+
+  grouping = find_runs(viewings)
+  viewers = Set.of(turns.map(it => it.0)).size
+  expect grouping.tracks.size == viewers and grouping.runs.size == viewers
+}
