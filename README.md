@@ -241,6 +241,10 @@ numbers leave out. One viewer who jumps further gets a second run, which alone i
 people, and so does one whose season 2 begins at E11. A history doesn't show where a season ends, so
 someone at the start of the next can still be taken for whoever is furthest in this one.
 
+Where an episode is the very next for two viewers, one who has watched that series on that screen at
+that time of day comes before one who has never watched it on that screen, however long the pause.
+So two people who really do swap screens at the same episode are mixed up.
+
 A history can't prove who resumed an episode, so there's one rule. Playing again the episode that a
 viewer has reached, with no overlap, is that viewer carrying on, however much later:
 

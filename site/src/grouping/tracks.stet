@@ -50,21 +50,22 @@ fn follow(plays: [Play], show: Show, viewings: [Viewing]) -> List<Track> {
   for play in plays {
     invariant every track in tracks { track.is_steady(show.episodes) }
 
-    var fits = List<(Int, Int, Size)>()
+    var fits = List<(Int, Bool, Int, Size)>()
     for index, track in tracks {
-      invariant every (_, _, fitting) in fits {
+      invariant every (_, _, _, fitting) in fits {
         fitting < tracks.size and is_near(tracks[fitting].last(), play, show.episodes)
       }
 
       if not is_within_reach(track.last().step, play.step, show.episodes, places) { continue }
 
-      // Of two tracks that fit equally well, the one that was watched last goes on.
+      // Of two tracks that fit equally well, one that expects the play goes on, and failing that the
+      // one that was watched last.
       if misfit(track, play, show, viewings) is some(cost) {
-        fits.push((cost, -track.last().at, index))
+        fits.push((cost, not track.expects(play), -track.last().at, index))
       }
     }
 
-    if fits.min() is some((_, _, best)) {
+    if fits.min() is some((_, _, _, best)) {
       tracks[best].plays.push(play)
       _ = tracks[best].habits.add(play.habit)
     } else {
@@ -149,6 +150,8 @@ fn misfit(track: Track, play: Play, show: Show, viewings: [Viewing]) -> Int? {
   }
 
   if clash(before, now) { return none }
+
+  // No pause counts for more than a screen that the track has never been on.
   order + strangeness(track, play.habit) + (if pause > 30 * day { 4 } else { 0 })
 }
 
@@ -169,6 +172,11 @@ fn carries_on(track: Track, play: Play, show: Show, viewings: [Viewing]) -> Bool
 fn strangeness(track: Track, habit: Habit) -> Int {
   if track.habits.has(habit) { return 0 }
   if track.habits.any(known => known.screen == habit.screen) { 2 } else { 4 }
+}
+
+// Whether it's the very next episode, on a screen and at a time of day that the track has had.
+fn Track.expects(self, play: Play) -> Bool {
+  play.step == @last().step + 1 and @habits.has(play.habit)
 }
 
 fn Track.last(self) -> read Play { @plays[@plays.size - 1] }
