@@ -70,3 +70,22 @@ test "two people keep their own screens though one catches up just before a new 
   ]
   expect next_for(tab, "Ana") == ["S2 E4"] and next_for(tab, "Ben") == ["S2 E2"]
 }
+
+test "four replays, months later, leave two people's runs as they were" {
+  clock = each("09:00", "20:00")
+  evenings = List.filled_by(40, i => "S{1 + 2 * (i % 2)}E{i / 2 + 1}")
+  replays = List.filled_by(4, i => line(99 + 40 * i, "S1E{15 - 3 * i}", clock: clock))
+  tab = at_the_runs("{on_following_days(evenings)}\n{replays.join("\n")}")
+  expect runs(tab)[..2] == [
+    "Docks | S1 E1 to S1 E20 | TV | Evening | 20 | No answer yet",
+    "Docks | S3 E1 to S3 E20 | TV | Evening | 20 | No answer yet",
+  ]
+  expect says_two_people(tab)[..2] == [true, true]
+}
+
+test "a replay during a long pause doesn't take over the rest of the run" {
+  before = on_following_days(["S1E1", "S1E2", "S1E3", "S1E4"])
+  after = [line(90, each("S1E3", "S1E4")), line(91, "S1E5"), line(92, "S1E6")]
+  expect runs(at_the_runs("{before}\n{after.join("\n")}"))[0]
+    == "Docks | S1 E1 to S1 E6 | TV | Evening | 6 | No answer yet"
+}
