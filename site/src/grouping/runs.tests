@@ -1,3 +1,4 @@
+import random
 import ../rules/fixtures { episode, film, timeline_of }
 import ../rules/viewing { Episode, hour, minute, unknown_screen }
 
@@ -173,4 +174,68 @@ test "people who keep to their own screens keep their own tracks, whatever the p
   grouping = find_runs(viewings)
   viewers = Set.of(turns.map(it => it.0)).size
   expect grouping.tracks.size == viewers and grouping.runs.size == viewers
+}
+
+type Crowd = Int where 1 <= it <= 3
+type Watched = Int where 8 <= it <= 20
+type Replays = List<Size> where it.size <= 6
+
+// These many people take turns on the TV, two seasons apart, and each gets through `count`.
+fn in_turns(people: Crowd, count: Watched) -> List<Viewing> {
+  List.filled_by(people * count, at => Viewing {
+    ..episode(1, at),
+    episode: Episode { season: 1 + 2 * (at % people), number: at / people + 1 },
+  })
+}
+
+// The runs, as they are for the first `count` ids.
+fn runs_among(count: Size, viewings: [Viewing]) -> List<List<Int>> {
+  timeline = timeline_of(viewings).viewings
+  positions(timeline)
+    .map(run => run.map(at => timeline[at].id).filter(id => id < count))
+    .filter(run => not run.is_empty())
+}
+
+fn days_later(viewing: Viewing, days: Int) -> Viewing {
+  Viewing { ..viewing, start: viewing.start + days * 24 * hour }
+}
+
+test "a few replays afterward change no run" (people: Crowd, count: Watched, picks: Replays) {
+  watched = in_turns(people, count)
+  replays =
+    List.filled_by(picks.size, i => days_later(watched[picks[i] % watched.size], 99 * (i + 1)))
+  expect runs_among(watched.size, watched + replays) == runs_among(watched.size, watched)
+}
+
+test "a replay at any point changes no run, whatever the pause before it" (
+  people: Crowd,
+  count: Watched,
+  when: Size,
+  back: Small,
+  pause: Days,
+) {
+  watched = in_turns(people, count)
+
+  // Of two plays of someone's first episode, either could be the stray.
+  so_far = 2 * people + when % (watched.size - 2 * people)
+  replay = Viewing {
+    ..episode(1, so_far + pause - 1),
+    episode: watched[max(0, so_far - 1 - back)].episode,
+  }
+
+  with_replay = watched[..so_far] + watched[so_far..].map(it => days_later(it, pause)) + [replay]
+  expect runs_among(watched.size, with_replay) == runs_among(watched.size, watched)
+}
+
+test "episodes that really are picked at random make one run" {
+  (episodes, plays) = each((5, 200), (10, 60), (10, 1000), (30, 40), (30, 300), (200, 30))
+  var rng = random.new(each(0..20))
+  expect positions(List.filled_by(plays, at => episode(1 + rng.below(episodes), at))).size == 1
+}
+
+test "so do a child's picks, on a screen where more is watched in order later in the day" {
+  var rng = random.new(each(0..20))
+  picks = List.filled_by(20, at => episode(1 + rng.below(60), 3 * at, at_hour: 8))
+  viewings = timeline_of(List.filled_by(60, at => episode(at + 1, at)) + picks).viewings
+  expect positions(viewings).map(run => run.size) == [20, 60]
 }
