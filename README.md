@@ -245,6 +245,17 @@ Where an episode is the very next for two viewers, one who has watched that seri
 that time of day comes before one who has never watched it on that screen, however long the pause.
 So two people who really do swap screens at the same episode are mixed up.
 
+Episodes that are *picked at random* are in no chain, and make one run for each screen and time of
+day. That's judged for each screen, and for each time of day on it. More than four chains have to
+begin there midway through the series, and fewer than half of the plays may follow on, which is to be
+the next episode, of those played there, after one of the last four plays. An episode that's played
+twice running counts once. Picks among a handful of episodes follow on by chance, so it's also enough
+that those chains outnumber the episodes. So a few replays leave alone the runs that were watched in
+order, and a lone episode never takes the very next one from a longer chain that has had that screen
+and time of day. The limits: a short spell of random picks makes several runs, runs in order are
+still merged where random picks outnumber them, and a replay that's just ahead of someone else, or
+two that are in order, can still split their run.
+
 A history can't prove who resumed an episode, so there's one rule. Playing again the episode that a
 viewer has reached, with no overlap, is that viewer carrying on, however much later:
 

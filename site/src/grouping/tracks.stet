@@ -1,13 +1,13 @@
 // Follows each viewer's way through a series. A track is a chain of plays in episode order, on any
 // screens, so two people who are at different points make two tracks.
 import ../rules/viewing { Episode, Viewing, clash, day }
+import ./groups { group_positions }
 import ./shows { Habit, Play, Show, is_running_order, seconds_played }
 
 pub data Track { plays: List<Play>, habits: Set<Habit> }
 
-// A few people may be partway through a series when the history begins. More fresh starts than this
-// on one screen mean that someone picks episodes at random there, as small children do.
-const most_midway_starts = 4
+// This many people may share a screen, each at a point of their own in a series.
+const most_viewers = 4
 
 const most_skipped = 2
 
@@ -25,21 +25,42 @@ spec fn Track.is_steady(self, episodes: [Episode]) -> Bool {
   every i in 1..@plays.size { is_near(@plays[i - 1], @plays[i], episodes) }
 }
 
-// A film has no tracks, and nor do the plays on a screen where episodes are picked at random.
+// A film has no tracks, and nor do the plays on a screen, or at a time of day on one, where episodes are picked at random.
 pub fn find_tracks(show: Show, viewings: [Viewing]) -> List<Track> {
   claim every track in result { track.is_steady(show.episodes) }
 
   if show.is_film() { return [] }
   tracks = follow(show.plays, show, viewings)
-  var midway_starts = Map<Text, Int>()
-  for track in tracks {
-    first = track.plays[0]
-    if first.step > 0 { midway_starts.get_or_insert(first.habit.screen, 0) += 1 }
+  midway = Set.of(tracks.map(track => track.plays[0]).filter(play => play.step > 0).map(it => it.at))
+  by_screen = group_positions(show.plays.map(play => play.habit.screen))
+  var random = Set<Size>()
+  for group in by_screen + group_positions(show.plays.map(play => play.habit)) {
+    plays = group.map(i => show.plays[i])
+    if not are_random(plays.map(play => play.step), plays.count(play => midway.has(play.at))) { continue }
+    for play in plays { _ = random.add(play.at) }
   }
 
-  orderly =
-    show.plays.filter(play => (midway_starts.get(play.habit.screen) else 0) <= most_midway_starts)
-  if orderly.size == show.plays.size { tracks } else { follow(orderly, show, viewings) }
+  if random.is_empty() { return tracks }
+  follow(show.plays.filter(play => not random.has(play.at)), show, viewings)
+}
+
+// Small children pick episodes at random, which begins many tracks midway through the series. So do
+// stray replays, but then most of the plays still follow on from one of the last few.
+fn are_random(steps: [Size], midway_starts: Size) -> Bool {
+  if midway_starts <= most_viewers { return false }
+  played = Set.of(steps).keys().sorted()
+
+  // Among a handful of episodes, most picks follow on by chance.
+  if midway_starts > played.size { return true }
+  var ranks = List<Int>(), in_order = 0
+  for step in steps {
+    rank = played.partition_point(it => it < step)
+    if ranks.last() == rank { continue }
+    if ranks[max(0, ranks.size - most_viewers)..].has(rank - 1) { in_order += 1 }
+    ranks.push(rank)
+  }
+
+  in_order * 2 < ranks.size
 }
 
 fn follow(plays: [Play], show: Show, viewings: [Viewing]) -> List<Track> {
@@ -63,6 +84,11 @@ fn follow(plays: [Play], show: Show, viewings: [Viewing]) -> List<Track> {
       if misfit(track, play, show, viewings) is some(cost) {
         fits.push((cost, not track.expects(play), -track.last().at, index))
       }
+    }
+
+    // A lone episode is more likely a look back, and mustn't take over from someone who's under way.
+    if fits.any(it => tracks[it.3].is_under_way() and tracks[it.3].expects(play)) {
+      fits.retain(it => tracks[it.3].is_under_way())
     }
 
     if fits.min() is some((_, _, _, best)) {
@@ -178,6 +204,8 @@ fn strangeness(track: Track, habit: Habit) -> Int {
 fn Track.expects(self, play: Play) -> Bool {
   play.step == @last().step + 1 and @habits.has(play.habit)
 }
+
+fn Track.is_under_way(self) -> Bool { @plays[0].step < @last().step }
 
 fn Track.last(self) -> read Play { @plays[@plays.size - 1] }
 

@@ -129,7 +129,7 @@ test "one viewer's track is broken just where they skip more than two" (drawn: C
     expected[expected.size - 1].push(at)
   }
 
-  if expected.size <= 5 { expect positions(numbered(codes)) == expected }
+  expect positions(numbered(codes)) == expected
 }
 
 // As in "1.2" for S1 E2, or "1.Rain" for an episode with no number.
@@ -154,4 +154,16 @@ test count_tracks {
   "1.Rain 3.Fog"                => 2
   "1.Rain 2.4"                  => 2
   "1.9 2.0 2.3"                 => 1
+}
+
+test are_random {
+  [9, 8, 7, 6, 5, 4], 4                => false
+  [9, 8, 7, 6, 5, 4], 5                => true
+  [1, 2, 3, 4, 5], 5                   => false
+  [1, 2, 3, 4, 5], 6                   => true
+  [7, 8, 9, 5, 6, 3, 4, 2], 5          => false
+  [7, 8, 9, 5, 6, 3, 4, 2, 1], 5       => true
+  [7, 7, 7, 8, 9, 5, 6, 3, 4, 2, 2], 5 => false
+  [7, 5, 3, 1, 8, 6, 4, 2], 5          => false
+  [9, 7, 5, 3, 1, 10, 8, 6, 4, 2], 5   => true
 }
