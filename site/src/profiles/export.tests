@@ -38,6 +38,9 @@ table Rest      | text: Str {
   both          | ": Season 2: Rain (Episode 3)"
   year          | ": Season 2: 1984"
   sum           | ": Season 2: =mc2"
+  in_a_book     | ": Book 1: Storm: Part 2: Rain (Episode 3)"
+  half_a_season | ": Season 4 Part 2: Rain"
+  in_brackets   | " (S02E03) Rain"
   no_season     | ": Rain"
   in_an_arc     | ": Harbor Arc: Rain (Episode 3)"
 }

@@ -55,23 +55,26 @@ test "a table gives the same viewing, however it's laid out" (layout: Layout) {
 
 // The ways to fill in a row, with what's meant by each. A ? is the season, which is 2 if the table
 // has a Season column and 1 if not.
-table Row         | series: Str     | title: Str             | episode: Str | meant: Str {
-  numbered        | "Docks"         | "Fog"                  | "3"          | "Docks S? E3 Fog"
-  named           | "Docks"         | "Fog"                  | ""           | "Docks S? “Fog” Fog"
-  named_by_a_year | "Docks"         | "1984"                 | ""           | "Docks S? “1984” 1984"
-  in_parts        | "Star: Origins" | "Fog: Part 2"          | "E3"         | "Star: Origins S? E3 Fog: Part 2"
-  number_in_title | "Docks"         | "Fog (Episode 3)"      | ""           | "Docks S? E3 Fog"
-  number_in_both  | "Docks"         | "Episode 3"            | "3"          | "Docks S? E3"
-  code_in_title   | "Docks"         | "S4E3 Fog"             | ""           | "Docks S4 E3 Fog"
-  no_number       | "Docks"         | "Fog"                  | "Special"    | "Docks S? “Fog” Fog"
-  no_title        | "Docks"         | ""                     | "3"          | "Docks S? E3"
-  film            | ""              | "Dune: Part Two"       | ""           | "Dune: Part Two"
-  no_series       | ""              | "Docks"                | "3"          | "Docks S? E3"
-  whole_code      | "Reef"          | "Docks S4E3"           | ""           | "Docks S4 E3"
-  whole_word      | "Docks"         | "Docks: Season 4: Fog" | ""           | "Docks S4 “Fog” Fog"
-  whole_own_name  | "4"             | "Docks: Docks 4: Fog"  | ""           | "Docks S4 “Fog” Fog"
-  number          | "5"             | "Docks"                | "3"          | "5 S? E3 Docks"
-  no_season       | "90210"         | "Fog"                  | "3"          | "90210 S? E3 Fog"
+table Row         | series: Str     | title: Str                   | episode: Str | meant: Str {
+  numbered        | "Docks"         | "Fog"                        | "3"          | "Docks S? E3 Fog"
+  named           | "Docks"         | "Fog"                        | ""           | "Docks S? “Fog” Fog"
+  named_by_a_year | "Docks"         | "1984"                       | ""           | "Docks S? “1984” 1984"
+  in_parts        | "Star: Origins" | "Fog: Part 2"                | "E3"         | "Star: Origins S? E3 Fog: Part 2"
+  number_in_title | "Docks"         | "Fog (Episode 3)"            | ""           | "Docks S? E3 Fog"
+  number_in_both  | "Docks"         | "Episode 3"                  | "3"          | "Docks S? E3"
+  code_in_title   | "Docks"         | "S4E3 Fog"                   | ""           | "Docks S4 E3 Fog"
+  in_brackets     | "Docks"         | "Fog (S4E3)"                 | ""           | "Docks S4 E3 Fog"
+  whole_book      | "Docks"         | "Docks: Book 4: Part 1: Fog" | ""           | "Docks S4 “Part 1: Fog” Part 1: Fog"
+  book_in_series  | "Docks: Book 4" | "Fog"                        | "3"          | "Docks: Book 4 S? E3 Fog"
+  no_number       | "Docks"         | "Fog"                        | "Special"    | "Docks S? “Fog” Fog"
+  no_title        | "Docks"         | ""                           | "3"          | "Docks S? E3"
+  film            | ""              | "Dune: Part Two"             | ""           | "Dune: Part Two"
+  no_series       | ""              | "Docks"                      | "3"          | "Docks S? E3"
+  whole_code      | "Reef"          | "Docks S4E3"                 | ""           | "Docks S4 E3"
+  whole_word      | "Docks"         | "Docks: Season 4: Fog"       | ""           | "Docks S4 “Fog” Fog"
+  whole_own_name  | "4"             | "Docks: Docks 4: Fog"        | ""           | "Docks S4 “Fog” Fog"
+  number          | "5"             | "Docks"                      | "3"          | "5 S? E3 Docks"
+  no_season       | "90210"         | "Fog"                        | "3"          | "90210 S? E3 Fog"
 }
 
 fn describe(text: Str) -> List<Text> {

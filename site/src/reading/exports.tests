@@ -8,20 +8,23 @@ import ./series { reread }
 
 // How the short export writes a title, in which # is the episode's number. The full export puts
 // "(Episode #)" after all but a film's.
-table Shape      | text: Str                      | is_film: Bool {
-  season         | "Docks: Season 1: Café #"      | false
-  second_season  | "Docks: Season 2: Café #"      | false
-  no_name        | "Docks: Season 1: Episode #"   | false
-  limited        | "Reef: Limited Series: Tale #" | false
-  no_season      | "Beef: Tale #"                 | false
-  only_number    | "Beef: Episode #"              | false
-  own_name       | "Docks: Docks 3: Tale #"       | false
-  arc            | "Docks: Harbor Arc: Tale #"    | false
-  like_a_code    | "Cars: 4x4 Tale #"             | false
-  no_series      | ": Episode #"                  | false
-  film           | "Dune: Part #"                 | true
-  namesake       | "Docks"                        | true
-  episode_s_name | "Docks: Café #"                | true
+table Shape      | text: Str                       | is_film: Bool {
+  season         | "Docks: Season 1: Café #"       | false
+  second_season  | "Docks: Season 2: Café #"       | false
+  no_name        | "Docks: Season 1: Episode #"    | false
+  limited        | "Reef: Limited Series: Tale #"  | false
+  no_season      | "Beef: Tale #"                  | false
+  only_number    | "Beef: Episode #"               | false
+  own_name       | "Docks: Docks 3: Tale #"        | false
+  arc            | "Docks: Harbor Arc: Tale #"     | false
+  in_a_book      | "Reef: Book 1: Part #: Tale"    | false
+  half_a_season  | "Reef: Season 4 Part 2: Tale #" | false
+  bracketed_code | "Reef (S02E0#) Tale"            | false
+  like_a_code    | "Cars: 4x4 Tale #"              | false
+  no_series      | ": Episode #"                   | false
+  film           | "Dune: Part #"                  | true
+  namesake       | "Docks"                         | true
+  episode_s_name | "Docks: Café #"                 | true
 }
 
 type Few = Int where 1 <= it <= 3

@@ -275,3 +275,77 @@ test "whatever follows an episode's code, it gives the series, the season and th
   expect add(edit history, rows) == if is_saved_earlier { 0 } else { 1 }
   expect as_shown(history)[0].starts_with("{series} | 2 | 3 |")
 }
+
+fn read_one(title: Str, is_saved_earlier: Bool = false) -> Text {
+  rows: List<Text> = ["2025-03-01,\"{title}\""]
+  var history = if is_saved_earlier { saved_earlier(rows) } else { History() }
+  expect add(edit history, rows) == if is_saved_earlier { 0 } else { 1 }
+  as_shown(history)[0]
+}
+
+const season_words: [Str] = [
+  "Season #", "Series #", "Book #", "VOLUME #", "Collection #", "Limited Series",
+]
+
+const stories: [Str] = ["", "Storm: ", "Storm: The Eye: "]
+
+test "whichever word gives the season, a later part belongs to the episode's name" (
+  name: Name,
+  season: Few,
+  part: Few,
+  number: Few?,
+  is_saved_earlier: Bool,
+) {
+  (word, series) = (each(season_words), name.parts.join(": "))
+  episode = "{each(stories)}Part {part}: Rain"
+  ending = number.map(it => " (Episode {it})") else ""
+  title = "{series}: {word.replace("#", "{season}")}: {episode}{ending}"
+  expect read_one(title, is_saved_earlier: is_saved_earlier)
+    == "{series} | {if word.has('#') { season } else { 1 }} | {number else 0} | {episode}"
+}
+
+test "a part of a season is in that season" (
+  name: Name,
+  season: Few,
+  part: Few,
+  number: Few?,
+  is_saved_earlier: Bool,
+) {
+  series = name.parts.join(": ")
+  ending = number.map(it => " (Episode {it})") else ""
+  beginning = "{series}{each(": Season", " Season", ": Series")} {season}{each(" ", ", ", " - ")}"
+  expect read_one("{beginning}Part {part}: Rain{ending}", is_saved_earlier: is_saved_earlier)
+    == "{series} | {season} | {number else 0} | Rain"
+}
+
+const marked_codes: [Str] = [" (#)", " [#]", "(#)", " - [#]", ": (#)", ".#", ".#."]
+
+test "a code gives the series, the season and the number, whatever is around it" (
+  name: Name,
+  code: Size,
+  picks: Picks,
+) {
+  series = name.parts.join(": ")
+  marked = each(marked_codes).replace("#", codes[code % codes.size].replace("- ", ""))
+  rest = picks.map(pick => words[pick % words.size]).join(" ")
+  expect read_one("{series}{marked} {rest}").starts_with("{series} | 2 | 3 |")
+}
+
+test "other titles with these words and marks are read as they were" {
+  (title, meant) = each(
+    ("Power Book 2: Ghost: Season 3: Rain", "Power Book 2: Ghost | 3 | 0 | Rain"),
+    ("Docks: Book 1: Season 3: Rain", "Docks: Book 1 | 3 | 0 | Rain"),
+    ("Docks: Book 1: Season 3: Part 2: Rain", "Docks: Book 1 | 3 | 0 | Part 2: Rain"),
+    ("Docks: Part 3: Book 1: Rain", "Docks | 3 | 0 | Book 1: Rain"),
+    ("Docks: Docks 2: Book 1: Part 3: Rain", "Docks | 2 | 0 | Book 1: Part 3: Rain"),
+    ("Docks S2E3 Recap (S01E09)", "Docks | 2 | 3 | Recap (S01E09)"),
+    ("Docks: Season 4 Part 2:", "film: Docks: Season 4 Part 2:"),
+    ("Big Trucks (4x4)", "film: Big Trucks (4x4)"),
+    ("Dune.1920x1080", "film: Dune.1920x1080"),
+    ("(S02E03)", "film: (S02E03)"),
+    // README.md gives these two as limits.
+    ("Fear Street Part 1: 1994", "Fear Street | 1 | 0 | 1994"),
+    ("Big Trucks 4x4 Adventure", "Big Trucks | 4 | 4 | Adventure"),
+  )
+  expect read_one(title) == meant
+}

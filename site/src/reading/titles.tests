@@ -36,3 +36,10 @@ test "a film isn't mistaken for an episode" {
 test "any title has a name" (title: Text) {
   expect title.is_empty() or not read_title(title).show.is_empty()
 }
+
+// A saved history is known by these when it's pasted again, so they're put right elsewhere.
+test "a first reading stays as it was, even where it's wrong" {
+  expect parts("Docks: Book 1: Storm: Part 2: Rain") == "Docks: Book 1: Storm | S2 “Rain” | Rain"
+  expect parts("Docks: Season 4 Part 2: Rain (Episode 3)") == "Docks: Season 4 | S2 E3 | Rain"
+  expect parts("Docks (S02E03)") == "film: Docks (S02E03)"
+}
