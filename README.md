@@ -279,6 +279,14 @@ A title may give its season by a word, as in "Docks: Season 2: Rain", or by a co
 If such a code comes before the word, the code decides. One like 2x03 doesn't, since a series may
 have "4x4" in its name.
 
+- After "Season 1:", "Book 1:", "Volume 1:", "Collection 1:" or "Limited Series:", a later "Part 1:"
+  belongs to the episode's name.
+- "Season 4 Part 2:" gives season 4. If a part numbers its episodes from 1 again, they're taken for
+  the first part's.
+- A code such as S02E03 also counts in brackets or after a full stop. All that comes before it is the
+  series' name, unless a table has a column for that.
+- Films such as "Fear Street Part 1: 1994" and "Big Trucks 4x4 Adventure" look like episodes, and are
+  taken for them.
 - The series' own name and a number, between colons, is that season too, as in "Stranger Things:
   Stranger Things 2: Rain".
 - Any other title belongs to the series named by its longest beginning, up to a colon, that three or
@@ -292,7 +300,7 @@ have "4x4" in its name.
   just one has.
 
 It makes no difference how many pastes the history came in, so a later one can turn films into a
-series. Their answers stand. The second rule is a guess. In a short export, three films of one
+series. Their answers stand. The rule of three is a guess. In a short export, three films of one
 franchise are taken for a series, and a series of which only two episodes were watched is two films.
 Arcs such as "Docks: Harbor Arc" and "Docks: Storm Arc" are separate series, so neither leads on to
 the other, and one with fewer than three titles stays under "Docks".
@@ -302,6 +310,10 @@ are worked out again. It doesn't show whether a numbered episode's title said "S
 season is kept in one piece if it uses no number twice and some episode has a name of its own with
 no colon, and is otherwise read as if its titles gave no season. Either way, its episodes can count
 toward the three.
+
+Parts and codes that an earlier version misread are put right without a paste, and keep their answers.
+It didn't save which word gave the season, so its "Docks: Book 1: Season 2: Rain" is read as if that
+were "Part 2:", and its "Docks Book 1: Part 2: Rain", with no colon before the book, stays as it was.
 
 ## What the brief left open
 

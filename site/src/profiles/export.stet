@@ -1,7 +1,9 @@
 // A pile's history as a spreadsheet.
 import csv
 import unicode
+import ../reading/corrections { corrected }
 import ../reading/paste { read_history }
+import ../reading/titles { first_reading }
 import ../rules/family { Family }
 import ../rules/history { History, new_lines }
 import ../rules/screens { Alias }
@@ -47,7 +49,9 @@ pub fn other_readings(
   shown: [Viewing],
   offset_at: fn(Int) -> Int,
 ) -> List<Viewing> {
-  ever_shown = shown + shown.filter_map(it => before_numbering(it, history.viewings[it.id]))
+  ever_shown = shown
+    + shown.filter_map(it => before_numbering(it, history.viewings[it.id]))
+    + shown.filter_map(it => before_correcting(it, history.viewings[it.id]))
   positions: List<Size> = List.filled_by(ever_shown.size, at => at)
   text = history_csv(positions, ever_shown, List.filled(ever_shown.size, Verdict.open), Family())
   ever_shown.map(it => Viewing { ..it, title: none })
@@ -92,6 +96,12 @@ fn before_numbering(shown: Viewing, saved: Viewing) -> Viewing? {
   episode = try shown.episode
   if episode.number is none or saved.episode?.number is not none { return none }
   Viewing { ..shown, episode: Episode { ..episode, number: none } }
+}
+
+// Or it may be from a version that showed the first reading, where that was wrong.
+fn before_correcting(shown: Viewing, saved: Viewing) -> Viewing? {
+  if corrected(first_reading(saved)) is none { return none }
+  Viewing { ..shown, show: saved.show, episode: saved.episode }
 }
 
 fn cells(viewing: Viewing, verdict: Verdict, family: Family) -> List<Text> {

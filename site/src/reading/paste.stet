@@ -4,9 +4,10 @@ import ../rules/viewing {
   Episode, Instant, Length, Ordinal, UtcOffset, Viewing, day, hour, unknown_screen,
 }
 import ./columns { Columns, find_columns }
+import ./corrections { read_pasted, title_to_keep }
 import ./pattern { first_number, match_whole }
 import ./times { DateOrder, Written, has_one_colon, likely_unit, read_length, read_when }
-import ./titles { Title, episode_of, gives_season, read_title }
+import ./titles { Title, episode_of, gives_season }
 
 pub table Fault | reason: Str {
   quotes        | "has a quote that isn't closed"
@@ -160,7 +161,7 @@ fn read_viewing(
   Viewing {
     show: title.show,
     episode: title.episode,
-    title: title.whole,
+    title: title_to_keep(title),
     screen: if screen.is_empty() { unknown_screen } else { screen },
     start,
     offset,
@@ -226,11 +227,11 @@ fn with_series(series: Str, title: Str, season: Str?, episode: Str) -> Title? {
 // `season` is none if there's no such column.
 fn with_cells(title: Str, season: Str?, episode: Str) -> Title? {
   if title.is_empty() { return none }
-  if episode.is_empty() { return read_title(title) }
-  coded = read_title("{title} {episode}")
+  if episode.is_empty() { return read_pasted(title) }
+  coded = read_pasted("{title} {episode}")
   if coded.episode is not none and season is none { return coded }
   name = episode_number(episode).map(number => "Episode {number}") else episode
-  read_title("{title}: Season {season_number(season else "")}: {name}")
+  read_pasted("{title}: Season {season_number(season else "")}: {name}")
 }
 
 fn is_season_number(cell: Str) -> Bool {

@@ -5,6 +5,7 @@ import unicode
 import ../grouping/groups { group_positions }
 import ../rules/history { History }
 import ../rules/viewing { Episode, Ordinal, Viewing }
+import ./corrections { corrected }
 import ./lost_titles { recover_titles }
 import ./titles { Title, first_reading, from_parts, parts_of, with_code_in_name, with_own_name }
 
@@ -18,7 +19,7 @@ pub fn reread(history: History) -> List<Viewing> {
     result[at] == Viewing { ..saved, show: result[at].show, episode: result[at].episode }
   }
 
-  lost = recover_titles(history.untitled())
+  lost = recover_titles(history.untitled().filter(it => corrected(first_reading(it)) is none))
   viewings = history.viewings.map(in_full)
   titles = Set.of(viewings.filter_map(viewing => without_season(viewing, lost)))
   in_series = find_series(titles.keys())
@@ -32,7 +33,8 @@ pub fn reread(history: History) -> List<Viewing> {
 }
 
 fn in_full(viewing: Viewing) -> Viewing {
-  full = first_reading(viewing).in_full()
+  first = first_reading(viewing)
+  full = corrected(first) else first.in_full()
   Viewing { ..viewing, show: full.show, episode: full.episode, title: full.whole }
 }
 

@@ -349,3 +349,8 @@ test "other titles with these words and marks are read as they were" {
   )
   expect read_one(title) == meant
 }
+
+test "a book in a series' own name isn't taken for a season, though its title wasn't saved" {
+  expect read_one("Power Book 2: Ghost: Season 3: Rain", is_saved_earlier: true)
+    == "Power Book 2: Ghost | 3 | 0 | Rain"
+}

@@ -6,12 +6,12 @@ import ./pattern { Found, find_after_space }
 // `whole` is an episode's title as it was written, if there may be more to make of it.
 pub data Title { show: Text, episode: Episode? = none, whole: Text? = none }
 
-const sure_codes: [Str] = ["s# e#", "season # episode #", "series # episode #"]
+pub const sure_codes: [Str] = ["s# e#", "season # episode #", "series # episode #"]
 
 // A series may have "4x4" in its name.
 const short_code = "#x#"
 
-const season_words: [Str] = [
+pub const season_words: [Str] = [
   "season #:", "series #:", "part #:", "volume #:", "book #:", "collection #:", "limited series:",
 ]
 
@@ -21,7 +21,7 @@ const episode_words: [Str] = [number_in_brackets, "episode #"]
 // A title with no sign of an episode is taken to be a film's.
 //
 // This first reading is saved, and a repeat is known by it, so a change here would add a saved
-// history over again. Better readings belong in series.stet.
+// history over again. Better readings belong in corrections.stet or series.stet.
 pub fn read_title(title: Str) -> Title {
   seasoned = with_season(title)
   first = seasoned else with_episode_only(title) else return Title { show: title }
@@ -176,7 +176,7 @@ fn titled(show: Str, episode: Episode) -> Title? {
   if name.is_empty() { none } else { Title { show: name, episode } }
 }
 
-fn find_any(text: Str, patterns: [Str]) -> Found? {
+pub fn find_any(text: Str, patterns: [Str]) -> Found? {
   lower = text.lower_ascii()
   for pattern in patterns {
     if find_after_space(lower, pattern) is some(found) { return found }

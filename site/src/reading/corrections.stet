@@ -1,0 +1,101 @@
+// Puts right the first readings that take a "Part" for a season, or miss a code that doesn't follow
+// a space. Those readings have to stay as they are, since a saved viewing is known by its own.
+import ../rules/viewing { Episode }
+import ./pattern { match_at }
+import ./titles { Title, find_any, read_title, season_words, sure_codes, tidy, with_own_name }
+
+const plain_seasons: [Str] = ["season #:", "series #:"]
+const like_a_season: [Str] = ["volume #:", "book #:", "collection #:", "limited series:"]
+
+// The first reading, with the whole title if that's needed to put it right.
+pub fn read_pasted(title: Str) -> Title {
+  first = read_title(title)
+  if first.episode is none or reworded(title) is none { return first }
+  Title { ..first, whole: title }
+}
+
+// A reading that's right gets a title too, if without one it would be taken for a wrong one.
+pub fn title_to_keep(first: Title) -> Text? {
+  if corrected(first) is none { first.whole } else { first.written() }
+}
+
+// It's none if there's nothing to put right.
+pub fn corrected(first: Title) -> Title? {
+  better = reworded(first.whole else likely_title(first) else "").map(it => read_title(it))
+  if better?.episode is not none { better } else { with_code_in_episode(first.in_full()) }
+}
+
+// Earlier versions didn't save these titles, so the word that gave the season is taken to be "Part".
+// But "Power Book 2: Ghost", with no colon before its word, is more likely a series' name.
+fn likely_title(first: Title) -> Text? {
+  show = first.show
+  episode = first.episode else return show
+  if find_any("{show.cut(':').0}:", like_a_season) is not none { return none }
+  number = episode.number.map(it => " (Episode {it})") else ""
+  colon = if find_any("{show}:", plain_seasons) is none { ":" } else { "" }
+  "{show}{colon} Part {episode.season}: {episode.name}{number}"
+}
+
+// The same title, in a form that's read properly.
+fn reworded(title: Str) -> Text? {
+  better = try (with_spaced_code(title) else with_whole_season(title) else with_book_as_season(title))
+  if with_own_name(title) is none { better } else { none }
+}
+
+// "Docks (S02E03) Rain" becomes "Docks S02E03 Rain".
+fn with_spaced_code(title: Str) -> Text? {
+  (before, code, after) = try around_code(title)
+  if find_any(before, season_words + sure_codes) is none { "{before} {code} {after}" } else { none }
+}
+
+// "Docks: Season 4 Part 2: Rain" becomes "Docks: Season 4: Rain".
+fn with_whole_season(title: Str) -> Text? {
+  (before, after) = try around_part(title)
+  beginning = "{tidy(before)}:"
+  if find_any(beginning, plain_seasons) is none { none } else { "{beginning}{after}" }
+}
+
+// "Docks: Book 1: Part 2: Rain" becomes "Docks: Season 1: Part 2: Rain".
+fn with_book_as_season(title: Str) -> Text? {
+  (before, _) = try around_part(title)
+  word = try find_any(before, like_a_season)
+  "{title[..word.start]}Season {word.numbers.first() else 1}:{title[word.end..]}"
+}
+
+// What's on each side of the "Part 2:" that the first reading takes for the season.
+fn around_part(title: Str) -> (Str, Str)? {
+  part = try find_any(title, ["part #:"])
+  before = title[..part.start]
+  if find_any(before, plain_seasons + sure_codes) is not none { return none }
+  (before, title[part.end..])
+}
+
+// The first code that's in brackets or after a full stop, and what's on each side of those.
+fn around_code(title: Str) -> (Str, Str, Text)? {
+  lower = title.lower_ascii()
+  for at, mark in lower.bytes {
+    if mark is not '(' | '[' | '.' { continue }
+    code = sure_codes.filter_map(pattern => match_at(lower, at + 1, pattern)).first() else continue
+    rest = title[code.end..]
+    (inside, outside) = match mark {
+      '(' => rest.cut(')')
+      '[' => rest.cut(']')
+      else => ("", rest.strip_prefix(".") else rest)
+    }
+
+    return (title[..at], title[at + 1..code.end], "{inside}{outside else ""}")
+  }
+
+  none
+}
+
+// A table's Title may be "Rain (S02E03)" beside its Series. That's first read as in season 1, if no
+// other column says.
+fn with_code_in_episode(title: Title) -> Title? {
+  episode = try title.episode
+  (before, code, after) = try around_code(episode.name)
+  coded = try read_title("{title.show} {code}").episode
+  agrees = episode.season == 1 and episode.number == coded.number
+  if episode.number is not none and not agrees { return none }
+  Title { show: title.show, episode: Episode { ..coded, name: tidy("{before.trim()} {after.trim()}") } }
+}
