@@ -58,3 +58,16 @@ test "Series may be a season's number, and Title may say it all" {
   )
   expect runs(at_the_runs(table)) is [only] and only.starts_with(run)
 }
+
+test "under Show, a number is the series' name" {
+  tab = at_the_runs("Date,Show,Title,Episode\n2025-03-01,1899,The Ship,1")
+  expect runs(tab) == ["1899 | S1 E1 | Unknown screen | Unknown | 1 | No answer yet"]
+  tab.click("Profiles")
+  open_profile(tab, "Unassigned")
+  expect tab.texts(css("tbody td"))[2] == "S1 E1 The Ship"
+}
+
+test "a Season of “Season 4 Part 2” is season 4" {
+  expect runs(at_the_runs("Date,Title,Season,Episode\n2025-03-01,Reef,Season 4 Part 2,3"))
+    == ["Reef | S4 E3 | Unknown screen | Unknown | 1 | No answer yet"]
+}
