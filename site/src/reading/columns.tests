@@ -1,5 +1,6 @@
 // Writes viewings as a table in many ways, and reads them back.
 import ../rules/history { History }
+import ../rules/viewing { Viewing }
 import ./paste { read_history }
 import ./series { reread }
 
@@ -20,7 +21,11 @@ table LengthStyle | heading: Str            | cell: Str {
   millis          | "Length (milliseconds)" | "5400000"
 }
 
-const seasons: [Str] = ["2", "02", "2.0", "S2", "s02", "Season 2", "2nd", "9-1-1 Season 2"]
+const seasons: [Str] = [
+  "2", "02", "2.0", "S2", "s02", "Season 2", "2nd", "9-1-1 Season 2", "Season 2 Part 1",
+  "series 2, part 3",
+]
+
 const episodes: [Str] = ["3", "03", "3.0", "E3", "e03", "Ep. 3", "Episode 3", "S02E03", "2x03"]
 
 data Layout {
@@ -47,8 +52,14 @@ fn Layout.text(self) -> Text {
   "{order.map(at => columns[at].0).join(",")}\n{order.map(at => columns[at].1).join(",")}"
 }
 
+fn as_shown(text: Str) -> List<Viewing> {
+  var history = History()
+  _ = history.add(read_history(text, :day_first, none, _ => 0).viewings)
+  reread(history)
+}
+
 test "a table gives the same viewing, however it's laid out" (layout: Layout) {
-  expect read_history(layout.text(), :day_first, none, _ => 0).viewings.map(
+  expect as_shown(layout.text()).map(
     it => "{it.start} {it.show} {it.episode?.label() else ""} {it.screen} {it.seconds else 0}"
   ) == ["1741119300 Docks S2 E3 TV 5400"]
 }
@@ -78,9 +89,7 @@ table Row         | series: Str     | title: Str                   | episode: St
 }
 
 fn describe(text: Str) -> List<Text> {
-  var history = History()
-  _ = history.add(read_history(text, :day_first, none, _ => 0).viewings)
-  reread(history).map(it => {
+  as_shown(text).map(it => {
     "{it.show} {it.episode?.label() else ""} {it.episode?.name else ""}".trim()
   })
 }
@@ -99,7 +108,12 @@ test "with both Title and Series, each row is read as it's meant, in any order o
   if has_season { columns.push(("Season", "2")) }
   order = List.filled_by(columns.size, at => at).sorted_by(at => places[at])
   text = "{order.map(at => columns[at].0).join(",")}\n{order.map(at => columns[at].1).join(",")}"
-  meant = if row == :number and not has_season { "Docks S5 E3" } else { row.meant }
+  meant = if row == :number and not has_season and not is_called_show {
+    "Docks S5 E3"
+  } else {
+    row.meant
+  }
+
   expect describe(text) == [meant.replace("?", if has_season { "2" } else { "1" })]
 }
 
@@ -109,6 +123,25 @@ test "a Title that gives its series and season is read as if there were no Serie
   last = each("Season", "Notes")
   expect describe("Date,Series,Title,Episode,{last}\n{row}")
     == describe("Date,Notes,Title,Episode,{last}\n{row}")
+}
+
+type Numeral = Int where 0 <= it <= 12_000
+
+test "under Show, a number is read as any other name is" (number: Numeral) {
+  row = "{each("Fog", "Fog (Episode 3)", "S4E3 Fog", "")},{each("", "3", "S4E3", "Special")},2"
+  start = "Date,Show,Title,Episode,{each("Season", "Notes")}\n2025-03-04"
+  expect describe("{start},{number},{row}")
+    == describe("{start},Docks,{row}").map(it => it.replace("Docks", "{number}"))
+}
+
+test "a row that an earlier version misread isn't added again" {
+  (row, show, season) = each(
+    ("Show,Title,Episode\n2025-03-04,1899,The Ship,1", "The Ship", 1899),
+    ("Title,Season,Episode\n2025-03-04,Reef,Season 4 Part 2,1", "Reef", 2),
+  )
+  var history = History()
+  _ = history.add(as_shown("2025-03-04,{show} S{season}E1"))
+  expect history.add(read_history("Date,{row}", :day_first, none, _ => 0).viewings) == 0
 }
 
 // With no heading there's no header. `first` is the seconds that the 1 in 1:30 stands for, if the
