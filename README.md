@@ -348,8 +348,10 @@ were "Part 2:", and its "Docks Book 1: Part 2: Rain", with no colon before the b
   If Series is blank, or Title gives a series and season itself, Title is read as if there were no
   Series column. So an episode called "Storm Part 1: Rain" is taken for a series. If Series is just
   a number, up to 9999, and there's no Season column, it's the season of the series that Title
-  names. What an earlier version saved misread stays so.
-- In a Season column, Specials is season 0, and anything else with no number is season 1.
+  names. Under Show, a number such as 1899 is the series' name. What an earlier version saved misread
+  from a table's columns stays so.
+- In a Season column, Specials is season 0, "Season 4 Part 2" is season 4, and anything else with no
+  number is season 1.
 - A question stays on the screen once something is ticked or unticked, until it's answered or left,
   or a paste or a screen's name changes the runs or the order of the viewings.
 - In a short window the queue leaves out its calendar, so that the answer buttons don't cover the

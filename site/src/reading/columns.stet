@@ -20,6 +20,8 @@ pub data Columns {
   is_utc: Bool = false,
   // What a bare number in the length's column counts, if its heading says.
   length_unit: Duration? = none,
+  // A number under "Series" may be a season's, but under "Show" it's a name.
+  is_series_a_show: Bool = false,
 }
 
 table field_named(name: Str) -> Field? {
@@ -66,6 +68,7 @@ pub fn find_columns(first_row: [Text]) -> Columns {
     if names.get(field) is some(earlier) and not gives_way(earlier, name) { continue }
     names[field] = name
     columns.positions[field] = at
+    if field == :series { columns.is_series_a_show = name == "show" }
     if field == :length { columns.length_unit = unit_of(heading) }
 
     // Netflix's full export is in UTC without saying so, and only it has a column for extras.

@@ -23,7 +23,7 @@ table LengthStyle | heading: Str            | cell: Str {
 
 const seasons: [Str] = [
   "2", "02", "2.0", "S2", "s02", "Season 2", "2nd", "9-1-1 Season 2", "Season 2 Part 1",
-  "series 2, part 3",
+  "series 2 - part 3",
 ]
 
 const episodes: [Str] = ["3", "03", "3.0", "E3", "e03", "Ep. 3", "Episode 3", "S02E03", "2x03"]

@@ -5,9 +5,9 @@ import ../rules/viewing {
 }
 import ./columns { Columns, find_columns }
 import ./corrections { read_pasted, title_to_keep }
-import ./pattern { first_number, match_whole }
+import ./pattern { find_after_space, first_number, match_whole }
 import ./times { DateOrder, Written, has_one_colon, likely_unit, read_length, read_when }
-import ./titles { Title, episode_of, gives_season }
+import ./titles { Title, episode_of, gives_season, tidy }
 
 pub table Fault | reason: Str {
   quotes        | "has a quote that isn't closed"
@@ -197,7 +197,25 @@ fn title_of(row: [Text], columns: Columns) -> Title? {
   (series, title) = (columns.cell(row, :series), columns.cell(row, :title))
   episode = columns.cell(row, :episode)
   season: Text? = if columns.positions.has(:season) { columns.cell(row, :season) } else { none }
-  meant = try with_series(series, title, season, episode)
+
+  // A row is still known by how earlier versions read it, so that it isn't added over again.
+  earlier = from_cells(series, title, season, episode, true)
+  whole_season = season.map(it => without_part(it))
+  is_named_by_number = columns.is_series_a_show and is_season_number(series)
+  if whole_season == season and not is_named_by_number { return earlier }
+  meant = try from_cells(series, title, whole_season, episode, not is_named_by_number)
+  if meant == earlier { meant } else { Title { ..(earlier else meant), whole: meant.written() } }
+}
+
+// "Season 4 Part 2" is season 4.
+fn without_part(season: Str) -> Text {
+  part = find_after_space(season.lower_ascii(), "part #") else return season
+  before = tidy(season[..part.start])
+  if first_number(before) is none { season } else { before }
+}
+
+fn from_cells(series: Str, title: Str, season: Str?, episode: Str, may_be_season: Bool) -> Title? {
+  meant = try with_series(series, title, season, episode, may_be_season)
 
   // Where Series and the numbers say which episode it is, they're all of the first reading, so that
   // a row is known whether or not its Title was read when it was saved.
@@ -208,9 +226,12 @@ fn title_of(row: [Text], columns: Columns) -> Title? {
   Title { ..first, whole: meant.written() }
 }
 
-fn with_series(series: Str, title: Str, season: Str?, episode: Str) -> Title? {
+fn with_series(series: Str, title: Str, season: Str?, episode: Str, may_be_season: Bool) -> Title? {
   if series.is_empty() or gives_season(title) { return with_cells(title, season, episode) }
-  if season is none and is_season_number(series) { return with_cells(title, series, episode) }
+  if may_be_season and season is none and is_season_number(series) {
+    return with_cells(title, series, episode)
+  }
+
   untitled = try with_cells(series, season, episode)
   if title.is_empty() { return untitled }
   named = episode_of(series, season_number(season else ""), title) else return untitled
