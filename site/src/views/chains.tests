@@ -89,3 +89,17 @@ test "a replay during a long pause doesn't take over the rest of the run" {
   expect runs(at_the_runs("{before}\n{after.join("\n")}"))[0]
     == "Docks | S1 E1 to S1 E6 | TV | Evening | 6 | No answer yet"
 }
+
+test "one viewer isn't taken for several because the newest day comes first" {
+  history = """
+    2025-03-02, Docks S1E4
+    2025-03-02, Docks S1E5
+    2025-03-02, Docks S1E6
+    2025-03-01, Docks S1E1
+    2025-03-01, Docks S1E2
+    2025-03-01, Docks S1E3
+    """
+  tab = at_the_runs(history)
+  expect runs(tab) == ["Docks | S1 E1 to S1 E6 | Unknown screen | Unknown | 6 | No answer yet"]
+  expect says_two_people(tab) == [false]
+}
