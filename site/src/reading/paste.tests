@@ -209,3 +209,28 @@ test "Netflix's short export and a list by days are both read in the order of wa
   expect read("Title,Date\n{latest_first.join("\n")}").viewings.map(it => it.show) == names
   expect read("Date,Title\n{oldest_first.join("\n")}").viewings.map(it => it.show) == names
 }
+
+test "numbered episodes are read in order, whichever way the days run and the lines within them" (
+  pauses: List<Pause>,
+) {
+  var days: List<List<Text>> = [[]]
+  for at, pause in pauses + [Pause(1)] {
+    if pause == 1 { days.push([]) }
+    date = time.Date.from_day_number(20_000 + days.size)
+    for show in ["Docks", "Reef"] {
+      days[days.size - 1].push("{date},{show} S{1 + at / 4}E{1 + at % 4}")
+    }
+  }
+
+  lines = match each("oldest first", "newest first", "newest day first") {
+    "oldest first" => days.flat_map(it => it)
+    "newest first" => days.flat_map(it => it).reversed()
+    else => days.reversed().flat_map(it => it)
+  }
+
+  docks = read(lines.join("\n")).viewings.filter(it => it.show == "Docks")
+  if docks[0].start != docks[docks.size - 1].start {
+    expect docks.map(it => it.episode?.label() else "")
+      == List.filled_by(docks.size, at => "S{1 + at / 4} E{1 + at % 4}")
+  }
+}
