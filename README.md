@@ -341,6 +341,9 @@ were "Part 2:", and its "Docks Book 1: Part 2: Rain", with no colon before the b
 - A browser has room for roughly 25,000 viewings, and fewest when their titles number the episode
   but give no season, or come from a table's Series and Title. Past that the page works and says
   that it can't save. After a reload, the answers for what wasn't saved are lost.
+- A list that begins with its latest day is read from the bottom. But each day's lines keep their
+  order if they have no times, and their episodes' numbers rise more often than they fall. That
+  doesn't apply to Netflix's short export, nor to what's already saved.
 - Netflix's full export is in UTC, and is shown in the device's time zone.
 - Of two columns for one thing, the first is read, except that Name and Day give way to a clearer
   heading. A row with more cells than headings is left out, and reported.

@@ -19,6 +19,8 @@ pub fn title_to_keep(first: Title) -> Text? {
   if corrected(first) is none { first.whole } else { first.written() }
 }
 
+pub fn as_meant(first: Title) -> Title { corrected(first) else first.in_full() }
+
 // It's none if there's nothing to put right.
 pub fn corrected(first: Title) -> Title? {
   better = reworded(first.whole else likely_title(first) else "").map(it => read_title(it))

@@ -4,10 +4,10 @@ import ../rules/viewing {
   Episode, Instant, Length, Ordinal, UtcOffset, Viewing, day, hour, unknown_screen,
 }
 import ./columns { Columns, find_columns }
-import ./corrections { read_pasted, title_to_keep }
+import ./corrections { as_meant, read_pasted, title_to_keep }
 import ./pattern { find_after_space, first_number, match_whole }
 import ./times { DateOrder, Written, has_one_colon, likely_unit, read_length, read_when }
-import ./titles { Title, episode_of, gives_season, tidy }
+import ./titles { Title, episode_of, first_reading, gives_season, tidy }
 
 pub table Fault | reason: Str {
   quotes        | "has a quote that isn't closed"
@@ -66,10 +66,34 @@ pub fn read_history(
   // Most histories begin with the latest. If they give only days, their order is all there is.
   if reading.viewings is [first, .., last]
       and (first.start > last.start or (first.start == last.start and columns.is_short_export())) {
-    reading.viewings.reverse()
+    if columns.is_short_export() or not do_days_count_up(reading.viewings) {
+      reading.viewings.reverse()
+    } else {
+      reading.viewings.sort_by(viewing => viewing.start)
+    }
   }
 
   reading
+}
+
+// Whether a series' numbers rise within a day more often than they fall, as they do in a list that
+// was kept in order and then sorted by date.
+fn do_days_count_up(viewings: [Viewing]) -> Bool {
+  var reached = Map<(Instant, Text), (Ordinal, Ordinal)>(), rises = 0
+  for viewing in viewings {
+    if viewing.has_time { continue }
+    title = as_meant(first_reading(viewing))
+    episode = title.episode else continue
+    key = (viewing.start, title.show)
+    code = (episode.season, episode.number else continue)
+    if reached.get(key) is some(earlier) and earlier != code {
+      rises += if earlier < code { 1 } else { -1 }
+    }
+
+    reached[key] = code
+  }
+
+  rises > 0
 }
 
 fn Reading.add(

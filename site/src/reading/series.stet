@@ -5,7 +5,7 @@ import unicode
 import ../grouping/groups { group_positions }
 import ../rules/history { History }
 import ../rules/viewing { Episode, Ordinal, Viewing }
-import ./corrections { corrected }
+import ./corrections { as_meant, corrected }
 import ./lost_titles { recover_titles }
 import ./titles { Title, first_reading, from_parts, parts_of, with_code_in_name, with_own_name }
 
@@ -33,8 +33,7 @@ pub fn reread(history: History) -> List<Viewing> {
 }
 
 fn in_full(viewing: Viewing) -> Viewing {
-  first = first_reading(viewing)
-  full = corrected(first) else first.in_full()
+  full = as_meant(first_reading(viewing))
   Viewing { ..viewing, show: full.show, episode: full.episode, title: full.whole }
 }
 
