@@ -75,6 +75,7 @@ table Row         | series: Str     | title: Str                   | episode: St
   number_in_both  | "Docks"         | "Episode 3"                  | "3"          | "Docks S? E3"
   code_in_title   | "Docks"         | "S4E3 Fog"                   | ""           | "Docks S4 E3 Fog"
   in_brackets     | "Docks"         | "Fog (S4E3)"                 | ""           | "Docks S4 E3 Fog"
+  whole_brackets  | "Docks"         | "Docks (S4E3) Fog"           | ""           | "Docks S4 E3 Fog"
   whole_book      | "Docks"         | "Docks: Book 4: Part 1: Fog" | ""           | "Docks S4 “Part 1: Fog” Part 1: Fog"
   book_in_series  | "Docks: Book 4" | "Fog"                        | "3"          | "Docks: Book 4 S? E3 Fog"
   no_number       | "Docks"         | "Fog"                        | "Special"    | "Docks S? “Fog” Fog"

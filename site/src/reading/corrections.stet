@@ -99,5 +99,6 @@ fn with_code_in_episode(title: Title) -> Title? {
   coded = try read_title("{title.show} {code}").episode
   agrees = episode.season == 1 and episode.number == coded.number
   if episode.number is not none and not agrees { return none }
-  Title { show: title.show, episode: Episode { ..coded, name: tidy("{before.trim()} {after.trim()}") } }
+  name = if tidy(before) == title.show { after } else { "{before.trim()} {after.trim()}" }
+  Title { show: title.show, episode: Episode { ..coded, name: tidy(name) } }
 }
