@@ -61,10 +61,11 @@ tested", below, has the gaps that the rules share.
   only one of those. A pile lists each of its viewings once, and no others.
 - **Every viewing is in exactly one run,** which keeps to screens that go by one name. It isn't
   proved that a run is one viewer's, or that two people at different points get separate runs.
-- **No chain of episodes leaps ahead by its numbers.** From one play to the next, its number within a
-  season never falls, and rises by three at most. It enters only the very next season, and a numbered
-  episode there only if it's one of the first three. It's only tested that the episodes left at the
-  end of a season count as skipped, that nearer episodes do make a chain, and that runs keep to one.
+- **No chain of episodes leaps ahead by its numbers.** From one play to the next, its number within
+  a season never falls, and rises by three at most. It enters only the very next season, and a
+  numbered episode there only if it's one of the first three. It's only tested that the episodes
+  left at the end of a season count as skipped, that nearer episodes do make a chain, and that runs
+  keep to one.
 - **Every viewing with no answer is in one of the queue's questions,** even if it has a guess. A run
   that's fully answered leaves the queue, and those that were put off come after the rest.
 
@@ -120,14 +121,16 @@ number goes in its season, and whether the family's last episode is taken to end
 
 - **Reading a paste:** its times, lengths and screens, the series, season and number that a title
   gets, and which titles are the same. The readers are tested on drawn lines and tables and on
-  samples written by hand, and not on a real export. Titles and next episodes are also compared with
-  plain models on drawn histories.
+  samples written by hand, and not on a real export. Titles, chains and next episodes are also
+  compared with plain models on drawn histories.
 - **All that the page draws,** such as the marks on guesses, the numbers for a reply, the question
   on the screen, the screens' names and the note that a season is assumed to be over.
 - **What the page hands to the rules:** the current history and family, each control's own reply or
   name, just the people and viewings that are ticked, and the ids that an answer is saved under.
-- **How good the runs and guesses are,** and which question comes first. On the made-up family, which
-  is tidier than a real one, ten true answers get at least 90% of 1,505 viewings right.
+- **How good the runs and guesses are,** whose chain an episode joins, which are taken for random
+  picks, that one viewer isn't said to be two, and which question comes first. On the made-up
+  family, which is tidier than a real one, ten true answers get at least 90% of 1,505 viewings
+  right.
 - **Saving, erasing, Undo and Redo.** What's saved is also checked each time that it's read: that
   viewings and people have ids of their own, that no answer names a stranger, and that no screen's
   name is empty or "Unknown screen".
@@ -192,17 +195,18 @@ listed, and is refused as a name in any capitals. With no other screen there's n
 
 ## Times and lengths
 
-A time such as `20:00-23:00` is a range, and its line is left out and reported. What follows a hyphen
-is a time zone only if the time has seconds or follows a T, as in `2025-03-04T20:15-05:00`. So
-`20:15 -0500` is left out too, and `20:00:00-23:00` is taken to have a zone. A time with a zone is
-shown as it was written, but overlaps go by the true instant, so two that are shown at the same time
-with different zones aren't at once.
+A time such as `20:00-23:00` is a range, and its line is left out and reported. What follows a
+hyphen is a time zone only if the time has seconds or follows a T, as in `2025-03-04T20:15-05:00`.
+So `20:15 -0500` is left out too, and `20:00:00-23:00` is taken to have a zone. A time with a zone
+is shown as it was written, but overlaps go by the true instant, so two that are shown at the same
+time with different zones aren't at once.
 
 A bare number is a length in minutes, unless its heading gives another unit. A length with one colon
 is hours and minutes if the heading says hours, or if it gives no unit and every length that can be
 read in the paste has one colon and is under `6:00`. Otherwise it's minutes and seconds. The page
-says which beforehand. So a paste of nothing but short clips is read as hours, and one `6:30` or `45`
-makes seconds of every `0:45`. A heading such as "Duration (h:mm)" or "Duration (mm:ss)" settles it.
+says which beforehand. So a paste of nothing but short clips is read as hours, and one `6:30` or
+`45` makes seconds of every `0:45`. A heading such as "Duration (h:mm)" or "Duration (mm:ss)"
+settles it.
 
 ## Netflix's two exports
 
@@ -233,24 +237,26 @@ So no paste loses or changes an answer, or spreads one over more viewings. The l
 
 ## One viewer or two
 
-A *chain* is one viewer's way through a series, on any screens. From one play to the next it may skip
-two episodes at most, counting those that nobody in the family played, where the numbers show them.
-So within a season it goes up by three at most. It enters only the very next season, and a numbered
-episode there only if it's one of the first three. An episode with no number may be one that the
-numbers leave out. One viewer who jumps further gets a second run, which alone is no sign of two
-people, and so does one whose season 2 begins at E11. A history doesn't show where a season ends, so
-someone at the start of the next can still be taken for whoever is furthest in this one.
+A *chain* is one viewer's way through a series, on any screens. From one play to the next it may
+skip two episodes at most, counting those that nobody in the family played, where the numbers show
+them. So within a season it goes up by three at most. It enters only the very next season, and a
+numbered episode there only if it's one of the first three. An episode with no number may be one
+that the numbers leave out. One viewer who jumps further gets a second run, which alone is no sign
+of two people, and so does one whose season 2 begins at E11. A history doesn't show where a season
+ends, so someone at the start of the next can still be taken for whoever is furthest in this one.
 
 Where an episode is the very next for two viewers, one who has watched that series on that screen at
 that time of day comes before one who has never watched it on that screen, however long the pause.
 So two people who really do swap screens at the same episode are mixed up.
 
 Episodes that are *picked at random* are in no chain, and make one run for each screen and time of
-day. That's judged for each screen, and for each time of day on it. More than four chains have to
-begin there midway through the series, and fewer than half of the plays may follow on, which is to be
-the next episode, of those played there, after one of the last four plays. An episode that's played
-twice running counts once. Picks among a handful of episodes follow on by chance, so it's also enough
-that those chains outnumber the episodes. So a few replays leave alone the runs that were watched in
+day. That's judged for each screen, and for each time of day on it. They're random if more than four
+chains begin there midway through the series, and fewer than half of the plays follow on. A play
+*follows on* if it's the next episode, of those played there, after one of the last four plays,
+where an episode that's played twice running counts once. Picks among a handful of episodes follow
+on by chance, so they're also random if those chains outnumber the episodes.
+
+So a few replays leave alone the runs that were watched in
 order, and a lone episode never takes the very next one from a longer chain that has had that screen
 and time of day. The limits: a short spell of random picks makes several runs, runs in order are
 still merged where random picks outnumber them, and a replay that's just ahead of someone else, or
@@ -283,10 +289,10 @@ have "4x4" in its name.
   belongs to the episode's name.
 - "Season 4 Part 2:" gives season 4. If a part numbers its episodes from 1 again, they're taken for
   the first part's.
-- A code such as S02E03 also counts in brackets or after a full stop. All that comes before it is the
-  series' name, unless a table has a column for that.
-- Films such as "Fear Street Part 1: 1994" and "Big Trucks 4x4 Adventure" look like episodes, and are
-  taken for them.
+- A code such as S02E03 also counts in brackets or after a full stop. All that comes before it is
+  the series' name, unless a table has a column for that.
+- Films such as "Fear Street Part 1: 1994" and "Big Trucks 4x4 Adventure" look like episodes, and
+  are taken for them.
 - The series' own name and a number, between colons, is that season too, as in "Stranger Things:
   Stranger Things 2: Rain".
 - Any other title belongs to the series named by its longest beginning, up to a colon, that three or
@@ -311,9 +317,10 @@ season is kept in one piece if it uses no number twice and some episode has a na
 no colon, and is otherwise read as if its titles gave no season. Either way, its episodes can count
 toward the three.
 
-Parts and codes that an earlier version misread are put right without a paste, and keep their answers.
-It didn't save which word gave the season, so its "Docks: Book 1: Season 2: Rain" is read as if that
-were "Part 2:", and its "Docks Book 1: Part 2: Rain", with no colon before the book, stays as it was.
+Parts and codes that an earlier version misread are put right without a paste, and keep their
+answers. It didn't save which word gave the season, so its "Docks: Book 1: Season 2: Rain" is read
+as if that were "Part 2:", and its "Docks Book 1: Part 2: Rain", with no colon before the book,
+stays as it was.
 
 ## What the brief left open
 
@@ -351,8 +358,8 @@ were "Part 2:", and its "Docks Book 1: Part 2: Rain", with no colon before the b
   If Series is blank, or Title gives a series and season itself, Title is read as if there were no
   Series column. So an episode called "Storm Part 1: Rain" is taken for a series. If Series is just
   a number, up to 9999, and there's no Season column, it's the season of the series that Title
-  names. Under Show, a number such as 1899 is the series' name. What an earlier version saved misread
-  from a table's columns stays so.
+  names. Under Show, a number such as 1899 is the series' name. What an earlier version saved
+  misread from a table's columns stays so.
 - In a Season column, Specials is season 0, "Season 4 Part 2" is season 4, and anything else with no
   number is season 1.
 - A question stays on the screen once something is ticked or unticked, until it's answered or left,

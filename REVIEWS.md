@@ -1,5 +1,8 @@
 # Reviews
 
+Bugs 1, 2, 3, 6, 7 and 8 have since been fixed, and so has "Season 2 Part 1" in bug 9. The rest are
+still open.
+
 ## 2027-01-09, at 32ff0a3
 
 I tried the built page in Chromium, and page steps in `stet eval`. These held:

@@ -25,18 +25,23 @@ spec fn Track.is_steady(self, episodes: [Episode]) -> Bool {
   every i in 1..@plays.size { is_near(@plays[i - 1], @plays[i], episodes) }
 }
 
-// A film has no tracks, and nor do the plays on a screen, or at a time of day on one, where episodes are picked at random.
+// A film has no tracks, and nor do the plays on a screen, or at a time of day on one, where
+// episodes are picked at random.
 pub fn find_tracks(show: Show, viewings: [Viewing]) -> List<Track> {
   claim every track in result { track.is_steady(show.episodes) }
 
   if show.is_film() { return [] }
   tracks = follow(show.plays, show, viewings)
-  midway = Set.of(tracks.map(track => track.plays[0]).filter(play => play.step > 0).map(it => it.at))
+  midway =
+    Set.of(tracks.map(track => track.plays[0]).filter(play => play.step > 0).map(it => it.at))
   by_screen = group_positions(show.plays.map(play => play.habit.screen))
   var random = Set<Size>()
   for group in by_screen + group_positions(show.plays.map(play => play.habit)) {
     plays = group.map(i => show.plays[i])
-    if not are_random(plays.map(play => play.step), plays.count(play => midway.has(play.at))) { continue }
+    if not are_random(plays.map(play => play.step), plays.count(play => midway.has(play.at))) {
+      continue
+    }
+
     for play in plays { _ = random.add(play.at) }
   }
 
@@ -79,14 +84,15 @@ fn follow(plays: [Play], show: Show, viewings: [Viewing]) -> List<Track> {
 
       if not is_within_reach(track.last().step, play.step, show.episodes, places) { continue }
 
-      // Of two tracks that fit equally well, one that expects the play goes on, and failing that the
-      // one that was watched last.
+      // Of two tracks that fit equally well, one that expects the play goes on, and failing that
+      // the one that was watched last.
       if misfit(track, play, show, viewings) is some(cost) {
         fits.push((cost, not track.expects(play), -track.last().at, index))
       }
     }
 
-    // A lone episode is more likely a look back, and mustn't take over from someone who's under way.
+    // A lone episode is more likely a look back, and mustn't take over from someone who's under
+    // way.
     if fits.any(it => tracks[it.3].is_under_way() and tracks[it.3].expects(play)) {
       fits.retain(it => tracks[it.3].is_under_way())
     }

@@ -27,7 +27,8 @@ pub fn corrected(first: Title) -> Title? {
   if better?.episode is not none { better } else { with_code_in_episode(first.in_full()) }
 }
 
-// Earlier versions didn't save these titles, so the word that gave the season is taken to be "Part".
+// Earlier versions didn't save these titles, so the word that gave the season is taken to be
+// "Part".
 // But "Power Book 2: Ghost", with no colon before its word, is more likely a series' name.
 fn likely_title(first: Title) -> Text? {
   show = first.show
@@ -40,7 +41,8 @@ fn likely_title(first: Title) -> Text? {
 
 // The same title, in a form that's read properly.
 fn reworded(title: Str) -> Text? {
-  better = try (with_spaced_code(title) else with_whole_season(title) else with_book_as_season(title))
+  better =
+    try (with_spaced_code(title) else with_whole_season(title) else with_book_as_season(title))
   if with_own_name(title) is none { better } else { none }
 }
 

@@ -30,8 +30,7 @@ pub data Reading {
   // Whether the dates would make as much sense with the day and the month swapped.
   is_order_unclear: Bool = false,
   is_utc: Bool = false,
-  // Whether a length such as 1:30 is read as hours and minutes. It's none if there's no such
-  // length.
+  // Whether a length such as 1:30 is read as hours and minutes, if there is one.
   is_colon_after_hours: Bool? = none,
 }
 
@@ -223,11 +222,12 @@ fn title_of(row: [Text], columns: Columns) -> Title? {
   season: Text? = if columns.positions.has(:season) { columns.cell(row, :season) } else { none }
 
   // A row is still known by how earlier versions read it, so that it isn't added over again.
-  earlier = from_cells(series, title, season, episode, true)
+  earlier = from_cells(series, title, season, episode)
   whole_season = season.map(it => without_part(it))
   is_named_by_number = columns.is_series_a_show and is_season_number(series)
   if whole_season == season and not is_named_by_number { return earlier }
-  meant = try from_cells(series, title, whole_season, episode, not is_named_by_number)
+  meant =
+    try from_cells(series, title, whole_season, episode, may_be_season: not is_named_by_number)
   if meant == earlier { meant } else { Title { ..(earlier else meant), whole: meant.written() } }
 }
 
@@ -238,7 +238,13 @@ fn without_part(season: Str) -> Text {
   if first_number(before) is none { season } else { before }
 }
 
-fn from_cells(series: Str, title: Str, season: Str?, episode: Str, may_be_season: Bool) -> Title? {
+fn from_cells(
+  series: Str,
+  title: Str,
+  season: Str?,
+  episode: Str,
+  may_be_season: Bool = true,
+) -> Title? {
   meant = try with_series(series, title, season, episode, may_be_season)
 
   // Where Series and the numbers say which episode it is, they're all of the first reading, so that
