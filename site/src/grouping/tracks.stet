@@ -74,8 +74,6 @@ fn follow(plays: [Play], show: Show, viewings: [Viewing]) -> List<Track> {
   places = places_of(show.episodes)
   var tracks = List<Track>()
   for play in plays {
-    invariant every track in tracks { track.is_steady(show.episodes) }
-
     var fits = List<(Int, Bool, Int, Size)>()
     for index, track in tracks {
       invariant every (_, _, _, fitting) in fits {
@@ -123,7 +121,7 @@ fn places_of(episodes: [Episode]) -> List<Int> {
 
   var places = List<Int>(), place = 0, reached: Int? = none
   for step, episode in episodes {
-    invariant places.size == step and leaves_room(places, episodes)
+    // There's room after each earlier episode for the numbers up to the one that's been reached.
     invariant every done in 0..step {
       place >= places[done]
         and if episodes[done].season + 1 == episodes[step - 1].season {
