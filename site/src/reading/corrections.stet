@@ -33,6 +33,9 @@ pub fn corrected(first: Title) -> Title? {
 fn likely_title(first: Title) -> Text? {
   show = first.show
   episode = first.episode else return show
+
+  // A wrong reading leaves the real season, or the code, in the series' name.
+  if find_any("{show}:", season_words) is none and around_code(show) is none { return none }
   if find_any("{show.cut(':').0}:", like_a_season) is not none { return none }
   number = episode.number.map(it => " (Episode {it})") else ""
   colon = if find_any("{show}:", plain_seasons) is none { ":" } else { "" }
