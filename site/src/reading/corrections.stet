@@ -7,16 +7,20 @@ import ./titles { Title, find_any, read_title, season_words, sure_codes, tidy, w
 const plain_seasons: [Str] = ["season #:", "series #:"]
 const like_a_season: [Str] = ["volume #:", "book #:", "collection #:", "limited series:"]
 
-// The first reading, with the whole title if that's needed to put it right.
+// The first reading, with the whole title if that shows it to be wrong, or to be right though it
+// looks wrong.
 pub fn read_pasted(title: Str) -> Title {
   first = read_title(title)
-  if first.episode is none or reworded(title) is none { return first }
+  if first.episode is none or (reworded(title) is none and corrected(first) is none) { return first }
   Title { ..first, whole: title }
 }
 
-// A reading that's right gets a title too, if without one it would be taken for a wrong one.
+// A reading that's made up from a table's cells may look wrong too. Titles are compared by what's
+// kept, so that has to be read the same.
 pub fn title_to_keep(first: Title) -> Text? {
-  if corrected(first) is none { first.whole } else { first.written() }
+  if first.whole is not none or corrected(first) is none { return first.whole }
+  written = try first.written()
+  if read_title(written) == first { written } else { none }
 }
 
 pub fn as_meant(first: Title) -> Title { corrected(first) else first.in_full() }

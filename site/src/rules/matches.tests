@@ -36,6 +36,7 @@ test "titles may differ in capitals, and in a number that either one lacks" {
     ("Beef: Birds", "Beef: Episode 1: Birds"),
     ("Docks: Season 1: Wait--", "Docks: Season 1: Wait-- (Episode 1)"),
     ("Docks: Season 1:", "Docks: Season 1: (Episode 1)"),
+    ("Docks: Season 2 Season 1: Fog", "Docks: Season 2 Season 1: Fog (Episode 1)"),
     ("Beef - Birds", "Beef - Birds (Episode 1)"),
   )
   expect is_found("2025-03-13,{a}", "2025-03-13 20:00,{b}")
