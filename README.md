@@ -256,11 +256,11 @@ chains begin there midway through the series, and fewer than half of the plays f
 where an episode that's played twice running counts once. Picks among a handful of episodes follow
 on by chance, so they're also random if those chains outnumber the episodes.
 
-So a few replays leave alone the runs that were watched in
-order, and a lone episode never takes the very next one from a longer chain that has had that screen
-and time of day. The limits: a short spell of random picks makes several runs, runs in order are
-still merged where random picks outnumber them, and a replay that's just ahead of someone else, or
-two that are in order, can still split their run.
+So a few replays leave alone the runs that were watched in order, and a lone episode never takes the
+very next one from a longer chain that has had that screen and time of day. The limits: a short
+spell of random picks makes several runs, runs in order are still merged where random picks
+outnumber them, and a replay that's just ahead of someone else, or two that are in order, can still
+split their run.
 
 A history can't prove who resumed an episode, so there's one rule. Playing again the episode that a
 viewer has reached, with no overlap, is that viewer carrying on, however much later:

@@ -11,7 +11,10 @@ const like_a_season: [Str] = ["volume #:", "book #:", "collection #:", "limited 
 // looks wrong.
 pub fn read_pasted(title: Str) -> Title {
   first = read_title(title)
-  if first.episode is none or (reworded(title) is none and corrected(first) is none) { return first }
+  if first.episode is none or (reworded(title) is none and corrected(first) is none) {
+    return first
+  }
+
   Title { ..first, whole: title }
 }
 
