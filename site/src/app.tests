@@ -1,6 +1,7 @@
 import test_tabs { css, open_blank_tab, open_tab, role, wait }
+import ./views/histories { small_history }
 import ./views/visit {
-  answer, at_the_profiles, at_the_queue, card, open_profile, paste, small_history, with_family,
+  answer, at_the_profiles, at_the_queue, card, open_profile, paste, with_family,
 }
 
 with test_tabs

@@ -1,5 +1,5 @@
 import test_tabs { BrowserTab, css, open_tab, role }
-import ./visit { at_the_profiles, at_the_queue, open_profile, paste, small_history }
+import ./visit { at_the_profiles, at_the_queue, open_profile, paste }
 
 with test_tabs
 

@@ -1,5 +1,5 @@
 import test_tabs { BrowserTab, css, open_tab, role }
-import ./visit { answer, at_the_profiles, at_the_queue, card, open_row, with_family }
+import ./visit { ana_and_ben, answer, at_the_profiles, at_the_queue, card, open_row }
 
 with test_tabs
 
@@ -125,8 +125,7 @@ test "a run's usual time is its middle one, even across midnight" {
 
 // Ana has the first run. For the next, Ben is ticked and the first viewing is left out.
 fn half_answered() -> BrowserTab {
-  tab = with_family(names: ["Ana", "Ben"])
-  tab.click("Go to the questions")
+  tab = at_the_queue(names: ana_and_ben)
   answer(tab, ["Ana"])
   tab.click("See each viewing, or answer for only some")
   tab.click(css(".viewings label:first-child input"))

@@ -1,8 +1,9 @@
 // Answering several runs with one reply from a question's card.
 import test_tabs { BrowserTab, css, open_tab, role }
+import ./histories { docks_and_reef, docks_history }
 import ./visit {
-  answer, at_the_card, card, docks_and_reef, docks_history, forecast, open_row, open_run, paste,
-  receipt, runs, watchers,
+  ana_and_ben, answer, at_the_queue, card, forecast, open_row, open_run, paste, receipt, runs,
+  watchers,
 }
 
 with test_tabs
@@ -22,7 +23,7 @@ fn press_each(tab: BrowserTab, keys: Str) {
 fn answered(tab: BrowserTab) -> Text { tab.texts(css(".tally li"))[0] }
 
 test "the card lists the chain and the rest of the series, with nothing ticked" {
-  tab = at_the_card(docks_history)
+  tab = at_the_queue(names: ana_and_ben, history: docks_history)
   expect card(tab).starts_with("Docks | TV") and card(tab).ends_with("| 4 viewings")
   expect listed(tab, :chain) == [
     "S1 E3 to S1 E4 | 2 viewings | Phone, in the morning · Mar 3, 2025 to Mar 4, 2025 | No answer yet",
@@ -37,7 +38,7 @@ test "the card lists the chain and the rest of the series, with nothing ticked" 
 }
 
 test "one reply answers the chain, and one Undo takes it back" {
-  tab = at_the_card(docks_history)
+  tab = at_the_queue(names: ana_and_ben, history: docks_history)
   tab.press("a")
   expect forecast(tab) == ["7 viewings will be answered."]
   tab.click(role(:checkbox, "Ana"))
@@ -58,14 +59,14 @@ test "one reply answers the chain, and one Undo takes it back" {
 
 test "a key ticks its list, or unticks it if it's all ticked" {
   (keys, count) = each(("as", 9), ("aa", 4), ("s", 6), ("ass", 7))
-  tab = at_the_card(docks_history)
+  tab = at_the_queue(names: ana_and_ben, history: docks_history)
   press_each(tab, keys)
   answer(tab, ["Ana"])
   expect answered(tab) == "{count} answered"
 }
 
 test "a list that's partly ticked is ticked whole by its button, and the drawings follow" {
-  tab = at_the_card(docks_history)
+  tab = at_the_queue(names: ana_and_ben, history: docks_history)
   tab.click(css(".related-chain strong", text: "S1 E5"))
   expect lit(tab) == [5, 5]
   tab.click("Tick all: Same chain of episodes")
@@ -83,7 +84,7 @@ fn lit(tab: BrowserTab) -> List<Int> {
 
 // Reef is Ana's, and the TV's run is open with its chain ticked.
 fn with_reef_answered() -> BrowserTab {
-  tab = at_the_card(docks_and_reef)
+  tab = at_the_queue(names: ana_and_ben, history: docks_and_reef)
   open_row(tab, 5)
   answer(tab, ["Ana"])
   open_row(tab, 1)
@@ -126,7 +127,7 @@ test "only a reply that names Ana is held back by her other screen" {
 
 // Ben has E3, and then the TV's run is open.
 fn with_one_for_ben() -> BrowserTab {
-  tab = at_the_card(docks_history)
+  tab = at_the_queue(names: ana_and_ben, history: docks_history)
   open_row(tab, 2)
   tab.click("See each viewing, or answer for only some")
   tab.click(css(".viewings label:last-child input"))
@@ -165,7 +166,7 @@ test "a change of mind leaves a viewing that's held back with its old answer" {
 }
 
 test "a yes with nobody ticked covers only the viewings that have the question's guess" {
-  tab = at_the_card(docks_history)
+  tab = at_the_queue(names: ana_and_ben, history: docks_history)
   answer(tab, ["Ana"])
   open_row(tab, 4)
   press_each(tab, "as")
@@ -181,7 +182,7 @@ test "a yes with nobody ticked covers only the viewings that have the question's
 test "what's unticked of the question's own run is asked about next, however many were added" {
   (control, left) =
     each((".viewings label:first-child input", "1 viewing"), ("details button", "4 viewings"))
-  tab = at_the_card(docks_history)
+  tab = at_the_queue(names: ana_and_ben, history: docks_history)
   tab.click("See each viewing, or answer for only some")
   tab.click(css(control))
   press_each(tab, "a")
@@ -205,7 +206,7 @@ fn films_of_ben(tab: BrowserTab) -> List<Text> {
 }
 
 test "two added films that were on at once are both held back" {
-  tab = at_the_card(six_films)
+  tab = at_the_queue(names: ana_and_ben, history: six_films)
   expect card(tab).starts_with("Dune") and titles(tab) == ["Heat", "Jaws", "Rocky"]
   press_each(tab, "a2")
   expect forecast(tab)[..2] == [
@@ -217,7 +218,7 @@ test "two added films that were on at once are both held back" {
 }
 
 test "a film that's unticked holds nothing back" {
-  tab = at_the_card(six_films)
+  tab = at_the_queue(names: ana_and_ben, history: six_films)
   tab.press("a")
   tab.click(css(".related strong", text: "Rocky"))
   answer(tab, ["Ben"])
@@ -225,7 +226,7 @@ test "a film that's unticked holds nothing back" {
 }
 
 test "the question's own film is never held back" {
-  tab = at_the_card(six_films)
+  tab = at_the_queue(names: ana_and_ben, history: six_films)
   open_row(tab, 3)
   press_each(tab, "a2")
   expect card(tab).starts_with("Jaws") and tab.count(role(:alert)) == 0
@@ -234,15 +235,16 @@ test "the question's own film is never held back" {
 }
 
 test "a film's guess is explained beside its list" {
-  tab = at_the_card(six_films)
+  tab = at_the_queue(names: ana_and_ben, history: six_films)
   answer(tab, ["Ben"])
   open_row(tab, 2)
   expect titles(tab) == ["Jaws", "Rocky"] and tab.is_visible("Guess: Ben")
 }
 
 test "in a short export, a film lists all the others" {
-  tab = at_the_card(
-    "Title,Date\nAlien,3/12/25\nUp,3/11/25\nRocky,3/10/25\nJaws,3/10/25\nHeat,3/9/25\nDune,3/8/25"
+  tab = at_the_queue(
+    names: ana_and_ben,
+    history: "Title,Date\nAlien,3/12/25\nUp,3/11/25\nRocky,3/10/25\nJaws,3/10/25\nHeat,3/9/25\nDune,3/8/25",
   )
   expect card(tab).starts_with("Dune") and titles(tab) == ["Heat", "Jaws", "Rocky", "Up", "Alien"]
   press_each(tab, "a2y")
@@ -250,7 +252,7 @@ test "in a short export, a film lists all the others" {
 }
 
 test "only the question's own run is put off, and its ticks are dropped" {
-  tab = at_the_card(docks_history)
+  tab = at_the_queue(names: ana_and_ben, history: docks_history)
   tab.press("a")
   tab.click("Ask me later")
   expect card(tab).starts_with("Docks | Phone") and ticks(tab) == 0
@@ -260,7 +262,7 @@ test "only the question's own run is put off, and its ticks are dropped" {
 }
 
 test "a reply leaves what another tab has answered meanwhile" {
-  tab = at_the_card(docks_history)
+  tab = at_the_queue(names: ana_and_ben, history: docks_history)
   press_each(tab, "a1")
   other = open_tab("/")
   open_row(other, 4)
@@ -273,7 +275,7 @@ test "a reply leaves what another tab has answered meanwhile" {
 
 test "a tick alone keeps the question on the screen" {
   is_ticked = each(true, false)
-  tab = at_the_card(docks_history)
+  tab = at_the_queue(names: ana_and_ben, history: docks_history)
   if is_ticked { tab.press("s") }
   other = open_tab("/")
   other.click("See each viewing, or answer for only some")
@@ -284,7 +286,7 @@ test "a tick alone keeps the question on the screen" {
 }
 
 test "ticks for unanswered viewings don't pass to the answers that another tab gives them" {
-  tab = at_the_card(docks_history)
+  tab = at_the_queue(names: ana_and_ben, history: docks_history)
   open_row(tab, 1)
   press_each(tab, "a1")
   press_each(open_tab("/"), "a2y")
@@ -294,7 +296,7 @@ test "ticks for unanswered viewings don't pass to the answers that another tab g
 }
 
 test "a paste that changes the runs drops the ticks" {
-  tab = at_the_card(docks_history)
+  tab = at_the_queue(names: ana_and_ben, history: docks_history)
   tab.press("a")
   other = open_tab("/")
   other.click("Family")

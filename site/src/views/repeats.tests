@@ -1,7 +1,8 @@
 // What the page does with a paste that has viewings which are already saved.
 import test_tabs { BrowserTab, css, open_blank_tab }
+import ./histories { small_history }
 import ./visit {
-  answer, at_the_queue, at_the_runs, card, open_profile, open_row, runs, small_history, with_family,
+  answer, at_the_queue, at_the_runs, card, open_profile, open_row, runs, with_family,
 }
 
 with test_tabs

@@ -1,7 +1,7 @@
 import test_tabs { BrowserTab, css, open_tab, role, wait }
+import ./histories { docks_and_reef, docks_history }
 import ./visit {
-  answer, at_the_profiles, at_the_queue, at_the_runs, card, docks_and_reef, docks_history, forecast,
-  paste, receipt, watchers,
+  answer, at_the_profiles, at_the_queue, at_the_runs, card, forecast, paste, receipt, watchers,
 }
 
 with test_tabs

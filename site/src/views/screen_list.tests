@@ -1,7 +1,8 @@
 // Naming the screens under Family, and what that does to the rest of the page.
 import test_tabs { BrowserTab, css, open_tab, role, wait }
+import ./histories { four_screens }
 import ./visit {
-  answer, at_the_card, card, four_screens, name_both_phones, name_screen, open_profile, paste, runs,
+  ana_and_ben, answer, at_the_queue, card, name_both_phones, name_screen, open_profile, paste, runs,
   watchers, with_family,
 }
 
@@ -9,7 +10,7 @@ with test_tabs
 
 const samsung = "Samsung 2015 Tizen TV"
 
-fn start() -> BrowserTab { with_family(names: ["Ana", "Ben"], history: four_screens) }
+fn start() -> BrowserTab { with_family(names: ana_and_ben, history: four_screens) }
 
 fn listed(tab: BrowserTab) -> List<Text> {
   tab.click("Family")
@@ -83,7 +84,7 @@ test "two screens with one name share a run and a filter, and each change is one
 
 test "what's learned about one screen helps with its namesake, and no answer changes" {
   set_time_limit(120s)
-  tab = at_the_card(four_screens)
+  tab = at_the_queue(names: ana_and_ben, history: four_screens)
   answer(tab, ["Ben"])
   before = runs(tab)
   expect before[..3] == [
@@ -215,7 +216,7 @@ test "a short export has no list of screens" {
 }
 
 test "a name from another tab drops the ticks on a card, if it changes the runs" {
-  tab = at_the_card(four_screens)
+  tab = at_the_queue(names: ana_and_ben, history: four_screens)
   tab.click(role(:checkbox, "Ana"))
   tab.press("a")
   other = open_tab("/")

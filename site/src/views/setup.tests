@@ -1,5 +1,6 @@
 import test_tabs { BrowserTab, css, open_tab, role }
-import ./visit { paste, small_history, with_family }
+import ./histories { small_history }
+import ./visit { paste, with_family }
 
 with test_tabs
 

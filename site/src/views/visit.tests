@@ -1,25 +1,9 @@
-// A small history whose every figure can be worked out by hand, and steps that page tests share.
+// The steps that page tests share. Their histories are in histories.tests.
 import test_tabs { BrowserTab, css, open_tab, role }
+import ./histories { small_history }
 
-// There are five runs. Docks has two tracks, which are both on the TV in the evening. Roses E2 is
-// on while Docks E7 is, and Roses E5 follows on from the others on another screen.
-pub const small_history = """
-  Date, Title, Screen, Minutes
-  2025-03-01 20:00, Docks S1E5, TV, 60
-  2025-03-02 20:00, Docks S1E6, TV, 60
-  2025-03-03 20:00, Docks S1E1, TV, 60
-  2025-03-03 19:00, Roses S1E1, Tablet, 30
-  2025-03-04 20:00, Docks S1E7, TV, 60
-  2025-03-04 20:10, Roses S1E2, Tablet, 30
-  2025-03-05 20:00, Docks S1E2, TV, 60
-  2025-03-06 19:00, Roses S1E3, Tablet, 30
-  2025-03-07 19:00, Roses S1E4, Tablet, 30
-  2025-03-07 20:00, Docks S1E8, TV, 60
-  2025-03-08 08:00, Roses S1E5, Phone, 30
-  2025-03-08 20:00, Docks S2E1, TV, 60
-  2025-03-09 20:00, Docks S1E3, TV, 60
-  2025-03-10 14:00, Big Film, Laptop, 120
-  """
+pub const ana_and_ben: [Str] = ["Ana", "Ben"]
+const ana_ben_and_cy: [Str] = ["Ana", "Ben", "Cy"]
 
 pub fn paste(tab: BrowserTab, history: Str) {
   tab.type("Paste your viewing history", history)
@@ -27,10 +11,7 @@ pub fn paste(tab: BrowserTab, history: Str) {
 }
 
 // Opens the page with a history and these people, on the Family screen.
-pub fn with_family(
-  names: [Str] = ["Ana", "Ben", "Cy"],
-  history: Str = small_history,
-) -> BrowserTab {
+pub fn with_family(names: [Str] = ana_ben_and_cy, history: Str = small_history) -> BrowserTab {
   tab = open_tab("/")
   paste(tab, history)
   for name in names {
@@ -41,9 +22,9 @@ pub fn with_family(
   tab
 }
 
-// Opens the page at its first question.
-pub fn at_the_queue(history: Str = small_history) -> BrowserTab {
-  tab = with_family(history: history)
+// The same, at the first question.
+pub fn at_the_queue(names: [Str] = ana_ben_and_cy, history: Str = small_history) -> BrowserTab {
+  tab = with_family(names: names, history: history)
   tab.click("Go to the questions")
   tab
 }
@@ -80,7 +61,7 @@ pub fn open_profile(tab: BrowserTab, name: Str) { tab.click(css(".piles .name", 
 
 // Ana and Ben, with this history, on the Runs screen.
 pub fn at_the_runs(history: Str) -> BrowserTab {
-  tab = with_family(names: ["Ana", "Ben"], history: history)
+  tab = with_family(names: ana_and_ben, history: history)
   tab.click("Runs")
   tab
 }
@@ -113,30 +94,6 @@ pub fn says_two_people(tab: BrowserTab) -> List<Bool> {
   said
 }
 
-// Under Runs, these are the TV's 4, the phone's 2, the laptop's 2 and the tablet's 1. The laptop is
-// in a chain of its own.
-pub const docks_history = """
-  2025-03-01 20:00, Docks S1E1, TV, 45
-  2025-03-02 20:00, Docks S1E2, TV, 45
-  2025-03-03 08:00, Docks S1E3, Phone, 45
-  2025-03-04 08:00, Docks S1E4, Phone, 45
-  2025-03-05 13:00, Docks S1E5, Tablet, 45
-  2025-03-05 23:00, Docks S1E1, Laptop, 45
-  2025-03-06 20:00, Docks S1E6, TV, 45
-  2025-03-06 23:00, Docks S1E2, Laptop, 45
-  2025-03-07 20:00, Docks S1E7, TV, 45
-  """
-
-// Reef is the fifth run, and is on at once with Docks E4.
-pub const docks_and_reef = docks_history + "\n2025-03-04 08:10, Reef S1E1, Laptop, 30"
-
-// Ana and Ben, with this history, at its first question.
-pub fn at_the_card(history: Str) -> BrowserTab {
-  tab = with_family(names: ["Ana", "Ben"], history: history)
-  tab.click("Go to the questions")
-  tab
-}
-
 pub fn forecast(tab: BrowserTab) -> List<Text> { tab.texts(css(".forecast p")) }
 
 pub fn receipt(tab: BrowserTab) -> Text { tab.texts(css(".receipt")).join("") }
@@ -146,17 +103,6 @@ pub fn watchers(tab: BrowserTab) -> List<Text> {
   tab.click("Runs")
   tab.texts(css("tbody .shares"))
 }
-
-// It makes six runs, on four screens and an unknown one.
-pub const four_screens = """
-  2025-03-01 08:00, Docks S1E1, Apple iPhone 12, 45
-  2025-03-02 08:00, Docks S1E2, Apple iPhone 12, 45
-  2025-03-03 08:00, Docks S1E3, Apple iPhone 15, 45
-  2025-03-04 08:00, Reef S1E1, Apple iPhone 15, 30
-  2025-03-05 20:00, Dune, Samsung 2015 Tizen TV, 120
-  2025-03-06 20:00, Heat, Roku 3, 120
-  2025-03-07 13:00, Up, , 90
-  """
 
 pub fn name_screen(tab: BrowserTab, screen: Str, name: Str) {
   tab.click("Family")
