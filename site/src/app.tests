@@ -1,7 +1,8 @@
-import test_tabs { css, open_blank_tab, open_tab, role, wait }
+import test_tabs { css, open_tab, role, wait }
 import ./views/histories { small_history }
 import ./views/visit {
-  answer, at_the_profiles, at_the_queue, card, open_profile, paste, with_family,
+  add_history, answer, at_the_profiles, at_the_queue, card, open_profile, paste, tick_row,
+  with_family,
 }
 
 with test_tabs
@@ -20,9 +21,7 @@ test "the made-up family is kept after a reload, and gives way to a history of o
 
 test "answers stay with their viewings when older ones are added" {
   tab = at_the_profiles()
-  tab.click("Family")
-  tab.click("Add a newer history")
-  paste(tab, "2020-01-01 09:00, Old Film, Projector, 90")
+  add_history(tab, "2020-01-01 09:00, Old Film, Projector, 90")
   tab.click("Runs")
   expect tab.texts(css(".shares"))[..3] == ["Ana", "Cy", "Ana and Ben"]
 }
@@ -30,9 +29,7 @@ test "answers stay with their viewings when older ones are added" {
 test "a newer history renumbers the runs, so the queue forgets what was put off" {
   tab = at_the_queue()
   tab.click("Ask me later")
-  tab.click("Family")
-  tab.click("Add a newer history")
-  paste(tab, "2020-01-01 09:00, Old Film, Projector, 90")
+  add_history(tab, "2020-01-01 09:00, Old Film, Projector, 90")
   tab.click("Queue")
   expect tab.texts(css(".upcoming strong")) == ["Roses", "Docks", "Old Film", "Roses", "Big Film"]
 }
@@ -77,7 +74,7 @@ test "two tabs take turns at the queue without losing an answer" {
 
 test "a tab that's in the middle of something survives another's erasing" {
   tab = at_the_profiles()
-  tab.click(css("tbody tr:first-child input"))
+  tick_row(tab, 1)
   tab.click("Answer for 1 viewing")
   other = open_tab("/")
   other.click("Family")

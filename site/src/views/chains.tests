@@ -1,7 +1,7 @@
 // Which episodes the page takes for one viewer's.
-import test_tabs { BrowserTab, css }
+import test_tabs
 import time { Date }
-import ./visit { answer_row, at_the_runs, open_profile, open_row, runs, says_two_people }
+import ./visit { answer_row, at_the_runs, open_row, runs, says_two_people, up_next }
 
 with test_tabs
 
@@ -13,12 +13,6 @@ fn line(day: Int, code: Str, clock: Str = "20:00", screen: Str = "TV") -> Text {
 
 fn on_following_days(codes: [Text]) -> Text {
   List.filled_by(codes.size, day => line(day, codes[day])).join("\n")
-}
-
-fn next_for(tab: BrowserTab, name: Str) -> List<Text> {
-  tab.click("Profiles")
-  open_profile(tab, name)
-  tab.texts(css(".next"))
 }
 
 test "two people who are seasons apart have a run each, in chains of their own" {
@@ -42,7 +36,7 @@ test "someone who begins three seasons on isn't taken for the one who's in the f
     "Docks | S1 E1 to S1 E12 | TV | Evening | 12 | Ben",
     "Docks | S4 E1 to S4 E10 | Phone | Morning | 10 | Ana (guess)",
   ]
-  expect next_for(tab, "Ben") == ["S2 E1"]
+  expect up_next(tab, "Ben") == ["Docks", "S2 E1", "Seen 12 of the family's 22 episodes"]
 }
 
 test "one viewer who jumps ahead gets a second run, and isn't said to be two" {
@@ -68,7 +62,8 @@ test "two people keep their own screens though one catches up just before a new 
     "Docks | S1 E1 to S2 E3 | TV | Evening | 5 | Ana",
     "Docks | S1 E1 to S2 E1 | Phone | Morning | 3 | Ben",
   ]
-  expect next_for(tab, "Ana") == ["S2 E4"] and next_for(tab, "Ben") == ["S2 E2"]
+  expect up_next(tab, "Ana") == ["Docks", "S2 E4", "Seen 5 of the family's 5 episodes"]
+  expect up_next(tab, "Ben") == ["Docks", "S2 E2", "Seen 3 of the family's 5 episodes"]
 }
 
 test "four replays, months later, leave two people's runs as they were" {

@@ -1,26 +1,19 @@
 // What the page does with Netflix's two exports of one history.
 import test_tabs { BrowserTab, css, open_tab, role }
-import ./visit { answer, at_the_runs, card, open_profile, runs }
+import ./histories { full_export, short_export }
+import ./visit {
+  account_of, add_history, answer, at_the_runs, card, open_profile, runs, tick_row, up_next,
+}
 
 with test_tabs
 
-// Each row is a day of March 2025 and a title. Both exports have the latest first.
-fn short_export(rows: [(Int, Str)]) -> Text {
-  "Title,Date\n{rows.reversed().map(((day, title)) => "{title},3/{day}/25").join("\n")}"
-}
-
-fn full_export(rows: [(Int, Str)]) -> Text {
-  lines = rows.reversed().map(((day, title)) => "2025-03-{day} 20:00:00,00:50:00,{title},,TV")
-  "Start Time,Duration,Title,Supplemental Video Type,Device Type\n{lines.join("\n")}"
-}
-
-const named: List<(Int, Str)> = [
+const named: List<(Int, Text)> = [
   (13, "Docks: Season 1: Fog"),
   (14, "Docks: Season 1: Rain"),
   (15, "Docks: Season 1: Storm"),
 ]
 
-const numbered: List<(Int, Str)> = [
+const numbered: List<(Int, Text)> = [
   (13, "Docks: Season 1: Fog (Episode 1)"),
   (14, "Docks: Season 1: Rain (Episode 2)"),
   (15, "Docks: Season 1: Storm (Episode 3)"),
@@ -35,26 +28,6 @@ fn answered(history: Str, name: Str) -> BrowserTab {
   tab = at_the_runs(history)
   answer_every_run(tab, name)
   tab
-}
-
-// Types it into the box for a newer history, and reads what the page says, with any warning.
-fn account_of(tab: BrowserTab, history: Str) -> List<Text> {
-  tab.click("Runs")
-  tab.click("Family")
-  tab.click("Add a newer history")
-  tab.type("Paste your viewing history", history)
-  tab.texts(css(".account li, .twice strong"))
-}
-
-fn add(tab: BrowserTab, history: Str) {
-  _ = account_of(tab, history)
-  tab.click(css("form button.primary"))
-}
-
-fn up_next(tab: BrowserTab, name: Str) -> List<Text> {
-  tab.click("Profiles")
-  open_profile(tab, name)
-  tab.texts(css(".bookmark h4, .next, .seen"))
 }
 
 test "the full export gives the short one's viewings their times, and the answers stand" {
@@ -104,15 +77,15 @@ test "the short export adds only what the full one hasn't got" {
 }
 
 test "titles with no season are matched too, and a film stays a film" {
-  dune: List<(Int, Str)> = [(16, "Dune: Part Two")]
-  short: List<(Int, Str)> = [(13, "Beef: Birds"), (14, "Beef: Rapture"), (15, "Beef: Cry")]
-  full: List<(Int, Str)> = [
+  dune: List<(Int, Text)> = [(16, "Dune: Part Two")]
+  short: List<(Int, Text)> = [(13, "Beef: Birds"), (14, "Beef: Rapture"), (15, "Beef: Cry")]
+  full: List<(Int, Text)> = [
     (13, "Beef: Birds (Episode 1)"),
     (14, "Beef: Rapture (Episode 2)"),
     (15, "Beef: Cry (Episode 3)"),
   ]
   tab = answered(short_export(short + dune), "Ben")
-  add(tab, full_export(full + dune))
+  add_history(tab, full_export(full + dune))
   expect runs(tab) == [
     "Beef | S1 E1 to S1 E3 | TV | Evening | 3 | Ben",
     "Dune: Part Two | Film | TV | Evening | 1 | Ben",
@@ -122,7 +95,7 @@ test "titles with no season are matched too, and a film stays a film" {
 
 test "a second look at an episode, with no number, is that episode" {
   tab = answered(full_export(numbered), "Ana")
-  add(tab, short_export(named + [(20, "Docks: Season 1: Fog")]))
+  add_history(tab, short_export(named + [(20, "Docks: Season 1: Fog")]))
   answer_every_run(tab, "Ana")
   expect up_next(tab, "Ana") == ["Docks", "S1 E4", "Seen 3 of the family's 3 episodes"]
   expect tab.texts(css("tbody tr:first-child td"))[2..4] == ["S1 E1 Fog", "Mar 20, 2025"]
@@ -136,10 +109,10 @@ test "a correction is dropped if another tab gives times that move its rows" {
   tab = at_the_runs(two_films)
   tab.click("Profiles")
   open_profile(tab, "Unassigned")
-  tab.click(css("tbody tr:first-child input"))
+  tick_row(tab, 1)
   tab.click("Answer for 1 viewing")
   expect tab.is_visible("Save")
-  add(open_tab("/"), their_times)
+  add_history(open_tab("/"), their_times)
   expect not tab.is_visible("Save") and not tab.is_visible("Answer for 1 viewing")
 }
 
@@ -148,15 +121,15 @@ test "a half-made answer doesn't pass to the viewing that the times put in its p
   tab.click("Queue")
   tab.click(role(:checkbox, "Ana"))
   expect card(tab).starts_with("Alpha") and tab.is_visible("Ana watched this")
-  add(tab, their_times)
+  add_history(tab, their_times)
   tab.click("Queue")
   expect card(tab).starts_with("Beta") and tab.is_disabled("Pick who watched")
 }
 
 test "a guess is taken back if its viewing's time puts Ana at two screens" {
   tab = answered(full_export(numbered), "Ana")
-  add(tab, short_export([(15, "Docks: Season 1: Hail")]))
+  add_history(tab, short_export([(15, "Docks: Season 1: Hail")]))
   expect runs(tab)[1] == "Docks | S1 “Hail” | Unknown screen | Unknown | 1 | Ana (guess)"
-  add(tab, "2025-03-15 20:10,Docks: Season 1: Hail (Episode 4),Phone,50")
+  add_history(tab, "2025-03-15 20:10,Docks: Season 1: Hail (Episode 4),Phone,50")
   expect runs(tab)[1..] == ["Docks | S1 E4 | Phone | Evening | 1 | Ben (guess)"]
 }

@@ -47,3 +47,18 @@ pub const four_screens = """
   2025-03-06 20:00, Heat, Roku 3, 120
   2025-03-07 13:00, Up, , 90
   """
+
+// Each row is a day of March 2025 and a title. Both of Netflix's exports have the latest first.
+pub fn short_export(rows: [(Int, Text)]) -> Text {
+  "Title,Date\n{rows.reversed().map(((day, title)) => "{title},3/{day}/25").join("\n")}"
+}
+
+pub fn full_export(rows: [(Int, Text)]) -> Text {
+  lines = rows.reversed().map(((day, title)) => "2025-03-{day} 20:00:00,00:50:00,{title},,TV")
+  "Start Time,Duration,Title,Supplemental Video Type,Device Type\n{lines.join("\n")}"
+}
+
+// Rows for either export, with a title a day from March 13.
+pub fn daily(titles: [Text]) -> List<(Int, Text)> {
+  List.filled_by(titles.size, i => (13 + i, titles[i]))
+}

@@ -1,9 +1,7 @@
-import test_tabs { BrowserTab, css, open_tab, role }
-import ./visit { at_the_profiles, at_the_queue, open_profile, paste }
+import test_tabs { css, open_tab, role }
+import ./visit { add_history, at_the_profiles, at_the_queue, open_profile, tick_row }
 
 with test_tabs
-
-fn select_row(tab: BrowserTab, number: Int) { tab.click(css("tbody tr:nth-child({number}) input")) }
 
 test "a history has the latest first, and marks its guesses" {
   tab = at_the_profiles()
@@ -28,7 +26,7 @@ test "a download has just that person's viewings" {
 test "a wrong guess is corrected, and stays corrected" {
   tab = at_the_profiles()
   open_profile(tab, "Cy")
-  select_row(tab, 1)
+  tick_row(tab, 1)
   tab.click("Answer for 1 viewing")
   expect tab.is_disabled("Save") and not tab.is_visible("Ask again")
   tab.click(role(:checkbox, "Ben"))
@@ -42,7 +40,7 @@ test "a correction can say that it was a guest, or that nobody remembers" {
     each(("A guest", ["8", "3", "4", "1", "1"]), ("Nobody remembers", ["8", "3", "4", "0", "2"]))
   tab = at_the_profiles()
   open_profile(tab, "Cy")
-  select_row(tab, 1)
+  tick_row(tab, 1)
   tab.click("Answer for 1 viewing")
   tab.click(button)
   expect tab.texts(css(".piles .count")) == counts
@@ -51,7 +49,7 @@ test "a correction can say that it was a guest, or that nobody remembers" {
 test "an answer that's taken back leaves a guess, and Cancel changes nothing" {
   tab = at_the_profiles()
   open_profile(tab, "Cy")
-  select_row(tab, 4)
+  tick_row(tab, 4)
   tab.click("Answer for 1 viewing")
   tab.click(role(:checkbox, "Ana"))
   expect tab.texts(role(:alert)) == ["That puts Ana at two screens at once for 1 viewing."]
@@ -64,12 +62,10 @@ test "an answer that's taken back leaves a guess, and Cancel changes nothing" {
 
 test "a correction is dropped if another tab adds viewings, since its rows have moved" {
   tab = at_the_profiles()
-  select_row(tab, 1)
+  tick_row(tab, 1)
   tab.click("Answer for 1 viewing")
   other = open_tab("/")
-  other.click("Family")
-  other.click("Add a newer history")
-  paste(other, "2020-01-01 20:00, Old Film, TV, 90")
+  add_history(other, "2020-01-01 20:00, Old Film, TV, 90")
   expect not tab.is_visible("Save") and not tab.is_visible("Answer for 1 viewing")
 }
 

@@ -1,6 +1,7 @@
 // What the page makes of titles with a "Part", or with a code in brackets.
-import test_tabs { BrowserTab, css, open_tab }
-import ./visit { answer_row, at_the_runs, runs }
+import test_tabs { BrowserTab }
+import ./old_saves { SavedEpisode, saved_earlier }
+import ./visit { adds_nothing, answer_row, at_the_runs, runs, up_next }
 
 with test_tabs
 
@@ -17,20 +18,20 @@ const both_for_ana: List<Text> = [
   "Evil Genius | S1 E1 to S1 E2 | TV | Evening | 2 | Ana",
 ]
 
-fn up_next_for_ana(tab: BrowserTab) -> List<Text> {
-  tab.click("Profiles")
-  tab.texts(css(".bookmark h4, .next"))
-}
+const next_in_both: List<Text> = [
+  "Evil Genius", "S1 E3", "Seen 2 of the family's 2 episodes",
+  "Avatar", "S1 E9", "Seen 3 of the family's 3 episodes",
+]
 
 test "a part of a story stays in its book or its limited series" {
   tab = at_the_runs(books)
   for row in 1..=2 { answer_row(tab, row, "Ana") }
   expect runs(tab) == both_for_ana
-  expect up_next_for_ana(tab) == ["Evil Genius", "S1 E3", "Avatar", "S1 E9"]
+  expect up_next(tab, "Ana") == next_in_both
 }
 
 // What the page saved for `books` when it took each part for a season, with Ana answered for all.
-fn saved_earlier() -> BrowserTab {
+fn with_books_misread() -> BrowserTab {
   saved = [
     ("Avatar", 1, 6, "Imprisoned", 1380),
     ("Avatar: Book 1: Winter Solstice", 1, 7, "The Spirit World", 1380),
@@ -38,25 +39,15 @@ fn saved_earlier() -> BrowserTab {
     ("Evil Genius: Limited Series", 1, 1, "The Heist", 2700),
     ("Evil Genius: Limited Series", 2, 2, "The Frozen Body", 2700),
   ]
-  viewings = List.filled_by(5, id => {
-    (show, season, number, name, seconds) = saved[id]
-    """
-      \{"id":{id},"show":"{show}","episode":\{"season":{season},"number":{number},"name":"{name}"},
-      "screen":"TV","start":{1_740_859_200 + id * 86_400},"offset":0,"seconds":{seconds},"has_time":true}
-      """
+  episodes = saved.map(((show, season, number, name, seconds)) => SavedEpisode {
+    show,
+    season,
+    number,
+    name,
+    seconds,
   })
 
-  answers = List.filled_by(5, id => "[{id},\{\"people\":[0]}]").join(",")
-  people = `"people":[{"id":0,"name":"Ana","color":0},{"id":1,"name":"Ben","color":1}]`
-  tab = open_tab("/")
-  tab.store(
-    :local,
-    "history",
-    "\{\"viewings\":[{viewings.join(",")}],\"is_sample\":false,\"titled_from\":0}",
-  )
-  tab.store(:local, "family", "\{{people},\"answers\":[{answers}],\"next_id\":2}")
-  tab.reload()
-  tab
+  saved_earlier(:with_titles, 1_740_859_200, episodes)
 }
 
 const earlier_download = """
@@ -66,13 +57,10 @@ const earlier_download = """
   """
 
 test "parts that were saved as seasons are put right, keep their answers and aren't added again" {
-  tab = saved_earlier()
+  tab = with_books_misread()
   expect runs(tab) == both_for_ana
-  expect up_next_for_ana(tab) == ["Evil Genius", "S1 E3", "Avatar", "S1 E9"]
-  tab.click("Family")
-  tab.click("Add a newer history")
-  tab.type("Paste your viewing history", each(books, earlier_download))
-  expect tab.is_visible("There's nothing new to add.") and tab.is_disabled("Add viewings")
+  expect up_next(tab, "Ana") == next_in_both
+  expect adds_nothing(tab, each(books, earlier_download))
 }
 
 test "a season in two parts is one, and a code counts in brackets or after a full stop" {

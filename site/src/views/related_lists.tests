@@ -2,7 +2,7 @@
 import test_tabs { BrowserTab, css, open_tab, role }
 import ./histories { docks_and_reef, docks_history }
 import ./visit {
-  ana_and_ben, answer, at_the_queue, card, forecast, open_row, open_run, paste, receipt, runs,
+  add_history, ana_and_ben, answer, at_the_queue, card, forecast, open_row, open_run, receipt, runs,
   watchers,
 }
 
@@ -299,8 +299,6 @@ test "a paste that changes the runs drops the ticks" {
   tab = at_the_queue(names: ana_and_ben, history: docks_history)
   tab.press("a")
   other = open_tab("/")
-  other.click("Family")
-  other.click("Add a newer history")
-  paste(other, "2020-01-01 20:00, Old Film, TV, 90")
+  add_history(other, "2020-01-01 20:00, Old Film, TV, 90")
   expect card(tab).starts_with("Docks | TV") and ticks(tab) == 0
 }

@@ -1,19 +1,11 @@
 // What the page does with a paste that has viewings which are already saved.
-import test_tabs { BrowserTab, css, open_blank_tab }
+import test_tabs { css, open_blank_tab }
 import ./histories { small_history }
 import ./visit {
-  answer, at_the_queue, at_the_runs, card, open_profile, open_row, runs, with_family,
+  account_of, answer, at_the_queue, at_the_runs, card, download, open_row, runs, with_family,
 }
 
 with test_tabs
-
-// Types it into the box for a newer history, and reads what the page says that it would do.
-fn account_of(tab: BrowserTab, history: Str) -> List<Text> {
-  tab.click("Family")
-  tab.click("Add a newer history")
-  tab.type("Paste your viewing history", history)
-  tab.texts(css(".account li"))
-}
 
 test "a history that's pasted again in another time zone adds nothing" {
   set_time_limit(120s)
@@ -78,10 +70,7 @@ test "a full length that renumbers the runs makes the queue forget what was put 
 // Pastes back the download of the unassigned pile, which has everything until there's an answer.
 fn account_of_download(history: Str) -> List<Text> {
   tab = with_family(names: [], history: history)
-  tab.click("Profiles")
-  open_profile(tab, "Unassigned")
-  tab.click("Download")
-  account_of(tab, tab.downloads()[0].text().replace("\r", ""))
+  account_of(tab, download(tab, "Unassigned"))
 }
 
 test "a download of episodes that have both names and numbers adds nothing" {

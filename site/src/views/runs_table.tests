@@ -1,7 +1,8 @@
 import test_tabs { BrowserTab, css, open_tab, role, wait }
 import ./histories { docks_and_reef, docks_history }
 import ./visit {
-  answer, at_the_profiles, at_the_queue, at_the_runs, card, forecast, paste, receipt, watchers,
+  answer, at_the_profiles, at_the_queue, at_the_runs, card, forecast, paste, receipt, tick_row,
+  watchers,
 }
 
 with test_tabs
@@ -46,8 +47,6 @@ test "a run that's partly answered shows each part" {
   tab.click("Runs")
   expect tab.texts(css(".shares"))[0] == "A guest × 4 No answer yet × 1"
 }
-
-fn tick_row(tab: BrowserTab, number: Int) { tab.click(css("tbody tr:nth-child({number}) input")) }
 
 fn toggle_screen(tab: BrowserTab, screen: Str) {
   tab.click("Filter by Screen")

@@ -2,8 +2,8 @@
 import test_tabs { BrowserTab, css, open_tab, role, wait }
 import ./histories { four_screens }
 import ./visit {
-  ana_and_ben, answer, at_the_queue, card, name_both_phones, name_screen, open_profile, paste, runs,
-  watchers, with_family,
+  account_of, ana_and_ben, answer, at_the_queue, card, download, name_both_phones, name_screen,
+  open_profile, paste, runs, tick_row, watchers, with_family,
 }
 
 with test_tabs
@@ -147,18 +147,11 @@ test "Unknown screen is refused as a name, and erasing forgets the names" {
   expect screen_of(tab, "Heat") == "Roku 3, in the evening"
 }
 
-fn download_unassigned(tab: BrowserTab) -> Text {
-  tab.click("Profiles")
-  open_profile(tab, "Unassigned")
-  tab.click("Download")
-  tab.downloads()[0].text().replace("\r", "")
-}
-
 test "a download has the family's name, after a reload too" {
   tab = start()
   name_screen(tab, samsung, " Living room ")
   if each(false, true) { tab.reload() }
-  expect download_unassigned(tab).lines()[5..] == [
+  expect download(tab, "Unassigned").lines()[5..] == [
     "2025-03-05,20:00:00,Dune,,,Living room,7200,,In the queue",
     "2025-03-06,20:00:00,Heat,,,Roku 3,7200,,In the queue",
     "2025-03-07,13:00:00,Up,,,Unknown screen,5400,,In the queue",
@@ -171,7 +164,7 @@ test "a download adds nothing, whatever has become of its names" {
   set_time_limit(120s)
   tab = start()
   name_both_phones(tab, "Phone")
-  text = download_unassigned(tab)
+  text = download(tab, "Unassigned")
   match each(Since.all) {
     :nothing => {}
     :renamed => name_both_phones(tab, "Mobile")
@@ -180,11 +173,7 @@ test "a download adds nothing, whatever has become of its names" {
   }
 
   tab.reload()
-  tab.click("Family")
-  tab.click("Add a newer history")
-  tab.type("Paste your viewing history", text)
-  expect tab.texts(css(".account li"))
-    == ["There's nothing new to add.", "Skipping 7 repeated viewings."]
+  expect account_of(tab, text) == ["There's nothing new to add.", "Skipping 7 repeated viewings."]
   paste(tab, "{text}2025-03-09,20:00:00,Jaws,,,Roku 3,7200,,In the queue")
   expect tab.texts(css(".summary"))[0].starts_with("8 viewings")
 }
@@ -192,7 +181,7 @@ test "a download adds nothing, whatever has become of its names" {
 test "erasing leaves no screen's name stored, even one that was downloaded" {
   tab = start()
   name_screen(tab, "Roku 3", "Bedroom")
-  _ = download_unassigned(tab)
+  _ = download(tab, "Unassigned")
   expect (tab.stored(:local, "downloaded") else "").contains("Bedroom")
   tab.click("Family")
   tab.click("Erase everything")
@@ -233,7 +222,7 @@ test "a name that changes the runs drops the ticks under Runs, and so does its U
   tab = start()
   name_both_phones(tab, "Phone")
   tab.click("Runs")
-  tab.click(css("tbody tr:nth-child(2) input"))
+  tick_row(tab, 2)
   expect tab.count(css("tbody :checked")) == 1
   if each(false, true) {
     tab.click("Undo")

@@ -1,6 +1,6 @@
 // What the page makes of a table that has both a Title and a Series column.
 import test_tabs { css }
-import ./visit { at_the_runs, open_profile, paste, runs }
+import ./visit { add_history, at_the_runs, open_profile, runs }
 
 with test_tabs
 
@@ -34,9 +34,7 @@ test "Series names the series and Title the episode or the film, in either order
 
 test "a table that was saved without its Title column adds only the film when it's pasted again" {
   tab = at_the_runs("Date,Series,Season,Episode\n2025-03-01,Docks,1,1\n2025-03-02,Docks,1,2")
-  tab.click("Family")
-  tab.click("Add a newer history")
-  paste(tab, series_first)
+  add_history(tab, series_first)
   expect tab.is_visible("Added 1 viewing.") and runs(tab) == docks_and_dune
 }
 
@@ -44,9 +42,7 @@ test "so does one whose Title says it all, whichever of the two columns was read
   rows = "2025-03-01,Docks,Docks S1E1,1,1\n2025-03-02,Docks,Docks: Season 1: Rain,1,2"
   read = each("Series,Notes", "Notes,Title")
   tab = at_the_runs("Date,{read},Season,Episode\n{rows}")
-  tab.click("Family")
-  tab.click("Add a newer history")
-  paste(tab, "Date,Series,Title,Season,Episode\n{rows}\n2025-03-04,,Dune,,")
+  add_history(tab, "Date,Series,Title,Season,Episode\n{rows}\n2025-03-04,,Dune,,")
   expect tab.is_visible("Added 1 viewing.") and runs(tab) == docks_and_dune
 }
 

@@ -10,6 +10,27 @@ pub fn paste(tab: BrowserTab, history: Str) {
   tab.click(css("form button.primary"))
 }
 
+// The box for a newer history stays open while Family shows, so this comes to it afresh.
+fn open_paste_form(tab: BrowserTab) {
+  for control in ["Runs", "Family", "Add a newer history"] { tab.click(control) }
+}
+
+pub fn add_history(tab: BrowserTab, history: Str) {
+  open_paste_form(tab)
+  paste(tab, history)
+}
+
+// Types it into the box for a newer history, and reads what the page says, with any warning.
+pub fn account_of(tab: BrowserTab, history: Str) -> List<Text> {
+  open_paste_form(tab)
+  tab.type("Paste your viewing history", history)
+  tab.texts(css(".account li, .twice strong"))
+}
+
+pub fn adds_nothing(tab: BrowserTab, history: Str) -> Bool {
+  account_of(tab, history).has("There's nothing new to add.") and tab.is_disabled("Add viewings")
+}
+
 // Opens the page with a history and these people, on the Family screen.
 pub fn with_family(names: [Str] = ana_ben_and_cy, history: Str = small_history) -> BrowserTab {
   tab = open_tab("/")
@@ -59,6 +80,21 @@ pub fn at_the_profiles() -> BrowserTab {
 
 pub fn open_profile(tab: BrowserTab, name: Str) { tab.click(css(".piles .name", text: name)) }
 
+// Goes to their profile, and reads each series' name, next episode and count of episodes.
+pub fn up_next(tab: BrowserTab, name: Str) -> List<Text> {
+  tab.click("Profiles")
+  open_profile(tab, name)
+  tab.texts(css(".bookmark h4, .next, .seen"))
+}
+
+// Goes to that profile, and returns the text of its download.
+pub fn download(tab: BrowserTab, name: Str) -> Text {
+  tab.click("Profiles")
+  open_profile(tab, name)
+  tab.click("Download")
+  tab.downloads()[0].text().replace("\r", "")
+}
+
 // Ana and Ben, with this history, on the Runs screen.
 pub fn at_the_runs(history: Str) -> BrowserTab {
   tab = with_family(names: ana_and_ben, history: history)
@@ -76,6 +112,11 @@ pub fn runs(tab: BrowserTab) -> List<Text> {
 pub fn open_row(tab: BrowserTab, number: Int) {
   tab.click("Runs")
   tab.click(css("tbody tr:nth-child({number}) button"))
+}
+
+// Ticks a row of whichever table is showing, counting from 1.
+pub fn tick_row(tab: BrowserTab, number: Int) {
+  tab.click(css("tbody tr:nth-child({number}) input"))
 }
 
 pub fn answer_row(tab: BrowserTab, number: Int, name: Str) {
