@@ -1,7 +1,7 @@
 // Which episodes the page takes for one viewer's.
-import test_tabs
+import test_tabs { css }
 import time { Date }
-import ./visit { answer_row, at_the_runs, open_row, runs, says_two_people, up_next }
+import ./visit { answer_row, at_the_runs, card, open_row, runs, says_two_people, up_next }
 
 with test_tabs
 
@@ -97,4 +97,33 @@ test "one viewer isn't taken for several because the newest day comes first" {
   tab = at_the_runs(history)
   expect runs(tab) == ["Docks | S1 E1 to S1 E6 | Unknown screen | Unknown | 6 | No answer yet"]
   expect says_two_people(tab) == [false]
+}
+
+test "a pause of just 30 days isn't a long one" {
+  (date, list) = each(("04-01", "Same chain of episodes"), ("04-02", "Rest of the series"))
+  history = """
+    2025-03-01 20:00, Docks S1E1, TV, 45
+    2025-03-02 20:00, Docks S1E2, TV, 45
+    2025-03-20 08:00, Docks S1E1, Phone, 45
+    2025-03-21 08:00, Docks S1E2, Phone, 45
+    2025-{date} 13:00, Docks S1E3, TV, 45
+    """
+  tab = at_the_runs(history)
+  open_row(tab, 1)
+  expect card(tab).starts_with("Docks | TV, in the evening")
+  expect tab.texts(css("section[aria-label='{list}'] label strong")).has("S1 E3")
+}
+
+test "a sitting lasts through a break of 20 minutes" {
+  first = line(0, "S1E1", clock: "21:00")
+  expect runs(at_the_runs("{first}\n{line(0, "S1E2", clock: "22:05")}"))
+    == ["Docks | S1 E1 to S1 E2 | TV | Evening | 2 | No answer yet"]
+}
+
+test "a longer break ends it" {
+  first = line(0, "S1E1", clock: "21:00")
+  expect runs(at_the_runs("{first}\n{line(0, "S1E2", clock: "22:06")}")) == [
+    "Docks | S1 E1 | TV | Evening | 1 | No answer yet",
+    "Docks | S1 E2 | TV | Late night | 1 | No answer yet",
+  ]
 }

@@ -1,6 +1,6 @@
 // What the page makes of times and lengths that could be read in two ways.
 import test_tabs { BrowserTab, css, open_tab }
-import ./visit { runs, watchers, with_family }
+import ./visit { open_profile, runs, watchers, with_family }
 
 with test_tabs
 
@@ -48,4 +48,31 @@ test "beside a length such as 44:10 they're minutes and seconds, and the page sa
   expect about_to_add(history).texts(css(".account li"))[1..]
     == ["Lengths with one colon are read as minutes and seconds."]
   expect guessed_for_ana(history) == 2
+}
+
+test "times with zones overlap by their true instants, however they're shown" {
+  (clock, latest_first): (Str, List<Text>) = each(
+    (
+      "14:00",
+      ["Dune | Mar 1, 2025, 8:00 PM | No answer yet", "Heat | Mar 1, 2025, 2:00 PM | Ana (guess)"],
+    ),
+    (
+      "20:00",
+      ["Heat | Mar 1, 2025, 8:00 PM | Ana (guess)", "Dune | Mar 1, 2025, 8:00 PM | Ana (guess)"],
+    ),
+  )
+  history = """
+    2025-03-01T{clock}:00-05:00, Heat, TV, 120
+    2025-03-01T20:00:00+01:00, Dune, Phone, 120
+    """
+  tab = with_family(names: ["Ana"], history: history)
+  tab.click("Profiles")
+  var shown = List<Text>()
+  for pile in ["Unassigned", "Ana"] {
+    open_profile(tab, pile)
+    rows = tab.texts(css("tbody td")).chunks(7).filter(cells => cells.size == 7)
+    shown.extend(rows.map(cells => "{cells[1]} | {cells[3]} | {cells[5]}"))
+  }
+
+  expect shown == latest_first
 }

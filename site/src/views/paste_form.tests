@@ -21,6 +21,15 @@ test "text that isn't a history can't be added" {
   expect tab.is_disabled("Add viewings") and tab.is_visible("1 line will be left out.")
 }
 
+test "all the bad lines are counted, and the first five are listed" {
+  bad = ["A", "B", "C", "D", "E", "F", "G"].map(letter => "soon, Film {letter}")
+  tab = open_tab("/")
+  tab.type(box, "{bad.join("\n")}\n2025-03-01 20:00, Heat, TV, 170")
+  expect tab.is_visible("7 lines will be left out.")
+  expect tab.texts(css(".bad-lines p"))
+    == List.filled_by(5, i => "Line {i + 1} has no date that can be read: {bad[i]}")
+}
+
 test "the family says what an unclear date means" {
   tab = open_tab("/")
   tab.type(box, "3/4/25 20:00,A,TV")

@@ -1,5 +1,5 @@
 import test_tabs { css }
-import ./visit { answer, at_the_profiles, at_the_queue, card, open_profile }
+import ./visit { ana_and_ben, answer, at_the_profiles, at_the_queue, card, open_profile }
 
 with test_tabs
 
@@ -16,6 +16,14 @@ test "each pile has its count, and a shared viewing counts for both people" {
     == "M500 1166V1208M700 1263V1305M1100 1166V1208M1300 1166V1208"
   open_profile(tab, "Unassigned")
   expect tab.texts(css(".figures dd")) == ["1", "0", "2"]
+}
+
+test "the hours are rounded to the nearest, and a half goes up" {
+  (minutes, hours) = each((89, "1"), (90, "2"))
+  tab = at_the_queue(names: ana_and_ben, history: "2025-03-01 20:00, Heat, TV, {minutes}")
+  answer(tab, ["Ana"])
+  tab.click("Profiles")
+  expect tab.texts(css(".figures dd")) == ["1", "0", "0", hours]
 }
 
 test "two people have their own next episodes of one series" {

@@ -119,3 +119,38 @@ test "an export that carries on from partway through a day gets no warning" {
   _ = account_of(tab, "{made_during_e3}\n2025-03-03 21:00,Docks S1E4,TV,60")
   expect tab.is_visible("Add 1 viewing") and tab.count(css(".twice")) == 0
 }
+
+test "one paste may add, time, repeat, lengthen, leave out and warn, and each is counted" {
+  saved = """
+    2025-03-01, Docks S1E1
+    2025-03-02 20:00, Docks S1E2, TV, 10
+    2025-03-03, Heat
+    2025-03-04 20:00, Dune, TV, 150
+    """
+  pasted = """
+    2025-03-01 20:00, Docks S1E1, TV, 45
+    2025-03-02 20:00, Docks S1E2, TV, 45
+    2025-03-03 20:00, Heat 1995, TV, 170
+    2025-03-04 20:00, Dune, TV, 150
+    soon, Up
+    """
+  tab = at_the_runs(saved)
+  tab.click("Tick all 4")
+  answer(tab, ["Ana"])
+  _ = account_of(tab, pasted)
+  expect tab.texts(css(".account li, .bad-lines strong, .twice strong")) == [
+    "1 viewing on 1 screen, Mar 3, 2025.",
+    "1 viewing will gain a time.",
+    "Skipping 2 repeated viewings.",
+    "Taking the full length of 1 saved viewing.",
+    "1 line will be left out.",
+    "1 viewing may be here already.",
+  ]
+  tab.click("Add 1 viewing")
+  expect runs(tab) == [
+    "Docks | S1 E1 to S1 E2 | TV | Evening | 2 | Ana",
+    "Heat | Film | Unknown screen | Unknown | 1 | Ana",
+    "Heat 1995 | Film | TV | Evening | 1 | Ana (guess)",
+    "Dune | Film | TV | Evening | 1 | Ana",
+  ]
+}
