@@ -5,7 +5,6 @@ import storage
 import extra/undo
 import ./grouping/runs { find_runs }
 import ./guessing/guesses { investigate }
-import ./reading/series { reread }
 import ./rules/family { Answer, Family, PersonId }
 import ./rules/history { History }
 import ./rules/piles
@@ -14,6 +13,7 @@ import ./rules/timeline { Timeline }
 import ./rules/verdicts { answered_only }
 import ./rules/viewing { Viewing }
 import ./sample/sample
+import ./titles/stages { reread }
 
 const undo_steps = 100
 

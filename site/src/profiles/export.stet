@@ -1,14 +1,15 @@
 // A pile's history as a spreadsheet.
 import csv
 import unicode
-import ../reading/corrections { corrected }
 import ../reading/paste { read_history }
-import ../reading/titles { first_reading }
 import ../rules/family { Family }
 import ../rules/history { History, new_lines }
 import ../rules/screens { Alias }
 import ../rules/verdicts { Verdict }
 import ../rules/viewing { Episode, Viewing }
+import ../titles/corrections { corrected }
+import ../titles/old_saves { as_if_no_season_was_given }
+import ../titles/title { first_reading }
 
 pub table Status | label: Str {
   answered       | "Answered"
@@ -56,7 +57,7 @@ pub fn other_readings(
   text = history_csv(positions, ever_shown, List.filled(ever_shown.size, Verdict.open), Family())
   ever_shown.map(it => Viewing { ..it, title: none })
     + read_history(text, :day_first, none, offset_at).viewings
-    + history.untitled().filter_map(without_season)
+    + as_if_no_season_was_given(history)
 }
 
 // Leaves out the lines of a download that are saved viewings under one of the family's names. Any
@@ -82,13 +83,6 @@ pub fn without_renamed(
 fn is_download(text: Str) -> Bool {
   first = unicode.trim(text).cut('\n').0
   header.all(heading => first.contains(heading))
-}
-
-// What was saved without its title doesn't show whether that said "Season 1".
-fn without_season(saved: Viewing) -> Viewing? {
-  episode = try saved.episode
-  if episode.season != 1 { return none }
-  Viewing { ..saved, title: "{saved.show}: {episode.name} (Episode {try episode.number})" }
 }
 
 // A download may be from before a later paste gave an episode its number.

@@ -1,5 +1,5 @@
-import ../reading/series { reread }
 import ../rules/fixtures { ana, ben, episode, family_of_three, film }
+import ../titles/stages { reread }
 
 test "a download says who watched, and whether that's a guess" {
   viewings = [episode(3, 1), film("TV", 90, 60), episode(4, 2, show: "=1+1")]

@@ -1,8 +1,8 @@
 // Writes viewings as a table in many ways, and reads them back.
 import ../rules/history { History }
 import ../rules/viewing { Viewing }
+import ../titles/stages { reread }
 import ./paste { read_history }
-import ./series { reread }
 
 // Each is 90 minutes.
 table LengthStyle | heading: Str            | cell: Str {

@@ -3,8 +3,8 @@ import unicode
 import ../profiles/export { other_readings }
 import ../rules/history { History }
 import ../rules/viewing { Viewing }
+import ../titles/stages { reread }
 import ./paste { read_history }
-import ./series { reread }
 
 // How the short export writes a title, in which # is the episode's number. The full export puts
 // "(Episode #)" after all but a film's.

@@ -3,11 +3,12 @@ import csv
 import ../rules/viewing {
   Episode, Instant, Length, Ordinal, UtcOffset, Viewing, day, hour, unknown_screen,
 }
+import ../titles/corrections { as_meant, read_pasted, title_to_keep }
+import ../titles/frozen { episode_of, gives_season, tidy }
+import ../titles/title { Title, first_reading }
 import ./columns { Columns, find_columns }
-import ./corrections { as_meant, read_pasted, title_to_keep }
 import ./pattern { find_after_space, first_number, match_whole }
 import ./times { DateOrder, Written, has_one_colon, likely_unit, read_length, read_when }
-import ./titles { Title, episode_of, first_reading, gives_season, tidy }
 
 pub table Fault | reason: Str {
   quotes        | "has a quote that isn't closed"

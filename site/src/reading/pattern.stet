@@ -1,4 +1,5 @@
-// Finds numbers in text by a tiny pattern, such as "s# e#" for "S01E02".
+// Finds numbers in text by a tiny pattern, such as "s# e#" for "S01E02". The first reading of a
+// title is frozen, and rests on just what these match.
 
 const gap = ascii_set(" ,.:-")
 const digits = ascii_set("0123456789")

@@ -1,5 +1,5 @@
 import ../reading/paste { read_history }
-import ../reading/series { reread }
+import ../titles/stages { reread }
 import ./fixtures { episode }
 
 test "pasting an overlapping history adds only what's new, and keeps the old ids" {

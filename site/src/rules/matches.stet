@@ -1,7 +1,7 @@
 // When a viewing that has only a day is the same as one that has a time, as it is in Netflix's two
 // exports of one history.
-import ../reading/titles { Title, first_reading }
-import ../reading/wording { Wording }
+import ../titles/title { Title, first_reading }
+import ../titles/wording { Wording }
 import ./viewing { Viewing, day, unknown_screen }
 
 // They're on the same day by the family's clocks and have the same title, and the first doesn't

@@ -21,10 +21,14 @@ pub data Episode { season: Ordinal, number: Ordinal? = none, name: Text = "" }
 
 pub data Viewing {
   id: Int = 0,
-  // The name of a series, or of a film if there's no episode.
+  // The name of a series, or of a film if there's no episode. As they're saved, this and `episode`
+  // are the first reading, by which a repeat is known (titles/stages.stet).
   show: Text,
   episode: Episode? = none,
-  // An episode's whole title, if reading/series.stet may make more of it than the two above say.
+  // An episode's whole title, if it may say more than the two above. The later stages of reading go
+  // by it, and so does matching a viewing that has only a day with a timed one. It also keeps a
+  // number that the timed one lacks, and shows that the title needn't be worked out as an old
+  // save's is.
   title: Text? = none,
   screen: Text,
   start: Instant,

@@ -1,14 +1,18 @@
-// Puts right the first readings that take a "Part" for a season, or miss a code that doesn't follow
-// a space. Those readings have to stay as they are, since a saved viewing is known by its own.
+// Puts right a first reading that's wrong, going by that one title. These readings are never saved,
+// so they can be improved.
+import ../reading/pattern { match_at }
 import ../rules/viewing { Episode }
-import ./pattern { match_at }
-import ./titles { Title, find_any, read_title, season_words, sure_codes, tidy, with_own_name }
+import ./frozen {
+  find_any, read_title, read_whole, season_words, sure_codes, tidy, with_code, with_own_name,
+}
+import ./old_saves { misread_title }
+import ./title { Title }
 
-const plain_seasons: [Str] = ["season #:", "series #:"]
-const like_a_season: [Str] = ["volume #:", "book #:", "collection #:", "limited series:"]
+pub const plain_seasons: [Str] = ["season #:", "series #:"]
+pub const like_a_season: [Str] = ["volume #:", "book #:", "collection #:", "limited series:"]
 
-// The first reading, with the whole title if that shows it to be wrong, or to be right though it
-// looks wrong.
+// The first reading, with the whole title if a correction will need it. That's if it shows the
+// reading to be wrong, or to be right though it looks like an old save's wrong one.
 pub fn read_pasted(title: Str) -> Title {
   first = read_title(title)
   if first.episode is none or (reworded(title) is none and corrected(first) is none) {
@@ -26,27 +30,28 @@ pub fn title_to_keep(first: Title) -> Text? {
   if read_title(written) == first { written } else { none }
 }
 
-pub fn as_meant(first: Title) -> Title { corrected(first) else first.in_full() }
+pub fn as_meant(first: Title) -> Title { corrected(first) else read_whole(first) }
 
-// It's none if there's nothing to put right.
+// For a "Part" that was taken for a season, or a code that was missed since it doesn't follow a
+// space. It's none if there's nothing to put right.
 pub fn corrected(first: Title) -> Title? {
-  better = reworded(first.whole else likely_title(first) else "").map(it => read_title(it))
-  if better?.episode is not none { better } else { with_code_in_episode(first.in_full()) }
+  better = reworded(first.as_kept() else misread_title(first) else "").map(it => read_title(it))
+  if better?.episode is not none { better } else { with_code_in_episode(read_whole(first)) }
 }
 
-// Earlier versions didn't save these titles, so the word that gave the season is taken to be
-// "Part".
-// But "Power Book 2: Ghost", with no colon before its word, is more likely a series' name.
-fn likely_title(first: Title) -> Text? {
-  show = first.show
-  episode = first.episode else return show
+// For a season that's given by a code before a "Part", or by the series' own name. It's none if
+// there's neither.
+pub fn with_hidden_season(title: Title) -> Title? {
+  with_code_in_name(title) else with_own_name(try title.as_kept())
+}
 
-  // A wrong reading leaves the real season, or the code, in the series' name.
-  if find_any("{show}:", season_words) is none and around_code(show) is none { return none }
-  if find_any("{show.cut(':').0}:", like_a_season) is not none { return none }
-  number = episode.number.map(it => " (Episode {it})") else ""
-  colon = if find_any("{show}:", plain_seasons) is none { ":" } else { "" }
-  "{show}{colon} Part {episode.season}: {episode.name}{number}"
+// "Harbor Lights S2E3 Storm Part 1: Rain" is first read as a season of "Harbor Lights S2E3 Storm".
+fn with_code_in_name(title: Title) -> Title? {
+  episode = try title.episode
+  better = try with_code(title.show, sure_codes)
+  coded = try better.episode
+  name = tidy("{coded.name}: {episode.name}")
+  Title { ..better, episode: Episode { ..coded, name } }
 }
 
 // The same title, in a form that's read properly.
@@ -85,7 +90,7 @@ fn around_part(title: Str) -> (Str, Str)? {
 }
 
 // The first code that's in brackets or after a full stop, and what's on each side of those.
-fn around_code(title: Str) -> (Str, Str, Text)? {
+pub fn around_code(title: Str) -> (Str, Str, Text)? {
   lower = title.lower_ascii()
   for at, mark in lower.bytes {
     if mark is not '(' | '[' | '.' { continue }

@@ -1,5 +1,6 @@
 import json
-import ./paste { read_history }
+import unicode
+import ../reading/paste { read_history }
 
 fn add(edit history: History, rows: [Text]) -> Int {
   history.add(read_history(rows.join("\n"), :day_first, none, _ => 0).viewings)

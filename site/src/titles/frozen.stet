@@ -1,10 +1,11 @@
-// Works out the series and the episode from a title, in the ways that histories write them.
+// The first reading, which finds the series and the episode in one title.
+//
+// Don't change what anything here returns. This reading is saved, and a repeat is known by it, so a
+// change would add a saved history over again. A better reading belongs in corrections.stet.
 import unicode
-import ../rules/viewing { Episode, Ordinal, Viewing }
-import ./pattern { Found, find_after_space }
-
-// `whole` is an episode's title as it was written, if there may be more to make of it.
-pub data Title { show: Text, episode: Episode? = none, whole: Text? = none }
+import ../reading/pattern { Found, find_after_space }
+import ../rules/viewing { Episode, Ordinal }
+import ./title { Title }
 
 pub const sure_codes: [Str] = ["s# e#", "season # episode #", "series # episode #"]
 
@@ -15,13 +16,10 @@ pub const season_words: [Str] = [
   "season #:", "series #:", "part #:", "volume #:", "book #:", "collection #:", "limited series:",
 ]
 
-const number_in_brackets = "(episode #)"
-const episode_words: [Str] = [number_in_brackets, "episode #"]
+pub const number_in_brackets = "(episode #)"
+pub const episode_words: [Str] = [number_in_brackets, "episode #"]
 
 // A title with no sign of an episode is taken to be a film's.
-//
-// This first reading is saved, and a repeat is known by it, so a change here would add a saved
-// history over again. Better readings belong in corrections.stet or series.stet.
 pub fn read_title(title: Str) -> Title {
   seasoned = with_season(title)
   first = seasoned else with_episode_only(title) else return Title { show: title }
@@ -29,47 +27,8 @@ pub fn read_title(title: Str) -> Title {
   if is_final { first } else { Title { ..first, whole: title } }
 }
 
-// A title that's read as this episode. The number comes first, since the name may have another.
-pub fn Title.written(self) -> Text? {
-  if @whole is not none { return @whole }
-  episode = try @episode
-  number = episode.number.map(it => " (Episode {it})") else ""
-  "{@show}: Season {episode.season}:{number} {episode.name}"
-}
-
-pub fn first_reading(viewing: Viewing) -> Title {
-  Title { show: viewing.show, episode: viewing.episode, whole: viewing.title }
-}
-
-// The whole title may say more than the first reading, by which a viewing is known.
-pub fn Title.in_full(self) -> Title { read_title(@whole else return self) }
-
-// How it might have been read without its episode's number. What's left may have another, as in
-// "Harbor Lights: Season 2: Episode 3 (Episode 11)" and "Harbor Lights: 4x4 (Episode 2)".
-pub fn without_number(title: Title) -> List<Title> {
-  var found = List<Title>()
-  written = if title.episode is none { some(title.show) } else { title.whole }
-  if written is some(text) and cut_out(text, episode_words) is some(rest) {
-    found.push(read_title(rest))
-  }
-
-  if title.episode is some(episode) and episode.number is not none {
-    name = " {episode.name}"
-    shorter = cut_out(name, [number_in_brackets])
-        .map(rest => Episode { ..episode, name: tidy(rest) })
-      else read_episode(episode.season, name)
-      else return found
-    found.push(Title { show: title.show, episode: shorter })
-  }
-
-  found
-}
-
-fn cut_out(text: Str, patterns: [Str]) -> Text? {
-  found = try find_any(text, patterns)
-  before = text[..found.start].trim()
-  "{before.strip_suffix(":") else before}{text[found.end..]}"
-}
+// The whole title may say more than the reading that was saved with it, as a table's row does.
+pub fn read_whole(first: Title) -> Title { read_title(first.whole else return first) }
 
 pub fn gives_season(title: Str) -> Bool {
   (with_season(title) else with_own_name(title)) is not none
@@ -90,6 +49,8 @@ fn with_season(title: Str) -> Title? {
 }
 
 // As in "Harbor Lights: Harbor Lights 2: The Storm". The name may have colons of its own.
+// `read_title` only keeps such a title whole, and a correction then reads it. But it decides how a
+// table's row is first read, so it's frozen too.
 pub fn with_own_name(title: Str) -> Title? {
   parts = parts_of(title)
   for size in 1..=(parts.size - 1) / 2 {
@@ -102,14 +63,6 @@ pub fn with_own_name(title: Str) -> Title? {
   }
 
   none
-}
-
-// "Harbor Lights S2E3 Storm Part 1: Rain" is first read as a season of "Harbor Lights S2E3 Storm".
-pub fn with_code_in_name(show: Str, episode: Episode) -> Title? {
-  title = try with_code(show, sure_codes)
-  coded = try title.episode
-  name = tidy("{coded.name}: {episode.name}")
-  Title { ..title, episode: Episode { ..coded, name } }
 }
 
 // What's between the colons, up to the last part that says anything. There's always a first.
@@ -128,7 +81,7 @@ pub fn from_parts(show: [Str], season: Ordinal, rest: [Str]) -> Title? {
 fn is_same_name(a: Str, b: Str) -> Bool { unicode.name_key(a) == unicode.name_key(b) }
 
 // As in "Harbor Lights S02E03 The Storm".
-fn with_code(title: Str, codes: [Str]) -> Title? {
+pub fn with_code(title: Str, codes: [Str]) -> Title? {
   code = try find_any(title, codes)
   episode = Episode {
     season: try Ordinal.of(code.numbers[0]),
@@ -149,7 +102,7 @@ fn with_season_word(title: Str) -> Title? {
 }
 
 // It's none if the number is too large to be an episode's.
-fn read_episode(season: Ordinal, rest: Str) -> Episode? {
+pub fn read_episode(season: Ordinal, rest: Str) -> Episode? {
   found = find_any(rest, episode_words) else return Episode { season, name: tidy(rest) }
   Episode {
     season,
