@@ -1,13 +1,10 @@
 // Turns pasted text into viewings, and accounts for every line that didn't become one.
 import csv
-import ../rules/viewing {
-  Episode, Instant, Length, Ordinal, UtcOffset, Viewing, day, hour, unknown_screen,
-}
-import ../titles/corrections { as_meant, read_pasted, title_to_keep }
-import ../titles/frozen { episode_of, gives_season, tidy }
-import ../titles/title { Title, first_reading }
+import ../rules/viewing { Instant, Ordinal, UtcOffset, Viewing, day, hour, unknown_screen }
+import ../titles/cells { Cells, read_row }
+import ../titles/corrections { as_meant, title_to_keep }
+import ../titles/title { first_reading }
 import ./columns { Columns, find_columns }
-import ./pattern { find_after_space, first_number, match_whole }
 import ./times { DateOrder, Written, has_one_colon, likely_unit, read_length, read_when }
 
 pub table Fault | reason: Str {
@@ -176,7 +173,7 @@ fn read_viewing(
 ) -> Viewing {
   written = read_when(when_text(row, columns), order) else fail Fault.date
   (start, offset) = place_in_time(written, columns.is_utc, offset_at) else fail Fault.date
-  title = title_of(row, columns) else fail Fault.title
+  title = read_row(title_cells(row, columns), columns.is_series_a_show) else fail Fault.title
   length = columns.cell(row, :length)
   seconds = read_length(length, length_unit)
   if seconds is none and not length.is_empty() { fail Fault.length }
@@ -191,6 +188,15 @@ fn read_viewing(
     offset,
     seconds,
     has_time: written.second_of_day is not none,
+  }
+}
+
+fn title_cells(row: [Text], columns: Columns) -> Cells {
+  Cells {
+    series: columns.cell(row, :series),
+    title: columns.cell(row, :title),
+    season: if columns.positions.has(:season) { columns.cell(row, :season) } else { none },
+    episode: columns.cell(row, :episode),
   }
 }
 
@@ -214,91 +220,4 @@ fn place_in_time(
   }
 
   (try Instant.of(start), try UtcOffset.of(offset))
-}
-
-// Some histories give the series, the season and the episode in columns of their own.
-fn title_of(row: [Text], columns: Columns) -> Title? {
-  (series, title) = (columns.cell(row, :series), columns.cell(row, :title))
-  episode = columns.cell(row, :episode)
-  season: Text? = if columns.positions.has(:season) { columns.cell(row, :season) } else { none }
-
-  // A row is still known by how earlier versions read it, so that it isn't added over again.
-  earlier = from_cells(series, title, season, episode)
-  whole_season = season.map(it => without_part(it))
-  is_named_by_number = columns.is_series_a_show and is_season_number(series)
-  if whole_season == season and not is_named_by_number { return earlier }
-  meant =
-    try from_cells(series, title, whole_season, episode, may_be_season: not is_named_by_number)
-  if meant == earlier { meant } else { Title { ..(earlier else meant), whole: meant.written() } }
-}
-
-// "Season 4 Part 2" is season 4.
-fn without_part(season: Str) -> Text {
-  part = find_after_space(season.lower_ascii(), "part #") else return season
-  before = tidy(season[..part.start])
-  if first_number(before) is none { season } else { before }
-}
-
-fn from_cells(
-  series: Str,
-  title: Str,
-  season: Str?,
-  episode: Str,
-  may_be_season: Bool = true,
-) -> Title? {
-  meant = try with_series(series, title, season, episode, may_be_season)
-
-  // Where Series and the numbers say which episode it is, they're all of the first reading, so that
-  // a row is known whether or not its Title was read when it was saved.
-  first = with_cells(series, season, episode) else return meant
-  (some(brief), some(full)) = (first.episode, meant.episode) else return meant
-  is_same = meant.show.starts_with(first.show) and full == Episode { ..brief, name: full.name }
-  if first == meant or not is_same or full.number is none { return meant }
-  Title { ..first, whole: meant.written() }
-}
-
-fn with_series(series: Str, title: Str, season: Str?, episode: Str, may_be_season: Bool) -> Title? {
-  if series.is_empty() or gives_season(title) { return with_cells(title, season, episode) }
-  if may_be_season and season is none and is_season_number(series) {
-    return with_cells(title, series, episode)
-  }
-
-  untitled = try with_cells(series, season, episode)
-  if title.is_empty() { return untitled }
-  named = episode_of(series, season_number(season else ""), title) else return untitled
-  if not episode.is_empty() and untitled.episode is some(numbered) and numbered.number is not none {
-    return Title {
-      show: untitled.show,
-      episode: Episode { ..numbered, name: named.episode?.name else "" },
-    }
-  }
-
-  named
-}
-
-// `season` is none if there's no such column.
-fn with_cells(title: Str, season: Str?, episode: Str) -> Title? {
-  if title.is_empty() { return none }
-  if episode.is_empty() { return read_pasted(title) }
-  coded = read_pasted("{title} {episode}")
-  if coded.episode is not none and season is none { return coded }
-  name = episode_number(episode).map(number => "Episode {number}") else episode
-  read_pasted("{title}: Season {season_number(season else "")}: {name}")
-}
-
-fn is_season_number(cell: Str) -> Bool {
-  numbers = match_whole(cell, "#") else match_whole(cell, "#.0") else return false
-  Ordinal.of(numbers[0]) is not none
-}
-
-// With no number, as in "Limited Series", there's only one season.
-fn season_number(cell: Str) -> Int {
-  if cell.lower_ascii() is "special" | "specials" { return 0 }
-  cell.words().list().last()?.to_int() else first_number(cell) else 1
-}
-
-// It's none if the cell has the episode's name.
-fn episode_number(cell: Str) -> Int? {
-  forms: [Str] = ["#", "#.0", "e #", "ep #", "s# e#", "#x#"]
-  forms.filter_map(form => match_whole(cell.lower_ascii(), form)?.last()).first()
 }

@@ -1,7 +1,7 @@
 // A title is read in these stages, in this order.
 //
-// 1. frozen.stet makes the first reading, when a line is pasted. That's saved, with the whole title
-//    if a later stage may need it, and must never change.
+// 1. frozen.stet makes the first reading, when a line is pasted, and cells.stet does for a table's
+//    row. That's saved, with the whole title if a later stage may need it, and must never change.
 // 2. old_saves.stet works out the whole titles that earlier versions didn't save.
 // 3. corrections.stet puts right what one title shows to be wrong.
 // 4. whole_history.stet finds the series and the numbers that only other titles show.
