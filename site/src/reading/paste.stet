@@ -1,11 +1,13 @@
 // Turns pasted text into viewings, and accounts for every line that didn't become one.
-import csv
-import ../rules/viewing { Instant, Ordinal, UtcOffset, Viewing, day, hour, unknown_screen }
+import ../rules/viewing { Viewing, unknown_screen }
 import ../titles/cells { Cells, read_row }
-import ../titles/corrections { as_meant, title_to_keep }
-import ../titles/title { first_reading }
+import ../titles/corrections { title_to_keep }
 import ./columns { Columns, find_columns }
-import ./times { DateOrder, Written, has_one_colon, likely_unit, read_length, read_when }
+import ./line_order { put_oldest_first }
+import ./lines { Line, split_lines }
+import ./times {
+  DateOrder, choose_order, has_one_colon, likely_unit, place_in_time, read_length, read_when,
+}
 
 pub table Fault | reason: Str {
   quotes        | "has a quote that isn't closed"
@@ -32,7 +34,8 @@ pub data Reading {
   is_colon_after_hours: Bool? = none,
 }
 
-data Line { number: Int, text: Text, cells: List<Text>? }
+// What's settled once for the whole paste, and then used to read each of its lines.
+data Settings { columns: Columns, order: DateOrder, length_unit: Duration, profile: Text }
 
 // `order` is used if the dates don't show theirs. `offset_at` gives the family's offset from UTC.
 pub fn read_history(
@@ -47,66 +50,37 @@ pub fn read_history(
   rows = lines.filter_map(line => line.cells)
   (best_order, is_order_unclear) = choose_order(rows.map(row => when_text(row, columns)), order)
   profiles = by_frequency(rows.map(row => columns.cell(row, :profile)))
-  wanted: Text = profile else profiles.first() else ""
   lengths =
     rows.filter(row => not columns.is_overrun_by(row)).map(row => columns.cell(row, :length))
-  unit = columns.length_unit else likely_unit(lengths)
+  settings = Settings {
+    columns,
+    order: best_order,
+    length_unit: columns.length_unit else likely_unit(lengths),
+    profile: profile else profiles.first() else "",
+  }
 
   var reading = Reading { profiles, is_order_unclear, is_utc: columns.is_utc }
-  if lengths.any(it => has_one_colon(it)) { reading.is_colon_after_hours = unit == 1h }
+  if lengths.any(it => has_one_colon(it)) {
+    reading.is_colon_after_hours = settings.length_unit == 1h
+  }
+
   for line in lines {
-    reading.add(line, columns, best_order, unit, wanted, offset_at) catch fault {
+    reading.add(line, settings, offset_at) catch fault {
       reading.bad_lines.push(BadLine { number: line.number, text: line.text, fault })
     }
   }
 
-  // Most histories begin with the latest. If they give only days, their order is all there is.
-  if reading.viewings is [first, .., last]
-      and (first.start > last.start or (first.start == last.start and columns.is_short_export())) {
-    if columns.is_short_export() or not do_days_count_up(reading.viewings) {
-      reading.viewings.reverse()
-    } else {
-      reading.viewings.sort_by(viewing => viewing.start)
-    }
-  }
-
+  put_oldest_first(edit reading.viewings, columns.is_short_export())
   reading
 }
 
-// Whether a series' numbers rise within a day more often than they fall, as they do in a list that
-// was kept in order and then sorted by date.
-fn do_days_count_up(viewings: [Viewing]) -> Bool {
-  var reached = Map<(Instant, Text), (Ordinal, Ordinal)>(), rises = 0
-  for viewing in viewings {
-    if viewing.has_time { continue }
-    title = as_meant(first_reading(viewing))
-    episode = title.episode else continue
-    key = (viewing.start, title.show)
-    code = (episode.season, episode.number else continue)
-    if reached.get(key) is some(earlier) and earlier != code {
-      rises += if earlier < code { 1 } else { -1 }
-    }
-
-    reached[key] = code
-  }
-
-  rises > 0
-}
-
-fn Reading.add(
-  edit self,
-  line: Line,
-  columns: Columns,
-  order: DateOrder,
-  length_unit: Duration,
-  profile: Str,
-  offset_at: fn(Int) -> Int,
-) {
+fn Reading.add(edit self, line: Line, settings: Settings, offset_at: fn(Int) -> Int) {
+  columns = settings.columns
   row = line.cells else fail Fault.quotes
   if columns.is_overrun_by(row) { fail Fault.cells }
-  viewing = read_viewing(row, columns, order, length_unit, offset_at)
+  viewing = read_viewing(row, settings, offset_at)
   owner = columns.cell(row, :profile)
-  if not owner.is_empty() and owner != profile {
+  if not owner.is_empty() and owner != settings.profile {
     @on_other_profiles += 1
   } else if not columns.cell(row, :extra_kind).is_empty() {
     @extras += 1
@@ -115,67 +89,13 @@ fn Reading.add(
   }
 }
 
-// Each line is split by itself, so that a stray quote spoils only its own.
-fn split_lines(text: Str) -> List<Line> {
-  plain = (text.strip_prefix("\u{feff}") else text).replace("\r\n", "\n").replace("\r", "\n")
-  separator = separator_of(plain)
-  var lines = List<Line>()
-  for index, line in plain.lines() {
-    if line.is_blank() { continue }
-    lines.push(Line { number: index + 1, text: line, cells: split_cells(line, separator) })
-  }
-
-  lines
-}
-
-// A header that's recognized settles it, whatever punctuation the titles have.
-fn separator_of(text: Str) -> csv.Separator {
-  first = text.trim().cut('\n').0.trim()
-  separators: [csv.Separator] = [',', '\t', ';', '|']
-  by_header =
-    separators.first_where(it => find_columns(split_cells(first, it) else []).has_header())
-  by_header else csv.guess_separator(text)
-}
-
-fn split_cells(line: Str, separator: csv.Separator) -> List<Text>? {
-  leniency = csv.Leniency { quotes: :allow_stray, trim_around_quotes: true }
-  rows = csv.rows(csv.repair(line, separator, leniency), separator) catch _ { return none }
-  rows.first()
-}
-
-fn when_text(row: [Text], columns: Columns) -> Text {
-  "{columns.cell(row, :date)} {columns.cell(row, :time)}".trim()
-}
-
-// Returns the order that reads more of the dates, and whether that was a toss-up that matters.
-fn choose_order(dates: [Text], preferred: DateOrder) -> (DateOrder, Bool) {
-  month_first = dates.filter_map(text => read_when(text, :month_first))
-  day_first = dates.filter_map(text => read_when(text, :day_first))
-  if month_first.size == day_first.size { return (preferred, month_first != day_first) }
-  (if month_first.size > day_first.size { :month_first } else { :day_first }, false)
-}
-
-fn by_frequency(names: [Text]) -> List<Text> {
-  var counts = Map<Text, Int>()
-  for name in names {
-    if not name.is_empty() { counts.get_or_insert(name, 0) += 1 }
-  }
-
-  counts.keys().sorted_by(name => -(counts.get(name) else 0))
-}
-
-fn read_viewing(
-  row: [Text],
-  columns: Columns,
-  order: DateOrder,
-  length_unit: Duration,
-  offset_at: fn(Int) -> Int,
-) -> Viewing {
-  written = read_when(when_text(row, columns), order) else fail Fault.date
+fn read_viewing(row: [Text], settings: Settings, offset_at: fn(Int) -> Int) -> Viewing {
+  columns = settings.columns
+  written = read_when(when_text(row, columns), settings.order) else fail Fault.date
   (start, offset) = place_in_time(written, columns.is_utc, offset_at) else fail Fault.date
   title = read_row(title_cells(row, columns), columns.is_series_a_show) else fail Fault.title
   length = columns.cell(row, :length)
-  seconds = read_length(length, length_unit)
+  seconds = read_length(length, settings.length_unit)
   if seconds is none and not length.is_empty() { fail Fault.length }
   screen = columns.cell(row, :screen)
 
@@ -200,24 +120,15 @@ fn title_cells(row: [Text], columns: Columns) -> Cells {
   }
 }
 
-// Overlaps need true instants, and habits need the family's clocks, so a viewing keeps both.
-fn place_in_time(
-  written: Written,
-  is_utc: Bool,
-  offset_at: fn(Int) -> Int,
-) -> (Instant, UtcOffset)? {
-  midnight = written.date.day_number() * day
-  seconds = written.second_of_day else return (try Instant.of(midnight + 12 * hour), 0)
-  as_written = try Instant.of(midnight + seconds)
-  (start, offset) = match written.offset {
-    some(ahead) if ahead != 0 => (as_written - ahead, ahead)
-    none if not is_utc => {
-      // The first offset may be from the wrong side of a change of the clocks.
-      ahead = offset_at(as_written - offset_at(as_written))
-      (as_written - ahead, ahead)
-    }
-    else => (as_written, offset_at(as_written))
+fn when_text(row: [Text], columns: Columns) -> Text {
+  "{columns.cell(row, :date)} {columns.cell(row, :time)}".trim()
+}
+
+fn by_frequency(names: [Text]) -> List<Text> {
+  var counts = Map<Text, Int>()
+  for name in names {
+    if not name.is_empty() { counts.get_or_insert(name, 0) += 1 }
   }
 
-  (try Instant.of(start), try UtcOffset.of(offset))
+  counts.keys().sorted_by(name => -(counts.get(name) else 0))
 }

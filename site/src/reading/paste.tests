@@ -1,4 +1,5 @@
 import time
+import ../rules/viewing { hour }
 
 fn read(text: Str, order: DateOrder = :month_first, profile: Str? = none) -> Reading {
   read_history(text, order, profile, _ => -5 * hour)

@@ -2,7 +2,7 @@
 import time { Date }
 import unicode
 import zone
-import ../rules/viewing { Length, hour, minute }
+import ../rules/viewing { Instant, Length, UtcOffset, day, hour, minute }
 import ./pattern { match_at, match_whole }
 
 // What 3/4/2025 means.
@@ -67,6 +67,36 @@ fn read_clock(text: Str) -> Int? {
 
   of_day = try time.TimeOfDay.of(hours, clock.numbers[1], clock.numbers.get(2) else 0)
   of_day.ms_since_midnight() / 1000
+}
+
+// Returns the order that reads more of the dates, and whether that was a toss-up that matters.
+pub fn choose_order(dates: [Text], preferred: DateOrder) -> (DateOrder, Bool) {
+  month_first = dates.filter_map(text => read_when(text, :month_first))
+  day_first = dates.filter_map(text => read_when(text, :day_first))
+  if month_first.size == day_first.size { return (preferred, month_first != day_first) }
+  (if month_first.size > day_first.size { :month_first } else { :day_first }, false)
+}
+
+// Overlaps need true instants, and habits need the family's clocks, so a viewing keeps both.
+pub fn place_in_time(
+  written: Written,
+  is_utc: Bool,
+  offset_at: fn(Int) -> Int,
+) -> (Instant, UtcOffset)? {
+  midnight = written.date.day_number() * day
+  seconds = written.second_of_day else return (try Instant.of(midnight + 12 * hour), 0)
+  as_written = try Instant.of(midnight + seconds)
+  (start, offset) = match written.offset {
+    some(ahead) if ahead != 0 => (as_written - ahead, ahead)
+    none if not is_utc => {
+      // The first offset may be from the wrong side of a change of the clocks.
+      ahead = offset_at(as_written - offset_at(as_written))
+      (as_written - ahead, ahead)
+    }
+    else => (as_written, offset_at(as_written))
+  }
+
+  (try Instant.of(start), try UtcOffset.of(offset))
 }
 
 // Each way to write a length, with the seconds that each of its numbers stands for.
