@@ -5,13 +5,13 @@ import storage
 import extra/undo
 import ./grouping/runs { find_runs }
 import ./guessing/guesses { investigate }
+import ./reading/adding { Addition }
 import ./rules/family { Answer, Family, PersonId }
 import ./rules/history { History }
 import ./rules/piles
 import ./rules/screens { Alias }
 import ./rules/timeline { Timeline }
 import ./rules/verdicts { answered_only }
-import ./rules/viewing { Viewing }
 import ./sample/sample
 import ./titles/stages { reread }
 
@@ -103,13 +103,13 @@ pub fn forget(positions: [Size]) {
 }
 
 // Returns how many of the viewings were new.
-pub fn add_viewings(viewings: [Viewing], other_readings: [Viewing]) -> Int {
+pub fn add_paste(addition: Addition) -> Int {
   // If an earlier history couldn't be saved, its answers mustn't land on these viewings.
   @changes.clear()
   @saved_history.read_again()
   known = @saved_history.value.viewings.size
   @saved_family.change(it => it.forget(it.answers.keys().filter(id => id >= known)))
-  @saved_history.change(it => it.add(viewings, other_readings))
+  @saved_history.change(it => addition.apply_to(edit it))
 }
 
 pub fn load_sample() {

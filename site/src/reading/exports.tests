@@ -1,9 +1,8 @@
 // Draws what a family played, writes it as Netflix's two exports, and pastes them in any order.
 import unicode
-import ../profiles/export { other_readings }
 import ../rules/history { History }
 import ../rules/viewing { Viewing }
-import ../titles/stages { reread }
+import ./adding { add_text }
 import ./paste { read_history }
 
 // How the short export writes a title, in which # is the episode's number. The full export puts
@@ -65,11 +64,6 @@ fn full_export(plays: [Play]) -> Text {
 
 fn in_utc(_instant: Int) -> Int { 0 }
 
-fn paste(edit history: History, text: Str) {
-  lines = read_history(text, :month_first, none, in_utc).viewings
-  _ = history.add(lines, other_readings(history, reread(history), in_utc))
-}
-
 // An export may have been made before the last few plays.
 data Paste { is_full: Bool, left_out: Few? }
 type Pastes = List<Paste> where it.size <= 4
@@ -80,14 +74,18 @@ test "the two exports give what the full one gives alone, in any order and howev
   is_full_last: Bool,
 ) {
   var alone = History(), history = History()
-  paste(edit alone, full_export(plays))
+  _ = add_text(edit alone, full_export(plays), offset: 0)
   both = [
     Paste { is_full: not is_full_last, left_out: none },
     Paste { is_full: is_full_last, left_out: none },
   ]
   for step in earlier + both {
     so_far = plays[..max(0, plays.size - (step.left_out else 0))]
-    paste(edit history, if step.is_full { full_export(so_far) } else { short_export(so_far) })
+    _ = add_text(
+      edit history,
+      if step.is_full { full_export(so_far) } else { short_export(so_far) },
+      offset: 0,
+    )
   }
 
   expect alone.viewings.size == plays.size
@@ -101,9 +99,9 @@ test "a viewing from the short export keeps its id, and becomes the longest play
 ) {
   plays = drawn.map(play => Play { ..play, is_in_capitals: false })
   var history = History()
-  paste(edit history, short_export(plays))
+  _ = add_text(edit history, short_export(plays), offset: 0)
   by_day = copy history.viewings
-  paste(edit history, full_export(plays))
+  _ = add_text(edit history, full_export(plays), offset: 0)
   for saved in by_day {
     its_plays = List.filled_by(plays.size, at => at).filter(at => {
       read_history(short_export([plays[at]]), :month_first, none, in_utc).viewings

@@ -4,7 +4,7 @@ import fields
 import icons { Icon }
 import extra/data_table { DataTable, FilterOption, column }
 import ../household
-import ../profiles/export { Status, history_csv, status_of }
+import ../profiles/download { Status, history_csv, status_of }
 import ./correction { Correction }
 import ./faces { VerdictTag }
 import ./words { episode_label, verdict_label, viewings_counted, when_label }

@@ -3,11 +3,10 @@ import icons { Icon }
 import locale
 import uploads
 import ../household
-import ../profiles/export
+import ../reading/adding { Addition, Known, Pasted }
 import ../reading/paste { Reading, read_history }
 import ../reading/times { DateOrder }
-import ../rules/history { History, maybe_repeated }
-import ../rules/viewing { Viewing, unknown_screen }
+import ../rules/viewing { unknown_screen }
 import ./words { counted, date_span, viewings_counted }
 
 const example = """
@@ -23,11 +22,6 @@ fn offset_at(instant: Int) -> Int {
   (locale.utc_offset(moment) else 0s).ms() / 1000
 }
 
-fn with_added(take history: History, lines: [Viewing], other_readings: [Viewing]) -> List<Viewing> {
-  _ = history.add(lines, other_readings)
-  history.viewings
-}
-
 // `on.added` gives the number of viewings that were new, which is 0 if only saved ones changed.
 pub view PasteForm(on.added: Int) {
   var text = ""
@@ -36,33 +30,17 @@ pub view PasteForm(on.added: Int) {
   var is_file_unreadable = false
 
   live reading = read_history(@text, @order, @profile, offset_at)
-  live saved = household.history.viewings
+  live pasted = Pasted(@text, @reading.viewings, household.aliases)
   live has_lines = not @reading.viewings.is_empty()
 
-  // These take a while to work out, so they wait for a paste.
-  live other_readings = if @has_lines {
-    export.other_readings(household.history, household.timeline.viewings, offset_at)
+  // This is slow, so it waits for a paste, and doesn't follow each edit of the text.
+  live known = if @has_lines {
+    some(Known(household.history, household.timeline.viewings, offset_at))
   } else {
-    []
+    none
   }
 
-  live lines = export.without_renamed(
-    @text, @reading.viewings, household.history, household.timeline.viewings, household.aliases,
-    offset_at,
-  )
-
-  // The account comes from trying the paste on a copy, so it can't differ from what's then done.
-  live after = if @has_lines {
-    with_added(household.history, @lines, @other_readings)
-  } else {
-    @saved
-  }
-
-  live fresh: List<Viewing> = @after[@saved.size..]
-  live updated = @saved.filter(it => it != @after[it.id])
-  live timed = @updated.count(it => it.has_time != @after[it.id].has_time)
-  live doubtful = maybe_repeated(@fresh, @reading.viewings, @saved).size
-  live is_news = not @fresh.is_empty() or not @updated.is_empty()
+  live addition = @known.map(it => Addition(@pasted, it, offset_at)) else Addition.nothing()
 
   fn start_afresh() { (@profile, @is_file_unreadable) = (none, false) }
 
@@ -76,8 +54,8 @@ pub view PasteForm(on.added: Int) {
   }
 
   fn add() {
-    if not @is_news { return }
-    added = household.add_viewings(copy @lines, copy @other_readings)
+    if not @addition.is_news() { return }
+    added = household.add_paste(copy @addition)
     @text = ""
     start_afresh()
     on.added(added)
@@ -101,12 +79,12 @@ pub view PasteForm(on.added: Int) {
       <p class="alert danger" role="alert">"That file isn't UTF-8 text. Try saving it as CSV."</p>
     }
     if not @text.is_blank() {
-      <Account reading={@reading} fresh={@fresh} timed={@timed} longer={@updated.size - @timed}/>
+      <Account reading={@reading} addition={@addition}/>
     }
-    if @doubtful > 0 {
+    if @addition.doubtful > 0 {
       <p class="alert warning twice" role="alert">
         <span>
-          <strong>"{viewings_counted(@doubtful)} may be here already."</strong>
+          <strong>"{viewings_counted(@addition.doubtful)} may be here already."</strong>
           " Those days have saved viewings that this doesn't match. Any that came from another "
           "kind of export would count twice, and only erasing everything takes them out."
         </span>
@@ -130,11 +108,11 @@ pub view PasteForm(on.added: Int) {
       </label>
     }
     <div class="row">
-      <button class="primary" disabled={not @is_news}>
-        if not @fresh.is_empty() {
-          "Add {viewings_counted(@fresh.size)}"
-        } else if @is_news {
-          "Update {viewings_counted(@updated.size)}"
+      <button class="primary" disabled={not @addition.is_news()}>
+        if not @addition.fresh.is_empty() {
+          "Add {viewings_counted(@addition.fresh.size)}"
+        } else if @addition.is_news() {
+          "Update {viewings_counted(@addition.timed + @addition.longer)}"
         } else {
           "Add viewings"
         }
@@ -146,11 +124,10 @@ pub view PasteForm(on.added: Int) {
   </form>
 }
 
-// `timed` counts the saved viewings that the paste gives a time, and `longer` a longer length.
-view Account(reading: Reading, fresh: List<Viewing>, timed: Size, longer: Size) {
+view Account(reading: Reading, addition: Addition) {
   <div class="account" role="status">
     <ul>
-      for sentence in remarks(reading, fresh, timed, longer) { <li>{sentence}</li> }
+      for sentence in remarks(reading, addition) { <li>{sentence}</li> }
     </ul>
     if not reading.bad_lines.is_empty() {
       <div class="alert warning bad-lines">
@@ -163,7 +140,8 @@ view Account(reading: Reading, fresh: List<Viewing>, timed: Size, longer: Size) 
   </div>
 }
 
-fn remarks(reading: Reading, fresh: [Viewing], timed: Size, longer: Size) -> List<Text> {
+fn remarks(reading: Reading, addition: Addition) -> List<Text> {
+  (fresh, timed, longer) = (addition.fresh, addition.timed, addition.longer)
   var said = List<Text>()
   if fresh.min_by(it => it.start) is some(first) and fresh.max_by(it => it.start) is some(last) {
     screens = counted(Set.of(fresh.map(it => it.screen)).size, "screen", "screens")
@@ -175,7 +153,7 @@ fn remarks(reading: Reading, fresh: [Viewing], timed: Size, longer: Size) -> Lis
   if timed > 0 { said.push("{viewings_counted(timed)} will gain a time.") }
 
   skipped = [
-    (reading.viewings.size - fresh.size - timed, "repeated viewing", "repeated viewings"),
+    (addition.repeats, "repeated viewing", "repeated viewings"),
     (reading.extras, "trailer", "trailers"),
     (reading.on_other_profiles, "viewing on another profile", "viewings on other profiles"),
   ]

@@ -1,27 +1,18 @@
-import ../rules/fixtures { ana, ben, episode, family_of_three, film }
+// What a paste adds, above all when it's a download that's pasted back.
+import ../rules/fixtures { ana, family_of_three }
 import ../titles/stages { reread }
 
-test "a download says who watched, and whether that's a guess" {
-  viewings = [episode(3, 1), film("TV", 90, 60), episode(4, 2, show: "=1+1")]
-  verdicts: List<Verdict> = [:guessed([ana, ben]), :answered(:guest), :open]
-  rows = csv.rows(history_csv([0, 1, 2], viewings, verdicts, family_of_three()), ',')
-  expect rows[1..].map(row => row.join(",")) == [
-    "2024-01-02,20:00:00,Docks,1,3,TV,1800,Ana & Ben,Guess",
-    "2024-01-01,01:30:00,Film,,,TV,3600,A guest,Answered",
-    "2024-01-03,20:00:00,'=1+1,1,4,TV,1800,,In the queue",
-  ]
-}
-
-test "a download reads back as the same viewings" {
-  named = Viewing {
-    ..episode(1, 2),
-    episode: Episode { season: 2, name: "Rain, Again" },
-    seconds: none,
-  }
-
-  viewings = [film("TV", 90, 60), episode(3, 1), named]
-  text = history_csv([0, 1, 2], viewings, List.filled(3, Verdict.open), Family())
-  expect read_history(text, :day_first, none, _ => 0).viewings == viewings
+// Adds the text as the page does, on a device that's `offset` seconds ahead of UTC, as in Paris.
+// Returns how many viewings were new.
+pub fn add_text(
+  edit history: History,
+  text: Str,
+  aliases: [Alias] = [],
+  offset: Int = 3600,
+) -> Int {
+  pasted = Pasted(text, read_history(text, :month_first, none, _ => offset).viewings, aliases)
+  known = Known(history, reread(history), _ => offset)
+  Addition(pasted, known, _ => offset).apply_to(edit history)
 }
 
 table Series | text: Str {
@@ -53,8 +44,6 @@ table Ending | text: Str {
 
 type Lines = List<(Series, Rest, Ending, Bool)> where it.size <= 12
 
-fn in_paris(_instant: Int) -> Int { 3600 }
-
 // Each is on a day of its own.
 fn text_of(lines: Lines, year: Int) -> Text {
   rows = List.filled_by(lines.size, i => {
@@ -64,12 +53,6 @@ fn text_of(lines: Lines, year: Int) -> Text {
   })
 
   rows.join("\n")
-}
-
-fn paste(edit history: History, text: Str, aliases: [Alias] = []) -> Int {
-  read = read_history(text, :month_first, none, in_paris).viewings
-  lines = without_renamed(text, read, history, reread(history), aliases, in_paris)
-  history.add(lines, other_readings(history, reread(history), in_paris))
 }
 
 fn download(history: History, family: Family = family_of_three()) -> Text {
@@ -82,30 +65,33 @@ test "whatever was pasted, its download adds nothing, and watching it all again 
   lines: Lines,
 ) {
   var history = History()
-  expect paste(edit history, text_of(lines, 2025)) == lines.size
+  expect add_text(edit history, text_of(lines, 2025)) == lines.size
   text = download(history)
-  expect paste(edit history, text) == 0
-  expect paste(edit history, text_of(lines, 2026)) == lines.size
+  expect add_text(edit history, text) == 0
+  expect add_text(edit history, text_of(lines, 2026)) == lines.size
 }
 
 test "a download from before its viewings gained their times adds nothing" {
   beginning = each("Docks: Season 1", "Beef", "Docks: Arc")
   titles = List.filled_by(3, i => "{beginning}: Tale {i}")
   var history = History()
-  _ = paste(edit history, titles.map(title => "2025-03-01,{title}").join("\n"))
+  _ = add_text(edit history, titles.map(title => "2025-03-01,{title}").join("\n"))
   earlier = download(history)
   timed = List.filled_by(3, i => "2025-03-01 2{i}:00,{titles[i]} (Episode {i + 1}),TV")
-  expect paste(edit history, timed.join("\n")) == 0 and history.viewings.all(it => it.has_time)
-  expect paste(edit history, earlier) == 0
+  expect add_text(edit history, timed.join("\n")) == 0 and history.viewings.all(it => it.has_time)
+  expect add_text(edit history, earlier) == 0
 }
 
 test "a download from before an episode's number was known adds nothing" {
   var history = History()
-  _ = paste(edit history, "2025-03-01,Beef: Birds\n2025-03-02,Beef: Rapture\n2025-03-03,Beef: Cry")
+  _ = add_text(
+    edit history,
+    "2025-03-01,Beef: Birds\n2025-03-02,Beef: Rapture\n2025-03-03,Beef: Cry",
+  )
   earlier = download(history)
-  expect paste(edit history, "2025-04-01 20:00,Beef: Birds (Episode 1)") == 1
+  expect add_text(edit history, "2025-04-01 20:00,Beef: Birds (Episode 1)") == 1
   expect reread(history)[0].episode?.number == 1
-  expect paste(edit history, earlier) == 0
+  expect add_text(edit history, earlier) == 0
 }
 
 table Name | text: Str {
@@ -121,11 +107,11 @@ test "a download under any names leaves the history as it was" (
   for_handle: Name,
 ) {
   var history = History(), family = family_of_three()
-  _ = paste(edit history, text_of(lines, 2025))
+  _ = add_text(edit history, text_of(lines, 2025))
   expect family.name_screen("TV", for_tv.text) and family.name_screen("@home", for_handle.text)
   before = copy history.viewings
   text = download(history, family: family)
-  _ = paste(edit history, text, aliases: family.screen_names.aliases())
+  _ = add_text(edit history, text, aliases: family.screen_names.aliases())
   expect history.viewings == before
 }
 
@@ -137,18 +123,18 @@ fn with_swapped_names() -> Family {
 
 test "a download with swapped names doesn't give one screen's viewing the other's length" {
   var history = History()
-  _ = paste(edit history, "2025-03-01 20:00,Dune,TV,120\n2025-03-01 20:00,Dune,Roku,30")
+  _ = add_text(edit history, "2025-03-01 20:00,Dune,TV,120\n2025-03-01 20:00,Dune,Roku,30")
   family = with_swapped_names()
   text = download(history, family: family)
-  expect paste(edit history, text, aliases: family.screen_names.aliases()) == 0
+  expect add_text(edit history, text, aliases: family.screen_names.aliases()) == 0
   expect history.viewings.map(it => it.seconds) == [7200, 1800]
 }
 
 test "only a download's lines are taken to have the family's names, and its new ones are added" {
   var history = History()
   aliases = with_swapped_names().screen_names.aliases()
-  _ = paste(edit history, "2025-03-01,Dune,TV")
+  _ = add_text(edit history, "2025-03-01,Dune,TV")
   longer = "{download(history, family: with_swapped_names())}2025-03-02,,Heat,,,Den,,,"
-  expect paste(edit history, longer.replace(",", each(",", "\t")), aliases: aliases) == 1
-  expect paste(edit history, "2025-03-01,Dune,Roku", aliases: aliases) == 1
+  expect add_text(edit history, longer.replace(",", each(",", "\t")), aliases: aliases) == 1
+  expect add_text(edit history, "2025-03-01,Dune,Roku", aliases: aliases) == 1
 }
