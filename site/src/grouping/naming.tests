@@ -40,8 +40,8 @@ test "with no lengths, an episode is resumed on a screen that goes by the same n
       seconds: none,
     })
   )
-  expect grouping_of(timeline, Family()).tracks.size == 2
-  expect grouping_of(timeline, with_both_phones_named()).tracks.size == 1
+  expect grouping_of(timeline, Family()).chains.size == 2
+  expect grouping_of(timeline, with_both_phones_named()).chains.size == 1
 }
 
 test "two screens with one name are still at once if they overlap at all" {

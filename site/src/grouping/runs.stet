@@ -1,17 +1,17 @@
 // Groups the viewings into runs, each of which is one question in the queue.
 import ../rules/screens { ScreenNames }
 import ../rules/viewing { Viewing }
+import ./chains { Chain, are_rivals, find_chains }
 import ./groups { group_positions }
 import ./shows { Habit, Play, Show, are_in_order, find_shows, has_play }
-import ./tracks { Track, are_rivals, find_tracks }
 
-// The plays that share a show, a track, a screen's name and a time of day. `id` is its position
-// among the runs, and `show` and `track` are positions too. `rivals` are the tracks that were under
+// The plays that share a show, a chain, a screen's name and a time of day. `id` is its position
+// among the runs, and `show` and `chain` are positions too. `rivals` are the chains that were under
 // way beside this one, at another point in the show.
 pub data Run {
   key id: Size,
   show: Size,
-  track: Size?,
+  chain: Size?,
   rivals: List<Size>,
   habit: Habit,
   plays: List<Play>,
@@ -20,7 +20,7 @@ pub data Run {
 pub fn Run.positions(self) -> List<Size> { @plays.map(play => play.at) }
 
 // `run_of` has the id of each viewing's run.
-pub data Grouping { shows: List<Show>, tracks: List<Track>, runs: List<Run>, run_of: List<Size> }
+pub data Grouping { shows: List<Show>, chains: List<Chain>, runs: List<Run>, run_of: List<Size> }
 
 // It lists at least one viewing, and none twice, and they all have its habit.
 spec fn Run.is_sound(self) -> Bool {
@@ -58,7 +58,7 @@ pub fn find_runs(viewings: [Viewing], names: ScreenNames = ScreenNames()) -> Gro
   }
 
   shows = find_shows(viewings, names: names)
-  var grouping = Grouping { shows, tracks: [], runs: [], run_of: List.filled(viewings.size, 0) }
+  var grouping = Grouping { shows, chains: [], runs: [], run_of: List.filled(viewings.size, 0) }
   for index, show in shows {
     invariant every run in grouping.runs {
       run.show < index and every play in run.plays { shows[run.show].plays.has(play) }
@@ -73,13 +73,13 @@ pub fn find_runs(viewings: [Viewing], names: ScreenNames = ScreenNames()) -> Gro
       every play in shows[left].plays { not grouping.has_run_for(play.at) }
     }
 
-    grouping.add_show(index, show.plays, find_tracks(show, viewings))
+    grouping.add_show(index, show.plays, find_chains(show, viewings))
   }
 
   grouping
 }
 
-fn Grouping.add_show(edit self, show: Size, plays: [Play], tracks: [Track]) {
+fn Grouping.add_show(edit self, show: Size, plays: [Play], chains: [Chain]) {
   proved require @is_consistent() and are_in_order(plays)
   proved require every play in plays { play.at < @run_of.size and not @has_run_for(play.at) }
   claim @run_of.size == old @run_of.size and @is_consistent()
@@ -92,14 +92,14 @@ fn Grouping.add_show(edit self, show: Size, plays: [Play], tracks: [Track]) {
     (old @runs).has(run) or (run.show == show and every play in run.plays { plays.has(play) })
   }
 
-  first_track = @tracks.size
-  var track_of = Map<Size, Size>()
-  for track in tracks {
-    for play in track.plays { track_of[play.at] = @tracks.size }
-    @tracks.push(track)
+  first_chain = @chains.size
+  var chain_of = Map<Size, Size>()
+  for chain in chains {
+    for play in chain.plays { chain_of[play.at] = @chains.size }
+    @chains.push(chain)
   }
 
-  groups = group_positions(plays.map(play => (track_of.get(play.at), play.habit)))
+  groups = group_positions(plays.map(play => (chain_of.get(play.at), play.habit)))
   for index, group in groups {
     invariant @run_of.size == old @run_of.size and @is_consistent()
     invariant every run in @runs {
@@ -119,12 +119,12 @@ fn Grouping.add_show(edit self, show: Size, plays: [Play], tracks: [Track]) {
     }
 
     first = plays[group[0]]
-    track = track_of.get(first.at)
-    rivals = if track is some(own) { rivals_of(own, first_track, @tracks) } else { [] }
+    chain = chain_of.get(first.at)
+    rivals = if chain is some(own) { rivals_of(own, first_chain, @chains) } else { [] }
     @add_run(Run {
       id: @runs.size,
       show,
-      track,
+      chain,
       rivals,
       habit: first.habit,
       plays: group.map(i => plays[i]),
@@ -150,10 +150,10 @@ fn Grouping.add_run(edit self, take run: Run) {
   @runs.push(run)
 }
 
-fn rivals_of(own: Size, first_of_show: Size, tracks: [Track]) -> List<Size> {
+fn rivals_of(own: Size, first_of_show: Size, chains: [Chain]) -> List<Size> {
   var rivals = List<Size>()
-  for other in first_of_show..tracks.size {
-    if other != own and are_rivals(tracks[own], tracks[other]) { rivals.push(other) }
+  for other in first_of_show..chains.size {
+    if other != own and are_rivals(chains[own], chains[other]) { rivals.push(other) }
   }
 
   rivals
@@ -165,7 +165,7 @@ pub data Fork { here: Play, elsewhere: Play }
 pub fn Grouping.fork(self, run: Run, viewings: [Viewing]) -> Fork? {
   var forks = List<Fork>()
   for rival in run.rivals {
-    theirs = @tracks[rival].plays
+    theirs = @chains[rival].plays
     for here in run.plays {
       next = theirs.partition_point(play => play.at < here.at)
 

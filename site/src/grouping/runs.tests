@@ -128,9 +128,9 @@ test "someone who watches alone and in order is never taken for two" (sittings: 
   }
 }
 
-test "someone who watches alone and skips nothing has one track" (sittings: List<Sitting>) {
+test "someone who watches alone and skips nothing has one chain" (sittings: List<Sitting>) {
   steady = sittings.filter(it => it.onward is not :far_on | :seasons_on)
-  expect find_runs(lone_viewer(steady)).runs.all(run => run.track == 0)
+  expect find_runs(lone_viewer(steady)).runs.all(run => run.chain == 0)
 }
 
 test "two people who play whole episodes on their own screens are never taken for one" (
@@ -144,9 +144,9 @@ test "two people who play whole episodes on their own screens are never taken fo
     viewings.push(Viewing { ..episode(number, 0, screen: screen), start })
   }
 
-  for track in find_runs(viewings).tracks {
-    for i in 1..track.plays.size {
-      (before, now) = (track.plays[i - 1], track.plays[i])
+  for chain in find_runs(viewings).chains {
+    for i in 1..chain.plays.size {
+      (before, now) = (chain.plays[i - 1], chain.plays[i])
       expect before.step < now.step
     }
   }
@@ -161,7 +161,7 @@ table Viewer | screen: Str | hour: Int {
 
 type Days = Int where 1 <= it <= 400
 
-test "people who keep to their own screens keep their own tracks, whatever the pauses" (
+test "people who keep to their own screens keep their own chains, whatever the pauses" (
   turns: List<(Viewer, Days)>,
 ) {
   var viewings = List<Viewing>(), on_day = 0
@@ -173,7 +173,7 @@ test "people who keep to their own screens keep their own tracks, whatever the p
 
   grouping = find_runs(viewings)
   viewers = Set.of(turns.map(it => it.0)).size
-  expect grouping.tracks.size == viewers and grouping.runs.size == viewers
+  expect grouping.chains.size == viewers and grouping.runs.size == viewers
 }
 
 type Crowd = Int where 1 <= it <= 3

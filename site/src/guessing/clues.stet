@@ -9,7 +9,7 @@ import ../rules/viewing { unknown_screen }
 
 // What some answered viewings have in common with a run, and how much that's worth.
 pub table Link | weight: F64 {
-  track        | 5.0
+  chain        | 5.0
   habit        | 3.0
   screen       | 1.0
   show         | 0.7
@@ -29,7 +29,7 @@ fn Votes.add(edit self, verdict: Verdict) {
   if verdict is :answered(:people(_) | :guest) { @total += 1 }
 }
 
-type Topic = track(Size) | habit(Habit) | screen(Text) | show(Size)
+type Topic = chain(Size) | habit(Habit) | screen(Text) | show(Size)
 
 pub type Evidence {
   votes: Map<Topic, Votes>,
@@ -54,7 +54,7 @@ pub fn Evidence.new(grouping: Grouping, answers: [Verdict], people: [PersonId]) 
 fn topic(link: Link, run: Run) -> Topic? {
   // A history with no screens or times has one habit for everybody, which is no clue at all.
   match link {
-    :track => :track(try run.track)
+    :chain => :chain(try run.chain)
     :habit => if run.habit.part == :unknown { none } else { :habit(run.habit) }
     :screen => if run.habit.screen == unknown_screen { none } else { :screen(run.habit.screen) }
     :show => :show(run.show)
@@ -74,10 +74,10 @@ pub fn Evidence.clues(self, run: Run, audience: Audience) -> List<Clue> {
   })
 }
 
-// Whether most of a rival track is known to be this person's, which puts them at another point.
+// Whether most of a rival chain is known to be this person's, which puts them at another point.
 pub fn Evidence.is_at_another_point(self, run: Run, id: PersonId) -> Bool {
   run.rivals.any(rival => {
-    votes = @votes.get(:track(rival)) else return false
+    votes = @votes.get(:chain(rival)) else return false
     var theirs = 0
     for audience, count in votes.by_audience {
       if audience.has(id) { theirs += count }

@@ -18,7 +18,7 @@ pub data Guess { audience: Audience, confidence: F64, clues: List<Clue> }
 
 // A habit alone is never strong, since a whole habit may be known from one answer about one series.
 pub fn Guess.is_strong(self) -> Bool {
-  @confidence >= 0.75 and @clues.any(clue => clue.link == :track and clue.count > 0)
+  @confidence >= 0.75 and @clues.any(clue => clue.link == :chain and clue.count > 0)
 }
 
 pub data Opinion { guess: Guess? = none, objections: List<Objection> = [] }

@@ -99,5 +99,5 @@ fn relation_of(other: Run, own: Run, grouping: Grouping) -> Relation? {
   }
 
   if other.show != own.show { return none }
-  if own.track is not none and other.track == own.track { :chain } else { :series }
+  if own.chain is not none and other.chain == own.chain { :chain } else { :series }
 }

@@ -1,6 +1,6 @@
 // The histories that page tests share. They're small, so every figure can be worked out by hand.
 
-// There are five runs. Docks has two tracks, which are both on the TV in the evening. Roses E2 is
+// There are five runs. Docks has two chains, which are both on the TV in the evening. Roses E2 is
 // on while Docks E7 is, and Roses E5 follows on from the others on another screen.
 pub const small_history = """
   Date, Title, Screen, Minutes

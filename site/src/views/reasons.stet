@@ -68,7 +68,7 @@ fn objection_sentence(objection: Objection) -> Text {
 
 fn clue_sentence(clue: Clue, who: Str, run: Run) -> Text {
   topic = match clue.link {
-    :track => "in this chain of episodes"
+    :chain => "in this chain of episodes"
     :habit => "on {run.habit.screen} {run.habit.part.phrase}"
     :screen => "on {run.habit.screen} at any time"
     :show => "of {household.grouping.shows[run.show].name}"

@@ -1,10 +1,10 @@
-// Follows each viewer's way through a series. A track is a chain of plays in episode order, on any
-// screens, so two people who are at different points make two tracks.
+// Follows each viewer's way through a series. A chain is one viewer's plays in episode order, on
+// any screens, so two people who are at different points make two chains.
 import ../rules/viewing { Episode, Viewing, clash, day }
 import ./groups { group_positions }
 import ./shows { Habit, Play, Show, is_running_order, seconds_played }
 
-pub data Track { plays: List<Play>, habits: Set<Habit> }
+pub data Chain { plays: List<Play>, habits: Set<Habit> }
 
 // This many people may share a screen, each at a point of their own in a series.
 const most_viewers = 4
@@ -21,19 +21,19 @@ spec fn is_near(before: Play, after: Play, episodes: [Episode]) -> Bool {
   }
 }
 
-spec fn Track.is_steady(self, episodes: [Episode]) -> Bool {
+spec fn Chain.is_steady(self, episodes: [Episode]) -> Bool {
   every i in 1..@plays.size { is_near(@plays[i - 1], @plays[i], episodes) }
 }
 
-// A film has no tracks, and nor do the plays on a screen, or at a time of day on one, where
+// A film has no chains, and nor do the plays on a screen, or at a time of day on one, where
 // episodes are picked at random.
-pub fn find_tracks(show: Show, viewings: [Viewing]) -> List<Track> {
-  claim every track in result { track.is_steady(show.episodes) }
+pub fn find_chains(show: Show, viewings: [Viewing]) -> List<Chain> {
+  claim every chain in result { chain.is_steady(show.episodes) }
 
   if show.is_film() { return [] }
-  tracks = follow(show.plays, show, viewings)
+  chains = follow(show.plays, show, viewings)
   midway =
-    Set.of(tracks.map(track => track.plays[0]).filter(play => play.step > 0).map(it => it.at))
+    Set.of(chains.map(chain => chain.plays[0]).filter(play => play.step > 0).map(it => it.at))
   by_screen = group_positions(show.plays.map(play => play.habit.screen))
   var random = Set<Size>()
   for group in by_screen + group_positions(show.plays.map(play => play.habit)) {
@@ -45,11 +45,11 @@ pub fn find_tracks(show: Show, viewings: [Viewing]) -> List<Track> {
     for play in plays { _ = random.add(play.at) }
   }
 
-  if random.is_empty() { return tracks }
+  if random.is_empty() { return chains }
   follow(show.plays.filter(play => not random.has(play.at)), show, viewings)
 }
 
-// Small children pick episodes at random, which begins many tracks midway through the series. So do
+// Small children pick episodes at random, which begins many chains midway through the series. So do
 // stray replays, but then most of the plays still follow on from one of the last few.
 fn are_random(steps: [Size], midway_starts: Size) -> Bool {
   if midway_starts <= most_viewers { return false }
@@ -68,46 +68,46 @@ fn are_random(steps: [Size], midway_starts: Size) -> Bool {
   in_order * 2 < ranks.size
 }
 
-fn follow(plays: [Play], show: Show, viewings: [Viewing]) -> List<Track> {
-  claim every track in result { track.is_steady(show.episodes) }
+fn follow(plays: [Play], show: Show, viewings: [Viewing]) -> List<Chain> {
+  claim every chain in result { chain.is_steady(show.episodes) }
 
   places = places_of(show.episodes)
-  var tracks = List<Track>()
+  var chains = List<Chain>()
   for play in plays {
     var fits = List<(Int, Bool, Int, Size)>()
-    for index, track in tracks {
+    for index, chain in chains {
       invariant every (_, _, _, fitting) in fits {
-        fitting < tracks.size and is_near(tracks[fitting].last(), play, show.episodes)
+        fitting < chains.size and is_near(chains[fitting].last(), play, show.episodes)
       }
 
-      if not is_within_reach(track.last().step, play.step, show.episodes, places) { continue }
+      if not is_within_reach(chain.last().step, play.step, show.episodes, places) { continue }
 
-      // Of two tracks that fit equally well, one that expects the play goes on, and failing that
+      // Of two chains that fit equally well, one that expects the play goes on, and failing that
       // the one that was watched last.
-      if misfit(track, play, show, viewings) is some(cost) {
-        fits.push((cost, not track.expects(play), -track.last().at, index))
+      if misfit(chain, play, show, viewings) is some(cost) {
+        fits.push((cost, not chain.expects(play), -chain.last().at, index))
       }
     }
 
     // A lone episode is more likely a look back, and mustn't take over from someone who's under
     // way.
-    if fits.any(it => tracks[it.3].is_under_way() and tracks[it.3].expects(play)) {
-      fits.retain(it => tracks[it.3].is_under_way())
+    if fits.any(it => chains[it.3].is_under_way() and chains[it.3].expects(play)) {
+      fits.retain(it => chains[it.3].is_under_way())
     }
 
     if fits.min() is some((_, _, _, best)) {
-      tracks[best].plays.push(play)
-      _ = tracks[best].habits.add(play.habit)
+      chains[best].plays.push(play)
+      _ = chains[best].habits.add(play.habit)
     } else {
-      tracks.push(Track { plays: [play], habits: Set.of([play.habit]) })
+      chains.push(Chain { plays: [play], habits: Set.of([play.habit]) })
     }
   }
 
-  tracks
+  chains
 }
 
-// What's out of a track's reach is followed only by more that is. So a viewer who jumps can't be
-// put back on their old track, and made a rival of their new one.
+// What's out of a chain's reach is followed only by more that is. So a viewer who jumps can't be
+// put back on their old chain, and made a rival of their new one.
 fn is_within_reach(from: Size, to: Size, episodes: [Episode], places: [Int]) -> Bool {
   0 <= places[to] - places[from] <= most_skipped + 1
     and episodes[to].season <= episodes[from].season + 1
@@ -165,31 +165,31 @@ spec fn numbers_apart(from: Episode, to: Episode) -> Int {
   if to.season == from.season + 1 { number } else { 0 }
 }
 
-// How odd it would be for this play to continue the track. It's none if it can't.
-fn misfit(track: Track, play: Play, show: Show, viewings: [Viewing]) -> Int? {
-  last = track.last()
+// How odd it would be for this play to continue the chain. It's none if it can't.
+fn misfit(chain: Chain, play: Play, show: Show, viewings: [Viewing]) -> Int? {
+  last = chain.last()
   (before, now) = (viewings[last.at], viewings[play.at])
   pause = now.start - before.start
   order = match play.step - last.step {
     1 => 0
     0 if before.seconds is some(seconds) and show.is_unfinished(seconds) => 1
     0 if last.habit == play.habit and pause < 2 * day => 1
-    0 if carries_on(track, play, show, viewings) => 1
+    0 if carries_on(chain, play, show, viewings) => 1
     2 | 3 => 3
     else => return none
   }
 
   if clash(before, now) { return none }
 
-  // No pause counts for more than a screen that the track has never been on.
-  order + strangeness(track, play.habit) + (if pause > 30 * day { 4 } else { 0 })
+  // No pause counts for more than a screen that the chain has never been on.
+  order + strangeness(chain, play.habit) + (if pause > 30 * day { 4 } else { 0 })
 }
 
-// Whether playing the track's latest episode again is the same viewer going on with it. A history
+// Whether playing the chain's latest episode again is the same viewer going on with it. A history
 // can't prove that, so it goes by the time spent on the episode, or failing that by the screen.
-fn carries_on(track: Track, play: Play, show: Show, viewings: [Viewing]) -> Bool {
-  last = track.last()
-  so_far = track.plays[track.plays.partition_point(it => it.step < last.step)..]
+fn carries_on(chain: Chain, play: Play, show: Show, viewings: [Viewing]) -> Bool {
+  last = chain.last()
+  so_far = chain.plays[chain.plays.partition_point(it => it.step < last.step)..]
   if seconds_played(so_far, viewings) is some(earlier)
       and viewings[play.at].seconds is some(seconds)
       and show.usual_seconds is some(usual) {
@@ -199,23 +199,23 @@ fn carries_on(track: Track, play: Play, show: Show, viewings: [Viewing]) -> Bool
   last.habit.screen == play.habit.screen
 }
 
-fn strangeness(track: Track, habit: Habit) -> Int {
-  if track.habits.has(habit) { return 0 }
-  if track.habits.any(known => known.screen == habit.screen) { 2 } else { 4 }
+fn strangeness(chain: Chain, habit: Habit) -> Int {
+  if chain.habits.has(habit) { return 0 }
+  if chain.habits.any(known => known.screen == habit.screen) { 2 } else { 4 }
 }
 
-// Whether it's the very next episode, on a screen and at a time of day that the track has had.
-fn Track.expects(self, play: Play) -> Bool {
+// Whether it's the very next episode, on a screen and at a time of day that the chain has had.
+fn Chain.expects(self, play: Play) -> Bool {
   play.step == @last().step + 1 and @habits.has(play.habit)
 }
 
-fn Track.is_under_way(self) -> Bool { @plays[0].step < @last().step }
+fn Chain.is_under_way(self) -> Bool { @plays[0].step < @last().step }
 
-fn Track.last(self) -> read Play { @plays[@plays.size - 1] }
+fn Chain.last(self) -> read Play { @plays[@plays.size - 1] }
 
 // Whether both were under way at the same time, which takes two viewers. A single play is more
 // likely a look back at a favorite.
-pub fn are_rivals(a: Track, b: Track) -> Bool {
+pub fn are_rivals(a: Chain, b: Chain) -> Bool {
   a.plays.size > 1
     and b.plays.size > 1
     and a.plays[0].at < b.last().at

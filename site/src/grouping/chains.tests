@@ -2,28 +2,28 @@ import ../rules/fixtures { episode }
 import ../rules/viewing { Episode, Ordinal, minute }
 import ./shows { find_shows }
 
-fn tracks_of(viewings: [Viewing]) -> List<Track> { find_tracks(find_shows(viewings)[0], viewings) }
+fn chains_of(viewings: [Viewing]) -> List<Chain> { find_chains(find_shows(viewings)[0], viewings) }
 
 fn positions(viewings: [Viewing]) -> List<List<Size>> {
-  tracks_of(viewings).map(track => track.plays.map(play => play.at))
+  chains_of(viewings).map(chain => chain.plays.map(play => play.at))
 }
 
 fn on_following_days(numbers: [Int]) -> List<Viewing> {
   List.filled_by(numbers.size, at => episode(numbers[at], at))
 }
 
-test "two people at different points make two rival tracks, even on one screen at one hour" {
+test "two people at different points make two rival chains, even on one screen at one hour" {
   viewings = on_following_days([1, 2, 3, 1, 4, 2, 5, 3])
   expect positions(viewings) == [[0, 1, 2, 4, 6], [3, 5, 7]]
-  expect tracks_of(viewings) is [ahead, behind] and are_rivals(ahead, behind)
+  expect chains_of(viewings) is [ahead, behind] and are_rivals(ahead, behind)
 }
 
 test "a second time through isn't a rival of the first" {
-  expect tracks_of(on_following_days([1, 2, 3, 1, 2, 3])) is [first, second]
+  expect chains_of(on_following_days([1, 2, 3, 1, 2, 3])) is [first, second]
     and not are_rivals(first, second)
 }
 
-test "a track goes on from one screen to another" {
+test "a chain goes on from one screen to another" {
   expect positions([episode(1, 0), episode(2, 1, screen: "Phone"), episode(3, 2)]) == [[0, 1, 2]]
 }
 
@@ -37,7 +37,7 @@ test "when two people reach the same episode, their habits tell them apart" {
   expect positions(viewings) == [[0, 2], [1, 3]]
 }
 
-test "an episode that was broken off is finished on the same track" {
+test "an episode that was broken off is finished on the same chain" {
   broken_off = Viewing { ..episode(2, 1), seconds: 300 }
   expect positions([episode(1, 0), broken_off, episode(2, 9, screen: "Phone")]) == [[0, 1, 2]]
 }
@@ -49,7 +49,7 @@ fn count_viewers(plays: [(Str, Int?)]) -> Size {
     seconds: plays[i].1.map(it => it * minute),
   })
 
-  tracks_of(on_following_days([1, 2, 3, 4, 5]) + sixth).size
+  chains_of(on_following_days([1, 2, 3, 4, 5]) + sixth).size
 }
 
 test "all of a viewer's plays of an episode count toward one and a half" {
@@ -80,11 +80,11 @@ test "habits decide between one viewer's resuming and another's next episode" {
   expect positions(both + [Viewing { ..glimpse, screen: "Phone" }]) == [[0, 2], [1, 3]]
 }
 
-test "one track never has two screens on at once" {
+test "one chain never has two screens on at once" {
   expect positions([episode(1, 0), episode(2, 0, screen: "Phone")]) == [[0], [1]]
 }
 
-test "episodes that are picked at random make no tracks" {
+test "episodes that are picked at random make no chains" {
   expect positions(on_following_days([9, 8, 7, 6, 5, 4, 3])).is_empty()
 }
 
@@ -113,15 +113,15 @@ fn may_follow(from: (Int, Int), to: (Int, Int), played: [(Season, Number)]) -> B
   from <= to and skipped <= 2 and to.0 <= from.0 + 1
 }
 
-test "no track skips more than two episodes, whoever played what" (codes: Codes) {
-  for track in positions(numbered(codes)) {
-    for i in 1..track.size {
-      expect may_follow(codes[track[i - 1]], codes[track[i]], codes)
+test "no chain skips more than two episodes, whoever played what" (codes: Codes) {
+  for chain in positions(numbered(codes)) {
+    for i in 1..chain.size {
+      expect may_follow(codes[chain[i - 1]], codes[chain[i]], codes)
     }
   }
 }
 
-test "one viewer's track is broken just where they skip more than two" (drawn: Codes) {
+test "one viewer's chain is broken just where they skip more than two" (drawn: Codes) {
   codes = Set.of(drawn).keys().sorted()
   var expected = List<List<Size>>()
   for at, code in codes {
@@ -133,17 +133,17 @@ test "one viewer's track is broken just where they skip more than two" (drawn: C
 }
 
 // As in "1.2" for S1 E2, or "1.Rain" for an episode with no number.
-fn count_tracks(codes: Str) -> Size {
+fn count_chains(codes: Str) -> Size {
   episodes = codes.words().list().map(code => {
     (season, rest) = code.cut('.')
     name = rest else ""
     Episode { season: season.to_int() else 0, number: Ordinal.of(name.to_int() else -1), name }
   })
 
-  tracks_of(in_turn(episodes)).size
+  chains_of(in_turn(episodes)).size
 }
 
-test count_tracks {
+test count_chains {
   "1.1 1.Rain 1.Fog 1.Hail 1.5" => 1
   "1.1 1.Rain 1.5"              => 1
   "1.1 1.Rain 1.6"              => 2
