@@ -11,6 +11,29 @@ const most_viewers = 4
 
 const most_skipped = 2
 
+// A play continues the chain for which it would be least odd. That's the sum of three costs: for
+// its order, for its screen and time of day, and for any long pause before it.
+table Order | cost: Int {
+  very_next | 0
+  resumed   | 1
+  skipping  | 3
+}
+
+table Seat        | cost: Int {
+  usual           | 0
+  new_time_of_day | 2
+  new_screen      | 4
+}
+
+const long_pause = 30 * day
+
+// A viewer's own screen outlasts any pause: the longest costs just what a new screen does, and
+// `best_of` gives the tie to the chain that expects the play.
+const long_pause_cost = Seat.new_screen.cost
+
+// Within this long, playing an episode again in the same seat is the same viewer's doing.
+const soon = 2 * day
+
 // As far as the numbers show, nobody gets from one to the other by going back or by skipping three.
 spec fn is_near(before: Play, after: Play, episodes: [Episode]) -> Bool {
   (some(from), some(to)) = (episodes.get(before.step), episodes.get(after.step)) else return false
@@ -74,36 +97,48 @@ fn follow(plays: [Play], show: Show, viewings: [Viewing]) -> List<Chain> {
   places = places_of(show.episodes)
   var chains = List<Chain>()
   for play in plays {
-    var fits = List<(Int, Bool, Int, Size)>()
+    var fits = List<Fit>()
     for index, chain in chains {
-      invariant every (_, _, _, fitting) in fits {
-        fitting < chains.size and is_near(chains[fitting].last(), play, show.episodes)
+      invariant every fit in fits {
+        fit.chain < chains.size and is_near(chains[fit.chain].last(), play, show.episodes)
       }
 
       if not is_within_reach(chain.last().step, play.step, show.episodes, places) { continue }
-
-      // Of two chains that fit equally well, one that expects the play goes on, and failing that
-      // the one that was watched last.
-      if misfit(chain, play, show, viewings) is some(cost) {
-        fits.push((cost, not chain.expects(play), -chain.last().at, index))
-      }
+      cost = cost_of(chain, play, show, viewings) else continue
+      fits.push(Fit {
+        chain: index,
+        cost,
+        is_expected: chain.expects(play),
+        is_under_way: chain.is_under_way(),
+        last_at: chain.last().at,
+      })
     }
 
-    // A lone episode is more likely a look back, and mustn't take over from someone who's under
-    // way.
-    if fits.any(it => chains[it.3].is_under_way() and chains[it.3].expects(play)) {
-      fits.retain(it => chains[it.3].is_under_way())
-    }
-
-    if fits.min() is some((_, _, _, best)) {
-      chains[best].plays.push(play)
-      _ = chains[best].habits.add(play.habit)
+    if best_of(fits) is some(best) {
+      chains[best.chain].plays.push(play)
+      _ = chains[best.chain].habits.add(play.habit)
     } else {
       chains.push(Chain { plays: [play], habits: Set.of([play.habit]) })
     }
   }
 
   chains
+}
+
+// A chain that a play could continue. `last_at` is its latest play's position in the timeline.
+data Fit { chain: Size, cost: Int, is_expected: Bool, is_under_way: Bool, last_at: Size }
+
+fn best_of(fits: [Fit]) -> Fit? {
+  // A lone episode is more likely a look back, and mustn't take over from someone who's under way
+  // and expects the play.
+  is_awaited = fits.any(it => it.is_under_way and it.is_expected)
+  fits.min_by(it => {
+    gives_way = is_awaited and not it.is_under_way
+
+    // Of two that cost the same, one that expects the play goes on, and failing that the one that
+    // was watched last.
+    (gives_way, it.cost, not it.is_expected, -it.last_at)
+  })
 }
 
 // What's out of a chain's reach is followed only by more that is. So a viewer who jumps can't be
@@ -166,32 +201,33 @@ spec fn numbers_apart(from: Episode, to: Episode) -> Int {
 }
 
 // How odd it would be for this play to continue the chain. It's none if it can't.
-fn misfit(chain: Chain, play: Play, show: Show, viewings: [Viewing]) -> Int? {
-  last = chain.last()
-  (before, now) = (viewings[last.at], viewings[play.at])
-  pause = now.start - before.start
-  order = match play.step - last.step {
-    1 => 0
-    0 if before.seconds is some(seconds) and show.is_unfinished(seconds) => 1
-    0 if last.habit == play.habit and pause < 2 * day => 1
-    0 if carries_on(chain, play, show, viewings) => 1
-    2 | 3 => 3
+fn cost_of(chain: Chain, play: Play, show: Show, viewings: [Viewing]) -> Int? {
+  (before, now) = (viewings[chain.last().at], viewings[play.at])
+  order = match play.step - chain.last().step {
+    1 => Order.very_next
+    0 if is_resumed(chain, play, show, viewings) => :resumed
+    ahead if 1 < ahead <= most_skipped + 1 => :skipping
     else => return none
   }
 
   if clash(before, now) { return none }
-
-  // No pause counts for more than a screen that the chain has never been on.
-  order + strangeness(chain, play.habit) + (if pause > 30 * day { 4 } else { 0 })
+  pause_cost = if now.start - before.start > long_pause { long_pause_cost } else { 0 }
+  order.cost + chain.seat_for(play.habit).cost + pause_cost
 }
 
 // Whether playing the chain's latest episode again is the same viewer going on with it. A history
-// can't prove that, so it goes by the time spent on the episode, or failing that by the screen.
-fn carries_on(chain: Chain, play: Play, show: Show, viewings: [Viewing]) -> Bool {
+// can't prove that, so any of these will do.
+fn is_resumed(chain: Chain, play: Play, show: Show, viewings: [Viewing]) -> Bool {
   last = chain.last()
+  (before, now) = (viewings[last.at], viewings[play.at])
+  if before.seconds is some(seconds) and show.is_unfinished(seconds) { return true }
+  if last.habit == play.habit and now.start - before.start < soon { return true }
+
+  // Their plays of it add up to less than an episode and a half. Without lengths, the screen
+  // decides.
   so_far = chain.plays[chain.plays.partition_point(it => it.step < last.step)..]
   if seconds_played(so_far, viewings) is some(earlier)
-      and viewings[play.at].seconds is some(seconds)
+      and now.seconds is some(seconds)
       and show.usual_seconds is some(usual) {
     return (earlier + seconds) * 2 < usual * 3
   }
@@ -199,9 +235,9 @@ fn carries_on(chain: Chain, play: Play, show: Show, viewings: [Viewing]) -> Bool
   last.habit.screen == play.habit.screen
 }
 
-fn strangeness(chain: Chain, habit: Habit) -> Int {
-  if chain.habits.has(habit) { return 0 }
-  if chain.habits.any(known => known.screen == habit.screen) { 2 } else { 4 }
+fn Chain.seat_for(self, habit: Habit) -> Seat {
+  if @habits.has(habit) { return :usual }
+  if @habits.any(known => known.screen == habit.screen) { :new_time_of_day } else { :new_screen }
 }
 
 // Whether it's the very next episode, on a screen and at a time of day that the chain has had.
