@@ -60,9 +60,9 @@ fn outcome(given: Reply) -> Outcome? {
   )
 }
 
-// A paste may number the runs afresh or move the viewings, even if it adds none.
+// What's picked, put off or ticked is known by its run's id and its viewings' positions.
 task follow_history {
-  restart on household.grouping.run_of, household.order
+  restart on household.numbering
 
   @postponed = []
   open(none)
@@ -110,10 +110,14 @@ pub fn reply(given: Reply) {
   record(meant, has_added)
 }
 
+// The viewings that a reply under Runs covers.
+pub fn waiting_in(runs: [Run]) -> List<Size> {
+  runs.flat_map(it => queue.unanswered(it, household.answers))
+}
+
 // A reply under Runs has no question of its own, and so no guess. All of its runs are added ones.
 pub fn outcome_for_runs(given: Reply, people: [PersonId], runs: [Run]) -> Outcome? {
-  waiting = runs.flat_map(it => queue.unanswered(it, household.answers))
-  outcome_of(given, people, [], none, waiting, household.timeline, household.answers)
+  outcome_of(given, people, [], none, waiting_in(runs), household.timeline, household.answers)
 }
 
 pub fn reply_for_runs(given: Reply, people: [PersonId], runs: [Run]) {

@@ -52,6 +52,10 @@ pub live aliases = Set.of(@saved_downloaded.value.aliases + @screen_names.aliase
 // While this stays the same, each position in the timeline means the same viewing.
 pub live order = @timeline.viewings.map(viewing => viewing.id)
 
+// While this stays the same, each run's id means the same viewings too. A paste may change it even
+// if it adds none, and so may a screen's name.
+pub live numbering = (@grouping.run_of, @order)
+
 pub live can_undo = @changes.can_undo()
 pub live can_redo = @changes.can_redo()
 

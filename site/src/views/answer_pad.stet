@@ -4,9 +4,8 @@ import ../asking
 import ../grouping/runs { Run }
 import ../guessing/replies { Reply }
 import ../household
-import ../rules/family { PersonId }
 import ./conflict { Conflict, doubled }
-import ./faces { PeoplePicker }
+import ./faces { PeopleField, PeoplePicker, Ticks }
 import ./forecast { Forecast }
 import ./presses { is_deliberate }
 import ./words { names }
@@ -72,11 +71,11 @@ pub view AnswerPad() {
 }
 
 pub view RunsPad(runs: List<Run>, on.reply) {
-  var ticked = Set<PersonId>()
+  var ticks = Ticks()
 
-  live chosen = household.family.people.map(it => it.id).filter(id => @ticked.has(id))
+  live chosen = @ticks.people()
   live yes = asking.outcome_for_runs(:yes, @chosen, runs)
-  live waiting = asking.outcome_for_runs(:guest, [], runs)?.positions().size else 0
+  live waiting = asking.waiting_in(runs).size
 
   fn reply(given: Reply, click: PointerEvent) {
     if not is_deliberate(click) { return }
@@ -85,11 +84,7 @@ pub view RunsPad(runs: List<Run>, on.reply) {
   }
 
   <section class="pad" aria-label="Answer for the ticked runs">
-    <PeoplePicker
-      chosen={@chosen}
-      guessed={[]}
-      on.toggle={if not @ticked.add(value) { _ = @ticked.swap_remove(value) }}
-    />
+    <PeopleField ticks={edit @ticks}/>
     if @waiting == 0 {
       <p class="muted" role="status">"These all have answers. To change one, pick its title."</p>
     } else {

@@ -2,15 +2,14 @@
 import widgets/dialog
 import ../guessing/replies { Reply, understand }
 import ../household
-import ../rules/family { PersonId }
 import ./conflict { Conflict }
-import ./faces { PeoplePicker }
+import ./faces { PeopleField, Ticks }
 import ./words { viewings_counted }
 
 pub view Correction(positions: List<Size>, on.save, on.close) {
-  var ticked = Set<PersonId>()
+  var ticks = Ticks()
 
-  live chosen = household.family.people.map(it => it.id).filter(id => @ticked.has(id))
+  live chosen = @ticks.people()
   live has_answers = positions.any(at => household.answers[at] is :answered(_))
   live title = "Answer for {viewings_counted(positions.size)}"
 
@@ -33,11 +32,7 @@ pub view Correction(positions: List<Size>, on.save, on.close) {
   <dialog.Dialog aria-label={@title} on.close={on.close()}>
     <form class="stack" on.submit={save(:yes)}>
       <h2>{@title}</h2>
-      <PeoplePicker
-        chosen={@chosen}
-        guessed={[]}
-        on.toggle={if not @ticked.add(value) { _ = @ticked.swap_remove(value) }}
-      />
+      <PeopleField ticks={edit @ticks}/>
       <Conflict people={@chosen} positions={positions}/>
       <div class="row">
         <button type="button" on.click={save(:guest)}>"A guest"</button>

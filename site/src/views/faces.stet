@@ -36,6 +36,25 @@ pub view PeoplePicker(chosen: List<PersonId>, guessed: List<PersonId>, on.toggle
   </fieldset>
 }
 
+// The people who are ticked in a `PeopleField`.
+pub type Ticks { ids: Set<PersonId> = Set() }
+
+pub fn Ticks.new() -> Ticks { Ticks {} }
+
+// They're in the family's order, and leave out anyone who has since been removed.
+pub fn Ticks.people(self) -> List<PersonId> {
+  household.family.people.map(it => it.id).filter(id => @ids.has(id))
+}
+
+fn Ticks.toggle(edit self, id: PersonId) {
+  if not @ids.add(id) { _ = @ids.swap_remove(id) }
+}
+
+// A picker for a reply that has no guess on offer, and whose ticks go when its view does.
+pub view PeopleField(edit ticks: Ticks) {
+  <PeoplePicker chosen={@ticks.people()} guessed={[]} on.toggle={@ticks.toggle(value)}/>
+}
+
 // Who a viewing is down for. A guess always says that it is one.
 pub view VerdictTag(verdict: Verdict) {
   <span

@@ -11,7 +11,7 @@ import ./plot { Plot }
 import ./reasons { Reasons }
 import ./related_lists { RelatedLists }
 import ./run_list { RunList }
-import ./runs_table { Shares }
+import ./shares { Shares }
 import ./words { date_span, episode_span, habit_label, viewings_counted }
 
 // Focus alone may leave the page scrolled, with the card's title out of view.

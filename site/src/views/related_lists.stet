@@ -3,7 +3,7 @@ import widgets/shortcuts { KeyCaps, Keys }
 import ../asking
 import ../guessing/related { Related, Relation }
 import ../household
-import ./runs_table { Shares }
+import ./shares { Shares }
 import ./words { counted, date_span, episode_span, habit_label, viewings_counted }
 
 // A longer list draws only the rows that are in view, since a short export can have thousands.

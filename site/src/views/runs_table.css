@@ -1,3 +1,2 @@
-.shares { display: inline-flex; flex-wrap: wrap; gap: 0 0.75rem }
 .row-link { font-weight: 600 }
 section > :global(.receipt:not(:empty)) { position: sticky; bottom: 0.75rem; z-index: 3 }

@@ -2,13 +2,11 @@
 import fields
 import extra/data_table { DataTable, column }
 import ../asking
-import ../grouping/groups { group_positions }
 import ../grouping/runs { Run }
 import ../household
-import ../rules/verdicts { Verdict }
 import ./answer_pad { RunsPad }
-import ./faces { VerdictTag }
 import ./forecast { ReceiptNote }
+import ./shares { Shares, shares }
 import ./words { episode_span, verdict_label }
 
 data Summary { id: Int, show: Text, episodes: Text, screen: Text, part: Text, size: Int, who: Text }
@@ -31,26 +29,6 @@ fn summarize(run: Run) -> Summary {
       .map(((verdict, _)) => verdict_label(verdict, household.family))
       .join(", "),
   }
-}
-
-// Each different verdict among these viewings, with how many have it, the most common first.
-fn shares(positions: [Size]) -> List<(Verdict, Int)> {
-  verdicts = positions.map(at => household.findings.verdicts[at])
-  group_positions(verdicts)
-    .map(group => (verdicts[group[0]], group.size))
-    .sorted_by(share => -share.1)
-}
-
-pub view Shares(positions: List<Size>) {
-  live parts = shares(positions)
-
-  <span class="shares">
-    for (verdict, count) in @parts key verdict {
-      <span>
-        <VerdictTag verdict={verdict}/> if @parts.size > 1 { " × {count} " }
-      </span>
-    }
-  </span>
 }
 
 // `on.open` gives the id of the run that was picked.
@@ -80,7 +58,7 @@ pub view RunsTable(on.open: Size) {
 
   // A row is known by its run's number, which a paste may give to another run.
   task follow_history {
-    restart on household.grouping.run_of, household.order
+    restart on household.numbering
 
     @table.clear_selection()
   }
