@@ -1,5 +1,5 @@
-// Puts a paste's viewings in the order of watching. Where they have only days, the order of the lines
-// is all there is to go by.
+// Puts a paste's viewings in the order of watching. Where they have only days, the order of the
+// lines is all there is to go by.
 import ../rules/viewing { Instant, Ordinal, Viewing }
 import ../titles/corrections { as_meant }
 import ../titles/title { first_reading }

@@ -48,7 +48,9 @@ fn Cells.read_together(self) -> Title? {
   untitled = try @read_with_numbers(@series)
   if @title.is_empty() { return untitled }
   named = episode_of(@series, season_number(@season else ""), @title) else return untitled
-  if not @episode.is_empty() and untitled.episode is some(numbered) and numbered.number is not none {
+  if not @episode.is_empty()
+      and untitled.episode is some(numbered)
+      and numbered.number is not none {
     return Title {
       show: untitled.show,
       episode: Episode { ..numbered, name: named.episode?.name else "" },
@@ -68,8 +70,8 @@ fn Cells.read_with_numbers(self, name: Str) -> Title? {
   read_pasted("{name}: Season {season_number(@season else "")}: {ending}")
 }
 
-// Where Series and the numbers say which episode is meant, they're all of the first reading, so that
-// a row is known whether or not its Title was read when it was saved.
+// Where Series and the numbers say which episode is meant, they're all of the first reading, so
+// that a row is known whether or not its Title was read when it was saved.
 fn Cells.known_by_numbers(self, meant: Title) -> Title {
   untitled = @read_with_numbers(@series) else return meant
   (some(brief), some(full)) = (untitled.episode, meant.episode) else return meant
