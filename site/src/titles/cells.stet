@@ -16,9 +16,10 @@ pub fn read_row(cells: Cells, is_series_a_show: Bool) -> Title? {
 
   // That misreads a part in a Season cell, and a number under Show. The row is still known by it,
   // and what was meant goes in the whole title.
-  mended = Cells { ..cells, season: cells.season.map(it => without_part(it)) }
+  season = cells.season.map(it => without_part(it))
   is_named_by_number = is_series_a_show and is_season_number(cells.series)
-  if mended == cells and not is_named_by_number { return first }
+  if season == cells.season and not is_named_by_number { return first }
+  mended = Cells { ..cells, season }
   meant = mended.known_by_numbers(try mended.read_together())
   if meant == first { meant } else { Title { ..(first else meant), whole: meant.written() } }
 }
